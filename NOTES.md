@@ -1,0 +1,40 @@
+# Notes
+
+## Open questions about the spec
+Each has the answer that the app gives today.
+
+1. **Does a thread's first message count as a reply?** Yes. Otherwise a new topic could be closed a minute after it was opened, before anyone had read it.
+2. **Is it two protected threads in all, or two for each moderator?** Two in all. Otherwise four moderators could lock the whole room.
+3. **Can a thread be closed with nothing to replace it, or while a place is free?** No. So once the room has filled, it stays full.
+4. **What if no thread may be closed?** The new topic waits, even a moderator's. The app says when the next thread could go quiet.
+5. **How many participants make a dispute?** One.
+6. **May a moderator rule on a note that they wrote or disputed?** Yes, since a small team may have only one. Everyone can see who wrote, disputed and ruled.
+
+## Rules that must always hold
+
+### Who may see and do what
+- **A visitor** sees only the sign-in form. Nobody gets an account without an invitation.
+- **A member** reads every thread and note, starts threads, replies, and closes a quiet thread to make room for their own.
+- **A participant** is a member who has written in a thread. Only they can dispute its closing note.
+- **A moderator** is a member who also protects threads, rules on disputes, and invites and disables members. The rules below bind them too.
+- **An admin** is a moderator who also gives out roles.
+- Only moderators and admins see email addresses. Nobody sees what anyone else has read.
+
+### The room
+- There are never more than seven open threads.
+- A thread is only closed to make room: its note and its replacement are saved together, or neither is.
+- A thread isn't closed if anyone has written in it in the past two days, whether or not the note's writer has seen that.
+- A protected thread isn't closed.
+- At most two threads are protected, and only a moderator changes which.
+- A closed thread takes no replies, and is never reopened or removed.
+- Nobody writes in someone else's name, or changes what someone else has said.
+
+### The history
+- A closing note is never lost. A correction is kept beside it, and not over it.
+- Only a moderator corrects a note, and only while a participant disputes it.
+- A dispute stays until its author withdraws it or a moderator rules on it.
+
+## Other rules that a user would notice
+- Two days is 48 hours by the server's clock, weekends included. A thread may be closed from the moment that they're up.
+- A note is also refused if the thread has an older reply that came after its writer chose the thread. They can send it once they've read that.
+- A new thread takes the place of the one that it closed.
