@@ -1,0 +1,12 @@
+// The rows that the server saves. A form shows the message that follows each `where`.
+import ../share/house_rules { place_count }
+
+pub type UserName = Text
+  where not it.is_blank() and it.char_count() <= 100, "Enter a name of up to 100 characters."
+
+pub type Title = Text
+  where not it.is_blank() and it.char_count() <= 120, "Enter a title of up to 120 characters."
+
+pub type Place = Int where 1 <= it <= place_count
+
+pub data Thread { title: Title, place: Place }

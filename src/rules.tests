@@ -1,0 +1,43 @@
+// These tests break each rule on purpose. The mutations never do, so nothing else would notice if a
+// rule were weakened or removed.
+import server/saved_state
+import ./rows { Place, Thread }
+
+const now = Moment.epoch() + 1000h
+
+fn add_thread(edit db: State, id: Str, place: Place) {
+  db.threads.put(id, Thread { title: "A topic", place })
+}
+
+// A room whose threads have the ids "1", "2" and so on.
+fn room_with(thread_count: Int) -> State {
+  var db = State {}
+  for place in 1..=thread_count { add_thread(edit db, "{place}", place) }
+  db
+}
+
+// Returns the name of the first rule that the edit breaks.
+fn broken_by(
+  before: State,
+  user_id: Str,
+  role: Role = :member,
+  make_edit: fn(edit State),
+) -> Text? {
+  var after = copy before, tx = saved_state.fake_tx(user_id, now, role.rank())
+  make_edit(edit after)
+  saved_state.run_rules(before, after, edit tx)
+  tx.broken_rule.map(rule => "{rule.text()}")
+}
+
+test "only staff can set someone else's name" {
+  expect broken_by(State {}, "ann", db => db.names.put("ann", "Ann")) is none
+  expect broken_by(State {}, "bo", :staff, db => db.names.put("ann", "Ann")) is none
+  expect broken_by(State {}, "bo", db => db.names.put("ann", "Ann"))
+    == "only staff can set someone else's name"
+}
+
+test "there are never more than seven open threads" {
+  expect broken_by(room_with(6), "ann", db => add_thread(edit db, "new", 7)) is none
+  expect broken_by(room_with(7), "ann", :admin, db => add_thread(edit db, "new", 7))
+    == "there are never more than seven open threads"
+}
