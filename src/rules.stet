@@ -5,7 +5,7 @@ import ./roles { Role }
 import ./state { State }
 
 pub fn names_are_own(before: State, after: State, tx: Tx) -> Bool {
-  tx.role >= Role.staff.rank()
+  tx.role >= Role.moderator.rank()
     or after.names.all_changes(before.names, (user_id, _, _) => user_id == tx.user_id)
 }
 

@@ -29,11 +29,11 @@ fn broken_by(
   tx.broken_rule.map(rule => "{rule.text()}")
 }
 
-test "only staff can set someone else's name" {
+test "only a moderator can set someone else's name" {
   expect broken_by(State {}, "ann", db => db.names.put("ann", "Ann")) is none
-  expect broken_by(State {}, "bo", :staff, db => db.names.put("ann", "Ann")) is none
+  expect broken_by(State {}, "bo", :moderator, db => db.names.put("ann", "Ann")) is none
   expect broken_by(State {}, "bo", db => db.names.put("ann", "Ann"))
-    == "only staff can set someone else's name"
+    == "only a moderator can set someone else's name"
 }
 
 test "there are never more than seven open threads" {

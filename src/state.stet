@@ -31,7 +31,7 @@ pub const store_options: saved_state.Options = saved_state.Options {
 pub State is saved_state.Stored {
   keeps_members = true
   keeps_jobs = true
-  staff_role = Role.staff.rank()  // The lowest rank for an export that takes `Staff`.
+  staff_role = Role.moderator.rank()  // The lowest rank for an export that takes `Staff`.
 
   // This runs after every change, whichever mutation, job or sign-up made it. If a rule is broken,
   // nothing is saved. A `proved require` says that no mutation could break that rule.
@@ -39,7 +39,10 @@ pub State is saved_state.Stored {
     // A new table won't compile until it's listed here, as a reminder to give it a rule.
     State { names: _, threads: _ } = after
 
-    tx.guard_rule("only staff can set someone else's name", rules.names_are_own(before, after, tx))
+    tx.guard_rule(
+      "only a moderator can set someone else's name",
+      rules.names_are_own(before, after, tx),
+    )
   }
 
   // These run after every change too, and a new release tests them on the rows that it finds.
