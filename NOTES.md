@@ -38,3 +38,4 @@ Each has the answer that the app gives today.
 - Two days is 48 hours by the server's clock, weekends included. A thread may be closed from the moment that they're up.
 - A note is also refused if the thread has an older reply that came after its writer chose the thread. They can send it once they've read that.
 - A new thread takes the place of the one that it closed.
+- People can change their own name, but two people can't have the same one. Old posts show the new name.

@@ -1,5 +1,6 @@
 // Joining, signing in, and a user's own account.
-import calls
+import calls { Edit }
+import unicode
 import server/backend { Password, Session, User }
 import ../share/joining { anyone_may_join }
 import ./account_mail
@@ -11,7 +12,27 @@ pub type UserName = rows.UserName
 
 pub fn name_of(db: State, user_id: Str) -> Text { db.names.get(user_id) else "" }
 
-export query my_name(user: User, db: State) -> Text { name_of(db, user.id) }
+export query my_name(user: User, db: State) -> UserName { own_name(db, user) }
+
+export mutation rename(user: User, edit db: State, name: Edit<UserName>) -> UserName {
+  new_name = name.over(own_name(db, user))
+  check_name_is_free(db, new_name, user.id)
+  db.names.put(user.id, new_name)
+  new_name
+}
+
+// A name is all that a post or a note shows of its writer, so two people can't share one.
+pub fn check_name_is_free(db: State, name: Str, user_id: Str) {
+  for row in db.names.all() {
+    if row.key() != user_id and unicode.name_key(row.value()) == unicode.name_key(name) {
+      fail calls.invalid("Someone on the team already has that name.", field: "name")
+    }
+  }
+}
+
+fn own_name(db: State, user: User) -> UserName {
+  db.names.get(user.id) else panic("every account is added with a name")
+}
 
 export query is_moderator(user: User) -> Bool { user.role >= Role.moderator.rank() }
 export query is_admin(user: User) -> Bool { user.role >= Role.admin.rank() }

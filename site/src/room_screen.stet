@@ -1,14 +1,11 @@
 // The first screen, which shows the seven places.
 import ../../src/room
-import ./layout { Layout }
+import ./layout { Shell }
 
-view RoomScreen() at "/" in Layout {
+view RoomScreen() at "/" in Shell {
   live threads = await Server.room.open_threads()
 
-  <header>
-    <h1>"The room"</h1>
-    <button on.click={Server.sign_out("/")}>"Sign out"</button>
-  </header>
+  <h1>"The room"</h1>
   <ol>
     for thread in @threads { <li>{thread.title}</li> }
   </ol>
