@@ -38,3 +38,10 @@ h1, h2, h3 { overflow-wrap: anywhere }
 .sign-in-again > .row { order: -1 }
 .sign-in-again::backdrop { background: var(--background) }
 fieldset[name=code] { display: contents }
+
+/* A column that's narrow enough to read in. */
+.reading { --gap: 1.75rem; width: 100%; max-width: 46rem; margin-inline: auto }
+
+/* Text that someone typed keeps its line breaks. */
+.prose { margin: 0; max-width: none; line-height: 1.6; white-space: pre-wrap; overflow-wrap: anywhere }
+.eyebrow { margin: 0; color: var(--dye, var(--muted-foreground)); font-size: 0.78rem; font-weight: 600; letter-spacing: 0.07em; text-transform: uppercase }

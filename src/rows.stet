@@ -7,6 +7,11 @@ pub type UserName = Text
 pub type Title = Text
   where not it.is_blank() and it.char_count() <= 120, "Enter a title of up to 120 characters."
 
+pub type Message = Text
+  where not it.is_blank() and it.char_count() <= 10_000,
+    "Write a message of up to 10,000 characters."
+
 pub type Place = Int where 1 <= it <= place_count
 
 pub data Thread { title: Title, place: Place }
+pub data Post { author_id: Text, text: Message, posted_at: Moment }

@@ -14,3 +14,15 @@ pub fn names_are_own(before: State, after: State, tx: Tx) -> Bool {
 pub fn room_is_not_overfilled(before: State, after: State) -> Bool {
   after.open_count() <= max(7, before.open_count())
 }
+
+pub fn posts_are_signed(before: State, after: State, tx: Tx) -> Bool {
+  after.posts.all_new_values(
+    before.posts,
+    post => (post.author_id, post.posted_at),
+    signature => signature == (tx.user_id, tx.now),
+  )
+}
+
+pub fn posts_are_kept(before: State, after: State) -> Bool {
+  after.posts.all_old_rows(before.posts, _ => false)
+}

@@ -1,7 +1,7 @@
 // These tests break each rule on purpose. The mutations never do, so nothing else would notice if a
 // rule were weakened or removed.
 import server/saved_state
-import ./rows { Place, Thread }
+import ./rows { Place, Post, Thread }
 
 const now = Moment.epoch() + 1000h
 
@@ -9,10 +9,18 @@ fn add_thread(edit db: State, id: Str, place: Place) {
   db.threads.put(id, Thread { title: "A topic", place })
 }
 
-// A room whose threads have the ids "1", "2" and so on.
+fn post_by(author_id: Str, age: Duration = 0s) -> Post {
+  Post { author_id, text: "Hello", posted_at: now - age }
+}
+
+// A room whose threads have the ids "1", "2" and so on. Ann started each of them two days ago.
 fn room_with(thread_count: Int) -> State {
   var db = State {}
-  for place in 1..=thread_count { add_thread(edit db, "{place}", place) }
+  for place in 1..=thread_count {
+    add_thread(edit db, "{place}", place)
+    db.add_post("{place}", post_by("ann", age: 48h))
+  }
+
   db
 }
 
@@ -40,4 +48,19 @@ test "there are never more than seven open threads" {
   expect broken_by(room_with(6), "ann", db => add_thread(edit db, "new", 7)) is none
   expect broken_by(room_with(7), "ann", :admin, db => add_thread(edit db, "new", 7))
     == "there are never more than seven open threads"
+}
+
+test "a post has its true author and time" {
+  expect broken_by(room_with(1), "bo", db => db.add_post("1", post_by("bo"))) is none
+  forged = each(post_by("ann"), post_by("bo", age: 48h), post_by("bo", age: -1h))
+  expect broken_by(room_with(1), "bo", :admin, db => db.add_post("1", forged))
+    == "a post has its true author and time"
+}
+
+test "a post is never changed or removed" {
+  rule = "a post is never changed or removed"
+  reworded = Post { ..post_by("ann", age: 48h), text: "Goodbye" }
+  user_id = each("ann", "bo")
+  expect broken_by(room_with(1), user_id, :admin, db => db.posts.put(("1", 1), reworded)) == rule
+  expect broken_by(room_with(1), user_id, :admin, db => db.posts.remove(("1", 1))) == rule
 }

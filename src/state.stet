@@ -4,13 +4,16 @@ import server/members
 import server/saved_state
 import server/store
 import ./roles { Role }
-import ./rows { Thread, UserName }
+import ./rows { Post, Thread, UserName }
 import ./rules
 
 pub type State {
   // By user id. Show these to others, and not email addresses.
   pub names: store.Table<Text, UserName> = store.Table(),
   pub threads: store.Table<Text, Thread> = store.Table(),  // by id
+
+  // By thread and number. A thread's first message is number 1, and its replies follow.
+  pub posts: store.Table<(Text, Int), Post> = store.Table(),
 }
 
 pub State is store.Tables
@@ -37,12 +40,22 @@ pub State is saved_state.Stored {
   // nothing is saved. A `proved require` says that no mutation could break that rule.
   fn rules(before: State, after: State, edit tx: saved_state.Tx) {
     // A new table won't compile until it's listed here, as a reminder to give it a rule.
-    State { names: _, threads: _ } = after
+    State { names: _, threads: _, posts: _ } = after
 
     tx.guard_rule(
       "only a moderator can set someone else's name",
       rules.names_are_own(before, after, tx),
     )
+
+    signed = tx.keeps_rule(
+      "a post has its true author and time",
+      rules.posts_are_signed(before, after, tx),
+    )
+    proved require signed
+
+    posts_kept =
+      tx.keeps_rule("a post is never changed or removed", rules.posts_are_kept(before, after))
+    proved require posts_kept
   }
 
   // These run after every change too, and a new release tests them on the rows that it finds.
@@ -56,3 +69,10 @@ pub State is saved_state.Stored {
 }
 
 pub fn State.open_count(self) -> Int { @threads.size() }
+
+// A thread's posts, in the order that they were written.
+pub fn State.posts_in(self, thread_id: Str) -> List<Post> { @posts.all().under(thread_id).values() }
+
+pub fn State.add_post(edit self, thread_id: Str, take post: Post) {
+  @posts.insert((thread_id, @posts.count_under(thread_id) + 1), post)
+}

@@ -7,6 +7,6 @@ view RoomScreen() at "/" in Shell {
 
   <h1>"The room"</h1>
   <ol>
-    for thread in @threads { <li>{thread.title}</li> }
+    for thread in @threads { <li><a href="/threads/{thread.id}">{thread.title}</a></li> }
   </ol>
 }

@@ -1,0 +1,26 @@
+// Reading a thread, and replying to it.
+import server/backend { Now, User }
+import ./access
+import ./account { name_of }
+import ./rows { Message }
+import ./state { State }
+
+pub data ShownPost { key number: Int, author: Text, text: Message, posted_at: Moment }
+pub data Conversation { id: Text, title: Text, place: Int, posts: List<ShownPost> }
+
+export query conversation(user: User, db: State, id: Text) -> Conversation {
+  thread = access.thread(db, user, id)
+  posts = db.posts.all().under(id).to_list().map((((_, number), post)) => ShownPost {
+    number,
+    author: name_of(db, post.author_id),
+    text: post.text,
+    posted_at: post.posted_at,
+  })
+
+  Conversation { id, title: thread.title, place: thread.place, posts }
+}
+
+export mutation reply(user: User, edit db: State, now: Now, id: Text, text: Message) {
+  _ = access.thread(db, user, id)
+  db.add_post(id, rows.Post { author_id: user.id, text, posted_at: now })
+}

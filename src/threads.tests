@@ -1,0 +1,74 @@
+import tasks
+import test_tabs { css }
+import server/scenarios { anonymous, becomes_true, wait }
+import ./account { joined }
+import ./helpers { say, start_thread }
+import ./main { play }
+
+with scenarios
+
+test "two people talk, and each sees the other's reply arrive" with test_tabs {
+  play(() => {
+    (ann, bo) = (joined("Ann"), joined("Bo"))
+    _ = start_thread(bo, "Another thread")
+    address = "/threads/{start_thread(ann, "Lunch")}"
+    (anns_tab, bos_tab) = (ann.open_tab(address), bo.open_tab(address))
+    anns_tab.type("Your reply", "Or soup.")
+    bos_tab.type("Your reply", "Noodles?")
+    bos_tab.click("Reply")
+    expect bos_tab.value("Your reply") == ""
+    expect becomes_true(3s, () => anns_tab.is_visible("Noodles?"))
+
+    anns_tab.press_in("Your reply", "ctrl+enter")
+    expect anns_tab.texts(css(".post strong")) == ["Ann", "Bo", "Ann"]
+    expect anns_tab.texts(css(".post .prose")) == ["What do you all think?", "Noodles?", "Or soup."]
+  })
+}
+
+test "a blank reply is explained, and an unsent one outlasts a reload" with test_tabs {
+  play(() => {
+    ann = joined("Ann")
+    tab = ann.open_tab("/threads/{start_thread(ann, "Lunch")}")
+    tab.type("Your reply", " ")
+    tab.click("Reply")
+    expect tab.is_visible("Write a message of up to 10,000 characters.")
+    tab.type("Your reply", "Half a thought")
+    wait(2s)
+    tab.reload()
+    expect tab.value("Your reply") == "Half a thought"
+  })
+}
+
+test "a reply is posted once, whatever the network does" with test_tabs {
+  play(() => {
+    ann = joined("Ann")
+    id = start_thread(ann, "Lunch")
+    tab = ann.open_tab("/threads/{id}")
+    tab.type("Your reply", "Soup.")
+    tab.set_network(each(:lost_request(1), :lost_reply(1), :repeat(5s)))
+    tab.click("Reply")
+    wait(45s)
+    expect ann.send(Server.threads.conversation(id)).posts.size == 2
+  })
+}
+
+test "replies that are sent at once are all kept" {
+  play(() => {
+    members = ["Ann", "Bo", "Cy"].map(name => joined(name))
+    id = start_thread(members[0], "Lunch")
+    simulate(only: [], () => { _ = tasks.map_index(3, i => say(members[i], id)) })
+    posts = members[0].send(Server.threads.conversation(id)).posts
+    expect posts.map(post => post.number) == [1, 2, 3, 4]
+    expect posts.map(post => post.author).sorted() == ["Ann", "Ann", "Bo", "Cy"]
+  })
+}
+
+test "a visitor can't read or reply, and nobody can reply to a thread that isn't there" {
+  play(() => {
+    ann = joined("Ann")
+    id = start_thread(ann, "Lunch")
+    expect anonymous().send(Server.threads.conversation(id)) fails e and e.kind is :signed_out
+    expect say(anonymous(), id) fails e and e.kind is :signed_out
+    expect say(ann, "nothing") fails e and e.message == "There's no such thread."
+  })
+}
