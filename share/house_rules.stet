@@ -1,3 +1,6 @@
 // The numbers in the room's rules. The server holds people to them, and the page explains them.
 
 pub const place_count = 7
+
+// How long a thread has to have been silent before it may be closed.
+pub const quiet_time = 48h

@@ -12,5 +12,8 @@ pub fn thread(db: State, _user: User, id: Str) -> Thread {
 
 // The open threads with their ids, in the order of their places.
 pub fn open_threads(db: State, _user: User) -> List<(Text, Thread)> {
-  db.threads.all().to_list().sorted_by(((_, open)) => open.place)
+  db.threads
+    .all_with_key(it => it.open, state.in_the_room)
+    .to_list()
+    .sorted_by(((_, open)) => open.place)
 }

@@ -1,7 +1,8 @@
 // The steps that many scenes share.
+import calls { ExportCall }
 import server/scenarios { TestClient }
-import ./rows { Message, Title }
-import ./starting { Topic }
+import ./rows { Message, Note, Title }
+import ./starting { Conclusion, Topic }
 import ./threads
 
 pub fn topic(title: Title) -> Topic { Topic { title, message: "What do you all think?" } }
@@ -13,4 +14,19 @@ pub fn start_thread(member: TestClient, title: Title) -> Text {
 
 pub fn say(member: TestClient, id: Str, text: Message = "One more thing.") {
   member.send(Server.threads.reply(id, text))
+}
+
+// Starts the threads T1 to T7, and returns their ids.
+pub fn fill_room(member: TestClient) -> List<Text> {
+  List.filled_by(7, i => start_thread(member, "T{i + 1}"))
+}
+
+// The call that closes a thread, and opens one with this title.
+pub fn closing_call(
+  thread_id: Str,
+  posts_seen: Int = 1,
+  note: Note = "We agreed.",
+  title: Title = "New",
+) -> ExportCall<Text> {
+  Server.starting.replace(topic(title), Conclusion { thread_id, posts_seen, note })
 }

@@ -11,7 +11,22 @@ pub type Message = Text
   where not it.is_blank() and it.char_count() <= 10_000,
     "Write a message of up to 10,000 characters."
 
+pub type Note = Text
+  where not it.is_blank() and it.char_count() <= 2_000,
+    "Say where the thread ended up, in up to 2,000 characters."
+
 pub type Place = Int where 1 <= it <= place_count
 
-pub data Thread { title: Title, place: Place }
+// `replaced_id` is the thread that was closed to make room for this one.
+pub data Thread { title: Title, place: Place, replaced_id: Text? = none, status: Status = :open }
+
+pub type Status = open | closed(Closing)
+
+// `successor_id` is the thread that took this one's place.
+pub data Closing { note: Note, author_id: Text, closed_at: Moment, successor_id: Text }
+
+pub fn Thread.closing(self) -> Closing? {
+  if @status is :closed(closing) { closing } else { none }
+}
+
 pub data Post { author_id: Text, text: Message, posted_at: Moment }

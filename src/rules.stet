@@ -26,3 +26,50 @@ pub fn posts_are_signed(before: State, after: State, tx: Tx) -> Bool {
 pub fn posts_are_kept(before: State, after: State) -> Bool {
   after.posts.all_old_rows(before.posts, _ => false)
 }
+
+pub fn posts_are_in_open_threads(before: State, after: State) -> Bool {
+  after.posts.all_changes(before.posts, (key, _, _) => {
+    after.threads.get(key.0) is some(thread) and thread.status is not :closed(_)
+  })
+}
+
+// The room was full and still is, and a new thread that names the closed one has its place.
+pub fn closings_make_room(before: State, after: State) -> Bool {
+  after.threads.all_changes(before.threads, (id, _, new_thread) => {
+    thread = new_thread else return true
+    :closed(closing) = thread.status else return true
+    before.open_count() >= 7
+      and after.open_count() == before.open_count()
+      and not before.threads.has(closing.successor_id)
+      and after.threads.get(closing.successor_id) is some(successor)
+      and successor.status is :open
+      and successor.replaced_id == id
+      and successor.place == thread.place
+  })
+}
+
+// This reads the posts themselves, so it doesn't matter which of them the note's writer has seen.
+pub fn closings_are_quiet(before: State, after: State, tx: Tx) -> Bool {
+  after.threads.all_changes(before.threads, (id, old_thread, new_thread) => {
+    if new_thread?.status is not some(:closed(_)) { return true }
+    old_thread?.status is some(:open)
+      and before.posts_in(id).all(post => tx.now - post.posted_at >= 48h)
+  })
+}
+
+pub fn closings_are_signed(before: State, after: State, tx: Tx) -> Bool {
+  after.threads.all_new_values(
+    before.threads,
+    thread => thread.status,
+    status => {
+      :closed(closing) = status else return true
+      closing.author_id == tx.user_id and closing.closed_at == tx.now
+    },
+  )
+}
+
+pub fn threads_are_kept(before: State, after: State) -> Bool {
+  after.threads.all_changes(before.threads, (_, old_thread, new_thread) => {
+    new_thread is not none and old_thread?.status is not some(:closed(_))
+  })
+}

@@ -1,7 +1,7 @@
 // These tests break each rule on purpose. The mutations never do, so nothing else would notice if a
 // rule were weakened or removed.
 import server/saved_state
-import ./rows { Place, Post, Thread }
+import ./rows { Closing, Place, Post, Thread }
 
 const now = Moment.epoch() + 1000h
 
@@ -21,6 +21,23 @@ fn room_with(thread_count: Int) -> State {
     db.add_post("{place}", post_by("ann", age: 48h))
   }
 
+  db
+}
+
+// Has Bo close thread "1", without opening anything.
+fn close_first(edit db: State) {
+  closing = Closing { note: "We agreed.", author_id: "bo", closed_at: now, successor_id: "new" }
+  _ = db.threads.update("1", thread => { thread.status = :closed(closing) })
+}
+
+fn replace_first(edit db: State) {
+  close_first(edit db)
+  db.threads.put("new", Thread { title: "A new topic", place: 1, replaced_id: "1" })
+}
+
+fn room_with_history() -> State {
+  var db = room_with(7)
+  replace_first(edit db)
   db
 }
 
@@ -63,4 +80,37 @@ test "a post is never changed or removed" {
   user_id = each("ann", "bo")
   expect broken_by(room_with(1), user_id, :admin, db => db.posts.put(("1", 1), reworded)) == rule
   expect broken_by(room_with(1), user_id, :admin, db => db.posts.remove(("1", 1))) == rule
+}
+
+test "a thread is closed only as its replacement opens" {
+  rule = "a thread is closed only as its replacement opens"
+  expect broken_by(room_with(7), "bo", replace_first) is none
+  expect broken_by(room_with(7), "bo", close_first) == rule
+  expect broken_by(room_with(6), "bo", replace_first) == rule
+}
+
+test "only a quiet thread is closed" {
+  var room = room_with(7)
+  room.add_post("1", post_by("cy", age: each(48h - 1ms, 0s, -100h)))
+  expect broken_by(room, "bo", :admin, replace_first) == "only a quiet thread is closed"
+}
+
+test "a note has its true author and time" {
+  expect broken_by(room_with(7), "cy", replace_first) == "a note has its true author and time"
+}
+
+test "a thread is never removed, and a closed one never changes" {
+  rule = "a thread is never removed, and a closed one never changes"
+  expect broken_by(room_with_history(), "bo", :admin, db => db.threads.remove(each("1", "2")))
+    == rule
+
+  var room = room_with(1)
+  close_first(edit room)
+  expect broken_by(room, "bo", :admin, db => add_thread(edit db, "1", 1)) == rule
+}
+
+test "only an open thread takes posts" {
+  id = each("1", "nothing")
+  expect broken_by(room_with_history(), "bo", db => db.add_post(id, post_by("bo")))
+    == "only an open thread takes posts"
 }

@@ -1,20 +1,90 @@
-// Starting a thread.
+// Starting a thread, in a free place or by closing a quiet one.
 import calls
 import server/backend { Tx, User }
-import ./rows { Message, Place, Post, Thread, Title }
+import ../share/house_rules { place_count }
+import ./access
+import ./account { name_of }
+import ./rows { Closing, Message, Note, Place, Post, Status, Thread, Title }
+import ./standing { standing_of }
 import ./state { State }
 
 pub data Topic { title: Title, message: Message }
 
-// Opens a thread in the next free place, and returns its id.
+// `posts_seen` is how many posts the thread had when the note's writer read it.
+pub data Conclusion { thread_id: Text, posts_seen: Int, note: Note }
+
+// Opens a thread in the next free place, and returns its id. A place never empties, so they fill in
+// order.
 export mutation start(_user: User, edit db: State, edit tx: Tx, topic: Topic) -> Text {
-  place = Place.of(db.open_count() + 1) else fail calls.invalid("All seven places are taken.")
-  open_thread(edit db, edit tx, topic, place)
+  place = Place.of(db.open_count() + 1)
+    else fail calls.invalid("All seven places are taken. Close a quiet thread to make room.")
+  open_thread(edit db, edit tx, topic, place, replaced_id: none)
 }
 
-fn open_thread(edit db: State, edit tx: Tx, topic: Topic, place: Place) -> Text {
+// Closes a thread and opens another in its place, and returns the new one's id. A mutation is one
+// transaction, so both happen or neither does.
+export mutation replace(
+  user: User,
+  edit db: State,
+  edit tx: Tx,
+  topic: Topic,
+  conclusion: Conclusion,
+) -> Text {
+  Conclusion { thread_id, posts_seen, note } = conclusion
+  var thread = access.thread(db, user, thread_id)
+  if obstacle(db.open_count(), thread.status, db.posts_in(thread_id), posts_seen, tx.now)
+      is some(found) {
+    fail calls.invalid(explain(db, found))
+  }
+
+  successor_id = open_thread(edit db, edit tx, topic, thread.place, replaced_id: thread_id)
+  thread.status = :closed(Closing { note, author_id: tx.user_id, closed_at: tx.now, successor_id })
+  db.threads.put(thread_id, thread)
+  successor_id
+}
+
+fn open_thread(
+  edit db: State,
+  edit tx: Tx,
+  topic: Topic,
+  place: Place,
+  replaced_id: Text?,
+) -> Text {
   id = tx.new_id()
-  db.threads.insert(id, Thread { title: topic.title, place })
+  db.threads.insert(id, Thread { title: topic.title, place, replaced_id })
   db.add_post(id, Post { author_id: tx.user_id, text: topic.message, posted_at: tx.now })
   id
+}
+
+type Obstacle = closed_by(Text) | recent_reply | unseen_reply | free_place
+
+// Returns what stops a thread from being closed, if anything does.
+fn obstacle(
+  open_count: Int,
+  status: Status,
+  posts: [Post],
+  posts_seen: Int,
+  now: Moment,
+) -> Obstacle? {
+  // The rules would all hold if every note were refused, so this says exactly when one is accepted.
+  claim (result is none)
+    == (open_count >= 7
+      and status is :open
+      and posts_seen == posts.size
+      and every post in posts { now - post.posted_at >= 48h })
+
+  if status is :closed(closing) { return :closed_by(closing.author_id) }
+  if standing_of(status, posts, now) is not :quiet { return :recent_reply }
+  if posts_seen != posts.size { return :unseen_reply }
+  if open_count < place_count { return :free_place }
+  none
+}
+
+fn explain(db: State, found: Obstacle) -> Text {
+  match found {
+    :closed_by(user_id) => "{name_of(db, user_id)} has already closed that thread. Choose another."
+    :recent_reply => "Someone has written in that thread in the past two days, so it stays open."
+    :unseen_reply => "That thread has had a reply since you chose it. Read that first."
+    :free_place => "There's a free place, so you don't need to close anything."
+  }
 }

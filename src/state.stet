@@ -7,10 +7,21 @@ import ./roles { Role }
 import ./rows { Post, Thread, UserName }
 import ./rules
 
+pub data ThreadIndexes { open: store.Index<Int> }
+
+// Every open thread has this key in the index `open`, so that the store keeps count of them.
+pub const in_the_room = 0
+
+pub ThreadIndexes is store.Indexes<Text, Thread> {
+  fn add_keys(edit self, _id: Text, thread: Thread) {
+    if thread.status is not :closed(_) { @open.add(in_the_room) }
+  }
+}
+
 pub type State {
   // By user id. Show these to others, and not email addresses.
   pub names: store.Table<Text, UserName> = store.Table(),
-  pub threads: store.Table<Text, Thread> = store.Table(),  // by id
+  pub threads: store.Table<Text, Thread, store.InMemory, ThreadIndexes> = store.Table(),  // by id
 
   // By thread and number. A thread's first message is number 1, and its replies follow.
   pub posts: store.Table<(Text, Int), Post> = store.Table(),
@@ -47,6 +58,12 @@ pub State is saved_state.Stored {
       rules.names_are_own(before, after, tx),
     )
 
+    seven_at_most = tx.keeps_rule(
+      "there are never more than seven open threads",
+      rules.room_is_not_overfilled(before, after),
+    )
+    proved require seven_at_most
+
     signed = tx.keeps_rule(
       "a post has its true author and time",
       rules.posts_are_signed(before, after, tx),
@@ -56,19 +73,38 @@ pub State is saved_state.Stored {
     posts_kept =
       tx.keeps_rule("a post is never changed or removed", rules.posts_are_kept(before, after))
     proved require posts_kept
-  }
 
-  // These run after every change too, and a new release tests them on the rows that it finds.
-  fn invariants(before: State, after: State, edit checks: saved_state.Checks) {
-    seven_at_most = checks.keeps_rule(
-      "there are never more than seven open threads",
-      rules.room_is_not_overfilled(before, after),
+    replaced = tx.keeps_rule(
+      "a thread is closed only as its replacement opens",
+      rules.closings_make_room(before, after),
     )
-    proved require seven_at_most
+    proved require replaced
+
+    quiet =
+      tx.keeps_rule("only a quiet thread is closed", rules.closings_are_quiet(before, after, tx))
+    proved require quiet
+
+    notes_signed = tx.keeps_rule(
+      "a note has its true author and time",
+      rules.closings_are_signed(before, after, tx),
+    )
+    proved require notes_signed
+
+    threads_kept = tx.keeps_rule(
+      "a thread is never removed, and a closed one never changes",
+      rules.threads_are_kept(before, after),
+    )
+    proved require threads_kept
+
+    no_late_replies = tx.keeps_rule(
+      "only an open thread takes posts",
+      rules.posts_are_in_open_threads(before, after),
+    )
+    proved require no_late_replies
   }
 }
 
-pub fn State.open_count(self) -> Int { @threads.size() }
+pub fn State.open_count(self) -> Int { @threads.count_by(it => it.open, in_the_room) }
 
 // A thread's posts, in the order that they were written.
 pub fn State.posts_in(self, thread_id: Str) -> List<Post> { @posts.all().under(thread_id).values() }

@@ -1,4 +1,5 @@
 // Reading a thread, and replying to it.
+import calls
 import server/backend { Now, User }
 import ./access
 import ./account { name_of }
@@ -21,6 +22,9 @@ export query conversation(user: User, db: State, id: Text) -> Conversation {
 }
 
 export mutation reply(user: User, edit db: State, now: Now, id: Text, text: Message) {
-  _ = access.thread(db, user, id)
+  if access.thread(db, user, id).status is :closed(_) {
+    fail calls.invalid("This thread has been closed, so it takes no more replies.")
+  }
+
   db.add_post(id, rows.Post { author_id: user.id, text, posted_at: now })
 }
