@@ -1,11 +1,42 @@
 // The room, with the thread that's in each of its places.
-import server/backend { User }
+import server/backend { Now, User }
 import ./access
+import ./account { name_of }
+import ./rows { Post, Thread }
+import ./standing { Standing, silent_since, standing_of }
 import ./state { State }
 
-pub data OpenThread { key id: Text, place: Int, title: Text }
-
-export query open_threads(user: User, db: State) -> List<OpenThread> {
-  access.open_threads(db, user)
-    .map(((id, thread)) => OpenThread { id, place: thread.place, title: thread.title })
+pub data OpenThread {
+  key id: Text,
+  place: Int,
+  title: Text,
+  standing: Standing,
+  reply_count: Int,
+  last_author: Text,
+  silent_since: Moment,
+  post_ages: List<Int>,  // in whole hours, for the past week
+  age: Int,              // in whole hours
 }
+
+export query open_threads(user: User, db: State, now: Now) -> List<OpenThread> {
+  access.open_threads(db, user).map(((id, thread)) => describe(db, id, thread, now))
+}
+
+fn describe(db: State, id: Str, thread: Thread, now: Moment) -> OpenThread {
+  posts = db.posts_in(id)
+  OpenThread {
+    id,
+    place: thread.place,
+    title: thread.title,
+    standing: standing_of(thread.status, posts, now),
+    reply_count: posts.size - 1,
+    last_author: name_of(db, posts[posts.size - 1].author_id),
+    silent_since: silent_since(posts),
+    post_ages: posts.map(post => age_in_hours(post, now)).filter(hours => hours < 7 * 24),
+    age: age_in_hours(posts[0], now),
+  }
+}
+
+// Ages come from the server so that a device with a wrong clock still draws what the rules go by.
+// A post may be dated a moment after a query's `now`.
+fn age_in_hours(post: Post, now: Moment) -> Int { max(0, (now - post.posted_at).ms() / 1h.ms()) }

@@ -1,12 +1,58 @@
 // The first screen, which shows the seven places.
-import ../../src/room
+import widgets/relative_time { RelativeTime }
+import ../../share/house_rules { place_count }
+import ../../src/room { OpenThread }
 import ./layout { Shell }
+import ./standing_badge { StandingBadge }
+import ./strand { Strand, StrandScale }
 
 view RoomScreen() at "/" in Shell {
   live threads = await Server.room.open_threads()
 
-  <h1>"The room"</h1>
-  <ol>
-    for thread in @threads { <li><a href="/threads/{thread.id}">{thread.title}</a></li> }
-  </ol>
+  <header>
+    <hgroup>
+      <h1>"The room"</h1>
+      <p>{summary(@threads)}</p>
+    </hgroup>
+  </header>
+  <div>
+    if not @threads.is_empty() {
+      <div class="legend"><div class="week"><StrandScale/></div></div>
+    }
+    <ol class="places card">
+      for thread in @threads { <TakenPlace thread={thread}/> }
+      for place in @threads.size + 1..=place_count { <FreePlace place={place}/> }
+    </ol>
+  </div>
+}
+
+fn summary(threads: [OpenThread]) -> Text {
+  free = place_count - threads.size
+  if free > 0 { return "{free.with_noun("place is", "places are")} free." }
+  match threads.count(thread => thread.standing is :quiet) {
+    0 => "All seven places are taken, and no thread may be closed yet."
+    quiet => "All seven places are taken. {quiet.with_noun("quiet thread", "quiet threads")} could make room."
+  }
+}
+
+view TakenPlace(thread: OpenThread) {
+  <li class="place taken place-{thread.place}">
+    <span class="numeral" aria-hidden="true">"{thread.place}"</span>
+    <div>
+      <h2><a href="/threads/{thread.id}">{thread.title}</a></h2>
+      <p class="muted facts">
+        "{thread.reply_count.with_noun("reply", "replies")} · {thread.last_author}, "
+        <RelativeTime at={thread.silent_since} is_past={true}/>
+      </p>
+    </div>
+    <div class="week"><Strand thread={thread}/></div>
+    <div class="marks"><StandingBadge standing={thread.standing}/></div>
+  </li>
+}
+
+view FreePlace(place: Int) {
+  <li class="place free place-{place}">
+    <span class="numeral" aria-hidden="true">"{place}"</span>
+    <span class="muted">"A free place"</span>
+  </li>
 }

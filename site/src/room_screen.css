@@ -1,0 +1,27 @@
+.places { margin: 0; padding: 0; list-style: none; overflow: hidden }
+
+.place, .legend { display: grid; grid-template-columns: 2.25rem minmax(0, 1fr) minmax(0, 34%) 6.5rem; align-items: center; gap: 0.5rem 1.25rem; padding-inline: 1.25rem }
+.legend { margin-block-end: 0.4rem }
+.week { grid-column: 3; pointer-events: none }
+.marks { display: flex; flex-wrap: wrap; justify-content: end; gap: 0.3rem }
+
+.place { position: relative; min-height: 4.6rem; margin: 0; padding-block: 0.75rem }
+.place + .place { border-block-start: 1px solid var(--border) }
+.place:has(a:hover) { background: color-mix(in srgb, var(--dye) 6%, transparent) }
+
+/* A place's link covers its whole row. */
+.place a { text-decoration: none }
+.place a::after { content: ""; position: absolute; inset: 0 }
+.place h2 { margin: 0; font-size: 1.2rem; line-height: 1.25 }
+.place h2 a { color: inherit }
+.facts { margin: 0.15rem 0 0; font-size: 0.87rem }
+
+.numeral { display: grid; place-items: center; width: 2.25rem; height: 2.25rem; border-radius: 50%; font: 600 1.15rem var(--font-heading); font-variant-numeric: lining-nums }
+.taken .numeral { background: var(--dye); color: var(--card) }
+.free .numeral { border: 1.5px dashed var(--dye); color: var(--dye) }
+
+@media (width < 52rem) {
+  .place, .legend { grid-template-columns: 2.25rem minmax(0, 1fr); column-gap: 0.85rem }
+  .week, .marks { grid-column: 2 }
+  .marks { justify-content: start }
+}
