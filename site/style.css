@@ -45,3 +45,6 @@ fieldset[name=code] { display: contents }
 /* Text that someone typed keeps its line breaks. */
 .prose { margin: 0; max-width: none; line-height: 1.6; white-space: pre-wrap; overflow-wrap: anywhere }
 .eyebrow { margin: 0; color: var(--dye, var(--muted-foreground)); font-size: 0.78rem; font-weight: 600; letter-spacing: 0.07em; text-transform: uppercase }
+.numeral { display: grid; flex: none; place-items: center; width: 2.25rem; height: 2.25rem; border-radius: 50%; background: var(--dye); color: var(--card); font: 600 1.15rem var(--font-heading); font-variant-numeric: lining-nums }
+.step { margin-block-start: 1rem; padding-block-start: 1.5rem; border-block-start: 1px solid var(--border); outline: none }
+textarea { min-height: 6rem }

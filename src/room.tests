@@ -1,7 +1,7 @@
 import test_tabs { css }
 import server/scenarios { becomes_true, wait }
 import ./account { joined }
-import ./helpers { fill_room, say, start_thread }
+import ./helpers { closing_call, fill_room, say, start_thread }
 import ./main { play }
 
 with scenarios
@@ -69,5 +69,41 @@ test "a thread goes quiet on a screen that's left open" with test_tabs {
     tab = ann.open_tab("/")
     expect tab.is_visible("Active")
     expect becomes_true(15s, () => tab.is_visible("Quiet"))
+  })
+}
+
+test "the threads that may be closed are listed, longest silent first" with test_tabs {
+  play(() => {
+    ann = joined("Ann")
+    ids = fill_room(ann)
+    wait(30h)
+    say(ann, ids[3])
+    wait(30h)
+    say(ann, ids[0])
+    wait(2h)
+    say(ann, ids[1])
+    _ = ann.send(closing_call(ids[5]))
+    wait(47h)
+    tab = ann.open_tab("/new")
+    expect tab.texts(css(".closable strong")) == ["T3", "T5", "T7", "T4", "T1"]
+    expect tab.texts(css(".closable small"))[2..] == [
+      "Silent for 4 days · 0 replies",
+      "Silent for 3 days · 1 reply",
+      "Silent for 2 days · 1 reply",
+    ]
+  })
+}
+
+test "if no thread may be closed, the page says when one could be" with test_tabs {
+  play(() => {
+    ann = joined("Ann")
+    for id in fill_room(ann).reversed() {
+      wait(1h)
+      say(ann, id)
+    }
+
+    tab = ann.open_tab("/new")
+    expect tab.is_visible("No thread may be closed right now.")
+    expect tab.has_text(css(".empty"), "go quiet on Mar 3, 2027, 10:00")
   })
 }

@@ -1,5 +1,6 @@
 import tasks
-import server/scenarios { TestClient, kill, wait }
+import test_tabs { BrowserTab, css }
+import server/scenarios { TestClient, becomes_true, kill, wait }
 import ./account { joined, signed_in }
 import ./helpers { closing_call, fill_room, say, start_thread, topic }
 import ./main { play }
@@ -98,5 +99,120 @@ test "closing and opening happen together, and once, even if the server crashes 
     expect open_titles(ann) is "T1 T2 T3 T4 T5 T6 T7" | "New T2 T3 T4 T5 T6 T7"
     _ = same_call.send(closing_call(id))
     expect open_titles(ann) == "New T2 T3 T4 T5 T6 T7"
+  })
+}
+
+// ## Through the page
+
+fn type_topic(member: TestClient) -> BrowserTab {
+  tab = member.open_tab("/")
+  tab.click("Start a thread")
+  tab.type("Title", "Offsite")
+  tab.type("First message", "Where shall we go?")
+  tab
+}
+
+// Gets as far as a note for T2, which is ready to send.
+fn type_note(member: TestClient) -> BrowserTab {
+  tab = type_topic(member)
+  tab.click("Conclude T2")
+  tab.type("Closing note", "We agreed.")
+  tab
+}
+
+test "with a place free, a thread needs only a title and a message" with test_tabs {
+  play(() => {
+    tab = type_topic(joined("Ann"))
+    tab.click("Open the thread")
+    expect tab.texts(css("h1")) == ["Offsite"] and tab.is_visible("Where shall we go?")
+    tab.visit("/new")
+    expect tab.value("Title") == ""
+  })
+}
+
+test "someone who loses the last place is told, and keeps their topic" with test_tabs {
+  play(() => {
+    (ann, bo) = (joined("Ann"), joined("Bo"))
+    for number in 1..=6 { _ = start_thread(ann, "T{number}") }
+    wait(48h)
+    tab = type_topic(bo)
+    tab.set_network(:late_request(2s))
+    tab.click("Open the thread")
+    _ = start_thread(ann, "T7")
+    expect becomes_true(10s, () => tab.has_text(css("body"), "All seven places are taken."))
+    expect becomes_true(10s, () => tab.is_visible("Conclude T1"))
+    expect tab.value("Title") == "Offsite"
+  })
+}
+
+test "in a full room, a note closes one thread, whatever the network does" with test_tabs {
+  play(() => {
+    ann = joined("Ann")
+    _ = fill_room(ann)
+    wait(48h)
+    tab = type_note(ann)
+    expect tab.texts(css(".post .prose")) == ["What do you all think?"]
+    tab.set_network(each(:ok, :lost_reply(1), :repeat(5s)), only: "/_calls/starting/replace")
+    tab.click("Close it and open mine")
+    wait(45s)
+    expect tab.texts(css("h1")) == ["Offsite"]
+    expect open_titles(ann) == "T1 Offsite T3 T4 T5 T6 T7"
+  })
+}
+
+test "a blank note closes nothing, and a note doesn't follow its writer to another thread"
+    with test_tabs {
+  play(() => {
+    ann = joined("Ann")
+    _ = fill_room(ann)
+    wait(48h)
+    tab = type_note(ann)
+    tab.click("Choose another thread")
+    tab.click("Discard")
+    tab.click("Conclude T5")
+    expect tab.value("Closing note") == "" and tab.value("Title") == "Offsite"
+    tab.type("Closing note", " ")
+    tab.click("Close it and open mine")
+    expect tab.is_visible("Say where the thread ended up, in up to 2,000 characters.")
+    expect open_titles(ann) == "T1 T2 T3 T4 T5 T6 T7"
+  })
+}
+
+test "a reply that overtakes a note keeps the thread open, and the writer keeps their words"
+    with test_tabs {
+  play(() => {
+    (ann, bo) = (joined("Ann"), joined("Bo"))
+    ids = fill_room(ann)
+    wait(48h)
+    tab = type_note(bo)
+    tab.set_network(:late_request(2s))
+    tab.click("Close it and open mine")
+    say(ann, ids[1], "Not so fast.")
+    wait(10s)
+    expect tab.has_text(css("body"), "Someone has written in that thread in the past two days")
+    expect tab.is_visible("Not so fast.") and tab.is_disabled("Close it and open mine")
+    expect tab.value("Closing note") == "We agreed." and tab.value("Title") == "Offsite"
+    expect open_titles(ann) == "T1 T2 T3 T4 T5 T6 T7"
+  })
+}
+
+test "a note that was left for days waits until its writer has read what came since"
+    with test_tabs {
+  play(() => {
+    (ann, bo) = (joined("Ann"), joined("Bo"))
+    ids = fill_room(ann)
+    wait(48h)
+    first_visit = type_note(bo)
+    wait(2s)
+    first_visit.close()
+    say(ann, ids[1], "I've changed my mind.")
+    wait(72h)
+
+    tab = bo.open_tab("/new")
+    expect tab.value("Closing note") == "We agreed." and tab.is_visible("I've changed my mind.")
+    expect tab.is_disabled("Close it and open mine")
+    tab.click("I've read it")
+    tab.click("Close it and open mine")
+    expect open_titles(ann) == "T1 Offsite T3 T4 T5 T6 T7"
   })
 }

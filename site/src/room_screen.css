@@ -16,9 +16,7 @@
 .place h2 a { color: inherit }
 .facts { margin: 0.15rem 0 0; font-size: 0.87rem }
 
-.numeral { display: grid; place-items: center; width: 2.25rem; height: 2.25rem; border-radius: 50%; font: 600 1.15rem var(--font-heading); font-variant-numeric: lining-nums }
-.taken .numeral { background: var(--dye); color: var(--card) }
-.free .numeral { border: 1.5px dashed var(--dye); color: var(--dye) }
+.free .numeral { border: 1.5px dashed var(--dye); background: none; color: var(--dye) }
 
 @media (width < 52rem) {
   .place, .legend { grid-template-columns: 2.25rem minmax(0, 1fr); column-gap: 0.85rem }

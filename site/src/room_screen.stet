@@ -1,4 +1,5 @@
 // The first screen, which shows the seven places.
+import icons { Icon }
 import widgets/relative_time { RelativeTime }
 import ../../share/house_rules { place_count }
 import ../../src/room { OpenThread }
@@ -14,6 +15,7 @@ view RoomScreen() at "/" in Shell {
       <h1>"The room"</h1>
       <p>{summary(@threads)}</p>
     </hgroup>
+    <a class="button primary" href="/new"><Icon name={icons.plus}/>"Start a thread"</a>
   </header>
   <div>
     if not @threads.is_empty() {
@@ -21,7 +23,9 @@ view RoomScreen() at "/" in Shell {
     }
     <ol class="places card">
       for thread in @threads { <TakenPlace thread={thread}/> }
-      for place in @threads.size + 1..=place_count { <FreePlace place={place}/> }
+      for place in @threads.size + 1..=place_count {
+        <FreePlace place={place} is_next={place == @threads.size + 1}/>
+      }
     </ol>
   </div>
 }
@@ -50,9 +54,13 @@ view TakenPlace(thread: OpenThread) {
   </li>
 }
 
-view FreePlace(place: Int) {
+view FreePlace(place: Int, is_next: Bool) {
   <li class="place free place-{place}">
     <span class="numeral" aria-hidden="true">"{place}"</span>
-    <span class="muted">"A free place"</span>
+    if is_next {
+      <a href="/new">"Start a thread here"</a>
+    } else {
+      <span class="muted">"A free place"</span>
+    }
   </li>
 }

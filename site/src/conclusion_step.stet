@@ -1,0 +1,87 @@
+// The last part of starting a thread in a full room: reading the chosen one, and writing its note.
+import editing { Draft }
+import widgets/dialog
+import ../../src/standing { Standing }
+import ../../src/starting { Conclusion }
+import ../../src/threads { Conversation }
+import ./posts { Posts }
+
+pub view ConclusionStep(edit draft: Draft<Conclusion?>) {
+  live chosen = Server.threads.conversation(@draft.thread_id.text())
+  live posts_seen = @draft.posts_seen.value() else 0
+
+  // A note is about one thread, so it mustn't follow its writer to another.
+  action choose_another() {
+    skip if running
+
+    if @draft.note.text().is_blank()
+        or await dialog.confirm(
+          "Discard this note?",
+          detail: "Your new topic is kept.",
+          accept: "Discard",
+          is_destructive: true,
+        ) {
+      @draft.set(none)
+    }
+  }
+
+  <section class="stack step" tabindex="-1" autofocus>
+    <hgroup>
+      <h2>"Read it, and say where it ended up"</h2>
+      <p>"Your note goes in the history under your name. Those who took part can dispute it."</p>
+    </hgroup>
+    if @chosen is some(thread) {
+      <div class="card stack place-{thread.place}">
+        <h3>{thread.title}</h3>
+        <Posts thread={thread}/>
+      </div>
+      // While the note is being saved, it's the writer who closes the thread.
+      if Server.starting.replace.pending.is_empty() {
+        <News
+          thread={thread}
+          posts_seen={@posts_seen}
+          on.read={@draft.posts_seen.set(thread.posts.size)}
+        />
+      }
+    }
+    <div>
+      <label>
+        "Closing note"
+        <textarea
+          placeholder="What was decided, what wasn't, and who is doing what?"
+          value={edit @draft.note}
+          required
+        ></textarea>
+      </label>
+    </div>
+    <div class="row">
+      <button
+        class="primary"
+        disabled={@chosen?.standing != :quiet or @chosen?.posts.size != @posts_seen}
+      >
+        "Close it and open mine"
+      </button>
+      <button type="button" class="ghost" on.click={choose_another()}>
+        "Choose another thread"
+      </button>
+    </div>
+  </section>
+}
+
+// Says what has happened to the thread since it was chosen.
+view News(thread: Conversation, posts_seen: Int, on.read) {
+  if obstacle(thread.standing) is some(reason) {
+    <p class="alert warning" role="alert">{reason}</p>
+  } else if thread.posts.size != posts_seen {
+    <div class="alert warning row" role="alert">
+      <span>"This thread has had a reply since you chose it. Does your note still hold?"</span>
+      <button type="button" class="small" on.click={on.read()}>"I've read it"</button>
+    </div>
+  }
+}
+
+table obstacle(standing: Standing) -> Str? {
+  :quiet  => none
+  :active => "Someone has replied since you chose this thread, so it stays open."
+  :closed => "This thread has been closed since you chose it."
+}

@@ -1,0 +1,66 @@
+// Starting a thread. If the room is full, the same form goes on to ask for a closing note, so what
+// has been typed stays when someone else takes the last place.
+import drafts
+import editing { Draft }
+import router
+import ../../src/room
+import ../../src/starting { Conclusion, Topic }
+import ./closable_list { ClosableList }
+import ./conclusion_step { ConclusionStep }
+import ./layout { Field, Shell }
+
+data Proposal { topic: Topic, conclusion: Conclusion? = none }
+
+view NewThreadScreen() at "/new" in Shell {
+  live choices = await Server.room.choices()
+  var draft = Draft<Proposal>.blank()
+
+  <title>"Start a thread"</title>
+  <form
+    class="proposal"
+    edits={edit @draft}
+    key={1}
+    on.submit={
+      id = await send(form)
+      form.reset()
+      router.push("/threads/{id}")
+    }
+  >
+    <hgroup>
+      <h1>"Start a thread"</h1>
+      <p>
+        if @choices.is_full {
+          "The room is full, so you'll also write the conclusion to a quiet thread."
+        } else {
+          "There's a free place, so nothing has to close."
+        }
+      </p>
+    </hgroup>
+    <drafts.Autosave name="new thread"/>
+    <Field label="Title" value={edit @draft.topic.title} required/>
+    <div>
+      <label>
+        "First message" <textarea value={edit @draft.topic.message} required></textarea>
+      </label>
+    </div>
+    if not @choices.is_full {
+      <footer><button class="primary">"Open the thread"</button></footer>
+    } else if @draft.conclusion.is_on() {
+      <ConclusionStep draft={edit @draft.conclusion}/>
+    } else {
+      <ClosableList
+        choices={@choices}
+        on.choose={
+          @draft.conclusion.thread_id.set(value.id)
+          @draft.conclusion.posts_seen.set(value.reply_count + 1)
+        }
+      />
+    }
+  </form>
+}
+
+// Returns the new thread's id.
+fn send(proposal: Proposal) -> Text {
+  conclusion = proposal.conclusion else return await Server.starting.start(proposal.topic)
+  await Server.starting.replace(proposal.topic, conclusion)
+}
