@@ -19,8 +19,9 @@
 .place-7 { --dye: light-dark(#8a4598, #d29ade) }
 
 h1 { font-size: 1.9rem; letter-spacing: -0.01em }
-h2 { font-size: 1.25rem }
-h1, h2, h3 { overflow-wrap: anywhere }
+h2 { font-size: 1.4rem }
+h3 { font-size: 1.25rem }
+h1, h2, h3 { font-family: var(--font-heading); overflow-wrap: anywhere }
 
 .skein path { fill: none; stroke: var(--dye); stroke-width: 2px; stroke-linecap: round; vector-effect: non-scaling-stroke }
 .brand .skein { width: 2rem; height: 1.75rem }

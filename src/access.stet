@@ -2,9 +2,17 @@
 // test the user themselves. The whole team reads every thread, so reading one only takes a `User`,
 // which a visitor can't supply.
 import calls
-import server/backend { User }
+import server/backend { Tx, User }
+import ./roles { Role }
 import ./rows { Thread }
 import ./state { State }
+
+pub fn is_moderator(user: User) -> Bool { user.role >= Role.moderator.rank() }
+
+// This goes by the transaction's role, as the rules do.
+pub fn check_moderator(tx: Tx, deed: Str) {
+  if tx.role < Role.moderator.rank() { fail calls.forbidden("Only a moderator can {deed}.") }
+}
 
 pub fn thread(db: State, _user: User, id: Str) -> Thread {
   db.threads.get(id) else fail calls.not_found("There's no such thread.")

@@ -3,6 +3,7 @@ import calls { Edit }
 import unicode
 import server/backend { Password, Session, User }
 import ../share/joining { anyone_may_join }
+import ./access
 import ./account_mail
 import ./roles { Role }
 import ./rows
@@ -34,7 +35,7 @@ fn own_name(db: State, user: User) -> UserName {
   db.names.get(user.id) else panic("every account is added with a name")
 }
 
-export query is_moderator(user: User) -> Bool { user.role >= Role.moderator.rank() }
+export query is_moderator(user: User) -> Bool { access.is_moderator(user) }
 export query is_admin(user: User) -> Bool { user.role >= Role.admin.rank() }
 
 // The page calls this twice: the first call mails a code, and the second brings it. Without that, a

@@ -4,6 +4,7 @@ import server/http
 import ./account
 import ./account_mail
 import ./people
+import ./protection
 import ./reset
 import ./room
 import ./starting
@@ -21,6 +22,7 @@ pub fn config() -> http.Config {
 pub fn add(edit router: backend.Router) {
   account.add_routes(edit router)
   people.add_routes(edit router)
+  protection.add_routes(edit router)
   reset.add_routes(edit router)
   room.add_routes(edit router)
   starting.add_routes(edit router)

@@ -20,7 +20,8 @@ pub type Place = Int where 1 <= it <= place_count
 // `replaced_id` is the thread that was closed to make room for this one.
 pub data Thread { title: Title, place: Place, replaced_id: Text? = none, status: Status = :open }
 
-pub type Status = open | closed(Closing)
+// A protected thread is open too, but can't be closed.
+pub type Status = open | protected | closed(Closing)
 
 // `successor_id` is the thread that took this one's place.
 pub data Closing { note: Note, author_id: Text, closed_at: Moment, successor_id: Text }

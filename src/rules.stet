@@ -73,3 +73,14 @@ pub fn threads_are_kept(before: State, after: State) -> Bool {
     new_thread is not none and old_thread?.status is not some(:closed(_))
   })
 }
+
+pub fn protection_is_limited(before: State, after: State) -> Bool {
+  after.protected_count() <= max(2, before.protected_count())
+}
+
+pub fn protection_is_moderated(before: State, after: State, tx: Tx) -> Bool {
+  tx.role >= Role.moderator.rank()
+    or after.threads.all_changes(before.threads, (_, old_thread, new_thread) => {
+      (old_thread?.status is some(:protected)) == (new_thread?.status is some(:protected))
+    })
+}

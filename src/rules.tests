@@ -1,7 +1,7 @@
 // These tests break each rule on purpose. The mutations never do, so nothing else would notice if a
 // rule were weakened or removed.
 import server/saved_state
-import ./rows { Closing, Place, Post, Thread }
+import ./rows { Closing, Place, Post, Status, Thread }
 
 const now = Moment.epoch() + 1000h
 
@@ -27,12 +27,16 @@ fn room_with(thread_count: Int) -> State {
 // Has Bo close thread "1", without opening anything.
 fn close_first(edit db: State) {
   closing = Closing { note: "We agreed.", author_id: "bo", closed_at: now, successor_id: "new" }
-  _ = db.threads.update("1", thread => { thread.status = :closed(closing) })
+  set_status(edit db, "1", :closed(closing))
 }
 
 fn replace_first(edit db: State) {
   close_first(edit db)
   db.threads.put("new", Thread { title: "A new topic", place: 1, replaced_id: "1" })
+}
+
+fn set_status(edit db: State, id: Str, status: Status) {
+  _ = db.threads.update(id, thread => { thread.status = status })
 }
 
 fn room_with_history() -> State {
@@ -89,10 +93,11 @@ test "a thread is closed only as its replacement opens" {
   expect broken_by(room_with(6), "bo", replace_first) == rule
 }
 
-test "only a quiet thread is closed" {
+test "only a quiet, unprotected thread is closed" {
   var room = room_with(7)
   room.add_post("1", post_by("cy", age: each(48h - 1ms, 0s, -100h)))
-  expect broken_by(room, "bo", :admin, replace_first) == "only a quiet thread is closed"
+  expect broken_by(room, "bo", :admin, replace_first)
+    == "only a quiet, unprotected thread is closed"
 }
 
 test "a note has its true author and time" {
@@ -113,4 +118,20 @@ test "only an open thread takes posts" {
   id = each("1", "nothing")
   expect broken_by(room_with_history(), "bo", db => db.add_post(id, post_by("bo")))
     == "only an open thread takes posts"
+}
+
+test "only a moderator protects threads, and only two, and then nobody closes them" {
+  var room = room_with(7)
+  set_status(edit room, "1", :protected)
+  expect broken_by(room, "bo", :admin, replace_first)
+    == "only a quiet, unprotected thread is closed"
+
+  rule = "only a moderator changes what is protected"
+  expect broken_by(room, "bo", db => set_status(edit db, "1", :open)) == rule
+  expect broken_by(room, "bo", db => set_status(edit db, "2", :protected)) == rule
+  expect broken_by(room, "mo", :moderator, db => set_status(edit db, "2", :protected)) is none
+
+  set_status(edit room, "2", :protected)
+  expect broken_by(room, "mo", :admin, db => set_status(edit db, "3", :protected))
+    == "at most two threads are protected"
 }

@@ -3,7 +3,7 @@ import ../share/house_rules { quiet_time }
 import ./rows { Post, Status }
 
 // Only a quiet thread may be closed.
-pub type Standing = active | quiet | closed
+pub type Standing = active | quiet | protected | closed
 
 pub fn standing_of(status: Status, posts: [Post], now: Moment) -> Standing {
   claim (result is :quiet)
@@ -11,6 +11,7 @@ pub fn standing_of(status: Status, posts: [Post], now: Moment) -> Standing {
 
   match status {
     :closed(_) => :closed
+    :protected => :protected
     :open => if posts.any(post => now - post.posted_at < quiet_time) { :active } else { :quiet }
   }
 }

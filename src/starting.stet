@@ -56,7 +56,7 @@ fn open_thread(
   id
 }
 
-type Obstacle = closed_by(Text) | recent_reply | unseen_reply | free_place
+type Obstacle = closed_by(Text) | protected | recent_reply | unseen_reply | free_place
 
 // Returns what stops a thread from being closed, if anything does.
 fn obstacle(
@@ -74,6 +74,7 @@ fn obstacle(
       and every post in posts { now - post.posted_at >= 48h })
 
   if status is :closed(closing) { return :closed_by(closing.author_id) }
+  if status is :protected { return :protected }
   if standing_of(status, posts, now) is not :quiet { return :recent_reply }
   if posts_seen != posts.size { return :unseen_reply }
   if open_count < place_count { return :free_place }
@@ -83,6 +84,7 @@ fn obstacle(
 fn explain(db: State, found: Obstacle) -> Text {
   match found {
     :closed_by(user_id) => "{name_of(db, user_id)} has already closed that thread. Choose another."
+    :protected => "A moderator has protected that thread, so it stays open."
     :recent_reply => "Someone has written in that thread in the past two days, so it stays open."
     :unseen_reply => "That thread has had a reply since you chose it. Read that first."
     :free_place => "There's a free place, so you don't need to close anything."

@@ -7,14 +7,15 @@ import ./roles { Role }
 import ./rows { Post, Thread, UserName }
 import ./rules
 
-pub data ThreadIndexes { open: store.Index<Int> }
+pub data ThreadIndexes { open: store.Index<Int>, protected: store.Index<Int> }
 
-// Every open thread has this key in the index `open`, so that the store keeps count of them.
+// All the threads in either index have this key, so that the store keeps count of them.
 pub const in_the_room = 0
 
 pub ThreadIndexes is store.Indexes<Text, Thread> {
   fn add_keys(edit self, _id: Text, thread: Thread) {
     if thread.status is not :closed(_) { @open.add(in_the_room) }
+    if thread.status is :protected { @protected.add(in_the_room) }
   }
 }
 
@@ -80,8 +81,10 @@ pub State is saved_state.Stored {
     )
     proved require replaced
 
-    quiet =
-      tx.keeps_rule("only a quiet thread is closed", rules.closings_are_quiet(before, after, tx))
+    quiet = tx.keeps_rule(
+      "only a quiet, unprotected thread is closed",
+      rules.closings_are_quiet(before, after, tx),
+    )
     proved require quiet
 
     notes_signed = tx.keeps_rule(
@@ -101,10 +104,21 @@ pub State is saved_state.Stored {
       rules.posts_are_in_open_threads(before, after),
     )
     proved require no_late_replies
+
+    two_at_most =
+      tx.keeps_rule("at most two threads are protected", rules.protection_is_limited(before, after))
+    proved require two_at_most
+
+    moderated = tx.keeps_rule(
+      "only a moderator changes what is protected",
+      rules.protection_is_moderated(before, after, tx),
+    )
+    proved require moderated
   }
 }
 
 pub fn State.open_count(self) -> Int { @threads.count_by(it => it.open, in_the_room) }
+pub fn State.protected_count(self) -> Int { @threads.count_by(it => it.protected, in_the_room) }
 
 // A thread's posts, in the order that they were written.
 pub fn State.posts_in(self, thread_id: Str) -> List<Post> { @posts.all().under(thread_id).values() }

@@ -72,3 +72,14 @@ test "a visitor can't read or reply, and nobody can reply to a thread that isn't
     expect say(ann, "nothing") fails e and e.message == "There's no such thread."
   })
 }
+
+test "a thread says how long its latest reply keeps it open" with test_tabs {
+  play(() => {
+    ann = joined("Ann")
+    id = start_thread(ann, "Lunch")
+    wait(25h)
+    say(ann, id)
+    expect ann.open_tab("/threads/{id}")
+      .has_text(css(".outlook"), "until at least Mar 4, 2027, 10:00")
+  })
+}

@@ -81,7 +81,8 @@ view News(thread: Conversation, posts_seen: Int, on.read) {
 }
 
 table obstacle(standing: Standing) -> Str? {
-  :quiet  => none
-  :active => "Someone has replied since you chose this thread, so it stays open."
-  :closed => "This thread has been closed since you chose it."
+  :quiet     => none
+  :active    => "Someone has replied since you chose this thread, so it stays open."
+  :protected => "A moderator has protected this thread since you chose it."
+  :closed    => "This thread has been closed since you chose it."
 }

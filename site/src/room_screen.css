@@ -12,7 +12,7 @@
 /* A place's link covers its whole row. */
 .place a { text-decoration: none }
 .place a::after { content: ""; position: absolute; inset: 0 }
-.place h2 { margin: 0; font-size: 1.2rem; line-height: 1.25 }
+.place h2 { margin: 0; font-size: 1.3rem; line-height: 1.25 }
 .place h2 a { color: inherit }
 .facts { margin: 0.15rem 0 0; font-size: 0.87rem }
 

@@ -5,16 +5,14 @@ import ../../src/rows { Message }
 import ../../src/threads
 import ./layout { Shell }
 import ./posts { Posts }
+import ./thread_header { ThreadHeader }
 
 view ThreadScreen(id: Text) at "/threads/{id}" in Shell {
   live thread = await Server.threads.conversation(id)
 
   <title>{@thread.title}</title>
   <div class="reading stack place-{@thread.place}">
-    <div>
-      <p class="eyebrow">"Place {@thread.place}"</p>
-      <h1>{@thread.title}</h1>
-    </div>
+    <ThreadHeader thread={@thread}/>
     <Posts thread={@thread}/>
     <ReplyForm id={id}/>
   </div>

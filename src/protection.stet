@@ -1,0 +1,33 @@
+// Protecting a thread from being closed.
+import calls
+import server/backend { Tx, User }
+import ../share/house_rules { max_protected }
+import ./access
+import ./rows { Status }
+import ./state { State }
+
+// This takes the wanted state, and isn't a toggle, so two moderators who agree don't undo each
+// other.
+export mutation set_protected(
+  user: User,
+  edit db: State,
+  edit tx: Tx,
+  id: Text,
+  is_protected: Bool,
+) {
+  access.check_moderator(tx, "protect a thread, or stop protecting one")
+  var thread = access.thread(db, user, id)
+  check_change(thread.status, is_protected, db.protected_count())
+  thread.status = if is_protected { :protected } else { :open }
+  db.threads.put(id, thread)
+}
+
+fn check_change(status: Status, is_protected: Bool, protected_count: Int) {
+  claim succeeds
+    == (status is :protected or (status is :open and (protected_count < 2 or not is_protected)))
+
+  if status is :closed(_) { fail calls.invalid("That thread has already been closed.") }
+  if is_protected and status is :open and protected_count >= max_protected {
+    fail calls.invalid("Two threads are already protected. Stop protecting one of them first.")
+  }
+}
