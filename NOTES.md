@@ -39,3 +39,4 @@ Each has the answer that the app gives today.
 - A note is also refused if the thread has an older reply that came after its writer chose the thread. They can send it once they've read that.
 - A new thread takes the place of the one that it closed.
 - People can change their own name, but two people can't have the same one. Old posts show the new name.
+- A search of the history finds the entries whose title or current note has every word, whatever the case or accents. It doesn't look in the posts.

@@ -3,6 +3,7 @@
 // which a visitor can't supply.
 import calls
 import server/backend { Tx, User }
+import server/store
 import ./roles { Role }
 import ./rows { Thread }
 import ./state { State }
@@ -24,4 +25,15 @@ pub fn open_threads(db: State, _user: User) -> List<(Text, Thread)> {
     .all_with_key(it => it.open, state.in_the_room)
     .to_list()
     .sorted_by(((_, open)) => open.place)
+}
+
+// The closed threads, in the order that they were closed.
+pub fn closed_threads(
+  db: State,
+  _user: User,
+) -> store.Iter<Text, Thread, store.InMemory, store.ByIndex<Moment>> {
+  from db
+  claim not result.has_started
+
+  db.threads.all_by(it => it.closed_at)
 }

@@ -7,15 +7,32 @@ import ./roles { Role }
 import ./rows { Post, Thread, UserName }
 import ./rules
 
-pub data ThreadIndexes { open: store.Index<Int>, protected: store.Index<Int> }
+pub data ThreadIndexes {
+  open: store.Index<Int>,
+  protected: store.Index<Int>,
+  closed_at: store.Index<Moment>,
+}
 
-// All the threads in either index have this key, so that the store keeps count of them.
+// The indexes `open` and `protected` give every thread this key, so that the store counts them.
 pub const in_the_room = 0
 
 pub ThreadIndexes is store.Indexes<Text, Thread> {
   fn add_keys(edit self, _id: Text, thread: Thread) {
-    if thread.status is not :closed(_) { @open.add(in_the_room) }
+    if thread.status is :closed(closing) {
+      @closed_at.add(closing.closed_at)
+    } else {
+      @open.add(in_the_room)
+    }
+
     if thread.status is :protected { @protected.add(in_the_room) }
+  }
+}
+
+pub data PostIndexes { thread_and_author: store.Index<(Text, Text)> }
+
+pub PostIndexes is store.Indexes<(Text, Int), Post> {
+  fn add_keys(edit self, key: (Text, Int), post: Post) {
+    @thread_and_author.add((key.0, post.author_id))
   }
 }
 
@@ -25,7 +42,7 @@ pub type State {
   pub threads: store.Table<Text, Thread, store.InMemory, ThreadIndexes> = store.Table(),  // by id
 
   // By thread and number. A thread's first message is number 1, and its replies follow.
-  pub posts: store.Table<(Text, Int), Post> = store.Table(),
+  pub posts: store.Table<(Text, Int), Post, store.InMemory, PostIndexes> = store.Table(),
 }
 
 pub State is store.Tables
@@ -125,4 +142,8 @@ pub fn State.posts_in(self, thread_id: Str) -> List<Post> { @posts.all().under(t
 
 pub fn State.add_post(edit self, thread_id: Str, take post: Post) {
   @posts.insert((thread_id, @posts.count_under(thread_id) + 1), post)
+}
+
+pub fn State.took_part(self, thread_id: Str, user_id: Str) -> Bool {
+  @posts.count_by(it => it.thread_and_author, (thread_id, user_id)) > 0
 }

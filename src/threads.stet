@@ -4,6 +4,7 @@ import server/backend { Now, User }
 import ../share/house_rules { quiet_time }
 import ./access
 import ./account { name_of }
+import ./history { Entry, ThreadLink, entry_for, link_to }
 import ./rows { Message, Post }
 import ./standing { Standing, silent_since, standing_of }
 import ./state { State }
@@ -17,6 +18,8 @@ pub data Conversation {
   standing: Standing,
   quiet_at: Moment,  // when it goes quiet if nobody replies
   may_protect: Bool,
+  replaced: ThreadLink?,
+  entry: Entry?,  // if it's closed
   posts: List<ShownPost>,
 }
 
@@ -30,6 +33,8 @@ export query conversation(user: User, db: State, now: Now, id: Text) -> Conversa
     standing: standing_of(thread.status, posts, now),
     quiet_at: silent_since(posts) + quiet_time,
     may_protect: access.is_moderator(user) and thread.status is not :closed(_),
+    replaced: thread.replaced_id.map(replaced_id => link_to(db, replaced_id)),
+    entry: entry_for(db, id, thread),
     posts: List.filled_by(posts.size, i => shown(db, i + 1, posts[i])),
   }
 }

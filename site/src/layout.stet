@@ -31,23 +31,13 @@ pub view Porch(children: view()) in Layout { <main class="flow narrow">children(
 pub view Shell(children: view()) in Layout {
   live name = await Server.account.my_name()
   live is_moderator = await Server.account.is_moderator()
-  live section = router.segments().first() else ""
 
   task live { await Server.follow_changes() }
 
   <div class="shell">
     <header>
       <a class="brand" href="/"><Skein/>"Seven Threads"</a>
-      <nav>
-        <a href="/" aria-current={if @section == "" { "page" }}>
-          <Icon name={icons.armchair}/>"Room"
-        </a>
-        if @is_moderator {
-          <a href="/people" aria-current={if @section == "people" { "page" }}>
-            <Icon name={icons.users}/>"People"
-          </a>
-        }
-      </nav>
+      <Sections is_moderator={@is_moderator}/>
       <div class="row"><AccountMenu name={@name}/></div>
     </header>
     <main class="flow">
@@ -55,6 +45,24 @@ pub view Shell(children: view()) in Layout {
       children()
     </main>
   </div>
+}
+
+view Sections(is_moderator: Bool) {
+  live section = router.segments().first() else ""
+
+  <nav>
+    <a href="/" aria-current={if @section == "" { "page" }}>
+      <Icon name={icons.armchair}/>"Room"
+    </a>
+    <a href="/history" aria-current={if @section == "history" { "page" }}>
+      <Icon name={icons.book_open}/>"History"
+    </a>
+    if is_moderator {
+      <a href="/people" aria-current={if @section == "people" { "page" }}>
+        <Icon name={icons.users}/>"People"
+      </a>
+    }
+  </nav>
 }
 
 view AccountMenu(name: Str) {

@@ -13,6 +13,11 @@ pub view ThreadHeader(thread: Conversation) {
       if thread.standing is :closed { "From the history" } else { "Place {thread.place}" }
     </p>
     <h1>{thread.title}</h1>
+    if thread.replaced is some(replaced) {
+      <p class="muted fine">
+        "Took the place of " <a href="/threads/{replaced.id}">{replaced.title}</a>
+      </p>
+    }
     <div class="row">
       <StandingBadge standing={thread.standing}/>
       <span class="muted outlook">{outlook(thread)}</span>

@@ -3,6 +3,7 @@ import drafts
 import editing { Draft }
 import ../../src/rows { Message }
 import ../../src/threads
+import ./closing_note { ClosingNote }
 import ./layout { Shell }
 import ./posts { Posts }
 import ./thread_header { ThreadHeader }
@@ -13,8 +14,14 @@ view ThreadScreen(id: Text) at "/threads/{id}" in Shell {
   <title>{@thread.title}</title>
   <div class="reading stack place-{@thread.place}">
     <ThreadHeader thread={@thread}/>
+    if @thread.entry is some(entry) {
+      <article class="card stack leaf">
+        <p class="eyebrow">"Where it ended up"</p>
+        <ClosingNote entry={entry}/>
+      </article>
+    }
     <Posts thread={@thread}/>
-    <ReplyForm id={id}/>
+    if @thread.entry is none { <ReplyForm id={id}/> }
   </div>
 }
 

@@ -1,0 +1,2 @@
+h2 a { color: inherit; text-decoration: none }
+h2 a:hover { text-decoration: underline }

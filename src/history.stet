@@ -1,0 +1,75 @@
+// The closing notes, as a history to read and search.
+import text_search
+import server/backend { User }
+import ./access
+import ./account { name_of }
+import ./rows { Note, Thread }
+import ./state { State }
+
+pub data ThreadLink { id: Text, title: Text }
+
+pub data Entry {
+  key id: Text,
+  title: Text,
+  place: Int,
+  note: Note,
+  author: Text,
+  closed_at: Moment,
+  participants: List<Text>,
+  reply_count: Int,
+  successor: ThreadLink,
+}
+
+// `next` is the cursor for the following page, if there is one.
+pub data HistoryPage { entries: List<Entry>, next: Text? }
+
+pub type Shelf = everything | mine
+
+const page_size = 20
+
+// The most recently closed thread comes first. The first page's cursor is "".
+export query page(user: User, db: State, shelf: Shelf, search: Text, cursor: Text) -> HistoryPage {
+  found = access.closed_threads(db, user).reversed().page(cursor, page_size, (id, thread) => {
+    if not is_on_shelf(db, user, id, shelf) { return none }
+    entry = try entry_for(db, id, thread)
+    if has_words(entry, search) { some(entry) } else { none }
+  })
+
+  HistoryPage { entries: found.items, next: found.next }
+}
+
+fn is_on_shelf(db: State, user: User, id: Str, shelf: Shelf) -> Bool {
+  match shelf {
+    :everything => true
+    :mine => db.took_part(id, user.id)
+  }
+}
+
+fn has_words(entry: Entry, search: Str) -> Bool {
+  search.words()
+    .all(word => text_search.contains(entry.title, word) or text_search.contains(entry.note, word))
+}
+
+// An open thread has no entry.
+pub fn entry_for(db: State, id: Str, thread: Thread) -> Entry? {
+  closing = try thread.closing()
+  authors = db.posts_in(id).map(post => post.author_id)
+  var participants = List<Text>()
+  for author_id in Set.of(authors) { participants.push(name_of(db, author_id)) }
+
+  Entry {
+    id,
+    title: thread.title,
+    place: thread.place,
+    note: closing.note,
+    author: name_of(db, closing.author_id),
+    closed_at: closing.closed_at,
+    participants,
+    reply_count: authors.size - 1,
+    successor: link_to(db, closing.successor_id),
+  }
+}
+
+pub fn link_to(db: State, id: Str) -> ThreadLink {
+  ThreadLink { id, title: db.threads.get(id)?.title else panic("a thread is never removed") }
+}
