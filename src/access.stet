@@ -37,3 +37,13 @@ pub fn closed_threads(
 
   db.threads.all_by(it => it.closed_at)
 }
+
+// Returns why someone may not dispute a closed thread's note, or none if they may.
+pub fn dispute_refusal(db: State, user_id: Str, thread_id: Str) -> Text? {
+  if not db.took_part(thread_id, user_id) {
+    return "Only those who wrote in a thread can dispute its note."
+  }
+
+  if db.disputes.has((thread_id, user_id)) { return "You're already disputing this note." }
+  none
+}

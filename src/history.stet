@@ -18,12 +18,13 @@ pub data Entry {
   participants: List<Text>,
   reply_count: Int,
   successor: ThreadLink,
+  is_disputed: Bool,
 }
 
 // `next` is the cursor for the following page, if there is one.
 pub data HistoryPage { entries: List<Entry>, next: Text? }
 
-pub type Shelf = everything | mine
+pub type Shelf = everything | mine | disputed
 
 const page_size = 20
 
@@ -42,6 +43,7 @@ fn is_on_shelf(db: State, user: User, id: Str, shelf: Shelf) -> Bool {
   match shelf {
     :everything => true
     :mine => db.took_part(id, user.id)
+    :disputed => db.is_disputed(id)
   }
 }
 
@@ -67,6 +69,7 @@ pub fn entry_for(db: State, id: Str, thread: Thread) -> Entry? {
     participants,
     reply_count: authors.size - 1,
     successor: link_to(db, closing.successor_id),
+    is_disputed: db.is_disputed(id),
   }
 }
 

@@ -15,6 +15,9 @@ pub type Note = Text
   where not it.is_blank() and it.char_count() <= 2_000,
     "Say where the thread ended up, in up to 2,000 characters."
 
+pub type Reason = Text
+  where not it.is_blank() and it.char_count() <= 2_000, "Give a reason of up to 2,000 characters."
+
 pub type Place = Int where 1 <= it <= place_count
 
 // `replaced_id` is the thread that was closed to make room for this one.
@@ -31,3 +34,4 @@ pub fn Thread.closing(self) -> Closing? {
 }
 
 pub data Post { author_id: Text, text: Message, posted_at: Moment }
+pub data Dispute { author_id: Text, reason: Reason, raised_at: Moment }

@@ -84,3 +84,17 @@ pub fn protection_is_moderated(before: State, after: State, tx: Tx) -> Bool {
       (old_thread?.status is some(:protected)) == (new_thread?.status is some(:protected))
     })
 }
+
+pub fn disputes_are_by_participants(before: State, after: State, tx: Tx) -> Bool {
+  after.disputes.all_changes(before.disputes, ((thread_id, user_id), _, new_dispute) => {
+    dispute = new_dispute else return true
+    user_id == tx.user_id
+      and dispute.author_id == tx.user_id
+      and before.took_part(thread_id, tx.user_id)
+      and before.threads.get(thread_id)?.status is some(:closed(_))
+  })
+}
+
+pub fn disputes_are_kept(before: State, after: State, tx: Tx) -> Bool {
+  after.disputes.all_changes(before.disputes, ((_, user_id), _, _) => user_id == tx.user_id)
+}

@@ -1,7 +1,7 @@
 // These tests break each rule on purpose. The mutations never do, so nothing else would notice if a
 // rule were weakened or removed.
 import server/saved_state
-import ./rows { Closing, Place, Post, Status, Thread }
+import ./rows { Closing, Dispute, Place, Post, Status, Thread }
 
 const now = Moment.epoch() + 1000h
 
@@ -42,6 +42,16 @@ fn set_status(edit db: State, id: Str, status: Status) {
 fn room_with_history() -> State {
   var db = room_with(7)
   replace_first(edit db)
+  db
+}
+
+fn add_dispute(edit db: State, id: Str, author_id: Str) {
+  db.disputes.put((id, author_id), Dispute { author_id, reason: "No.", raised_at: now })
+}
+
+fn room_with_dispute() -> State {
+  var db = room_with_history()
+  add_dispute(edit db, "1", "ann")
   db
 }
 
@@ -134,4 +144,17 @@ test "only a moderator protects threads, and only two, and then nobody closes th
   set_status(edit room, "2", :protected)
   expect broken_by(room, "mo", :admin, db => set_status(edit db, "3", :protected))
     == "at most two threads are protected"
+}
+
+test "only a participant disputes a note" {
+  (room, rule) = (room_with_history(), "only a participant disputes a note")
+  expect broken_by(room, "ann", db => add_dispute(edit db, "1", "ann")) is none
+  expect broken_by(room, "ann", db => add_dispute(edit db, "2", "ann")) == rule
+  expect broken_by(room, "bo", :admin, db => add_dispute(edit db, "1", each("ann", "bo"))) == rule
+}
+
+test "only its author withdraws a dispute" {
+  expect broken_by(room_with_dispute(), "ann", db => db.disputes.remove(("1", "ann"))) is none
+  expect broken_by(room_with_dispute(), "bo", :admin, db => db.disputes.remove(("1", "ann")))
+    == "only its author withdraws a dispute"
 }

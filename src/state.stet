@@ -4,7 +4,7 @@ import server/members
 import server/saved_state
 import server/store
 import ./roles { Role }
-import ./rows { Post, Thread, UserName }
+import ./rows { Dispute, Post, Thread, UserName }
 import ./rules
 
 pub data ThreadIndexes {
@@ -43,6 +43,9 @@ pub type State {
 
   // By thread and number. A thread's first message is number 1, and its replies follow.
   pub posts: store.Table<(Text, Int), Post, store.InMemory, PostIndexes> = store.Table(),
+
+  // The disputes that are waiting for a moderator, by thread and author.
+  pub disputes: store.Table<(Text, Text), Dispute> = store.Table(),
 }
 
 pub State is store.Tables
@@ -69,7 +72,7 @@ pub State is saved_state.Stored {
   // nothing is saved. A `proved require` says that no mutation could break that rule.
   fn rules(before: State, after: State, edit tx: saved_state.Tx) {
     // A new table won't compile until it's listed here, as a reminder to give it a rule.
-    State { names: _, threads: _, posts: _ } = after
+    State { names: _, threads: _, posts: _, disputes: _ } = after
 
     tx.guard_rule(
       "only a moderator can set someone else's name",
@@ -131,6 +134,18 @@ pub State is saved_state.Stored {
       rules.protection_is_moderated(before, after, tx),
     )
     proved require moderated
+
+    by_participants = tx.keeps_rule(
+      "only a participant disputes a note",
+      rules.disputes_are_by_participants(before, after, tx),
+    )
+    proved require by_participants
+
+    disputes_kept = tx.keeps_rule(
+      "only its author withdraws a dispute",
+      rules.disputes_are_kept(before, after, tx),
+    )
+    proved require disputes_kept
   }
 }
 
@@ -147,3 +162,9 @@ pub fn State.add_post(edit self, thread_id: Str, take post: Post) {
 pub fn State.took_part(self, thread_id: Str, user_id: Str) -> Bool {
   @posts.count_by(it => it.thread_and_author, (thread_id, user_id)) > 0
 }
+
+pub fn State.disputes_of(self, thread_id: Str) -> List<Dispute> {
+  @disputes.all().under(thread_id).values()
+}
+
+pub fn State.is_disputed(self, thread_id: Str) -> Bool { @disputes.count_under(thread_id) > 0 }

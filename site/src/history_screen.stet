@@ -64,11 +64,13 @@ view HistoryScreen(
 table shelf_label(shelf: Shelf) -> Str {
   :everything => "All notes"
   :mine       => "Threads I was in"
+  :disputed   => "Disputed"
 }
 
 table empty_message(shelf: Shelf) -> Str {
   :everything => "Nothing has been closed yet. The first note comes with the eighth thread."
   :mine       => "No thread that you wrote in has been closed."
+  :disputed   => "No note is waiting for a moderator."
 }
 
 view EntryCard(entry: Entry) {
@@ -80,5 +82,6 @@ view EntryCard(entry: Entry) {
       </p>
     </div>
     <ClosingNote entry={entry}/>
+    if entry.is_disputed { <div><span class="badge warning">"Disputed"</span></div> }
   </article>
 }

@@ -1,28 +1,36 @@
-// One thread, and the form for replying to it.
+// One thread. An open one ends with a form for replying, and a closed one begins with its note.
 import drafts
 import editing { Draft }
+import ../../src/disputes { Case }
+import ../../src/history { Entry }
 import ../../src/rows { Message }
 import ../../src/threads
 import ./closing_note { ClosingNote }
+import ./dispute_views { DisputeForm, OpenDisputes }
 import ./layout { Shell }
 import ./posts { Posts }
 import ./thread_header { ThreadHeader }
 
 view ThreadScreen(id: Text) at "/threads/{id}" in Shell {
   live thread = await Server.threads.conversation(id)
+  live case = await Server.disputes.current(id)
 
   <title>{@thread.title}</title>
   <div class="reading stack place-{@thread.place}">
     <ThreadHeader thread={@thread}/>
-    if @thread.entry is some(entry) {
-      <article class="card stack leaf">
-        <p class="eyebrow">"Where it ended up"</p>
-        <ClosingNote entry={entry}/>
-      </article>
-    }
+    if @thread.entry is some(entry) and @case is some(case) { <Ending entry={entry} case={case}/> }
     <Posts thread={@thread}/>
     if @thread.entry is none { <ReplyForm id={id}/> }
   </div>
+}
+
+view Ending(entry: Entry, case: Case) {
+  <article class="card stack leaf">
+    <p class="eyebrow">"Where it ended up"</p>
+    <ClosingNote entry={entry}/>
+    if case.may_dispute { <DisputeForm case={case}/> }
+  </article>
+  if not case.disputes.is_empty() { <OpenDisputes case={case}/> }
 }
 
 view ReplyForm(id: Str) {

@@ -1,0 +1,60 @@
+// A participant's objection to a closing note.
+import calls { Seen }
+import server/backend { Tx, User }
+import ./access
+import ./account { name_of }
+import ./rows { Dispute, Note, Reason }
+import ./state { State }
+
+pub data ShownDispute { key author: Text, reason: Reason, raised_at: Moment, is_mine: Bool }
+
+// A note as it stands, and what's being said against it.
+pub data Case { thread_id: Text, note: Note, disputes: List<ShownDispute>, may_dispute: Bool }
+
+// An open thread has no case.
+export query current(user: User, db: State, id: Text) -> Case? { case_for(db, user, id) }
+
+pub fn case_for(db: State, user: User, id: Str) -> Case? {
+  closing = try access.thread(db, user, id).closing()
+  Case {
+    thread_id: id,
+    note: closing.note,
+    disputes: shown(db, user, db.disputes_of(id)),
+    may_dispute: access.dispute_refusal(db, user.id, id) is none,
+  }
+}
+
+// The oldest comes first.
+pub fn shown(db: State, user: User, disputes: [Dispute]) -> List<ShownDispute> {
+  disputes.sorted_by(dispute => dispute.raised_at).map(dispute => ShownDispute {
+    author: name_of(db, dispute.author_id),
+    reason: dispute.reason,
+    raised_at: dispute.raised_at,
+    is_mine: dispute.author_id == user.id,
+  })
+}
+
+export mutation raise(
+  user: User,
+  edit db: State,
+  edit tx: Tx,
+  id: Text,
+  seen: Seen<Note>,
+  reason: Reason,
+) {
+  closing = access.thread(db, user, id).closing()
+    else fail calls.invalid("That thread is still open, so it has no note.")
+  if access.dispute_refusal(db, tx.user_id, id) is some(refusal) { fail calls.forbidden(refusal) }
+  seen.check_unchanged(closing.note, message: "The note has been corrected since you read it.")
+  db.disputes.insert((id, tx.user_id), Dispute { author_id: tx.user_id, reason, raised_at: tx.now })
+}
+
+export mutation withdraw(_user: User, edit db: State, edit tx: Tx, id: Text) {
+  if not db.disputes.has((id, tx.user_id)) {
+    fail calls.invalid(
+      "You have no open dispute of this note. A moderator may have just ruled on it."
+    )
+  }
+
+  db.disputes.remove((id, tx.user_id))
+}

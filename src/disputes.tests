@@ -1,0 +1,72 @@
+import test_tabs { css }
+import server/scenarios { TestClient, wait }
+import ./account { joined, signed_in }
+import ./helpers { closing_call, fill_room, say, start_thread }
+import ./main { play }
+import ./room
+
+with scenarios
+
+// Returns a thread that the two have written in, which is closed with the note "We agreed."
+pub fn closed_thread(starter: TestClient, replier: TestClient) -> Text {
+  ids = fill_room(starter)
+  say(replier, ids[0])
+  wait(48h)
+  _ = starter.send(closing_call(ids[1], note: "Nobody disputes this one."))
+  _ = starter.send(closing_call(ids[0], posts_seen: 2))
+  ids[0]
+}
+
+pub fn object(member: TestClient, id: Str, reason: Reason, note: Note = "We agreed.") {
+  member.send(Server.disputes.raise(id, Seen.of(note), reason))
+}
+
+test "participants dispute a note, and one withdraws just their own" with test_tabs {
+  play(() => {
+    (ann, bo) = (joined("Ann"), joined("Bo"))
+    id = closed_thread(ann, bo)
+    tab = bo.open_tab("/threads/{id}")
+    tab.click("Dispute this note")
+    tab.type("What does it get wrong?", "I didn't agree.")
+    tab.click("Send dispute")
+    expect not tab.is_visible("Dispute this note")
+    wait(1s)
+    object(ann, id, "I was hasty.")
+    wait(3s)
+    expect tab.texts(css(".dispute strong")) == ["Bo", "Ann"]
+
+    tab.click("Withdraw my dispute")
+    tab.click("Withdraw")
+    expect tab.texts(css(".dispute .prose")) == ["I was hasty."]
+    expect tab.is_visible("Dispute this note")
+
+    tab.visit("/history?shelf=disputed")
+    expect tab.texts(css("article h2")) == ["T1"]
+      and tab.texts(css("article .badge")) == ["Disputed"]
+  })
+}
+
+test "someone who didn't take part can't dispute, or withdraw a dispute" with test_tabs {
+  play(() => {
+    (ann, admin) = (joined("Ann"), signed_in("admin"))
+    id = closed_thread(ann, ann)
+    say(admin, admin.send(Server.room.open_threads())[2].id)
+    object(ann, id, "I was hasty.")
+    tab = admin.open_tab("/threads/{id}")
+    expect not tab.is_visible("Dispute this note") and not tab.is_visible("Withdraw my dispute")
+    expect object(admin, id, "No.") fails e
+      and e.message == "Only those who wrote in a thread can dispute its note."
+    expect admin.send(Server.disputes.withdraw(id)) fails e
+      and e.message.starts_with("You have no open dispute")
+    expect object(ann, id, "And again.") fails e
+      and e.message == "You're already disputing this note."
+  })
+}
+
+test "an open thread has no note to dispute" {
+  play(() => {
+    ann = joined("Ann")
+    expect object(ann, start_thread(ann, "Lunch"), "No.") fails e
+      and e.message.contains("still open")
+  })
+}
