@@ -16,6 +16,7 @@ test "each route keeps users apart" with scenarios {
     :shared("/_calls/history/*"),
     :shared("/_calls/reset/*"),
     :shared("/_calls/room/*"),
+    :shared("/_calls/rulings/record"),
     :shared("/_calls/starting/*"),
     :shared("/_calls/threads/*"),
   ])
@@ -53,7 +54,10 @@ fn set_up_users(name: Str) -> Customer {
   Customer {
     people: [user],
     staff: [copy admin, copy clerk],  // They may see every user's data.
-    staff_only: ["/_calls/people/*", "/_calls/protection/*"],
+    staff_only: [
+      "/_calls/people/*", "/_calls/protection/*", "/_calls/rulings/correct",
+      "/_calls/rulings/uphold",
+    ],
     refused: [(signed_out, "/_calls/account/my_name"), (clerk, only_for_admins)],
     leavers: [(leaver, admin.new_call(Server.people.set_disabled(leaver_id, true)))],
   }

@@ -9,7 +9,13 @@ import ./state { State }
 pub data ShownDispute { key author: Text, reason: Reason, raised_at: Moment, is_mine: Bool }
 
 // A note as it stands, and what's being said against it.
-pub data Case { thread_id: Text, note: Note, disputes: List<ShownDispute>, may_dispute: Bool }
+pub data Case {
+  thread_id: Text,
+  note: Note,
+  disputes: List<ShownDispute>,
+  may_dispute: Bool,
+  may_rule: Bool,
+}
 
 // An open thread has no case.
 export query current(user: User, db: State, id: Text) -> Case? { case_for(db, user, id) }
@@ -18,9 +24,10 @@ pub fn case_for(db: State, user: User, id: Str) -> Case? {
   closing = try access.thread(db, user, id).closing()
   Case {
     thread_id: id,
-    note: closing.note,
+    note: db.current_note(id, closing).0,
     disputes: shown(db, user, db.disputes_of(id)),
     may_dispute: access.dispute_refusal(db, user.id, id) is none,
+    may_rule: access.is_moderator(user),
   }
 }
 
@@ -42,10 +49,10 @@ export mutation raise(
   seen: Seen<Note>,
   reason: Reason,
 ) {
-  closing = access.thread(db, user, id).closing()
-    else fail calls.invalid("That thread is still open, so it has no note.")
+  case =
+    case_for(db, user, id) else fail calls.invalid("That thread is still open, so it has no note.")
   if access.dispute_refusal(db, tx.user_id, id) is some(refusal) { fail calls.forbidden(refusal) }
-  seen.check_unchanged(closing.note, message: "The note has been corrected since you read it.")
+  seen.check_unchanged(case.note, message: "The note has been corrected since you read it.")
   db.disputes.insert((id, tx.user_id), Dispute { author_id: tx.user_id, reason, raised_at: tx.now })
 }
 

@@ -14,6 +14,7 @@ pub data Entry {
   place: Int,
   note: Note,
   author: Text,
+  corrected_by: Text?,
   closed_at: Moment,
   participants: List<Text>,
   reply_count: Int,
@@ -55,6 +56,7 @@ fn has_words(entry: Entry, search: Str) -> Bool {
 // An open thread has no entry.
 pub fn entry_for(db: State, id: Str, thread: Thread) -> Entry? {
   closing = try thread.closing()
+  (note, corrector_id) = db.current_note(id, closing)
   authors = db.posts_in(id).map(post => post.author_id)
   var participants = List<Text>()
   for author_id in Set.of(authors) { participants.push(name_of(db, author_id)) }
@@ -63,8 +65,9 @@ pub fn entry_for(db: State, id: Str, thread: Thread) -> Entry? {
     id,
     title: thread.title,
     place: thread.place,
-    note: closing.note,
+    note,
     author: name_of(db, closing.author_id),
+    corrected_by: corrector_id.map(user_id => name_of(db, user_id)),
     closed_at: closing.closed_at,
     participants,
     reply_count: authors.size - 1,

@@ -9,6 +9,7 @@ import ./people
 import ./protection
 import ./reset
 import ./room
+import ./rulings
 import ./starting
 import ./state { database }
 import ./threads
@@ -29,6 +30,7 @@ pub fn add(edit router: backend.Router) {
   protection.add_routes(edit router)
   reset.add_routes(edit router)
   room.add_routes(edit router)
+  rulings.add_routes(edit router)
   starting.add_routes(edit router)
   threads.add_routes(edit router)
   backend.add_sign_out(edit router, database)

@@ -35,3 +35,8 @@ pub fn Thread.closing(self) -> Closing? {
 
 pub data Post { author_id: Text, text: Message, posted_at: Moment }
 pub data Dispute { author_id: Text, reason: Reason, raised_at: Moment }
+
+// A ruling keeps the disputes that it settled.
+pub data Ruling { moderator_id: Text, ruled_at: Moment, disputes: List<Dispute>, verdict: Verdict }
+
+pub type Verdict = corrected(Note) | upheld(Reason)

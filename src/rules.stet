@@ -96,5 +96,21 @@ pub fn disputes_are_by_participants(before: State, after: State, tx: Tx) -> Bool
 }
 
 pub fn disputes_are_kept(before: State, after: State, tx: Tx) -> Bool {
-  after.disputes.all_changes(before.disputes, ((_, user_id), _, _) => user_id == tx.user_id)
+  after.disputes.all_changes(before.disputes, ((thread_id, user_id), _, _) => {
+    user_id == tx.user_id
+      or after.rulings.count_under(thread_id) > before.rulings.count_under(thread_id)
+  })
+}
+
+pub fn rulings_answer_disputes(before: State, after: State, tx: Tx) -> Bool {
+  after.rulings.all_changes(before.rulings, ((thread_id, _), _, new_ruling) => {
+    ruling = new_ruling else return true
+    tx.role >= Role.moderator.rank()
+      and ruling.moderator_id == tx.user_id
+      and before.disputes.count_under(thread_id) > 0
+  })
+}
+
+pub fn rulings_are_kept(before: State, after: State) -> Bool {
+  after.rulings.all_old_rows(before.rulings, _ => false)
 }

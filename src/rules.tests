@@ -1,7 +1,7 @@
 // These tests break each rule on purpose. The mutations never do, so nothing else would notice if a
 // rule were weakened or removed.
 import server/saved_state
-import ./rows { Closing, Dispute, Place, Post, Status, Thread }
+import ./rows { Closing, Dispute, Place, Post, Ruling, Status, Thread }
 
 const now = Moment.epoch() + 1000h
 
@@ -153,8 +153,35 @@ test "only a participant disputes a note" {
   expect broken_by(room, "bo", :admin, db => add_dispute(edit db, "1", each("ann", "bo"))) == rule
 }
 
-test "only its author withdraws a dispute" {
+test "a dispute stays until it's withdrawn or ruled on" {
   expect broken_by(room_with_dispute(), "ann", db => db.disputes.remove(("1", "ann"))) is none
   expect broken_by(room_with_dispute(), "bo", :admin, db => db.disputes.remove(("1", "ann")))
-    == "only its author withdraws a dispute"
+    == "a dispute stays until it's withdrawn or ruled on"
+}
+
+// Has Mo correct the note of thread "1".
+fn rule_on_first(edit db: State) {
+  db.rulings.put(("1", 1), Ruling {
+    moderator_id: "mo",
+    ruled_at: now,
+    disputes: [],
+    verdict: :corrected("We argued."),
+  })
+
+  db.disputes.remove(("1", "ann"))
+}
+
+test "only a moderator rules, and only on a disputed note" {
+  rule = "only a moderator rules, and only on a disputed note"
+  expect broken_by(room_with_dispute(), "mo", :moderator, rule_on_first) is none
+  expect broken_by(room_with_dispute(), "mo", :member, rule_on_first) == rule
+  expect broken_by(room_with_dispute(), "max", :moderator, rule_on_first) == rule
+  expect broken_by(room_with_history(), "mo", :admin, rule_on_first) == rule
+}
+
+test "a ruling is never changed or removed" {
+  var room = room_with_dispute()
+  rule_on_first(edit room)
+  expect broken_by(room, "mo", :admin, db => db.rulings.remove(("1", 1)))
+    == "a ruling is never changed or removed"
 }

@@ -4,7 +4,7 @@ import server/members
 import server/saved_state
 import server/store
 import ./roles { Role }
-import ./rows { Dispute, Post, Thread, UserName }
+import ./rows { Closing, Dispute, Note, Post, Ruling, Thread, UserName }
 import ./rules
 
 pub data ThreadIndexes {
@@ -46,6 +46,7 @@ pub type State {
 
   // The disputes that are waiting for a moderator, by thread and author.
   pub disputes: store.Table<(Text, Text), Dispute> = store.Table(),
+  pub rulings: store.Table<(Text, Int), Ruling> = store.Table(),  // by thread and number
 }
 
 pub State is store.Tables
@@ -72,7 +73,7 @@ pub State is saved_state.Stored {
   // nothing is saved. A `proved require` says that no mutation could break that rule.
   fn rules(before: State, after: State, edit tx: saved_state.Tx) {
     // A new table won't compile until it's listed here, as a reminder to give it a rule.
-    State { names: _, threads: _, posts: _, disputes: _ } = after
+    State { names: _, threads: _, posts: _, disputes: _, rulings: _ } = after
 
     tx.guard_rule(
       "only a moderator can set someone else's name",
@@ -142,10 +143,20 @@ pub State is saved_state.Stored {
     proved require by_participants
 
     disputes_kept = tx.keeps_rule(
-      "only its author withdraws a dispute",
+      "a dispute stays until it's withdrawn or ruled on",
       rules.disputes_are_kept(before, after, tx),
     )
     proved require disputes_kept
+
+    on_disputes = tx.keeps_rule(
+      "only a moderator rules, and only on a disputed note",
+      rules.rulings_answer_disputes(before, after, tx),
+    )
+    proved require on_disputes
+
+    rulings_kept =
+      tx.keeps_rule("a ruling is never changed or removed", rules.rulings_are_kept(before, after))
+    proved require rulings_kept
   }
 }
 
@@ -168,3 +179,16 @@ pub fn State.disputes_of(self, thread_id: Str) -> List<Dispute> {
 }
 
 pub fn State.is_disputed(self, thread_id: Str) -> Bool { @disputes.count_under(thread_id) > 0 }
+
+pub fn State.rulings_on(self, thread_id: Str) -> List<Ruling> {
+  @rulings.all().under(thread_id).values()
+}
+
+// A note as it now stands, and the id of the moderator who last corrected it, if any has.
+pub fn State.current_note(self, thread_id: Str, closing: Closing) -> (Note, Text?) {
+  for ruling in reverse @rulings_on(thread_id) {
+    if ruling.verdict is :corrected(note) { return (note, ruling.moderator_id) }
+  }
+
+  (closing.note, none)
+}

@@ -8,4 +8,10 @@ pub view ClosingNote(entry: Entry) {
     "Closed by {entry.author} on {locale.moment_date(entry.closed_at)}, to make room for "
     <a href="/threads/{entry.successor.id}">{entry.successor.title}</a>
   </p>
+  if entry.is_disputed or entry.corrected_by is not none {
+    <div class="row">
+      if entry.corrected_by is some(name) { <span class="badge">"Corrected by {name}"</span> }
+      if entry.is_disputed { <span class="badge warning">"Disputed"</span> }
+    </div>
+  }
 }

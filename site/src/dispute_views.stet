@@ -4,6 +4,7 @@ import icons { Icon }
 import widgets/dialog
 import widgets/relative_time { RelativeTime }
 import ../../src/disputes { Case, ShownDispute }
+import ./ruling_views { RulingForms }
 
 pub view OpenDisputes(case: Case) {
   <section class="card stack disputes">
@@ -15,6 +16,7 @@ pub view OpenDisputes(case: Case) {
       <DisputeQuote dispute={dispute}/>
       if dispute.is_mine { <div><WithdrawButton thread_id={case.thread_id}/></div> }
     }
+    if case.may_rule { <RulingForms case={case}/> }
   </section>
 }
 

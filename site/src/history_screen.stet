@@ -82,6 +82,5 @@ view EntryCard(entry: Entry) {
       </p>
     </div>
     <ClosingNote entry={entry}/>
-    if entry.is_disputed { <div><span class="badge warning">"Disputed"</span></div> }
   </article>
 }

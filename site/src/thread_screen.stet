@@ -4,21 +4,25 @@ import editing { Draft }
 import ../../src/disputes { Case }
 import ../../src/history { Entry }
 import ../../src/rows { Message }
+import ../../src/rulings
 import ../../src/threads
 import ./closing_note { ClosingNote }
 import ./dispute_views { DisputeForm, OpenDisputes }
 import ./layout { Shell }
 import ./posts { Posts }
+import ./ruling_views { PastRulings }
 import ./thread_header { ThreadHeader }
 
 view ThreadScreen(id: Text) at "/threads/{id}" in Shell {
   live thread = await Server.threads.conversation(id)
   live case = await Server.disputes.current(id)
+  live record = await Server.rulings.record(id)
 
   <title>{@thread.title}</title>
   <div class="reading stack place-{@thread.place}">
     <ThreadHeader thread={@thread}/>
     if @thread.entry is some(entry) and @case is some(case) { <Ending entry={entry} case={case}/> }
+    if not @record.is_empty() { <PastRulings record={@record}/> }
     <Posts thread={@thread}/>
     if @thread.entry is none { <ReplyForm id={id}/> }
   </div>

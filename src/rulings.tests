@@ -1,0 +1,111 @@
+import tasks
+import test_tabs { css }
+import server/scenarios { TestClient, kill, start, wait }
+import ./account { joined }
+import ./disputes { closed_thread, object }
+import ./main { play }
+import ./people { invited }
+
+with scenarios
+
+pub fn case_as_seen(member: TestClient, id: Str) -> Seen<Case> {
+  Seen.of(member.send(Server.disputes.current(id)) else panic("it's closed"))
+}
+
+test "a moderator corrects a disputed note, and later lets it stand" with test_tabs {
+  play(() => {
+    (ann, bo, (mo, _)) = (joined("Ann"), joined("Bo"), invited("Mo", :moderator))
+    id = closed_thread(ann, bo)
+    object(bo, id, "I didn't agree.")
+    object(ann, id, "I was hasty.")
+    tab = mo.open_tab("/threads/{id}")
+    tab.click("Correct the note")
+    tab.click("Save correction")
+    expect tab.is_visible("Change the note, or else let it stand.")
+    tab.type("Corrected note", "We argued.")
+    tab.click("Save correction")
+    expect tab.texts(css(".note")) == ["We argued."] and not tab.is_visible("This note is disputed")
+
+    expect object(ann, id, "Stale.") fails e and e.message.contains("corrected since you read it")
+    object(ann, id, "That's unkind.", note: "We argued.")
+    wait(3s)
+    tab.click("Let it stand")
+    tab.type("Why does it stand?", "It's true.")
+    tab.click("Save answer")
+    tab.click("2 rulings on this note")
+    expect tab.texts(css(".ruling .dispute .prose")).sorted()
+      == ["I didn't agree.", "I was hasty.", "That's unkind."]
+    expect tab.texts(css(".verdict .fine"))
+      == ["Mo corrected it on Mar 3, 2027", "Mo let it stand on Mar 3, 2027"]
+    expect tab.has_text(css(".verdict del"), "agreed")
+      and tab.has_text(css(".verdict ins"), "argued")
+
+    tab.visit("/history?search=argued")
+    expect tab.texts(css(".note")) == ["We argued."] and tab.is_visible("Corrected by Mo")
+  })
+}
+
+test "every version of a note is kept through a restart, and the latest is shown" {
+  play(() => {
+    mo = invited("Mo", :moderator).0
+    id = closed_thread(mo, mo)
+    for (disputed, corrected) in [("We agreed.", "Second"), ("Second", "Third")] {
+      object(mo, id, "No.", note: disputed)
+      mo.send(Server.rulings.correct(case_as_seen(mo, id), corrected))
+    }
+
+    kill()
+    start([])
+    expect mo.send(Server.rulings.record(id)).map(ruling => ruling.disputed_note)
+      == ["We agreed.", "Second"]
+    expect case_as_seen(mo, id).value.note == "Third"
+  })
+}
+
+test "a ruling takes both a moderator and a dispute" with test_tabs {
+  play(() => {
+    (ann, (mo, _)) = (joined("Ann"), invited("Mo", :moderator))
+    id = closed_thread(ann, ann)
+    expect not mo.open_tab("/threads/{id}").is_visible("Correct the note")
+    expect mo.send(Server.rulings.correct(case_as_seen(mo, id), "Mine.")) fails e
+      and e.message.starts_with("Nobody is disputing")
+
+    object(ann, id, "No.")
+    expect not ann.open_tab("/threads/{id}").is_visible("Correct the note")
+    seen = case_as_seen(ann, id)
+    for call in [Server.rulings.correct(seen, "Mine."), Server.rulings.uphold(seen, "Fine.")] {
+      expect ann.send(call) fails e and e.message == "Only a moderator can rule on a dispute."
+    }
+  })
+}
+
+test "a ruling doesn't settle a dispute that the moderator hasn't seen" with test_tabs {
+  play(() => {
+    (ann, bo, (mo, _)) = (joined("Ann"), joined("Bo"), invited("Mo", :moderator))
+    id = closed_thread(ann, bo)
+    object(ann, id, "No.")
+    tab = mo.open_tab("/threads/{id}")
+    tab.click("Correct the note")
+    tab.type("Corrected note", "We argued.")
+    tab.set_network(:late_request(2s))
+    tab.click("Save correction")
+    object(bo, id, "And another thing.")
+    wait(10s)
+    expect tab.has_text(css("body"), "The note or its disputes have changed.")
+    expect tab.is_visible("And another thing.") and tab.value("Corrected note") == "We argued."
+    expect tab.texts(css(".note")) == ["We agreed."]
+  })
+}
+
+test "of two moderators who rule at once, one gets through" {
+  play(() => {
+    moderators = ["Mo", "Max"].map(name => invited(name, :moderator).0)
+    id = closed_thread(moderators[0], moderators[1])
+    object(moderators[0], id, "No.")
+    rulings =
+      moderators.map(moderator => Server.rulings.correct(case_as_seen(moderator, id), "Mine."))
+    replies = simulate(only: [], () => tasks.map_index(2, i => moderators[i].post_call(rulings[i])))
+    expect replies.count(reply => reply.status() == 200) == 1
+    expect moderators[0].send(Server.rulings.record(id)).size == 1
+  })
+}
