@@ -3,9 +3,10 @@
 // which a visitor can't supply.
 import calls
 import server/backend { Tx, User }
+import server/private_rows { Private }
 import server/store
 import ./roles { Role }
-import ./rows { Thread }
+import ./rows { Bookmark, Thread }
 import ./state { State }
 
 pub fn is_moderator(user: User) -> Bool { user.role >= Role.moderator.rank() }
@@ -46,4 +47,22 @@ pub fn dispute_refusal(db: State, user_id: Str, thread_id: Str) -> Text? {
 
   if db.disputes.has((thread_id, user_id)) { return "You're already disputing this note." }
   none
+}
+
+// The ids of the threads whose notes are waiting for this user's ruling.
+pub fn threads_to_rule_on(db: State, user: User) -> Set<Text> {
+  if not is_moderator(user) { return Set() }
+  Set.of(db.disputes.all().keys().map(((thread_id, _)) => thread_id))
+}
+
+pub fn bookmark(db: State, user: User, thread_id: Str) -> Bookmark {
+  stored = db.bookmarks.get((user.id, thread_id)) else return Bookmark {}
+  own(user, stored) else panic("a bookmark is saved under its owner's id")
+}
+
+// Returns none if the row is someone else's.
+pub fn own(user: User, stored: Private<Bookmark>) -> Bookmark? {
+  claim if result is not none { stored.owner == user.id }
+
+  stored.read(private_rows.read_as(user.id))
 }

@@ -19,6 +19,9 @@ test "each route keeps users apart" with scenarios {
     :shared("/_calls/rulings/record"),
     :shared("/_calls/starting/*"),
     :shared("/_calls/threads/*"),
+
+    // Anyone may read any thread, but the bookmark that they leave in it is their own.
+    :shared_input("POST /_calls/reading/mark", "id"),
   ])
 }
 

@@ -7,6 +7,7 @@ import ./disputes
 import ./history
 import ./people
 import ./protection
+import ./reading
 import ./reset
 import ./room
 import ./rulings
@@ -28,6 +29,7 @@ pub fn add(edit router: backend.Router) {
   history.add_routes(edit router)
   people.add_routes(edit router)
   protection.add_routes(edit router)
+  reading.add_routes(edit router)
   reset.add_routes(edit router)
   room.add_routes(edit router)
   rulings.add_routes(edit router)

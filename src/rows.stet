@@ -40,3 +40,6 @@ pub data Dispute { author_id: Text, reason: Reason, raised_at: Moment }
 pub data Ruling { moderator_id: Text, ruled_at: Moment, disputes: List<Dispute>, verdict: Verdict }
 
 pub type Verdict = corrected(Note) | upheld(Reason)
+
+// How much of a thread someone has read. `notes` counts its closing note and each ruling on that.
+pub data Bookmark { posts: Size = 0, notes: Size = 0 }

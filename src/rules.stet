@@ -114,3 +114,7 @@ pub fn rulings_answer_disputes(before: State, after: State, tx: Tx) -> Bool {
 pub fn rulings_are_kept(before: State, after: State) -> Bool {
   after.rulings.all_old_rows(before.rulings, _ => false)
 }
+
+pub fn bookmarks_are_own(before: State, after: State, tx: Tx) -> Bool {
+  after.bookmarks.all_changes(before.bookmarks, ((user_id, _), _, _) => user_id == tx.user_id)
+}

@@ -1,7 +1,8 @@
 // These tests break each rule on purpose. The mutations never do, so nothing else would notice if a
 // rule were weakened or removed.
+import server/private_rows { Private }
 import server/saved_state
-import ./rows { Closing, Dispute, Place, Post, Ruling, Status, Thread }
+import ./rows { Bookmark, Closing, Dispute, Place, Post, Ruling, Status, Thread }
 
 const now = Moment.epoch() + 1000h
 
@@ -184,4 +185,11 @@ test "a ruling is never changed or removed" {
   rule_on_first(edit room)
   expect broken_by(room, "mo", :admin, db => db.rulings.remove(("1", 1)))
     == "a ruling is never changed or removed"
+}
+
+test "only its reader moves a bookmark" {
+  bookmark = Private("ann", Bookmark { posts: 1 })
+  expect broken_by(room_with(1), "ann", db => db.bookmarks.put(("ann", "1"), bookmark)) is none
+  expect broken_by(room_with(1), "bo", :admin, db => db.bookmarks.put(("ann", "1"), bookmark))
+    == "only its reader moves a bookmark"
 }

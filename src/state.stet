@@ -1,10 +1,11 @@
 // What the server saves, and the rules that it follows. Rows are held in memory, and each change is
 // synced to a log on disk before the reply is sent.
 import server/members
+import server/private_rows { Private }
 import server/saved_state
 import server/store
 import ./roles { Role }
-import ./rows { Closing, Dispute, Note, Post, Ruling, Thread, UserName }
+import ./rows { Bookmark, Closing, Dispute, Note, Post, Ruling, Thread, UserName }
 import ./rules
 
 pub data ThreadIndexes {
@@ -47,6 +48,9 @@ pub type State {
   // The disputes that are waiting for a moderator, by thread and author.
   pub disputes: store.Table<(Text, Text), Dispute> = store.Table(),
   pub rulings: store.Table<(Text, Int), Ruling> = store.Table(),  // by thread and number
+
+  // By reader and thread. These are the only rows that the whole team doesn't share.
+  pub bookmarks: store.Table<(Text, Text), Private<Bookmark>> = store.Table(),
 }
 
 pub State is store.Tables
@@ -73,7 +77,7 @@ pub State is saved_state.Stored {
   // nothing is saved. A `proved require` says that no mutation could break that rule.
   fn rules(before: State, after: State, edit tx: saved_state.Tx) {
     // A new table won't compile until it's listed here, as a reminder to give it a rule.
-    State { names: _, threads: _, posts: _, disputes: _, rulings: _ } = after
+    State { names: _, threads: _, posts: _, disputes: _, rulings: _, bookmarks: _ } = after
 
     tx.guard_rule(
       "only a moderator can set someone else's name",
@@ -157,6 +161,10 @@ pub State is saved_state.Stored {
     rulings_kept =
       tx.keeps_rule("a ruling is never changed or removed", rules.rulings_are_kept(before, after))
     proved require rulings_kept
+
+    own_bookmarks =
+      tx.keeps_rule("only its reader moves a bookmark", rules.bookmarks_are_own(before, after, tx))
+    proved require own_bookmarks
   }
 }
 

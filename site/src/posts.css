@@ -7,3 +7,6 @@
 .post:last-child { padding-block-end: 0 }
 
 .byline { display: flex; flex-wrap: wrap; align-items: baseline; gap: 0 0.6rem; margin-block: 0.35rem 0.25rem; font-size: 0.9rem }
+
+#unread { display: flex; align-items: center; gap: 0.75rem; margin-block-end: 1rem; scroll-margin-block-start: 8rem }
+#unread::after { content: ""; flex: 1; border-block-start: 1px solid }

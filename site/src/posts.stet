@@ -3,9 +3,15 @@ import avatar { Avatar }
 import widgets/relative_time { RelativeTime }
 import ../../src/threads { Conversation, ShownPost }
 
-pub view Posts(thread: Conversation) {
+// For someone who is coming back to a thread, a line marks where they left off.
+pub view Posts(thread: Conversation, posts_read: Int = 0) {
   <ol class="posts">
-    for post in thread.posts { <PostRow post={post}/> }
+    for post in thread.posts {
+      if posts_read > 0 and post.number == posts_read + 1 {
+        <li id="unread" class="eyebrow">"Since your last visit"</li>
+      }
+      <PostRow post={post}/>
+    }
   </ol>
 }
 

@@ -12,8 +12,9 @@
 /* A place's link covers its whole row. */
 .place a { text-decoration: none }
 .place a::after { content: ""; position: absolute; inset: 0 }
-.place h2 { margin: 0; font-size: 1.3rem; line-height: 1.25 }
+.place h2 { display: inline; margin: 0; margin-inline-end: 0.6rem; font-size: 1.3rem; line-height: 1.25 }
 .place h2 a { color: inherit }
+.unread { background: var(--dye); color: var(--card); border-radius: 1rem; vertical-align: 0.15em }
 .facts { margin: 0.15rem 0 0; font-size: 0.87rem }
 
 .free .numeral { border: 1.5px dashed var(--dye); background: none; color: var(--dye) }

@@ -2,13 +2,16 @@
 import icons { Icon }
 import widgets/relative_time { RelativeTime }
 import ../../share/house_rules { place_count }
+import ../../src/reading
 import ../../src/room { OpenThread }
 import ./layout { Shell }
+import ./notices { Notices }
 import ./standing_badge { StandingBadge }
 import ./strand { Strand, StrandScale }
 
 view RoomScreen() at "/" in Shell {
   live threads = await Server.room.open_threads()
+  live news = await Server.reading.news()
 
   <header>
     <hgroup>
@@ -17,12 +20,15 @@ view RoomScreen() at "/" in Shell {
     </hgroup>
     <a class="button primary" href="/new"><Icon name={icons.plus}/>"Start a thread"</a>
   </header>
+  <Notices news={@news}/>
   <div>
     if not @threads.is_empty() {
       <div class="legend"><div class="week"><StrandScale/></div></div>
     }
     <ol class="places card">
-      for thread in @threads { <TakenPlace thread={thread}/> }
+      for thread in @threads {
+        <TakenPlace thread={thread} unread={@news.unread_posts.get(thread.id) else 0}/>
+      }
       for place in @threads.size + 1..=place_count {
         <FreePlace place={place} is_next={place == @threads.size + 1}/>
       }
@@ -39,11 +45,14 @@ fn summary(threads: [OpenThread]) -> Text {
   }
 }
 
-view TakenPlace(thread: OpenThread) {
+view TakenPlace(thread: OpenThread, unread: Int) {
   <li class="place taken place-{thread.place}">
     <span class="numeral" aria-hidden="true">"{thread.place}"</span>
     <div>
-      <h2><a href="/threads/{thread.id}">{thread.title}</a></h2>
+      <div>
+        <h2><a href="/threads/{thread.id}">{thread.title}</a></h2>
+        if unread > 0 { <span class="badge unread">"{unread} new"</span> }
+      </div>
       <p class="muted facts">
         "{thread.reply_count.with_noun("reply", "replies")} · {thread.last_author}, "
         <RelativeTime at={thread.silent_since} is_past={true}/>

@@ -3,6 +3,7 @@ import drafts
 import editing { Draft }
 import ../../src/disputes { Case }
 import ../../src/history { Entry }
+import ../../src/reading { Progress }
 import ../../src/rows { Message }
 import ../../src/rulings
 import ../../src/threads
@@ -17,13 +18,35 @@ view ThreadScreen(id: Text) at "/threads/{id}" in Shell {
   live thread = await Server.threads.conversation(id)
   live case = await Server.disputes.current(id)
   live record = await Server.rulings.record(id)
+  live bookmark = await Server.reading.bookmark(id)
+  live shown = Progress {
+    posts: @thread.posts.size,
+    notes: if @thread.entry is none { 0 } else { 1 + @record.size },
+  }
+
+  // This is a var so that the line stays where it was when they arrived.
+  var left_off_at = if @bookmark.posts < @thread.posts.size { @bookmark.posts } else { 0 }
+
+  task go_to_unread {
+    if @left_off_at > 0 and @thread.entry is none { Window.scroll_to("unread") }
+  }
+
+  task move_bookmark {
+    restart on @shown
+
+    // If this fails, the thread only stays marked as new, which isn't worth interrupting anyone
+    // for.
+    if @shown != @bookmark {
+      await Server.reading.mark(id, @shown) catch _ {}
+    }
+  }
 
   <title>{@thread.title}</title>
   <div class="reading stack place-{@thread.place}">
     <ThreadHeader thread={@thread}/>
     if @thread.entry is some(entry) and @case is some(case) { <Ending entry={entry} case={case}/> }
     if not @record.is_empty() { <PastRulings record={@record}/> }
-    <Posts thread={@thread}/>
+    <Posts thread={@thread} posts_read={@left_off_at}/>
     if @thread.entry is none { <ReplyForm id={id}/> }
   </div>
 }

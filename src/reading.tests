@@ -1,0 +1,83 @@
+import test_tabs { css }
+import server/scenarios { TestClient, anonymous, becomes_true, wait }
+import server/two_worlds
+import ./account { joined, signed_in }
+import ./disputes { closed_thread, object }
+import ./helpers { say, start_thread }
+import ./main { play }
+import ./people { invited }
+import ./rulings { case_as_seen }
+
+with scenarios
+
+test "the room counts the posts that are new to each person, and a thread marks the first"
+    with test_tabs {
+  play(() => {
+    (ann, bo) = (joined("Ann"), joined("Bo"))
+    (id, _) = (start_thread(ann, "Lunch"), start_thread(bo, "Bo's own"))
+    tab = bo.open_tab("/")
+    expect tab.texts(css(".unread")) == ["1 new"]
+    tab.click("Lunch")
+    tab.click("Room")
+    expect tab.count(css(".unread")) == 0
+
+    for text in ["Soup?", "Or noodles?"] { say(ann, id, text) }
+    expect becomes_true(5s, () => tab.texts(css(".place-1 .unread")) == ["2 new"])
+    wait(1s)
+    tab.click("Lunch")
+    expect tab.texts(css("#unread + .post .prose")) == ["Soup?"]
+    tab.reload()
+    expect tab.count(css("#unread")) == 0
+  })
+}
+
+test "a bookmark doesn't go back, or past the end" {
+  play(() => {
+    (ann, bo) = (joined("Ann"), joined("Bo"))
+    id = start_thread(ann, "Lunch")
+    for shown in [99, 0] {
+      bo.send(Server.reading.mark(id, Progress { posts: shown, notes: shown }))
+    }
+
+    expect bo.send(Server.reading.bookmark(id)) == Progress { posts: 1, notes: 0 }
+  })
+}
+
+fn notices_for(member: TestClient) -> List<Text> {
+  tab = member.open_tab("/")
+  texts = tab.texts(css(".notices a"))
+  tab.close()
+  texts
+}
+
+test "participants hear of a note and of a ruling, and moderators of a dispute" with test_tabs {
+  play(() => {
+    (ann, bo, (mo, _)) = (joined("Ann"), joined("Bo"), invited("Mo", :moderator))
+    id = closed_thread(ann, bo)
+    tab = bo.open_tab("/")
+    tab.click("“T1” has been closed. Is its note fair?")
+    tab.close()
+    expect notices_for(mo).is_empty()
+
+    for member in [copy ann, copy bo] { object(member, id, "No.") }
+    expect notices_for(ann).is_empty() and notices_for(bo).is_empty()
+    expect notices_for(mo) == ["1 disputed note is waiting for a moderator."]
+
+    mo.send(Server.rulings.uphold(case_as_seen(mo, id), "It's true."))
+    expect notices_for(mo).is_empty()
+    for member in [ann, bo] {
+      expect notices_for(member) == ["A moderator has ruled on the note for “T1”."]
+    }
+  })
+}
+
+test "nobody can tell what someone else has read, not even an admin" {
+  set_time_limit(5m)
+  two_worlds.run(play, worlds => {
+    (ann, admin) = (joined("Ann"), signed_in("admin"))
+    id = start_thread(admin, "Lunch")
+    _ = worlds.secretly(owner: ann, outsiders: [admin, anonymous()], () => {
+      ann.post_call(Server.reading.mark(id, Progress { posts: 1, notes: 0 }))
+    })
+  })
+}
