@@ -43,3 +43,4 @@ Each has the answer that the app gives today.
 - A note can be disputed at any time, even by its writer if they took part. Each participant has one open dispute of it at most, and a withdrawn one leaves no trace.
 - A moderator can also let a disputed note stand, and has to say why. Either ruling settles all of its open disputes, and is refused if they haven't seen one of them. The note can then be disputed again.
 - Opening a thread marks all of it as read. Participants get a notice in the room, and no mail, when it's closed or its note is ruled on. The room shows three of those at a time.
+- Posts and notes are plain text, in which web addresses become links.

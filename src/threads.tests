@@ -83,3 +83,14 @@ test "a thread says how long its latest reply keeps it open" with test_tabs {
       .has_text(css(".outlook"), "until at least Mar 4, 2027, 10:00")
   })
 }
+
+test "an address in a post is a link, and markup is only text" with test_tabs {
+  play(() => {
+    ann = joined("Ann")
+    id = start_thread(ann, "Lunch")
+    say(ann, id, "<b>Look</b> at https://menu.example/today.")
+    tab = ann.open_tab("/threads/{id}")
+    expect tab.texts(css(".post .prose"))[1] == "<b>Look</b> at https://menu.example/today."
+    expect tab.attribute(css(".post a"), "href") == "https://menu.example/today"
+  })
+}

@@ -1,9 +1,10 @@
 // A closing note and its signature, as both the history and its own thread show it.
 import locale
 import ../../src/history { Entry }
+import ./prose { Prose }
 
 pub view ClosingNote(entry: Entry) {
-  <p class="prose note">{entry.note.trim()}</p>
+  <Prose class="note" text={entry.note}/>
   <p class="muted fine signature">
     "Closed by {entry.author} on {locale.moment_date(entry.closed_at)}, to make room for "
     <a href="/threads/{entry.successor.id}">{entry.successor.title}</a>

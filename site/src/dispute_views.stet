@@ -4,6 +4,7 @@ import icons { Icon }
 import widgets/dialog
 import widgets/relative_time { RelativeTime }
 import ../../src/disputes { Case, ShownDispute }
+import ./prose { Prose }
 import ./ruling_views { RulingForms }
 
 pub view OpenDisputes(case: Case) {
@@ -28,7 +29,7 @@ pub view DisputeQuote(dispute: ShownDispute) {
         " disputed it " <RelativeTime at={dispute.raised_at} is_past={true}/>
       </span>
     </p>
-    <p class="prose">{dispute.reason.trim()}</p>
+    <Prose text={dispute.reason}/>
   </div>
 }
 

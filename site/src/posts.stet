@@ -2,6 +2,7 @@
 import avatar { Avatar }
 import widgets/relative_time { RelativeTime }
 import ../../src/threads { Conversation, ShownPost }
+import ./prose { Prose }
 
 // For someone who is coming back to a thread, a line marks where they left off.
 pub view Posts(thread: Conversation, posts_read: Int = 0) {
@@ -23,7 +24,7 @@ view PostRow(post: ShownPost) {
         <strong>{post.author}</strong>
         <RelativeTime class="muted" at={post.posted_at} is_past={true}/>
       </div>
-      <p class="prose">{post.text.trim()}</p>
+      <Prose text={post.text}/>
     </div>
   </li>
 }

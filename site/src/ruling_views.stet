@@ -6,6 +6,7 @@ import extra/prose_diff
 import ../../src/disputes { Case }
 import ../../src/rulings { ShownRuling }
 import ./dispute_views { DisputeQuote }
+import ./prose { Prose }
 
 type Intent = undecided | correct | uphold
 
@@ -78,7 +79,7 @@ view PastRuling(ruling: ShownRuling) {
           <p class="fine">
             <strong>{ruling.moderator}</strong><span class="muted">" let it stand on {@day}"</span>
           </p>
-          <p class="prose">{reason.trim()}</p>
+          <Prose text={reason}/>
         }
       }
     </div>
