@@ -23,7 +23,7 @@ Each has the answer that the app gives today.
 ### The room
 - There are never more than seven open threads.
 - A thread is only closed to make room: its note and its replacement are saved together, or neither is.
-- A thread isn't closed if anyone has written in it in the past two days, whether or not the note's writer has seen that.
+- A thread isn't closed if anyone has posted in it in the past two days, whether or not the note's writer has seen that.
 - A protected thread isn't closed.
 - At most two threads are protected, and only a moderator changes which.
 - A closed thread takes no replies, and is never reopened or removed.
@@ -44,3 +44,4 @@ Each has the answer that the app gives today.
 - A moderator can also let a disputed note stand, and has to say why. Either ruling settles all of its open disputes, and is refused if they haven't seen one of them. The note can then be disputed again.
 - Opening a thread marks all of it as read. Participants get a notice in the room, and no mail, when it's closed or its note is ruled on. The room shows three of those at a time.
 - Posts and notes are plain text, in which web addresses become links.
+- A post's author can edit it for 15 minutes, and that doesn't count as a reply. Nobody can delete a post.

@@ -5,8 +5,9 @@ import calls
 import server/backend { Tx, User }
 import server/private_rows { Private }
 import server/store
+import ../share/house_rules { editing_time }
 import ./roles { Role }
-import ./rows { Bookmark, Thread }
+import ./rows { Bookmark, Post, Thread }
 import ./state { State }
 
 pub fn is_moderator(user: User) -> Bool { user.role >= Role.moderator.rank() }
@@ -37,6 +38,16 @@ pub fn closed_threads(
   claim not result.has_started
 
   db.threads.all_by(it => it.closed_at)
+}
+
+// Returns why someone may not edit a post, or none if they may.
+pub fn edit_refusal(post: Post, user_id: Str, now: Moment) -> Text? {
+  if post.author_id != user_id { return "Only its author can edit a post." }
+  if now - post.posted_at >= editing_time {
+    return "A post can only be edited for 15 minutes. Add a reply instead."
+  }
+
+  none
 }
 
 // Returns why someone may not dispute a closed thread's note, or none if they may.

@@ -33,7 +33,7 @@ pub fn Thread.closing(self) -> Closing? {
   if @status is :closed(closing) { closing } else { none }
 }
 
-pub data Post { author_id: Text, text: Message, posted_at: Moment }
+pub data Post { author_id: Text, text: Message, posted_at: Moment, is_edited: Bool = false }
 pub data Dispute { author_id: Text, reason: Reason, raised_at: Moment }
 
 // A ruling keeps the disputes that it settled.

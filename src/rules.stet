@@ -23,8 +23,11 @@ pub fn posts_are_signed(before: State, after: State, tx: Tx) -> Bool {
   )
 }
 
-pub fn posts_are_kept(before: State, after: State) -> Bool {
-  after.posts.all_old_rows(before.posts, _ => false)
+pub fn posts_are_kept(before: State, after: State, tx: Tx) -> Bool {
+  after.posts.all_changes(before.posts, (_, old_post, new_post) => {
+    post = old_post else return true
+    new_post is not none and post.author_id == tx.user_id and tx.now - post.posted_at < 15m
+  })
 }
 
 pub fn posts_are_in_open_threads(before: State, after: State) -> Bool {

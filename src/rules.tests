@@ -89,12 +89,19 @@ test "a post has its true author and time" {
     == "a post has its true author and time"
 }
 
-test "a post is never changed or removed" {
-  rule = "a post is never changed or removed"
+test "a post stays, and only its author edits it, for 15 minutes" {
+  rule = "a post stays, and only its author edits it, for 15 minutes"
   reworded = Post { ..post_by("ann", age: 48h), text: "Goodbye" }
   user_id = each("ann", "bo")
   expect broken_by(room_with(1), user_id, :admin, db => db.posts.put(("1", 1), reworded)) == rule
   expect broken_by(room_with(1), user_id, :admin, db => db.posts.remove(("1", 1))) == rule
+
+  var room = room_with(1)
+  room.add_post("1", post_by("cy", age: 14m))
+  mended = Post { ..post_by("cy", age: 14m), text: "Hello!" }
+  expect broken_by(room, "cy", db => db.posts.put(("1", 2), mended)) is none
+  expect broken_by(room, user_id, :admin, db => db.posts.put(("1", 2), mended)) == rule
+  expect broken_by(room, "cy", db => db.posts.remove(("1", 2))) == rule
 }
 
 test "a thread is closed only as its replacement opens" {

@@ -96,8 +96,10 @@ pub State is saved_state.Stored {
     )
     proved require signed
 
-    posts_kept =
-      tx.keeps_rule("a post is never changed or removed", rules.posts_are_kept(before, after))
+    posts_kept = tx.keeps_rule(
+      "a post stays, and only its author edits it, for 15 minutes",
+      rules.posts_are_kept(before, after, tx),
+    )
     proved require posts_kept
 
     replaced = tx.keeps_rule(

@@ -1,6 +1,6 @@
 // Reading a thread, and replying to it.
-import calls
-import server/backend { Now, User }
+import calls { Edit }
+import server/backend { Now, Tx, User }
 import ../share/house_rules { quiet_time }
 import ./access
 import ./account { name_of }
@@ -9,7 +9,14 @@ import ./rows { Message, Post }
 import ./standing { Standing, silent_since, standing_of }
 import ./state { State }
 
-pub data ShownPost { key number: Int, author: Text, text: Message, posted_at: Moment }
+pub data ShownPost {
+  key number: Int,
+  author: Text,
+  text: Message,
+  posted_at: Moment,
+  is_edited: Bool,
+  may_edit: Bool,
+}
 
 pub data Conversation {
   id: Text,
@@ -35,23 +42,50 @@ export query conversation(user: User, db: State, now: Now, id: Text) -> Conversa
     may_protect: access.is_moderator(user) and thread.status is not :closed(_),
     replaced: thread.replaced_id.map(replaced_id => link_to(db, replaced_id)),
     entry: entry_for(db, id, thread),
-    posts: List.filled_by(posts.size, i => shown(db, i + 1, posts[i])),
+    posts: List.filled_by(posts.size, i => shown(db, user, now, i + 1, posts[i])),
   }
 }
 
-fn shown(db: State, number: Int, post: Post) -> ShownPost {
+fn shown(db: State, user: User, now: Moment, number: Int, post: Post) -> ShownPost {
   ShownPost {
     number,
     author: name_of(db, post.author_id),
     text: post.text,
     posted_at: post.posted_at,
+    is_edited: post.is_edited,
+    may_edit: access.edit_refusal(post, user.id, now) is none,
   }
 }
 
-export mutation reply(user: User, edit db: State, now: Now, id: Text, text: Message) {
+export mutation reply(user: User, edit db: State, edit tx: Tx, id: Text, text: Message) {
+  check_is_open(db, user, id)
+  db.add_post(id, Post { author_id: tx.user_id, text, posted_at: tx.now })
+}
+
+export mutation reword(
+  user: User,
+  edit db: State,
+  edit tx: Tx,
+  id: Text,
+  number: Int,
+  text: Edit<Message>,
+) -> Message {
+  check_is_open(db, user, id)
+  post = db.posts.get((id, number)) else fail calls.not_found("There's no such post.")
+  if access.edit_refusal(post, tx.user_id, tx.now) is some(refusal) {
+    fail calls.forbidden(refusal)
+  }
+
+  new_text = text.over(post.text)
+  if new_text != post.text {
+    db.posts.put((id, number), Post { ..post, text: new_text, is_edited: true })
+  }
+
+  new_text
+}
+
+fn check_is_open(db: State, user: User, id: Str) {
   if access.thread(db, user, id).status is :closed(_) {
     fail calls.invalid("This thread has been closed, so it takes no more replies.")
   }
-
-  db.add_post(id, Post { author_id: user.id, text, posted_at: now })
 }

@@ -94,3 +94,29 @@ test "an address in a post is a link, and markup is only text" with test_tabs {
     expect tab.attribute(css(".post a"), "href") == "https://menu.example/today"
   })
 }
+
+test "only its author can edit a post, and only for 15 minutes" with test_tabs {
+  play(() => {
+    (ann, bo) = (joined("Ann"), joined("Bo"))
+    id = start_thread(ann, "Lunch")
+    say(bo, id, "Soap?")
+    wait(14m)
+    expect ann.send(Server.threads.reword(id, 2, Edit.of("Soap?", "Pie?"))) fails e
+      and e.message == "Only its author can edit a post."
+
+    tab = bo.open_tab("/threads/{id}")
+    expect not tab.is_visible("Edit post 1")
+    tab.click("Edit post 2")
+    tab.type("Your post", "Soup?")
+    tab.click("Save")
+    expect tab.is_visible("Soup?") and tab.is_visible("(edited)")
+
+    tab.click("Edit post 2")
+    tab.type("Your post", "Salad?")
+    wait(1m)
+    tab.click("Save")
+    expect tab.has_text(css("body"), "A post can only be edited for 15 minutes.")
+    tab.click("Cancel")
+    expect becomes_true(3s, () => tab.is_visible("Soup?") and not tab.is_visible("Edit post 2"))
+  })
+}

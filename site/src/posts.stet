@@ -1,5 +1,6 @@
 // What has been said in a thread.
 import avatar { Avatar }
+import editing { Draft }
 import widgets/relative_time { RelativeTime }
 import ../../src/threads { Conversation, ShownPost }
 import ./prose { Prose }
@@ -11,20 +12,56 @@ pub view Posts(thread: Conversation, posts_read: Int = 0) {
       if posts_read > 0 and post.number == posts_read + 1 {
         <li id="unread" class="eyebrow">"Since your last visit"</li>
       }
-      <PostRow post={post}/>
+      <PostRow thread_id={thread.id} post={post}/>
     }
   </ol>
 }
 
-view PostRow(post: ShownPost) {
-  <li class="post">
+view PostRow(thread_id: Str, post: ShownPost) {
+  var is_editing = false
+
+  <li class="post" tabindex="-1">
     <Avatar name={post.author}/>
     <div>
       <div class="byline">
         <strong>{post.author}</strong>
         <RelativeTime class="muted" at={post.posted_at} is_past={true}/>
+        if post.is_edited { <span class="muted">"(edited)"</span> }
+        if post.may_edit and not @is_editing {
+          <button
+            type="button"
+            class="link"
+            aria-label="Edit post {post.number}"
+            on.click={@is_editing = true}
+          >
+            "Edit"
+          </button>
+        }
       </div>
-      <Prose text={post.text}/>
+      if @is_editing {
+        <PostEditor thread_id={thread_id} post={post} on.close={@is_editing = false}/>
+      } else {
+        <Prose text={post.text}/>
+      }
     </div>
   </li>
+}
+
+view PostEditor(thread_id: Str, post: ShownPost, on.close) {
+  var draft = Draft.of(post.text)
+
+  <form
+    edits={edit @draft}
+    key={post.number}
+    on.submit={
+      await Server.threads.reword(thread_id, post.number, form)
+      on.close()
+    }
+  >
+    <div><textarea aria-label="Your post" value={edit @draft} required autofocus></textarea></div>
+    <footer>
+      <button>"Save"</button>
+      <button type="button" class="ghost" on.click={on.close()}>"Cancel"</button>
+    </footer>
+  </form>
 }
