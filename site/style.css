@@ -49,7 +49,9 @@ fieldset[name=code] { display: contents }
 .numeral { display: grid; flex: none; place-items: center; width: 2.25rem; height: 2.25rem; border-radius: 50%; background: var(--dye); color: var(--card); font: 600 1.15rem var(--font-heading); font-variant-numeric: lining-nums }
 .step { margin-block-start: 1rem; padding-block-start: 1.5rem; border-block-start: 1px solid var(--border); outline: none }
 textarea { min-height: 6rem }
-.fine { margin: 0; font-size: 0.87rem }
+form { max-width: none }
+form > footer { margin-block-start: 0; padding-block-start: 0; border: 0 }
+.fine { margin: 0; max-width: none; overflow-wrap: anywhere; font-size: 0.87rem }
 
 /* A closing note is set like a page of a book, with its thread's color down the edge. */
 .leaf { --gap: 0.7rem; border-inline-start: 4px solid var(--dye) }

@@ -66,7 +66,7 @@ test "participants hear of a note and of a ruling, and moderators of a dispute" 
     mo.send(Server.rulings.uphold(case_as_seen(mo, id), "It's true."))
     expect notices_for(mo).is_empty()
     for member in [ann, bo] {
-      expect notices_for(member) == ["A moderator has ruled on the note for “T1”."]
+      expect notices_for(member) == ["The note for “T1” has a new ruling."]
     }
   })
 }

@@ -1,8 +1,8 @@
 // What participants have said against a closing note, and the form in which they say it.
 import calls
 import icons { Icon }
+import locale
 import widgets/dialog
-import widgets/relative_time { RelativeTime }
 import ../../src/disputes { Case, ShownDispute }
 import ./prose { Prose }
 import ./ruling_views { RulingForms }
@@ -25,9 +25,7 @@ pub view DisputeQuote(dispute: ShownDispute) {
   <div class="dispute">
     <p class="fine">
       <strong>{dispute.author}</strong>
-      <span class="muted">
-        " disputed it " <RelativeTime at={dispute.raised_at} is_past={true}/>
-      </span>
+      <span class="muted">" disputed it on {locale.moment_date(dispute.raised_at)}"</span>
     </p>
     <Prose text={dispute.reason}/>
   </div>

@@ -35,7 +35,7 @@ view HistoryScreen(
       >
         view label(choice) { {shelf_label(choice)} }
       </tabs.Tabs>
-      <tabs.Panel id="shelves" class="stack">
+      <tabs.Panel id="shelves" class="stack entries">
         for entry in @page.entries { <EntryCard entry={entry}/> }
         if @page.entries.is_empty() {
           <p class="empty">

@@ -21,7 +21,7 @@ pub view Notices(news: News) {
           <Icon name={icons.book_open}/>
           <a href="/threads/{note.id}">
             if note.has_ruling {
-              "A moderator has ruled on the note for “{note.title}”."
+              "The note for “{note.title}” has a new ruling."
             } else {
               "“{note.title}” has been closed. Is its note fair?"
             }

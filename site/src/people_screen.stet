@@ -37,7 +37,7 @@ view PeopleTable(everyone: List<Person>, is_admin: Bool) {
   <data_table.Table table={@table} label="People">
     view cell(person, field) {
       match field {
-        "name" => <span class="row"><Avatar name={person.name}/>{person.name}</span>
+        "name" => <span class="row person"><Avatar name={person.name}/>{person.name}</span>
         "email" => "{person.email}"
         "role" => <span class="row">
           {person.role.name}

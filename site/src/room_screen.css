@@ -12,15 +12,16 @@
 /* A place's link covers its whole row. */
 .place a { text-decoration: none }
 .place a::after { content: ""; position: absolute; inset: 0 }
-.place h2 { display: inline; margin: 0; margin-inline-end: 0.6rem; font-size: 1.3rem; line-height: 1.25 }
+.place h2 { margin: 0; font-size: 1.3rem; line-height: 1.25 }
 .place h2 a { color: inherit }
-.unread { background: var(--dye); color: var(--card); border-radius: 1rem; vertical-align: 0.15em }
-.facts { margin: 0.15rem 0 0; font-size: 0.87rem }
+.unread { background: var(--dye); color: var(--card); border-radius: 1rem; font-size: 0.78rem; font-weight: 600 }
+.details { gap: 0.1rem 0.5rem; margin-block-start: 0.2rem; font-size: 0.87rem; overflow-wrap: anywhere }
 
 .free .numeral { border: 1.5px dashed var(--dye); background: none; color: var(--dye) }
 
+/* On a phone, the strand and its badge go under the title. */
 @media (width < 52rem) {
-  .place, .legend { grid-template-columns: 2.25rem minmax(0, 1fr); column-gap: 0.85rem }
-  .week, .marks { grid-column: 2 }
-  .marks { justify-content: start }
+  .place, .legend { grid-template-columns: 2.25rem minmax(0, 1fr) 6.25rem; column-gap: 0.75rem; padding-inline: 0.9rem }
+  .place > :nth-child(2) { grid-column: 2 / -1 }
+  .week { grid-column: 1 / 3 }
 }

@@ -49,14 +49,14 @@ view TakenPlace(thread: OpenThread, unread: Int) {
   <li class="place taken place-{thread.place}">
     <span class="numeral" aria-hidden="true">"{thread.place}"</span>
     <div>
-      <div>
-        <h2><a href="/threads/{thread.id}">{thread.title}</a></h2>
+      <h2><a href="/threads/{thread.id}">{thread.title}</a></h2>
+      <div class="row details">
         if unread > 0 { <span class="badge unread">"{unread} new"</span> }
+        <span class="muted facts">
+          "{thread.reply_count.with_noun("reply", "replies")} · {thread.last_author}, "
+          <RelativeTime at={thread.silent_since} is_past={true}/>
+        </span>
       </div>
-      <p class="muted facts">
-        "{thread.reply_count.with_noun("reply", "replies")} · {thread.last_author}, "
-        <RelativeTime at={thread.silent_since} is_past={true}/>
-      </p>
     </div>
     <div class="week"><Strand thread={thread}/></div>
     <div class="marks"><StandingBadge standing={thread.standing}/></div>

@@ -4,4 +4,4 @@ line { stroke: var(--dye); stroke-width: 2.5; stroke-linecap: round }
 circle { fill: var(--dye); stroke: var(--card); stroke-width: 2 }
 
 .scale { display: flex; justify-content: space-between; direction: ltr; font-size: 0.78rem; white-space: nowrap }
-.recent { text-align: center }
+.recent { display: flex; justify-content: center }

@@ -1,0 +1,1 @@
+.person { flex-wrap: nowrap; padding-block: 0.35rem }
