@@ -65,9 +65,10 @@ test "participants hear of a note and of a ruling, and moderators of a dispute" 
 
     mo.send(Server.rulings.uphold(case_as_seen(mo, id), "It's true."))
     expect notices_for(mo).is_empty()
-    for member in [ann, bo] {
-      expect notices_for(member) == ["The note for “T1” has a new ruling."]
-    }
+    expect notices_for(ann) == ["The note for “T1” has a new ruling."]
+    next_visit = bo.open_tab("/")
+    next_visit.click("The note for “T1” has a new ruling.")
+    expect next_visit.is_visible("It's true.") and notices_for(bo).is_empty()
   })
 }
 

@@ -49,8 +49,8 @@ view Buttons(label: Str, on.cancel) {
   </footer>
 }
 
-pub view PastRulings(record: [ShownRuling]) {
-  <details>
+pub view PastRulings(record: [ShownRuling], is_unfolded: Bool) {
+  <details open={is_unfolded}>
     <summary>"{record.size.with_noun("ruling", "rulings")} on this note"</summary>
     <div class="stack">
       for i, ruling in record key i { <PastRuling ruling={ruling}/> }

@@ -24,8 +24,9 @@ view ThreadScreen(id: Text) at "/threads/{id}" in Shell {
     notes: if @thread.entry is none { 0 } else { 1 + @record.size },
   }
 
-  // This is a var so that the line stays where it was when they arrived.
+  // These are vars so that they keep what was new on arrival, after the bookmark has moved.
   var left_off_at = if @bookmark.posts < @thread.posts.size { @bookmark.posts } else { 0 }
+  var has_unread_ruling = @bookmark.notes <= @record.size and not @record.is_empty()
 
   task go_to_unread {
     if @left_off_at > 0 and @thread.entry is none { Window.scroll_to("unread") }
@@ -45,7 +46,9 @@ view ThreadScreen(id: Text) at "/threads/{id}" in Shell {
   <div class="reading stack place-{@thread.place}">
     <ThreadHeader thread={@thread}/>
     if @thread.entry is some(entry) and @case is some(case) { <Ending entry={entry} case={case}/> }
-    if not @record.is_empty() { <PastRulings record={@record}/> }
+    if not @record.is_empty() {
+      <PastRulings record={@record} is_unfolded={@has_unread_ruling}/>
+    }
     <Posts thread={@thread} posts_read={@left_off_at}/>
     if @thread.entry is none { <ReplyForm id={id}/> }
   </div>
