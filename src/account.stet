@@ -24,11 +24,16 @@ export mutation rename(user: User, edit db: State, name: Edit<UserName>) -> User
 
 // A name is all that a post or a note shows of its writer, so two people can't share one.
 pub fn check_name_is_free(db: State, name: Str, user_id: Str) {
-  for row in db.names.all() {
-    if row.key() != user_id and unicode.name_key(row.value()) == unicode.name_key(name) {
-      fail calls.invalid("Someone on the team already has that name.", field: "name")
-    }
+  if is_taken(db, name, except_by: user_id) {
+    fail calls.invalid("Someone on the team already has that name.", field: "name")
   }
+}
+
+pub fn is_taken(db: State, name: Str, except_by: Str) -> Bool {
+  wanted = unicode.name_key(name)
+  db.names.all()
+    .to_list()
+    .any(((user_id, other)) => user_id != except_by and unicode.name_key(other) == wanted)
 }
 
 fn own_name(db: State, user: User) -> UserName {

@@ -23,8 +23,19 @@ pub fn add_first_admin() {
     "ADMIN_PASSWORD",
     database,
     Role.admin.rank(),
-    (draft, admin) => { draft.state.names.insert(admin.id, "Admin") },
+    (draft, admin) => { draft.state.names.insert(admin.id, admin_name(draft.state)) },
   )
+}
+
+// A later admin gets a number, since two people can't share a name.
+fn admin_name(db: State) -> UserName {
+  var name = "Admin", number = 1
+  while account.is_taken(db, name, except_by: "") {
+    number += 1
+    name = "Admin {number}"
+  }
+
+  UserName.of(name) else panic("that's short enough")
 }
 
 pub data Person {

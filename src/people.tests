@@ -64,3 +64,16 @@ test "an admin can disable another, even the first, but not themselves" with sce
     expect ann.send(Server.people.set_disabled(ann_id, true)) fails e and e.kind is :forbidden
   })
 }
+
+test "an admin who is added later gets a name of their own" {
+  var db = State {}
+  db.names.put("first", admin_name(db))
+  expect db.names.get("first") == "Admin" and admin_name(db) == "Admin 2"
+}
+
+test "nobody is invited under a teammate's name" with scenarios {
+  play(() => {
+    expect signed_in("admin").send(Server.people.invite("admin", "cy@example.com", :member)) fails e
+      and e.message.contains("already has that name")
+  })
+}

@@ -109,3 +109,17 @@ test "of two moderators who rule at once, one gets through" {
     expect moderators[0].send(Server.rulings.record(id)).size == 1
   })
 }
+
+test "a moderator keeps their words if the dispute is withdrawn as they write" with test_tabs {
+  play(() => {
+    (ann, (mo, _)) = (joined("Ann"), invited("Mo", :moderator))
+    id = closed_thread(ann, ann)
+    object(ann, id, "No.")
+    tab = mo.open_tab("/threads/{id}")
+    tab.click("Correct the note")
+    tab.type("Corrected note", "A careful rewrite")
+    ann.send(Server.disputes.withdraw(id))
+    wait(3s)
+    expect not tab.is_visible("Save correction") and tab.screen().contains("A careful rewrite")
+  })
+}

@@ -33,7 +33,8 @@ pub view ConclusionStep(edit draft: Draft<Conclusion?>) {
     if @chosen is some(thread) {
       <div class="card stack place-{thread.place}">
         <h3>{thread.title}</h3>
-        <Posts thread={thread}/>
+        // An editor is a form, which can't go inside this one.
+        <Posts thread={thread} offers_edits={false}/>
       </div>
       // While the note is being saved, it's the writer who closes the thread.
       if Server.starting.replace.pending.is_empty() {

@@ -43,10 +43,10 @@ view NewThreadScreen() at "/new" in Shell {
         "First message" <textarea value={edit @draft.topic.message} required></textarea>
       </label>
     </div>
-    if not @choices.is_full {
-      <footer><button class="primary">"Open the thread"</button></footer>
-    } else if @draft.conclusion.is_on() {
+    if @draft.conclusion.is_on() {
       <ConclusionStep draft={edit @draft.conclusion}/>
+    } else if not @choices.is_full {
+      <footer><button class="primary">"Open the thread"</button></footer>
     } else {
       <ClosableList
         choices={@choices}

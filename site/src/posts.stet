@@ -6,18 +6,18 @@ import ../../src/threads { Conversation, ShownPost }
 import ./prose { Prose }
 
 // For someone who is coming back to a thread, a line marks where they left off.
-pub view Posts(thread: Conversation, posts_read: Int = 0) {
+pub view Posts(thread: Conversation, posts_read: Int = 0, offers_edits: Bool = true) {
   <ol class="posts">
     for post in thread.posts {
       if posts_read > 0 and post.number == posts_read + 1 {
         <li id="unread" class="eyebrow">"Since your last visit"</li>
       }
-      <PostRow thread_id={thread.id} post={post}/>
+      <PostRow thread_id={thread.id} post={post} offers_edits={offers_edits}/>
     }
   </ol>
 }
 
-view PostRow(thread_id: Str, post: ShownPost) {
+view PostRow(thread_id: Str, post: ShownPost, offers_edits: Bool) {
   var is_editing = false
 
   <li class="post" tabindex="-1">
@@ -27,7 +27,7 @@ view PostRow(thread_id: Str, post: ShownPost) {
         <strong>{post.author}</strong>
         <RelativeTime class="muted" at={post.posted_at} is_past={true}/>
         if post.is_edited { <span class="muted">"(edited)"</span> }
-        if post.may_edit and not @is_editing {
+        if offers_edits and post.may_edit and not @is_editing {
           <button
             type="button"
             class="link"
