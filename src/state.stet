@@ -19,6 +19,10 @@ pub const in_the_room = 0
 
 pub ThreadIndexes is store.Indexes<Text, Thread> {
   fn add_keys(edit self, _id: Text, thread: Thread) {
+    // The rules and the mutations both count by these, so only a claim would notice a slip here.
+    claim if thread.status is not :closed(_) { @open.has(in_the_room) }
+    claim if thread.status is :protected { @protected.has(in_the_room) }
+
     if thread.status is :closed(closing) {
       @closed_at.add(closing.closed_at)
     } else {
@@ -174,7 +178,14 @@ pub fn State.open_count(self) -> Int { @threads.count_by(it => it.open, in_the_r
 pub fn State.protected_count(self) -> Int { @threads.count_by(it => it.protected, in_the_room) }
 
 // A thread's posts, in the order that they were written.
-pub fn State.posts_in(self, thread_id: Str) -> List<Post> { @posts.all().under(thread_id).values() }
+pub fn State.posts_in(self, thread_id: Str) -> List<Post> {
+  // The rule about quiet threads reads this too, so it mustn't miss a post.
+  claim every number: Int {
+    if @posts.row((thread_id, number)) is some(post) { result.has(post) }
+  }
+
+  @posts.all().under(thread_id).values()
+}
 
 pub fn State.add_post(edit self, thread_id: Str, take post: Post) {
   @posts.insert((thread_id, @posts.count_under(thread_id) + 1), post)
