@@ -93,7 +93,7 @@ test "closing and opening happen together, and once, even if the server crashes 
   play(() => {
     ann = joined("Ann")
     id = fill_room(ann)[0]
-    wait(48h)
+    wait(240h)  // The thread then stays quiet if the simulation sets the clock back.
     same_call = ann.with_header("idempotency-key", "first-note")
     _ = simulate(() => same_call.post_call(closing_call(id)))
     expect open_titles(ann) is "T1 T2 T3 T4 T5 T6 T7" | "New T2 T3 T4 T5 T6 T7"
