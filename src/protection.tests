@@ -2,7 +2,7 @@ import tasks
 import test_tabs { css }
 import server/scenarios { wait }
 import ./account { joined, signed_in }
-import ./helpers { closing_call, fill_room }
+import ./helpers { closing_call, fill_room, say }
 import ./main { play }
 import ./people { invited }
 
@@ -64,5 +64,19 @@ test "of three protections that are sent at once, two get through" {
     replies =
       simulate(only: [], () => tasks.map_index(3, i => moderators[i].post_call(protecting(ids[i]))))
     expect replies.count(reply => reply.status() == 200) == 2
+  })
+}
+
+test "a protected thread keeps its place, and isn't counted as able to make room" with test_tabs {
+  play(() => {
+    mo = invited("Mo", :moderator).0
+    ids = fill_room(mo)
+    mo.send(protecting(ids[0]))
+    wait(73h)
+    for id in ids[1..] { say(mo, id) }
+    tab = mo.open_tab("/")
+    expect tab.is_visible("All seven places are taken, and no thread may be closed yet.")
+    tab.click("Start a thread")
+    expect tab.has_text(css(".empty"), "go quiet on Mar 6, 2027, 10:00")
   })
 }

@@ -3,7 +3,7 @@ import server/scenarios { TestClient, anonymous, becomes_true, wait }
 import server/two_worlds
 import ./account { joined, signed_in }
 import ./disputes { closed_thread, object }
-import ./helpers { say, start_thread }
+import ./helpers { closing_call, fill_room, say, start_thread }
 import ./main { play }
 import ./people { invited }
 import ./rulings { case_as_seen }
@@ -69,6 +69,22 @@ test "participants hear of a note and of a ruling, and moderators of a dispute" 
     next_visit = bo.open_tab("/")
     next_visit.click("The note for “T1” has a new ruling.")
     expect next_visit.is_visible("It's true.") and notices_for(bo).is_empty()
+  })
+}
+
+test "the room shows the three newest unread notes, and the next when one is read" with test_tabs {
+  play(() => {
+    (ann, bo) = (joined("Ann"), joined("Bo"))
+    ids = fill_room(ann)
+    for id in ids[..4] {
+      wait(48h)
+      _ = bo.send(closing_call(id))
+    }
+
+    notices = ["T4", "T3", "T2", "T1"].map(title => "“{title}” has been closed. Is its note fair?")
+    expect notices_for(ann) == notices[..3]
+    ann.open_tab("/threads/{ids[3]}").close()
+    expect notices_for(ann) == notices[1..]
   })
 }
 
