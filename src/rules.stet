@@ -4,36 +4,12 @@ import server/saved_state { Tx }
 import ./roles { Role }
 import ./state { State }
 
-pub fn names_are_own(before: State, after: State, tx: Tx) -> Bool {
-  tx.role >= Role.moderator.rank()
-    or after.names.all_changes(before.names, (user_id, _, _) => user_id == tx.user_id)
-}
+// ## The room
 
 // The rules spell out the spec's numbers, so that a slip in house_rules.stet can't change them too.
 // A proof starts from any rows at all, so a limit is put as "no change takes the count past it".
 pub fn room_is_not_overfilled(before: State, after: State) -> Bool {
   after.open_count() <= max(7, before.open_count())
-}
-
-pub fn posts_are_signed(before: State, after: State, tx: Tx) -> Bool {
-  after.posts.all_new_values(
-    before.posts,
-    post => (post.author_id, post.posted_at),
-    signature => signature == (tx.user_id, tx.now),
-  )
-}
-
-pub fn posts_are_kept(before: State, after: State, tx: Tx) -> Bool {
-  after.posts.all_changes(before.posts, (_, old_post, new_post) => {
-    post = old_post else return true
-    new_post is not none and post.author_id == tx.user_id and tx.now - post.posted_at < 15m
-  })
-}
-
-pub fn posts_are_in_open_threads(before: State, after: State) -> Bool {
-  after.posts.all_changes(before.posts, (key, _, _) => {
-    after.threads.get(key.0) is some(thread) and thread.status is not :closed(_)
-  })
 }
 
 // The room was full and still is, and a new thread that names the closed one has its place.
@@ -88,6 +64,31 @@ pub fn protection_is_moderated(before: State, after: State, tx: Tx) -> Bool {
     })
 }
 
+// ## Posts
+
+pub fn posts_are_signed(before: State, after: State, tx: Tx) -> Bool {
+  after.posts.all_new_values(
+    before.posts,
+    post => (post.author_id, post.posted_at),
+    signature => signature == (tx.user_id, tx.now),
+  )
+}
+
+pub fn posts_are_kept(before: State, after: State, tx: Tx) -> Bool {
+  after.posts.all_changes(before.posts, (_, old_post, new_post) => {
+    post = old_post else return true
+    new_post is not none and post.author_id == tx.user_id and tx.now - post.posted_at < 15m
+  })
+}
+
+pub fn posts_are_in_open_threads(before: State, after: State) -> Bool {
+  after.posts.all_changes(before.posts, (key, _, _) => {
+    after.threads.get(key.0) is some(thread) and thread.status is not :closed(_)
+  })
+}
+
+// ## Disputes and rulings
+
 pub fn disputes_are_by_participants(before: State, after: State, tx: Tx) -> Bool {
   after.disputes.all_changes(before.disputes, ((thread_id, user_id), _, new_dispute) => {
     dispute = new_dispute else return true
@@ -118,6 +119,13 @@ pub fn rulings_are_kept(before: State, after: State) -> Bool {
   after.rulings.all_old_rows(before.rulings, _ => false)
 }
 
+// ## Each person's own rows
+
 pub fn bookmarks_are_own(before: State, after: State, tx: Tx) -> Bool {
   after.bookmarks.all_changes(before.bookmarks, ((user_id, _), _, _) => user_id == tx.user_id)
+}
+
+pub fn names_are_own(before: State, after: State, tx: Tx) -> Bool {
+  tx.role >= Role.moderator.rank()
+    or after.names.all_changes(before.names, (user_id, _, _) => user_id == tx.user_id)
 }

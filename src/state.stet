@@ -78,33 +78,19 @@ pub State is saved_state.Stored {
   staff_role = Role.moderator.rank()  // The lowest rank for an export that takes `Staff`.
 
   // This runs after every change, whichever mutation, job or sign-up made it. If a rule is broken,
-  // nothing is saved. A `proved require` says that no mutation could break that rule.
+  // nothing is saved. A `proved require` says that no mutation could break that rule. It only means
+  // that in this function, so the whole list is here, and rules.stet says what each one means.
   fn rules(before: State, after: State, edit tx: saved_state.Tx) {
     // A new table won't compile until it's listed here, as a reminder to give it a rule.
     State { names: _, threads: _, posts: _, disputes: _, rulings: _, bookmarks: _ } = after
 
-    tx.guard_rule(
-      "only a moderator can set someone else's name",
-      rules.names_are_own(before, after, tx),
-    )
+    // ## The room
 
     seven_at_most = tx.keeps_rule(
       "there are never more than seven open threads",
       rules.room_is_not_overfilled(before, after),
     )
     proved require seven_at_most
-
-    signed = tx.keeps_rule(
-      "a post has its true author and time",
-      rules.posts_are_signed(before, after, tx),
-    )
-    proved require signed
-
-    posts_kept = tx.keeps_rule(
-      "a post stays, and only its author edits it, for 15 minutes",
-      rules.posts_are_kept(before, after, tx),
-    )
-    proved require posts_kept
 
     replaced = tx.keeps_rule(
       "a thread is closed only as its replacement opens",
@@ -130,12 +116,6 @@ pub State is saved_state.Stored {
     )
     proved require threads_kept
 
-    no_late_replies = tx.keeps_rule(
-      "only an open thread takes posts",
-      rules.posts_are_in_open_threads(before, after),
-    )
-    proved require no_late_replies
-
     two_at_most =
       tx.keeps_rule("at most two threads are protected", rules.protection_is_limited(before, after))
     proved require two_at_most
@@ -145,6 +125,28 @@ pub State is saved_state.Stored {
       rules.protection_is_moderated(before, after, tx),
     )
     proved require moderated
+
+    // ## Posts
+
+    signed = tx.keeps_rule(
+      "a post has its true author and time",
+      rules.posts_are_signed(before, after, tx),
+    )
+    proved require signed
+
+    posts_kept = tx.keeps_rule(
+      "a post stays, and only its author edits it, for 15 minutes",
+      rules.posts_are_kept(before, after, tx),
+    )
+    proved require posts_kept
+
+    no_late_replies = tx.keeps_rule(
+      "only an open thread takes posts",
+      rules.posts_are_in_open_threads(before, after),
+    )
+    proved require no_late_replies
+
+    // ## Disputes and rulings
 
     by_participants = tx.keeps_rule(
       "only a participant disputes a note",
@@ -168,9 +170,16 @@ pub State is saved_state.Stored {
       tx.keeps_rule("a ruling is never changed or removed", rules.rulings_are_kept(before, after))
     proved require rulings_kept
 
+    // ## Each person's own rows
+
     own_bookmarks =
       tx.keeps_rule("only its reader moves a bookmark", rules.bookmarks_are_own(before, after, tx))
     proved require own_bookmarks
+
+    tx.guard_rule(
+      "only a moderator can set someone else's name",
+      rules.names_are_own(before, after, tx),
+    )
   }
 }
 
