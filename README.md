@@ -4,7 +4,7 @@ A team forum with seven places. When it's full, someone with a new topic picks a
 
     ADMIN_EMAIL=you@example.com ADMIN_PASSWORD=choose-a-password stet run --watch
 
-Sign in at http://127.0.0.1:8081, and invite your team from People. With no mail settings, each invitation's link is printed in the terminal. The server also starts with no settings at all, but nobody can sign in until it has an admin. Admins give out roles, and can demote or disable each other.
+Sign in at http://127.0.0.1:8081, and invite your team from People. `stet run` prints each invitation's link in the terminal, and a built server does that if you set SMTP=log. The server also starts with no settings at all, but nobody can sign in until it has an admin. Admins give out roles, and can demote or disable each other.
 
 `stet test` runs the tests and `stet prove` the proofs. Run `stet accept` after changing a saved type. The tests and `--watch` need Node 22.15 or later.
 
@@ -26,7 +26,7 @@ These are proved of one function each. That it's given the right rows, and that 
 - Only its owner can look inside a bookmark, which is the record of what someone has read.
 
 ## What's only tested
-- All that the page shows, and the words of each refusal.
+- The page, including its figures, lists and drawings, and the words of the refusals.
 - Only participants can dispute a note. That rule is proved, but finding who took part is only tested.
 - The latest correction is the one that's shown, and a ruling doesn't settle a dispute that the moderator hasn't seen.
 - Visitors get nothing, members don't get email addresses, and nobody can tell what another has read. The searches for those two leaks don't reach all of the calls that dispute or rule.

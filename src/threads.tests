@@ -120,3 +120,12 @@ test "only its author can edit a post, and only for 15 minutes" with test_tabs {
     expect becomes_true(3s, () => tab.is_visible("Soup?") and not tab.is_visible("Edit post 2"))
   })
 }
+
+test "the longest post is accepted, even if every character takes four bytes" {
+  play(() => {
+    ann = joined("Ann")
+    (id, longest) = (start_thread(ann, "Lunch"), "🧵".repeat(10_000))
+    say(ann, id, longest)
+    expect ann.send(Server.threads.conversation(id)).posts[1].text == longest
+  })
+}
