@@ -2,6 +2,7 @@
 // Mutations make their own checks, to explain a refusal, and these stop one that forgets to.
 import server/saved_state { Tx }
 import ./roles { Role }
+import ./rows { Thread }
 import ./state { State }
 
 // ## The room
@@ -50,6 +51,25 @@ pub fn closings_are_signed(before: State, after: State, tx: Tx) -> Bool {
 pub fn threads_are_kept(before: State, after: State) -> Bool {
   after.threads.all_changes(before.threads, (_, old_thread, new_thread) => {
     new_thread is not none and old_thread?.status is not some(:closed(_))
+  })
+}
+
+pub fn threads_change_only_in_status(before: State, after: State) -> Bool {
+  after.threads.all_changes(before.threads, (_, old_thread, new_thread) => {
+    thread = old_thread else return true
+    new_thread is some(changed) and changed == Thread { ..thread, status: changed.status }
+  })
+}
+
+// A thread with no posts would be quiet from the moment that it opened.
+pub fn threads_begin_truly(before: State, after: State) -> Bool {
+  after.threads.all_changes(before.threads, (id, old_thread, new_thread) => {
+    if old_thread is not none { return true }
+    if after.posts.count_under(id) == 0 { return false }
+    replaced_id = new_thread?.replaced_id else return true
+    before.threads.get(replaced_id)?.status is some(:open)
+      and after.threads.get(replaced_id)?.status is some(:closed(closing))
+      and closing.successor_id == id
   })
 }
 

@@ -14,6 +14,12 @@ fn post_by(author_id: Str, age: Duration = 0s) -> Post {
   Post { author_id, text: "Hello", posted_at: now - age }
 }
 
+// Has Bo start the thread "new".
+fn start_new(edit db: State, place: Place, replaced_id: Text? = none) {
+  db.threads.put("new", Thread { title: "A new topic", place, replaced_id })
+  db.add_post("new", post_by("bo"))
+}
+
 // A room whose threads have the ids "1", "2" and so on. Ann started each of them two days ago.
 fn room_with(thread_count: Int) -> State {
   var db = State {}
@@ -33,7 +39,7 @@ fn close_first(edit db: State) {
 
 fn replace_first(edit db: State) {
   close_first(edit db)
-  db.threads.put("new", Thread { title: "A new topic", place: 1, replaced_id: "1" })
+  start_new(edit db, 1, replaced_id: "1")
 }
 
 fn set_status(edit db: State, id: Str, status: Status) {
@@ -77,8 +83,8 @@ test "only a moderator can set someone else's name" {
 }
 
 test "there are never more than seven open threads" {
-  expect broken_by(room_with(6), "ann", db => add_thread(edit db, "new", 7)) is none
-  expect broken_by(room_with(7), "ann", :admin, db => add_thread(edit db, "new", 7))
+  expect broken_by(room_with(6), "bo", db => start_new(edit db, 7)) is none
+  expect broken_by(room_with(7), "bo", :admin, db => start_new(edit db, 7))
     == "there are never more than seven open threads"
 }
 
@@ -109,6 +115,14 @@ test "a thread is closed only as its replacement opens" {
   expect broken_by(room_with(7), "bo", replace_first) is none
   expect broken_by(room_with(7), "bo", close_first) == rule
   expect broken_by(room_with(6), "bo", replace_first) == rule
+
+  (place, replaced_id) = each((2, some("1")), (1, some("2")), (1, none))
+  broken = broken_by(room_with(7), "bo", db => {
+    close_first(edit db)
+    start_new(edit db, place, replaced_id)
+  })
+
+  expect broken == rule
 }
 
 test "only a quiet, unprotected thread is closed" {
@@ -119,7 +133,17 @@ test "only a quiet, unprotected thread is closed" {
 }
 
 test "a note has its true author and time" {
-  expect broken_by(room_with(7), "cy", replace_first) == "a note has its true author and time"
+  rule = "a note has its true author and time"
+  expect broken_by(room_with(7), "cy", replace_first) == rule
+
+  closed_at = now + each(-1ms, 1ms)
+  misdated = Closing { note: "We agreed.", author_id: "bo", closed_at, successor_id: "new" }
+  broken = broken_by(room_with(7), "bo", db => {
+    replace_first(edit db)
+    set_status(edit db, "1", :closed(misdated))
+  })
+
+  expect broken == rule
 }
 
 test "a thread is never removed, and a closed one never changes" {
@@ -130,6 +154,47 @@ test "a thread is never removed, and a closed one never changes" {
   var room = room_with(1)
   close_first(edit room)
   expect broken_by(room, "bo", :admin, db => add_thread(edit db, "1", 1)) == rule
+}
+
+type ThreadPart = title | place | replaced_id
+
+fn rewrite_first(edit db: State, part: ThreadPart) {
+  _ = db.threads.update("1", thread => match part {
+    :title => thread.title = "Another topic"
+    :place => thread.place = 2
+    :replaced_id => thread.replaced_id = "2"
+  })
+}
+
+test "only a thread's status ever changes, even as it's protected or closed" {
+  rule = "only a thread's status ever changes"
+  part = each(ThreadPart.title, :place, :replaced_id)
+  expect broken_by(room_with(7), "ann", db => rewrite_first(edit db, part)) == rule
+
+  while_protecting = broken_by(room_with(7), "mo", :admin, db => {
+    set_status(edit db, "1", :protected)
+    rewrite_first(edit db, part)
+  })
+
+  expect while_protecting == rule
+
+  while_closing = broken_by(room_with(7), "bo", db => {
+    close_first(edit db)
+    rewrite_first(edit db, part)
+    start_new(edit db, if part is :place { 2 } else { 1 }, replaced_id: "1")
+  })
+
+  expect while_closing == rule
+}
+
+test "a new thread has a first post, and only names a thread that it closed" {
+  rule = "a new thread has a first post, and only names a thread that it closed"
+  expect broken_by(room_with(6), "bo", db => add_thread(edit db, "new", 7)) == rule
+
+  var room = room_with(6)
+  close_first(edit room)
+  expect broken_by(room, "bo", db => start_new(edit db, 7, replaced_id: each("1", "2", "nothing")))
+    == rule
 }
 
 test "only an open thread takes posts" {

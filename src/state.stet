@@ -116,6 +116,18 @@ pub State is saved_state.Stored {
     )
     proved require threads_kept
 
+    threads_fixed = tx.keeps_rule(
+      "only a thread's status ever changes",
+      rules.threads_change_only_in_status(before, after),
+    )
+    proved require threads_fixed
+
+    true_origin = tx.keeps_rule(
+      "a new thread has a first post, and only names a thread that it closed",
+      rules.threads_begin_truly(before, after),
+    )
+    proved require true_origin
+
     two_at_most =
       tx.keeps_rule("at most two threads are protected", rules.protection_is_limited(before, after))
     proved require two_at_most
