@@ -19,7 +19,7 @@ pub data ShownRuling {
 export query record(user: User, db: State, id: Text) -> List<ShownRuling> {
   var note = access.thread(db, user, id).closing()?.note else return []
   var shown = List<ShownRuling>()
-  for ruling in db.rulings_on(id) {
+  for (_, ruling) in db.rulings_on(id) {
     shown.push(ShownRuling {
       moderator: name_of(db, ruling.moderator_id),
       ruled_at: ruling.ruled_at,

@@ -1,5 +1,7 @@
 // What the server saves, and the rules that it follows. Rows are held in memory, and each change is
 // synced to a log on disk before the reply is sent.
+part lookups
+
 import server/members
 import server/private_rows { Private }
 import server/saved_state
@@ -20,8 +22,13 @@ pub const in_the_room = 0
 pub ThreadIndexes is store.Indexes<Text, Thread> {
   fn add_keys(edit self, _id: Text, thread: Thread) {
     // The rules and the mutations both count by these, so only a claim would notice a slip here.
-    claim if thread.status is not :closed(_) { @open.has(in_the_room) }
-    claim if thread.status is :protected { @protected.has(in_the_room) }
+    claim @open.has(in_the_room)
+      == ((old @open).has(in_the_room) or thread.status is not :closed(_))
+    claim @protected.has(in_the_room)
+      == ((old @protected).has(in_the_room) or thread.status is :protected)
+    claim every time: Moment {
+      @closed_at.has(time) == ((old @closed_at).has(time) or thread.closing()?.closed_at == time)
+    }
 
     if thread.status is :closed(closing) {
       @closed_at.add(closing.closed_at)
@@ -193,44 +200,4 @@ pub State is saved_state.Stored {
       rules.names_are_own(before, after, tx),
     )
   }
-}
-
-pub fn State.open_count(self) -> Int { @threads.count_by(it => it.open, in_the_room) }
-pub fn State.protected_count(self) -> Int { @threads.count_by(it => it.protected, in_the_room) }
-
-// A thread's posts, in the order that they were written.
-pub fn State.posts_in(self, thread_id: Str) -> List<Post> {
-  // The rule about quiet threads reads this too, so it mustn't miss a post.
-  claim every number: Int {
-    if @posts.row((thread_id, number)) is some(post) { result.has(post) }
-  }
-
-  @posts.all().under(thread_id).values()
-}
-
-pub fn State.add_post(edit self, thread_id: Str, take post: Post) {
-  @posts.insert((thread_id, @posts.count_under(thread_id) + 1), post)
-}
-
-pub fn State.took_part(self, thread_id: Str, user_id: Str) -> Bool {
-  @posts.count_by(it => it.thread_and_author, (thread_id, user_id)) > 0
-}
-
-pub fn State.disputes_of(self, thread_id: Str) -> List<Dispute> {
-  @disputes.all().under(thread_id).values()
-}
-
-pub fn State.is_disputed(self, thread_id: Str) -> Bool { @disputes.count_under(thread_id) > 0 }
-
-pub fn State.rulings_on(self, thread_id: Str) -> List<Ruling> {
-  @rulings.all().under(thread_id).values()
-}
-
-// A note as it now stands, and the id of the moderator who last corrected it, if any has.
-pub fn State.current_note(self, thread_id: Str, closing: Closing) -> (Note, Text?) {
-  for ruling in reverse @rulings_on(thread_id) {
-    if ruling.verdict is :corrected(note) { return (note, ruling.moderator_id) }
-  }
-
-  (closing.note, none)
 }

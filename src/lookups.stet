@@ -1,0 +1,173 @@
+// Questions about the saved rows. The rules and the mutations both ask these, so a slip here would
+// change both alike. That's why each one claims its exact answer, in terms of the rows themselves.
+part of state
+
+// ## Threads
+
+pub fn State.open_count(self) -> Int {
+  spec counted = @threads.rows_with(it => it.open, in_the_room)
+  claim result == min(counted.size(), 1 << 50)
+  claim every id: Text {
+    counted.has(id) == (@threads.row(id)?.status is some(:open | :protected))
+  }
+
+  @threads.count_by(it => it.open, in_the_room)
+}
+
+pub fn State.protected_count(self) -> Int {
+  spec counted = @threads.rows_with(it => it.protected, in_the_room)
+  claim result == min(counted.size(), 1 << 50)
+  claim every id: Text {
+    counted.has(id) == (@threads.row(id)?.status is some(:protected))
+  }
+
+  @threads.count_by(it => it.protected, in_the_room)
+}
+
+// ## Posts
+
+// A thread's posts, in the order that they were written.
+pub fn State.posts_in(self, thread_id: Str) -> List<Post> {
+  // The rule about quiet threads reads this too, so it mustn't miss a post.
+  claim every number: Int {
+    if @posts.row((thread_id, number)) is some(post) { result.has(post) }
+  }
+
+  claim every post in result {
+    any number: Int { @posts.row((thread_id, number)) == post }
+  }
+
+  claim result.size == @posts.count_under(thread_id)
+
+  // The page numbers a post by its position, and sends that number back to edit it.
+  claim if @has_no_gaps(thread_id) {
+    every i in 0..result.size { @posts.row((thread_id, i + 1)) == result[i] }
+  }
+
+  keyed = @keyed_posts(thread_id)
+  prove every i in 0..keyed.size {
+    if @has_no_gaps(thread_id) { keyed[i].0.1 == i + 1 }
+  } by {
+    numbers_follow_positions(self, thread_id, i)
+  }
+
+  var posts = List<Post>()
+  for (_, post) in take keyed { posts.push(post) }
+  posts
+}
+
+fn State.keyed_posts(self, thread_id: Str) -> List<((Text, Int), Post)> {
+  claim every (key, post) in result { @posts.row((thread_id, key.1)) == post }
+  claim every number: Int {
+    if @posts.row((thread_id, number)) is not none {
+      any (key, _) in result { key.1 == number }
+    }
+  }
+
+  claim every i in 0..result.size {
+    every j in 0..i { result[j].0.1 < result[i].0.1 }
+  }
+
+  keyed = @posts.all().under(thread_id).to_list()
+  prove every (key, _) in keyed { key.0 == thread_id }
+  prove every i in 0..keyed.size {
+    every j in 0..i { keyed[j].0 < keyed[i].0 }
+  }
+
+  keyed
+}
+
+spec fn State.has_no_gaps(self, thread_id: Str) -> Bool {
+  every number: Int {
+    if @posts.row((thread_id, number)) is not none {
+      number == 1 or (number > 1 and @posts.row((thread_id, number - 1)) is not none)
+    }
+  }
+}
+
+proof fn numbers_follow_positions(db: State, thread_id: Str, i: Int) {
+  require db.has_no_gaps(thread_id), 0 <= i < db.keyed_posts(thread_id).size
+  claim db.keyed_posts(thread_id)[i].0.1 == i + 1
+
+  if i > 0 { numbers_follow_positions(db, thread_id, i - 1) }
+}
+
+pub fn State.add_post(edit self, thread_id: Str, take post: Post) {
+  @posts.insert((thread_id, @posts.count_under(thread_id) + 1), post)
+}
+
+pub fn State.took_part(self, thread_id: Str, user_id: Str) -> Bool {
+  claim result == any number: Int { @posts.row((thread_id, number))?.author_id == user_id }
+
+  @posts.count_by(it => it.thread_and_author, (thread_id, user_id)) > 0
+}
+
+// ## Disputes and rulings
+
+pub fn State.disputes_of(self, thread_id: Str) -> List<Dispute> {
+  claim every user_id: Text {
+    if @disputes.row((thread_id, user_id)) is some(dispute) { result.has(dispute) }
+  }
+
+  claim every i in 0..result.size {
+    any key: (Text, Text) { key.0 == thread_id and @disputes.row(key) == result[i] }
+  }
+
+  claim result.size == @disputes.count_under(thread_id)
+
+  @disputes.all().under(thread_id).values()
+}
+
+pub fn State.is_disputed(self, thread_id: Str) -> Bool {
+  claim result == any key: (Text, Text) { key.0 == thread_id and @disputes.row(key) is not none }
+
+  @disputes.count_under(thread_id) > 0
+}
+
+// The rulings on a thread's note with their keys, oldest first.
+pub fn State.rulings_on(self, thread_id: Str) -> List<((Text, Int), Ruling)> {
+  claim every (key, ruling) in result { identical(@rulings.row((thread_id, key.1)), some(ruling)) }
+  claim every number: Int {
+    if @rulings.row((thread_id, number)) is not none {
+      any (key, _) in result { key.1 == number }
+    }
+  }
+
+  claim every i in 0..result.size {
+    every j in 0..i { result[j].0.1 < result[i].0.1 }
+  }
+
+  keyed = @rulings.all().under(thread_id).to_list()
+  prove every (key, _) in keyed { key.0 == thread_id }
+  prove every i in 0..keyed.size {
+    every j in 0..i { keyed[j].0 < keyed[i].0 }
+  }
+
+  keyed
+}
+
+// A note as it now stands, and the id of the moderator who last corrected it, if any has.
+pub fn State.current_note(self, thread_id: Str, closing: Closing) -> (Note, Text?) {
+  claim if (every number: Int { @correction(thread_id, number) is none }) {
+    result == (closing.note, none)
+  }
+
+  claim every number: Int {
+    if @correction(thread_id, number) is some(correction)
+        and (every later: Int { later <= number or @correction(thread_id, later) is none }) {
+      result == correction
+    }
+  }
+
+  for (_, ruling) in reverse @rulings_on(thread_id) {
+    if ruling.verdict is :corrected(note) { return (note, ruling.moderator_id) }
+  }
+
+  (closing.note, none)
+}
+
+// The note and the moderator of the ruling with this number, if it's a correction.
+spec fn State.correction(self, thread_id: Str, number: Int) -> (Note, Text?)? {
+  ruling = try @rulings.row((thread_id, number))
+  if ruling.verdict is :corrected(note) { some((note, some(ruling.moderator_id))) } else { none }
+}
