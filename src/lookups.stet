@@ -24,6 +24,21 @@ pub fn State.protected_count(self) -> Int {
   @threads.count_by(it => it.protected, in_the_room)
 }
 
+// The ids of the open threads that are in a place.
+pub fn State.holders_of(self, place: Int) -> List<Text> {
+  claim every id: Text {
+    result.has(id)
+      == (@threads.row(id) is some(thread)
+        and thread.status is not :closed(_)
+        and thread.place == place)
+  }
+
+  @threads
+    .all_with_key(it => it.open, in_the_room)
+    .keys()
+    .filter(id => @threads.get(id)?.place == place)
+}
+
 // ## Posts
 
 // A thread's posts, in the order that they were written.
@@ -40,13 +55,13 @@ pub fn State.posts_in(self, thread_id: Str) -> List<Post> {
   claim result.size == @posts.count_under(thread_id)
 
   // The page numbers a post by its position, and sends that number back to edit it.
-  claim if @has_no_gaps(thread_id) {
+  claim if @has_no_gaps() {
     every i in 0..result.size { @posts.row((thread_id, i + 1)) == result[i] }
   }
 
   keyed = @keyed_posts(thread_id)
   prove every i in 0..keyed.size {
-    if @has_no_gaps(thread_id) { keyed[i].0.1 == i + 1 }
+    if @has_no_gaps() { keyed[i].0.1 == i + 1 }
   } by {
     numbers_follow_positions(self, thread_id, i)
   }
@@ -77,23 +92,19 @@ fn State.keyed_posts(self, thread_id: Str) -> List<((Text, Int), Post)> {
   keyed
 }
 
-spec fn State.has_no_gaps(self, thread_id: Str) -> Bool {
-  every number: Int {
-    if @posts.row((thread_id, number)) is not none {
-      number == 1 or (number > 1 and @posts.row((thread_id, number - 1)) is not none)
-    }
-  }
-}
-
 proof fn numbers_follow_positions(db: State, thread_id: Str, i: Int) {
-  require db.has_no_gaps(thread_id), 0 <= i < db.keyed_posts(thread_id).size
+  require db.has_no_gaps(), 0 <= i < db.keyed_posts(thread_id).size
   claim db.keyed_posts(thread_id)[i].0.1 == i + 1
 
   if i > 0 { numbers_follow_positions(db, thread_id, i - 1) }
 }
 
 pub fn State.add_post(edit self, thread_id: Str, take post: Post) {
-  @posts.insert((thread_id, @posts.count_under(thread_id) + 1), post)
+  claim if (old self).has_no_gaps() { @has_no_gaps() }
+
+  last_keys = @posts.all().under(thread_id).reversed().limit(1).keys()
+  number = if last_keys.first() is some((_, last)) { last + 1 } else { 1 }
+  @posts.insert((thread_id, number), post)
 }
 
 pub fn State.took_part(self, thread_id: Str, user_id: Str) -> Bool {

@@ -13,6 +13,14 @@ pub fn room_is_not_overfilled(before: State, after: State) -> Bool {
   after.open_count() <= max(7, before.open_count())
 }
 
+pub fn places_are_not_shared(before: State, after: State) -> Bool {
+  after.threads.all_new_values(
+    before.threads,
+    thread => (thread.place, thread.status is :closed(_)),
+    ((place, is_closed)) => is_closed or after.holders_of(place).size == 1,
+  )
+}
+
 // The room was full and still is, and a new thread that names the closed one has its place.
 pub fn closings_make_room(before: State, after: State) -> Bool {
   after.threads.all_changes(before.threads, (id, _, new_thread) => {
@@ -98,6 +106,13 @@ pub fn posts_are_kept(before: State, after: State, tx: Tx) -> Bool {
   after.posts.all_changes(before.posts, (_, old_post, new_post) => {
     post = old_post else return true
     new_post is not none and post.author_id == tx.user_id and tx.now - post.posted_at < 15m
+  })
+}
+
+pub fn posts_are_numbered(before: State, after: State) -> Bool {
+  after.posts.all_changes(before.posts, ((thread_id, number), _, new_post) => {
+    new_post is not none
+      and (number == 1 or (number > 1 and after.posts.has((thread_id, number - 1))))
   })
 }
 

@@ -265,3 +265,18 @@ test "only its reader moves a bookmark" {
   expect broken_by(room_with(1), "bo", :admin, db => db.bookmarks.put(("ann", "1"), bookmark))
     == "only its reader moves a bookmark"
 }
+
+test "two open threads never share a place" {
+  rule = "two open threads never share a place"
+  var room = room_with(3)
+  set_status(edit room, "2", :protected)
+  close_first(edit room)
+  expect broken_by(room, "bo", db => start_new(edit db, 1)) is none
+  expect broken_by(room, "bo", :admin, db => start_new(edit db, each(2, 3))) == rule
+}
+
+test "a thread's posts are numbered from 1 with no gaps" {
+  key: (Text, Int) = ("1", each(-1, 0, 3))
+  expect broken_by(room_with(1), "bo", db => db.posts.put(key, post_by("bo")))
+    == "a thread's posts are numbered from 1 with no gaps"
+}

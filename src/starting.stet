@@ -13,12 +13,20 @@ pub data Topic { title: Title, message: Message }
 // `posts_seen` is how many posts the thread had when the note's writer read it.
 pub data Conclusion { thread_id: Text, posts_seen: Int, note: Note }
 
-// Opens a thread in the next free place, and returns its id. A place never empties, so they fill in
-// order.
+// Opens a thread in the first free place, and returns its id.
 export mutation start(_user: User, edit db: State, edit tx: Tx, topic: Topic) -> Text {
-  place = Place.of(db.open_count() + 1)
+  place = free_place(db)
     else fail calls.invalid("All seven places are taken. Close a quiet thread to make room.")
   open_thread(edit db, edit tx, topic, place, replaced_id: none)
+}
+
+fn free_place(db: State) -> Place? {
+  if db.open_count() >= place_count { return none }
+  for place in 1..=place_count {
+    if db.holders_of(place).is_empty() { return place }
+  }
+
+  none
 }
 
 // Closes a thread and opens another in its place, and returns the new one's id. A mutation is one

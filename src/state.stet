@@ -199,5 +199,48 @@ pub State is saved_state.Stored {
       "only a moderator can set someone else's name",
       rules.names_are_own(before, after, tx),
     )
+
+    // ## The invariants below, which a new server starts out with and every mutation keeps
+
+    if not tx.skips_proof {
+      proved require if before.has_distinct_places() { after.has_distinct_places() }
+      proved require if before.has_no_gaps() { after.has_no_gaps() }
+    }
+  }
+
+  // These say how the rows agree with one another. They run after every change too, and a new
+  // release tests them on all the rows that it starts with.
+  fn invariants(before: State, after: State, edit checks: saved_state.Checks) {
+    checks.guard_rule(
+      "two open threads never share a place",
+      rules.places_are_not_shared(before, after),
+    )
+
+    checks.guard_rule(
+      "a thread's posts are numbered from 1 with no gaps",
+      rules.posts_are_numbered(before, after),
+    )
+  }
+}
+
+pub proof fn new_state_is_valid() {
+  claim State {}.has_distinct_places() and State {}.has_no_gaps()
+}
+
+spec fn State.has_distinct_places(self) -> Bool {
+  every id: Text, other_id: Text {
+    if id != other_id
+        and @threads.row(id) is some(thread)
+        and @threads.row(other_id) is some(other) {
+      thread.status is :closed(_) or other.status is :closed(_) or thread.place != other.place
+    }
+  }
+}
+
+spec fn State.has_no_gaps(self) -> Bool {
+  every key: (Text, Int) {
+    if @posts.row(key) is not none {
+      key.1 == 1 or (key.1 > 1 and @posts.row((key.0, key.1 - 1)) is not none)
+    }
   }
 }
