@@ -157,6 +157,11 @@ pub fn State.rulings_on(self, thread_id: Str) -> List<((Text, Int), Ruling)> {
   keyed
 }
 
+pub fn State.add_ruling(edit self, thread_id: Str, take ruling: Ruling) {
+  last = @rulings.keys_in(:under(thread_id)).map(key => key.1).max() else 0
+  @rulings.insert((thread_id, last + 1), ruling)
+}
+
 // A note as it now stands, and the id of the moderator who last corrected it, if any has.
 pub fn State.current_note(self, thread_id: Str, closing: Closing) -> (Note, Text?) {
   claim if (every number: Int { @correction(thread_id, number) is none }) {

@@ -150,6 +150,33 @@ pub fn rulings_answer_disputes(before: State, after: State, tx: Tx) -> Bool {
   })
 }
 
+pub fn rulings_settle_disputes(before: State, after: State) -> Bool {
+  after.rulings.all_changes(before.rulings, ((thread_id, _), _, new_ruling) => {
+    ruling = new_ruling else return true
+    ruling.disputes == before.disputes_of(thread_id) and not after.is_disputed(thread_id)
+  })
+}
+
+// The correction with the highest number is the one that's shown, so that has to be the newest.
+pub fn rulings_are_in_order(before: State, after: State) -> Bool {
+  after.rulings.all_changes(before.rulings, ((thread_id, number), old_ruling, _) => {
+    old_ruling is not none or after.rulings.keys_in(:under(thread_id)).all(key => key.1 <= number)
+  })
+}
+
+pub fn disputes_and_rulings_are_dated(before: State, after: State, tx: Tx) -> Bool {
+  disputes_are_dated = after.disputes.all_changes(before.disputes, (_, _, new_dispute) => {
+    new_dispute is none or new_dispute?.raised_at == tx.now
+  })
+
+  disputes_are_dated
+    and after.rulings.all_new_values(
+      before.rulings,
+      ruling => ruling.ruled_at,
+      time => time == tx.now,
+    )
+}
+
 pub fn rulings_are_kept(before: State, after: State) -> Bool {
   after.rulings.all_old_rows(before.rulings, _ => false)
 }

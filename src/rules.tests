@@ -52,8 +52,10 @@ fn room_with_history() -> State {
   db
 }
 
+fn dispute_by(author_id: Str) -> Dispute { Dispute { author_id, reason: "No.", raised_at: now } }
+
 fn add_dispute(edit db: State, id: Str, author_id: Str) {
-  db.disputes.put((id, author_id), Dispute { author_id, reason: "No.", raised_at: now })
+  db.disputes.put((id, author_id), dispute_by(author_id))
 }
 
 fn room_with_dispute() -> State {
@@ -223,6 +225,8 @@ test "only a participant disputes a note" {
   (room, rule) = (room_with_history(), "only a participant disputes a note")
   expect broken_by(room, "ann", db => add_dispute(edit db, "1", "ann")) is none
   expect broken_by(room, "ann", db => add_dispute(edit db, "2", "ann")) == rule
+  expect broken_by(room, "ann", db => db.disputes.put(("1", "ann"), dispute_by("bo"))) == rule
+  expect broken_by(room, "ann", db => db.disputes.put(("1", "bo"), dispute_by("ann"))) == rule
   expect broken_by(room, "bo", :admin, db => add_dispute(edit db, "1", each("ann", "bo"))) == rule
 }
 
@@ -232,17 +236,17 @@ test "a dispute stays until it's withdrawn or ruled on" {
     == "a dispute stays until it's withdrawn or ruled on"
 }
 
-// Has Mo correct the note of thread "1".
-fn rule_on_first(edit db: State) {
-  db.rulings.put(("1", 1), Ruling {
-    moderator_id: "mo",
-    ruled_at: now,
-    disputes: [],
-    verdict: :corrected("We argued."),
-  })
-
-  db.disputes.remove(("1", "ann"))
+fn correction_by_mo(disputes: List<Dispute>) -> Ruling {
+  Ruling { moderator_id: "mo", ruled_at: now, disputes, verdict: :corrected("We argued.") }
 }
+
+// Saves a ruling on the note of thread "1", and removes that note's disputes.
+fn save_ruling(edit db: State, ruling: Ruling, number: Int = 1) {
+  db.rulings.put(("1", number), ruling)
+  _ = db.disputes.remove_range(:under("1"))
+}
+
+fn rule_on_first(edit db: State) { save_ruling(edit db, correction_by_mo([dispute_by("ann")])) }
 
 test "only a moderator rules, and only on a disputed note" {
   rule = "only a moderator rules, and only on a disputed note"
@@ -250,6 +254,69 @@ test "only a moderator rules, and only on a disputed note" {
   expect broken_by(room_with_dispute(), "mo", :member, rule_on_first) == rule
   expect broken_by(room_with_dispute(), "max", :moderator, rule_on_first) == rule
   expect broken_by(room_with_history(), "mo", :admin, rule_on_first) == rule
+}
+
+test "a ruling settles all of a note's disputes, and keeps them as they were" {
+  rule = "a ruling settles all of a note's disputes, and keeps them as they were"
+  (anns, cys) = (dispute_by("ann"), dispute_by("cy"))
+  var room = room_with_dispute()
+  add_dispute(edit room, "1", "cy")
+  complete = correction_by_mo([anns, cys])
+  expect broken_by(room, "mo", :admin, db => save_ruling(edit db, complete)) is none
+
+  leaving_one_open = broken_by(room, "mo", :admin, db => {
+    db.rulings.put(("1", 1), complete)
+    db.disputes.remove(("1", "ann"))
+  })
+
+  expect leaving_one_open == rule
+
+  false_records: List<List<Dispute>> = [
+    [],
+    [anns],
+    [anns, anns],
+    [anns, Dispute { ..cys, reason: "Yes." }],
+    [anns, cys, dispute_by("di")],
+  ]
+  for kept in false_records {
+    expect broken_by(room, "mo", :admin, db => save_ruling(edit db, correction_by_mo(kept))) == rule
+  }
+}
+
+test "a ruling on one note doesn't remove a dispute of another" {
+  var room = room_with_dispute()
+  add_dispute(edit room, "10", "ann")
+  broken = broken_by(room, "mo", :admin, db => {
+    rule_on_first(edit db)
+    db.disputes.remove(("10", "ann"))
+  })
+
+  expect broken == "a dispute stays until it's withdrawn or ruled on"
+}
+
+test "a ruling comes after the earlier ones on its note" {
+  var room = room_with_dispute()
+  rule_on_first(edit room)
+  add_dispute(edit room, "1", "ann")
+  ruling = correction_by_mo([dispute_by("ann")])
+  expect broken_by(room, "mo", :admin, db => save_ruling(edit db, ruling, number: 2)) is none
+  expect broken_by(room, "mo", :admin, db => save_ruling(edit db, ruling, number: 0))
+    == "a ruling comes after the earlier ones on its note"
+}
+
+test "a dispute or a ruling has its true time" {
+  (rule, time) = ("a dispute or a ruling has its true time", now + each(-1ms, 1ms))
+  dispute = Dispute { ..dispute_by("ann"), raised_at: time }
+  expect broken_by(room_with_history(), "ann", db => db.disputes.put(("1", "ann"), dispute)) == rule
+
+  ruling = Ruling { ..correction_by_mo([dispute_by("ann")]), ruled_at: time }
+  expect broken_by(room_with_dispute(), "mo", :admin, db => save_ruling(edit db, ruling)) == rule
+
+  // New words can't go under an old date either.
+  var room = room_with_history()
+  room.disputes.put(("1", "ann"), dispute)
+  reworded = Dispute { ..dispute, reason: "Never." }
+  expect broken_by(room, "ann", db => db.disputes.put(("1", "ann"), reworded)) == rule
 }
 
 test "a ruling is never changed or removed" {

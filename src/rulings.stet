@@ -66,6 +66,6 @@ fn rule_on(user: User, edit db: State, tx: Tx, seen: Seen<Case>, verdict: Verdic
     verdict,
   }
 
-  db.rulings.insert((id, db.rulings.count_under(id) + 1), ruling)
+  db.add_ruling(id, ruling)
   _ = db.disputes.remove_range(:under(id))
 }

@@ -185,6 +185,24 @@ pub State is saved_state.Stored {
     )
     proved require on_disputes
 
+    settled = tx.keeps_rule(
+      "a ruling settles all of a note's disputes, and keeps them as they were",
+      rules.rulings_settle_disputes(before, after),
+    )
+    proved require settled
+
+    in_order = tx.keeps_rule(
+      "a ruling comes after the earlier ones on its note",
+      rules.rulings_are_in_order(before, after),
+    )
+    proved require in_order
+
+    dated = tx.keeps_rule(
+      "a dispute or a ruling has its true time",
+      rules.disputes_and_rulings_are_dated(before, after, tx),
+    )
+    proved require dated
+
     rulings_kept =
       tx.keeps_rule("a ruling is never changed or removed", rules.rulings_are_kept(before, after))
     proved require rulings_kept
