@@ -1,6 +1,6 @@
 // Joining, signing in, and a user's own account.
 import calls { Edit }
-import unicode
+import error
 import server/backend { Password, Session, User }
 import ../share/joining { anyone_may_join }
 import ./access
@@ -24,16 +24,9 @@ export mutation rename(user: User, edit db: State, name: Edit<UserName>) -> User
 
 // A name is all that a post or a note shows of its writer, so two people can't share one.
 pub fn check_name_is_free(db: State, name: Str, user_id: Str) {
-  if is_taken(db, name, except_by: user_id) {
+  if db.is_name_taken(name, except_by: user_id) {
     fail calls.invalid("Someone on the team already has that name.", field: "name")
   }
-}
-
-pub fn is_taken(db: State, name: Str, except_by: Str) -> Bool {
-  wanted = unicode.name_key(name)
-  db.names.all()
-    .to_list()
-    .any(((user_id, other)) => user_id != except_by and unicode.name_key(other) == wanted)
 }
 
 fn own_name(db: State, user: User) -> UserName {
@@ -59,6 +52,10 @@ export mutation join(
   if not anyone_may_join { fail calls.forbidden("You need an invitation to join.") }
   account_mail.check_can_send()
   backend.sign_up_with_code(edit session, email, password, code, database, (draft, user) => {
+    if draft.state.is_name_taken(name, except_by: user.id) {
+      fail error.conflict("Someone on the team already has that name.")
+    }
+
     draft.state.names.insert(user.id, name)
   })
 }

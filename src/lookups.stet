@@ -187,3 +187,27 @@ spec fn State.correction(self, thread_id: Str, number: Int) -> (Note, Text?)? {
   ruling = try @rulings.row((thread_id, number))
   if ruling.verdict is :corrected(note) { some((note, some(ruling.moderator_id))) } else { none }
 }
+
+// ## People
+
+// A note comes with a post in the new thread, and only someone who has posted can dispute one. So
+// this covers everything that's shown under a name.
+pub fn State.has_written(self, user_id: Str) -> Bool {
+  claim result == any key: (Text, Int) {
+    @posts.row(key)?.author_id == user_id or @rulings.row(key)?.moderator_id == user_id
+  }
+
+  @posts.count_by(it => it.author, user_id) > 0
+    or @rulings.all().to_list().any(((_, ruling)) => ruling.moderator_id == user_id)
+}
+
+pub fn State.is_name_taken(self, name: Str, except_by: Str) -> Bool {
+  claim result == any (user_id, other) in @names.entries() {
+    user_id != except_by and unicode.name_key(other) == unicode.name_key(name)
+  }
+
+  wanted = unicode.name_key(name)
+  @names.all()
+    .to_list()
+    .any(((user_id, other)) => user_id != except_by and unicode.name_key(other) == wanted)
+}

@@ -4,6 +4,7 @@
 //
 // Nothing here sets a password or an address, since whoever can do that can sign in as anyone, and
 // read what's private to them. People choose their own passwords, by a link that's mailed to them.
+import calls
 import fields
 import server/backend { After, Staff, Tx }
 import server/members
@@ -23,14 +24,16 @@ pub fn add_first_admin() {
     "ADMIN_PASSWORD",
     database,
     Role.admin.rank(),
-    (draft, admin) => { draft.state.names.insert(admin.id, admin_name(draft.state)) },
+    (draft, admin) => {
+      draft.state.names.insert(admin.id, admin_name(draft.state, admin.id))
+    },
   )
 }
 
 // A later admin gets a number, since two people can't share a name.
-fn admin_name(db: State) -> UserName {
+fn admin_name(db: State, admin_id: Str) -> UserName {
   var name = "Admin", number = 1
-  while account.is_taken(db, name, except_by: "") {
+  while db.is_name_taken(name, except_by: admin_id) {
     number += 1
     name = "Admin {number}"
   }
@@ -78,6 +81,7 @@ Invitation is backend.Change {
     if @role is not :member { roles.check_at_least(staff.role, :admin) }
     member = password_reset.invite(edit tx, @email, members.as_staff(staff), database)
     members.set_role(edit tx, member.id, @role.rank(), members.as_staff(staff), database)
+    check_has_not_written(db, member.id)
     account.check_name_is_free(db, @name, member.id)
     db.names.put(member.id, @name)
   }
@@ -86,7 +90,16 @@ Invitation is backend.Change {
 // Removes someone who hasn't accepted, which ends their link and frees their address.
 export mutation withdraw(staff: Staff, edit db: State, edit tx: Tx, id: Text) {
   members.withdraw_invitation(edit tx, id, members.as_staff(staff), database)
+  check_has_not_written(db, id)
   db.names.remove(id)
+}
+
+// Stet already refuses to invite or withdraw someone who has joined. This asks the rows instead,
+// so that a writer's name doesn't depend on the state of their account.
+fn check_has_not_written(db: State, user_id: Str) {
+  if db.has_written(user_id) {
+    fail calls.invalid("They've written here, so their name stays.")
+  }
 }
 
 export mutation set_role(staff: Staff, edit _db: State, edit tx: Tx, id: Text, role: Role) {

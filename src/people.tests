@@ -1,3 +1,5 @@
+import calls { Edit }
+import tasks
 import test_tabs { css, open_tab }
 import server/scenarios { TestClient, anonymous, checkpoint, wait }
 import ./account { mailed_code, signed_in }
@@ -67,13 +69,48 @@ test "an admin can disable another, even the first, but not themselves" with sce
 
 test "an admin who is added later gets a name of their own" {
   var db = State {}
-  db.names.put("first", admin_name(db))
-  expect db.names.get("first") == "Admin" and admin_name(db) == "Admin 2"
+  db.names.put("first", admin_name(db, "first"))
+  expect db.names.get("first") == "Admin" and admin_name(db, "second") == "Admin 2"
 }
 
 test "nobody is invited under a teammate's name" with scenarios {
   play(() => {
     expect signed_in("admin").send(Server.people.invite("admin", "cy@example.com", :member)) fails e
       and e.message.contains("already has that name")
+  })
+}
+
+fn names_listed(staff: TestClient) -> List<Text> {
+  staff.send(Server.people.list()).map(person => person.name).sorted()
+}
+
+test "staff can mend or remove a name until its invitation is accepted, and not after"
+    with scenarios {
+  play(() => {
+    (admin, (_, ann_id)) = (signed_in("admin"), invited("Ann"))
+    for name in ["Bob", "Bo"] {
+      admin.send(Server.people.invite(name, "bo@example.com", :member))
+    }
+
+    expect names_listed(admin) == ["Admin", "Ann", "Bo"]
+    admin.send(Server.people.withdraw(id_of(admin, "Bo")))
+
+    expect admin.post_call(Server.people.invite("Amy", "ann@example.com", :member)).status() == 409
+    expect admin.post_call(Server.people.withdraw(ann_id)).status() == 409
+    expect names_listed(admin) == ["Admin", "Ann"]
+  })
+}
+
+test "of two members and an invitation that race for a name, one gets it" with scenarios {
+  play(() => {
+    clients = [invited("Ann").0, invited("Bo").0, signed_in("admin")]
+    replies = simulate(only: [], () => tasks.map_index(3, i => match i {
+      0 => clients[i].post_call(Server.account.rename(Edit.of("Ann", "Cy")))
+      1 => clients[i].post_call(Server.account.rename(Edit.of("Bo", "Cy")))
+      else => clients[i].post_call(Server.people.invite("Cy", "cy@example.com", :member))
+    }))
+
+    expect replies.count(reply => reply.contains("already has that name")) == 2
+    expect names_listed(clients[2]).count(name => name == "Cy") == 1
   })
 }

@@ -191,3 +191,17 @@ pub fn names_are_own(before: State, after: State, tx: Tx) -> Bool {
   tx.role >= Role.moderator.rank()
     or after.names.all_changes(before.names, (user_id, _, _) => user_id == tx.user_id)
 }
+
+// A name is all that a post shows of its writer, so changing it would change who said what.
+pub fn writers_keep_their_names(before: State, after: State, tx: Tx) -> Bool {
+  after.names.all_changes(before.names, (user_id, _, new_name) => {
+    (user_id == tx.user_id and new_name is not none) or not before.has_written(user_id)
+  })
+}
+
+pub fn names_are_not_shared(before: State, after: State) -> Bool {
+  after.names.all_changes(before.names, (user_id, _, new_name) => {
+    name = new_name else return true
+    not after.is_name_taken(name, except_by: user_id)
+  })
+}

@@ -84,6 +84,31 @@ test "only a moderator can set someone else's name" {
     == "only a moderator can set someone else's name"
 }
 
+test "only its owner changes a writer's name, and nobody removes it" {
+  rule = "only its owner changes a writer's name, and nobody removes it"
+  var room = room_with_dispute()
+  rule_on_first(edit room)
+  for user_id in ["ann", "bo", "mo", "newcomer"] { room.names.put(user_id, user_id) }
+  expect broken_by(room, "max", :admin, db => db.names.put("newcomer", "Zed")) is none
+  expect broken_by(room, "max", :admin, db => db.names.remove("newcomer")) is none
+
+  writer = each("ann", "bo", "mo")  // of posts, of a note and of a ruling
+  expect broken_by(room, writer, db => db.names.put(writer, "Zed")) is none
+  expect broken_by(room, "max", :admin, db => db.names.put(writer, "Zed")) == rule
+  expect broken_by(room, "max", :admin, db => db.names.remove(writer)) == rule
+  expect broken_by(room, writer, db => db.names.remove(writer)) == rule
+}
+
+test "nobody is given a name that someone else has" {
+  rule = "nobody is given a name that someone else has"
+  var team = State {}
+  team.names.put("ann", "Ann")
+  team.names.put("bo", "Bo")
+  expect broken_by(team, "ann", db => db.names.put("ann", "ANN")) is none
+  user_id = each("bo", "newcomer")
+  expect broken_by(team, "bo", :admin, db => db.names.put(user_id, " ANN")) == rule
+}
+
 test "there are never more than seven open threads" {
   expect broken_by(room_with(6), "bo", db => start_new(edit db, 7)) is none
   expect broken_by(room_with(7), "bo", :admin, db => start_new(edit db, 7))

@@ -2,6 +2,7 @@
 // synced to a log on disk before the reply is sent.
 part lookups
 
+import unicode
 import server/members
 import server/private_rows { Private }
 import server/saved_state
@@ -40,11 +41,12 @@ pub ThreadIndexes is store.Indexes<Text, Thread> {
   }
 }
 
-pub data PostIndexes { thread_and_author: store.Index<(Text, Text)> }
+pub data PostIndexes { thread_and_author: store.Index<(Text, Text)>, author: store.Index<Text> }
 
 pub PostIndexes is store.Indexes<(Text, Int), Post> {
   fn add_keys(edit self, key: (Text, Int), post: Post) {
     @thread_and_author.add((key.0, post.author_id))
+    @author.add(post.author_id)
   }
 }
 
@@ -213,10 +215,23 @@ pub State is saved_state.Stored {
       tx.keeps_rule("only its reader moves a bookmark", rules.bookmarks_are_own(before, after, tx))
     proved require own_bookmarks
 
-    tx.guard_rule(
+    own_names = tx.keeps_rule(
       "only a moderator can set someone else's name",
       rules.names_are_own(before, after, tx),
     )
+    proved require own_names
+
+    writers_named = tx.keeps_rule(
+      "only its owner changes a writer's name, and nobody removes it",
+      rules.writers_keep_their_names(before, after, tx),
+    )
+    proved require writers_named
+
+    names_apart = tx.keeps_rule(
+      "nobody is given a name that someone else has",
+      rules.names_are_not_shared(before, after),
+    )
+    proved require names_apart
 
     // ## The invariants below, which a new server starts out with and every mutation keeps
 
