@@ -99,3 +99,24 @@ test "a member changes their name, but not to a teammate's, and signs out"
     expect tab.is_visible("Sign in") and not tab.is_visible("Create an account")
   })
 }
+
+test "a name that only differs from a teammate's in spacing or unseen characters is taken"
+    with scenarios {
+  play(() => {
+    (ann, bo) = (joined("Ann"), joined("Bo"))
+    _ = ann.send(Server.account.rename(Edit.of("Ann", "Zoë Lee")))
+    for name in [
+      "Zoë  Lee",
+      "Zoë\u{a0}Lee",
+      "Zoë\nLee",
+      "Zoë Lee\u{200b}",
+      "Zoe\u{200d}\u{308} Lee",
+    ] {
+      expect bo.send(Server.account.rename(Edit.of("Bo", name))) fails e
+        and e.message.contains("already has that name")
+    }
+
+    expect bo.send(Server.account.rename(Edit.of("Bo", "Zoe Lee"))) == "Zoe Lee"
+    expect bo.send(Server.account.rename(Edit.of("Zoe Lee", "ZoëLee"))) == "ZoëLee"
+  })
+}

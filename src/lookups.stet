@@ -203,11 +203,18 @@ pub fn State.has_written(self, user_id: Str) -> Bool {
 
 pub fn State.is_name_taken(self, name: Str, except_by: Str) -> Bool {
   claim result == any (user_id, other) in @names.entries() {
-    user_id != except_by and unicode.name_key(other) == unicode.name_key(name)
+    user_id != except_by and as_read(other) == as_read(name)
   }
 
-  wanted = unicode.name_key(name)
+  wanted = as_read(name)
   @names.all()
     .to_list()
-    .any(((user_id, other)) => user_id != except_by and unicode.name_key(other) == wanted)
+    .any(((user_id, other)) => user_id != except_by and as_read(other) == wanted)
+}
+
+// A page draws any run of spaces as one, and some characters not at all. So those can't be what
+// tells two people apart, and nor can case.
+fn as_read(name: Str) -> Text {
+  visible = unicode.split_where(name, unicode.is_default_ignorable).join("")
+  unicode.name_key(unicode.words(visible).join(" "))
 }
