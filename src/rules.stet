@@ -2,7 +2,7 @@
 // Mutations make their own checks, to explain a refusal, and these stop one that forgets to.
 import server/saved_state { Tx }
 import ./roles { Role }
-import ./rows { Thread }
+import ./rows { Post, Thread }
 import ./state { State }
 
 // ## The room
@@ -109,6 +109,14 @@ pub fn posts_are_kept(before: State, after: State, tx: Tx) -> Bool {
   })
 }
 
+// If an edit could move a post's time, its author could go on editing it for ever.
+pub fn edits_are_marked(before: State, after: State) -> Bool {
+  after.posts.all_changes(before.posts, (_, old_post, new_post) => {
+    post = old_post else return true
+    new_post is some(edited) and edited == Post { ..post, text: edited.text, is_edited: true }
+  })
+}
+
 pub fn posts_are_numbered(before: State, after: State) -> Bool {
   after.posts.all_changes(before.posts, ((thread_id, number), _, new_post) => {
     new_post is not none
@@ -184,7 +192,9 @@ pub fn rulings_are_kept(before: State, after: State) -> Bool {
 // ## Each person's own rows
 
 pub fn bookmarks_are_own(before: State, after: State, tx: Tx) -> Bool {
-  after.bookmarks.all_changes(before.bookmarks, ((user_id, _), _, _) => user_id == tx.user_id)
+  after.bookmarks.all_changes(before.bookmarks, ((user_id, _), _, new_bookmark) => {
+    user_id == tx.user_id and (new_bookmark is none or new_bookmark?.owner == user_id)
+  })
 }
 
 pub fn names_are_own(before: State, after: State, tx: Tx) -> Bool {
@@ -204,4 +214,9 @@ pub fn names_are_not_shared(before: State, after: State) -> Bool {
     name = new_name else return true
     not after.is_name_taken(name, except_by: user_id)
   })
+}
+
+// Starting or closing a thread takes a post, and disputing takes an earlier one.
+pub fn writers_are_members(before: State, after: State, tx: Tx) -> Bool {
+  after.posts.all_changes(before.posts, (_, _, _) => tx.user_id != "")
 }

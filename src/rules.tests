@@ -131,10 +131,31 @@ test "a post stays, and only its author edits it, for 15 minutes" {
 
   var room = room_with(1)
   room.add_post("1", post_by("cy", age: 14m))
-  mended = Post { ..post_by("cy", age: 14m), text: "Hello!" }
+  mended = Post { ..post_by("cy", age: 14m), text: "Hello!", is_edited: true }
   expect broken_by(room, "cy", db => db.posts.put(("1", 2), mended)) is none
   expect broken_by(room, user_id, :admin, db => db.posts.put(("1", 2), mended)) == rule
   expect broken_by(room, "cy", db => db.posts.remove(("1", 2))) == rule
+}
+
+test "an edit is refused from the moment that its 15 minutes are up" {
+  var room = room_with(1)
+  age = each(15m - 1ms, 15m)
+  room.add_post("1", post_by("cy", age))
+  mended = Post { ..post_by("cy", age), text: "Hello!", is_edited: true }
+  expect (broken_by(room, "cy", db => db.posts.put(("1", 2), mended)) is none) == (age < 15m)
+}
+
+test "an edit changes only a post's text, and marks it as edited" {
+  var room = room_with(1)
+  post = post_by("cy", age: 14m)
+  room.add_post("1", post)
+  edited = each(Post { ..post, text: "Hello!" }, Post { ..post, posted_at: now, is_edited: true })
+  expect broken_by(room, "cy", db => db.posts.put(("1", 2), edited))
+    == "an edit changes only a post's text, and marks it as edited"
+}
+
+test "only a member writes" {
+  expect broken_by(room_with(1), "", db => db.add_post("1", post_by(""))) == "only a member writes"
 }
 
 test "a thread is closed only as its replacement opens" {
@@ -355,6 +376,8 @@ test "only its reader moves a bookmark" {
   bookmark = Private("ann", Bookmark { posts: 1 })
   expect broken_by(room_with(1), "ann", db => db.bookmarks.put(("ann", "1"), bookmark)) is none
   expect broken_by(room_with(1), "bo", :admin, db => db.bookmarks.put(("ann", "1"), bookmark))
+    == "only its reader moves a bookmark"
+  expect broken_by(room_with(1), "bo", db => db.bookmarks.put(("bo", "1"), bookmark))
     == "only its reader moves a bookmark"
 }
 

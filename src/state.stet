@@ -161,6 +161,12 @@ pub State is saved_state.Stored {
     )
     proved require posts_kept
 
+    edits_shown = tx.keeps_rule(
+      "an edit changes only a post's text, and marks it as edited",
+      rules.edits_are_marked(before, after),
+    )
+    proved require edits_shown
+
     no_late_replies = tx.keeps_rule(
       "only an open thread takes posts",
       rules.posts_are_in_open_threads(before, after),
@@ -232,6 +238,10 @@ pub State is saved_state.Stored {
       rules.names_are_not_shared(before, after),
     )
     proved require names_apart
+
+    // A job or a visitor's call has the user "", whom the rules above take for a member. A proof
+    // doesn't know that a member's id is never "", so this one is only checked.
+    tx.guard_rule("only a member writes", rules.writers_are_members(before, after, tx))
 
     // ## The invariants below, which a new server starts out with and every mutation keeps
 
