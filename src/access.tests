@@ -1,9 +1,13 @@
 import server/access_test { Customer }
-import server/scenarios { anonymous }
+import server/scenarios { Checkpoint, Reply, TestClient, anonymous, as_user, checkpoint }
 import server/two_worlds
-import ./account { joined, signed_in }
+import ./account { joined, mailed_code, signed_in }
+import ./disputes { closed_thread }
+import ./history { Shelf }
 import ./main { play }
 import ./people { invited }
+import ./reset
+import ./rulings { try_disputing_and_ruling }
 
 // This fails if a user can see or change what's another's, or use what's only for staff. It finds
 // each export by itself, so keep it when you replace the example. If the app is meant to share
@@ -31,14 +35,42 @@ test "each route keeps users apart" with scenarios {
 test "only a moderator can tell what a member's email address is" with scenarios {
   set_time_limit(5m)
   two_worlds.run(play, worlds => {
-    (admin, (bo, _)) = (signed_in("admin"), invited("bo"))
+    (admin, (bo, _), since) = (signed_in("admin"), invited("bo"), checkpoint())
     _ = worlds.secretly_either(
       owner: admin,
       outsiders: [bo, anonymous()],
-      () => admin.post_call(Server.people.invite("Ann", "ann@example.com", :member)),
-      () => admin.post_call(Server.people.invite("Ann", "amy@example.com", :member)),
+      () => invite_ann_and_cy(admin, "ann@example.com", "cy@example.com"),
+      () => invite_ann_and_cy(admin, "amy@example.com", "ci@example.com"),
     )
+
+    // Ann joins, and puts her name to posts, notes, disputes and rulings. Cy stays invited.
+    ann = accept_invitation(admin, "Ann", since)
+    id = closed_thread(ann, bo)
+    expect try_disputing_and_ruling(ann, id).all(status => status == 200)
+    expect try_disputing_and_ruling(bo, id) == [200, 200, 200, 403, 403, 403, 403]
+    for shelf in Shelf.all {
+      expect bo.send(Server.history.page(shelf, "ann@example.com", "")).entries.is_empty()
+    }
   })
+}
+
+fn invite_ann_and_cy(admin: TestClient, anns_email: Str, cys_email: Str) -> Reply {
+  admin.send(Server.people.invite("Ann", anns_email, :moderator))
+  admin.post_call(Server.people.invite("Cy", cys_email, :member))
+}
+
+// This looks up the address, which differs between the worlds.
+fn accept_invitation(admin: TestClient, name: Str, since: Checkpoint) -> TestClient {
+  everyone = admin.send(Server.people.list())
+  person = everyone.first_where(it => it.name == name) else panic("not invited")
+  mailbox = person.email.cut('@').0
+  anonymous().send(Server.reset.set_password(mailed_code(mailbox, since), "a-password"))
+  signing_in = Server.account.sign_in(person.email, "a-password")
+  member = as_user(name).with_login(anonymous().post_call(signing_in))
+
+  // The outsiders know this password, and could rightly find the address by signing in with it.
+  changing = Server.account.change_password("a-password", "one-of-their-own")
+  member.with_login(member.post_call(changing))
 }
 
 // List what a lower role may use after `except`, so that a route that's added later is refused too.

@@ -4,9 +4,11 @@ import server/two_worlds
 import ./account { joined, signed_in }
 import ./disputes { closed_thread, object }
 import ./helpers { closing_call, fill_room, say, start_thread }
+import ./history { Shelf }
 import ./main { play }
 import ./people { invited }
-import ./rulings { case_as_seen }
+import ./room
+import ./rulings { case_as_seen, try_disputing_and_ruling }
 
 with scenarios
 
@@ -92,9 +94,19 @@ test "nobody can tell what someone else has read, not even an admin" {
   set_time_limit(5m)
   two_worlds.run(play, worlds => {
     (ann, admin) = (joined("Ann"), signed_in("admin"))
-    id = start_thread(admin, "Lunch")
+    closed_id = closed_thread(admin, ann)
+    open_id = admin.send(Server.room.open_threads())[0].id
+    object(ann, closed_id, "No.")
     _ = worlds.secretly(owner: ann, outsiders: [admin, anonymous()], () => {
-      ann.post_call(Server.reading.mark(id, Progress { posts: 1, notes: 0 }))
+      ann.send(Server.reading.mark(closed_id, Progress { posts: 2, notes: 1 }))
+      ann.post_call(Server.reading.mark(open_id, Progress { posts: 1, notes: 0 }))
     })
+
+    expect try_disputing_and_ruling(admin, closed_id).all(status => status == 200)
+    for shelf in Shelf.all {
+      expect admin.send(Server.history.page(shelf, "argued", "")).entries.size == 1
+    }
+
+    admin.send(Server.account.change_password("a-password", "another-password"))
   })
 }

@@ -12,6 +12,25 @@ pub fn case_as_seen(member: TestClient, id: Str) -> Seen<Case> {
   Seen.of(member.send(Server.disputes.current(id)) else panic("it's closed"))
 }
 
+// For the searches for leaks, which can't make up these calls. This has someone try each one on
+// a thread's note, and returns their statuses. A participant is left disputing it.
+pub fn try_disputing_and_ruling(member: TestClient, id: Str) -> List<Int> {
+  steps = [Step.raise, :withdraw, :raise, :correct, :raise, :uphold, :raise]
+  steps.map(step => {
+    seen = case_as_seen(member, id)
+    call = match step {
+      :raise => Server.disputes.raise(id, Seen.of(seen.value.note), "No.")
+      :withdraw => Server.disputes.withdraw(id)
+      :correct => Server.rulings.correct(seen, "We argued.")
+      :uphold => Server.rulings.uphold(seen, "It's true.")
+    }
+
+    Int(member.post_call(call).status())
+  })
+}
+
+type Step = raise | withdraw | correct | uphold
+
 test "a moderator corrects a disputed note, and later lets it stand" with test_tabs {
   play(() => {
     (ann, bo, (mo, _)) = (joined("Ann"), joined("Bo"), invited("Mo", :moderator))
