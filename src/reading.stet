@@ -14,11 +14,9 @@ pub data News {
 }
 
 export query news(user: User, db: State) -> News {
+  counts = access.open_threads(db, user).map(((id, _)) => (id, unread_posts(db, user, id)))
   News {
-    unread_posts: Map.of(
-      access.open_threads(db, user),
-      ((id, _)) => (id, unread_posts(db, user, id)),
-    ),
+    unread_posts: Map.of(counts, count => count),
     unread_notes: unread_notes(db, user),
     notes_to_rule_on: access.threads_to_rule_on(db, user).size,
   }
@@ -29,17 +27,25 @@ fn unread_posts(db: State, user: User, id: Str) -> Int {
   db.posts_in(id)[posts_read..].count(post => post.author_id != user.id)
 }
 
-// Participants are told of a note, and of each ruling on it, since they're the ones who can object.
+// The proof in privacy.stet can follow a bookmark that's read in a list's `map`, but not in a loop.
 fn unread_notes(db: State, user: User) -> List<UnreadNote> {
-  var notes = List<UnreadNote>()
+  notes_for(db, user)
+    .map(((note, count)) => (note, access.bookmark(db, user, note.id).notes < count))
+    .filter_map(((note, is_unread)) => if is_unread { some(note) } else { none })
+}
+
+// Participants are told of a note, and of each ruling on it, since they're the ones who can object.
+// Each note comes with the count that a bookmark has once all of that has been read.
+fn notes_for(db: State, user: User) -> List<(UnreadNote, Size)> {
+  var notes = List<(UnreadNote, Size)>()
   for row in access.closed_threads(db, user).reversed() {
     id = row.key()
     if not db.took_part(id, user.id) { continue }
     (thread, end) = (row.value(), end_of(db, user, id))
     has_ruling = end.notes > 1
     is_own_words = not has_ruling and thread.closing()?.author_id == user.id
-    if access.bookmark(db, user, id).notes < end.notes and not is_own_words {
-      notes.push(UnreadNote { id, title: thread.title, has_ruling })
+    if not is_own_words {
+      notes.push((UnreadNote { id, title: thread.title, has_ruling }, end.notes))
     }
   }
 
@@ -57,6 +63,9 @@ export query bookmark(user: User, db: State, id: Text) -> Progress {
 // The page says how much it has shown, so what has come since stays unread. A screen that's out of
 // date can't move a bookmark back.
 export mutation mark(user: User, edit db: State, edit tx: Tx, id: Text, shown: Progress) {
+  // Reading leaves no other trace, which privacy.stet relies on.
+  claim identical(db, State { ..old db, bookmarks: db.bookmarks })
+
   (saved, end) = (access.bookmark(db, user, id), end_of(db, user, id))
   moved = Bookmark {
     posts: max(saved.posts, min(shown.posts, end.posts)),

@@ -1,0 +1,65 @@
+// Proves that what someone has read makes no difference to what anyone else is shown. Nothing calls
+// this code.
+import server/backend { Now, User }
+import server/private_rows { Private }
+import ./account
+import ./disputes
+import ./history { Shelf }
+import ./reading
+import ./room
+import ./rows { Bookmark }
+import ./rulings
+import ./state { State }
+import ./threads
+
+// Every query that takes the State, with its arguments. Add a case for each new one.
+pub type Query =
+  | my_name
+  | open_threads
+  | choices
+  | conversation(id: Text)
+  | dispute_case(id: Text)
+  | rulings(id: Text)
+  | history(shelf: Shelf, search: Text, cursor: Text)
+  | news
+  | bookmark(id: Text)
+
+// Adding or moving someone else's bookmark changes neither a query's reply nor its refusal.
+pub fn bookmark_changes_no_reply(
+  edit db: State,
+  user: User,
+  now: Now,
+  query: Query,
+  reader_id: Text,
+  thread_id: Text,
+  moved: Private<Bookmark>,
+) -> ProofOnly<Bool> fails nothing {
+  claim result
+
+  if reader_id == user.id { return proof_only(true) }
+  before = copy db
+  db.bookmarks.put((reader_id, thread_id), moved)
+  match query {
+    :my_name => agree(before, db, it => account.my_name(user, it))
+    :open_threads => agree(before, db, it => room.open_threads(user, it, now))
+    :choices => agree(before, db, it => room.choices(user, it, now))
+    :conversation(id) => agree(before, db, it => threads.conversation(user, it, now, id))
+    :dispute_case(id) => agree(before, db, it => disputes.current(user, it, id))
+    :rulings(id) => agree(before, db, it => rulings.record(user, it, id))
+    :history(shelf, search, cursor) =>
+      agree(before, db, it => history.page(user, it, shelf, search, cursor))
+    :news => agree(before, db, it => reading.news(user, it))
+    :bookmark(id) => agree(before, db, it => reading.bookmark(user, it, id))
+  }
+}
+
+fn agree<T, E>(first: State, second: State, ask: fn(State) -> T fails E) -> ProofOnly<Bool> {
+  (a, b) = (outcome(() => ask(first)), outcome(() => ask(second)))
+  proof_only(identical(a, b))
+}
+
+type Outcome<T, E> = replied(T) | refused(E)
+
+fn outcome<T, E>(ask: fn() -> T fails E) -> Outcome<T, E> {
+  :replied(ask() catch refusal { return :refused(refusal) })
+}
