@@ -7,7 +7,7 @@ import ./history { Shelf }
 import ./main { play }
 import ./people { invited }
 import ./reset
-import ./rulings { try_disputing_and_ruling }
+import ./rulings { moderators_steps, try_disputing_and_ruling }
 
 // This fails if a user can see or change what's another's, or use what's only for staff. It finds
 // each export by itself, so keep it when you replace the example. If the app is meant to share
@@ -46,8 +46,8 @@ test "only a moderator can tell what a member's email address is" with scenarios
     // Ann joins, and puts her name to posts, notes, disputes and rulings. Cy stays invited.
     ann = accept_invitation(admin, "Ann", since)
     id = closed_thread(ann, bo)
-    expect try_disputing_and_ruling(ann, id).all(status => status == 200)
-    expect try_disputing_and_ruling(bo, id) == [200, 200, 200, 403, 403, 403, 403]
+    expect try_disputing_and_ruling(ann, id) == moderators_steps
+    expect try_disputing_and_ruling(bo, id) == [:raise, :withdraw, :raise]
     for shelf in Shelf.all {
       expect bo.send(Server.history.page(shelf, "ann@example.com", "")).entries.is_empty()
     }

@@ -8,7 +8,7 @@ import ./history { Shelf }
 import ./main { play }
 import ./people { invited }
 import ./room
-import ./rulings { case_as_seen, try_disputing_and_ruling }
+import ./rulings { case_as_seen, moderators_steps, try_disputing_and_ruling }
 
 with scenarios
 
@@ -102,7 +102,7 @@ test "nobody can tell what someone else has read, not even an admin" {
       ann.post_call(Server.reading.mark(open_id, Progress { posts: 1, notes: 0 }))
     })
 
-    expect try_disputing_and_ruling(admin, closed_id).all(status => status == 200)
+    expect try_disputing_and_ruling(admin, closed_id) == moderators_steps
     for shelf in Shelf.all {
       expect admin.send(Server.history.page(shelf, "argued", "")).entries.size == 1
     }

@@ -12,24 +12,37 @@ pub fn case_as_seen(member: TestClient, id: Str) -> Seen<Case> {
   Seen.of(member.send(Server.disputes.current(id)) else panic("it's closed"))
 }
 
-// For the searches for leaks, which can't make up these calls. This has someone try each one on
-// a thread's note, and returns their statuses. A participant is left disputing it.
-pub fn try_disputing_and_ruling(member: TestClient, id: Str) -> List<Int> {
-  steps = [Step.raise, :withdraw, :raise, :correct, :raise, :uphold, :raise]
-  steps.map(step => {
+// For the searches for leaks, which can't make up these calls. A participant tries each one on a
+// thread's note, at times when it should work and at times when it shouldn't, and is left disputing
+// the note. Returns the steps that worked.
+pub fn try_disputing_and_ruling(member: TestClient, id: Str) -> List<Step> {
+  steps: [Step] = [
+    :withdraw, :raise_stale, :raise, :raise, :withdraw, :raise, :uphold_stale, :correct, :uphold,
+    :raise, :correct, :uphold, :raise,
+  ]
+  var worked = List<Step>()
+  for step in steps {
     seen = case_as_seen(member, id)
     call = match step {
       :raise => Server.disputes.raise(id, Seen.of(seen.value.note), "No.")
+      :raise_stale => Server.disputes.raise(id, Seen.of("Another note"), "No.")
       :withdraw => Server.disputes.withdraw(id)
       :correct => Server.rulings.correct(seen, "We argued.")
       :uphold => Server.rulings.uphold(seen, "It's true.")
+      :uphold_stale => Server.rulings.uphold(Seen.of(Case { ..seen.value, disputes: [] }), "Yes.")
     }
 
-    Int(member.post_call(call).status())
-  })
+    if member.post_call(call).status() == 200 { worked.push(step) }
+  }
+
+  worked
 }
 
-type Step = raise | withdraw | correct | uphold
+pub type Step = raise | raise_stale | withdraw | correct | uphold | uphold_stale
+
+pub const moderators_steps: List<Step> = [
+  :raise, :withdraw, :raise, :correct, :raise, :uphold, :raise,
+]
 
 test "a moderator corrects a disputed note, and later lets it stand" with test_tabs {
   play(() => {
