@@ -49,6 +49,13 @@ export mutation raise(
   seen: Seen<Note>,
   reason: Reason,
 ) {
+  claim succeeds
+    == ((old db).threads.row(id)?.status is some(:closed(closing))
+      and (old db).took_part(id, tx.user_id)
+      and not (old db).disputes.has((id, tx.user_id))
+      and seen.value == (old db).current_note(id, closing).0)
+  claim if succeeds { db.disputes.row((id, tx.user_id))?.reason == reason }
+
   case =
     case_for(db, user, id) else fail calls.invalid("That thread is still open, so it has no note.")
   if access.dispute_refusal(db, tx.user_id, id) is some(refusal) { fail calls.forbidden(refusal) }
@@ -57,6 +64,9 @@ export mutation raise(
 }
 
 export mutation withdraw(_user: User, edit db: State, edit tx: Tx, id: Text) {
+  claim succeeds == (old db).disputes.has((id, tx.user_id))
+  claim not db.disputes.has((id, tx.user_id))
+
   if not db.disputes.has((id, tx.user_id)) {
     fail calls.invalid(
       "You have no open dispute of this note. A moderator may have just ruled on it."

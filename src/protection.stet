@@ -3,6 +3,7 @@ import calls
 import server/backend { Tx, User }
 import ../share/house_rules { max_protected }
 import ./access
+import ./roles { Role }
 import ./rows { Status }
 import ./state { State }
 
@@ -15,6 +16,15 @@ export mutation set_protected(
   id: Text,
   is_protected: Bool,
 ) {
+  spec status = (old db).threads.row(id)?.status
+  spec has_room = (old db).protected_count() < 2 or not is_protected
+  claim succeeds
+    == (tx.role >= Role.moderator.rank()
+      and (status is some(:protected) or (status is some(:open) and has_room)))
+  claim if succeeds {
+    (db.threads.row(id)?.status is some(:protected)) == is_protected
+  }
+
   access.check_moderator(tx, "protect a thread, or stop protecting one")
   var thread = access.thread(db, user, id)
   check_change(thread.status, is_protected, db.protected_count())

@@ -44,6 +44,22 @@ export mutation uphold(user: User, edit db: State, edit tx: Tx, seen: Seen<Case>
 
 // A ruling settles all of a note's disputes, so it's refused if the moderator hasn't seen them all.
 fn rule_on(user: User, edit db: State, tx: Tx, seen: Seen<Case>, verdict: Verdict) {
+  spec thread_id = seen.value.thread_id
+  claim if succeeds {
+    every dispute in (old db).disputes_of(thread_id) {
+      any shown in seen.value.disputes {
+        shown.reason == dispute.reason and shown.raised_at == dispute.raised_at
+      }
+    }
+  }
+
+  claim if succeeds {
+    any number: Int {
+      (old db).rulings.row((thread_id, number)) is none
+        and db.rulings.row((thread_id, number))?.verdict == verdict
+    }
+  }
+
   access.check_moderator(tx, "rule on a dispute")
   id = seen.value.thread_id
   if not db.is_disputed(id) {

@@ -15,6 +15,9 @@ pub data Conclusion { thread_id: Text, posts_seen: Int, note: Note }
 
 // Opens a thread in the first free place, and returns its id.
 export mutation start(_user: User, edit db: State, edit tx: Tx, topic: Topic) -> Text {
+  claim succeeds == ((old db).open_count() < 7)
+  claim if succeeds { is_opened(db, result, topic) }
+
   place = free_place(db)
     else fail calls.invalid("All seven places are taken. Close a quiet thread to make room.")
   open_thread(edit db, edit tx, topic, place, replaced_id: none)
@@ -38,6 +41,22 @@ export mutation replace(
   topic: Topic,
   conclusion: Conclusion,
 ) -> Text {
+  spec id = conclusion.thread_id
+  claim succeeds
+    == ((old db).open_count() >= 7
+      and (old db).threads.row(id)?.status is some(:open)
+      and conclusion.posts_seen == (old db).posts.count_under(id)
+      and every number: Int {
+        if (old db).posts.row((id, number)) is some(post) { tx.now - post.posted_at >= 48h }
+      })
+
+  claim if succeeds {
+    is_opened(db, result, topic)
+      and db.threads.row(id)?.status is some(:closed(closing))
+      and closing.note == conclusion.note
+      and closing.successor_id == result
+  }
+
   Conclusion { thread_id, posts_seen, note } = conclusion
   var thread = access.thread(db, user, thread_id)
   if obstacle(db.open_count(), thread.status, db.posts_in(thread_id), posts_seen, tx.now)
@@ -49,6 +68,13 @@ export mutation replace(
   thread.status = :closed(Closing { note, author_id: tx.user_id, closed_at: tx.now, successor_id })
   db.threads.put(thread_id, thread)
   successor_id
+}
+
+spec fn is_opened(db: State, id: Str, topic: Topic) -> Bool {
+  db.threads.row(id) is some(thread)
+    and thread.status is :open
+    and thread.title == topic.title
+    and any number: Int { db.posts.row((id, number))?.text == topic.message }
 }
 
 fn open_thread(

@@ -280,7 +280,7 @@ spec fn State.has_distinct_places(self) -> Bool {
   }
 }
 
-spec fn State.has_no_gaps(self) -> Bool {
+pub spec fn State.has_no_gaps(self) -> Bool {
   every key: (Text, Int) {
     if @posts.row(key) is not none {
       key.1 == 1 or (key.1 > 1 and @posts.row((key.0, key.1 - 1)) is not none)

@@ -31,6 +31,13 @@ pub data Conversation {
 }
 
 export query conversation(user: User, db: State, now: Now, id: Text) -> Conversation {
+  // Each post is shown with the number that it's saved under, so an edit reaches the right one.
+  claim if succeeds and db.has_no_gaps() {
+    result.posts.size == db.posts.count_under(id) and every i in 0..result.posts.size {
+      result.posts[i].number == i + 1 and db.posts.row((id, i + 1))?.text == result.posts[i].text
+    }
+  }
+
   thread = access.thread(db, user, id)
   posts = db.posts_in(id)
   Conversation {
@@ -58,6 +65,13 @@ fn shown(db: State, user: User, now: Moment, number: Int, post: Post) -> ShownPo
 }
 
 export mutation reply(user: User, edit db: State, edit tx: Tx, id: Text, text: Message) {
+  claim succeeds == ((old db).threads.row(id)?.status is some(:open | :protected))
+  claim if succeeds {
+    any number: Int {
+      (old db).posts.row((id, number)) is none and db.posts.row((id, number))?.text == text
+    }
+  }
+
   check_is_open(db, user, id)
   db.add_post(id, Post { author_id: tx.user_id, text, posted_at: tx.now })
 }
