@@ -45,6 +45,18 @@ test "a bookmark doesn't go back, or past the end" {
   })
 }
 
+test "a note that has been read stays read, whatever an older screen sends" {
+  play(() => {
+    (ann, bo) = (joined("Ann"), joined("Bo"))
+    id = closed_thread(ann, bo)
+    for notes in [1, 0] {
+      bo.send(Server.reading.mark(id, Progress { posts: 2, notes }))
+    }
+
+    expect bo.send(Server.reading.news()).unread_notes.is_empty()
+  })
+}
+
 fn notices_for(member: TestClient) -> List<Text> {
   tab = member.open_tab("/")
   texts = tab.texts(css(".notices a"))

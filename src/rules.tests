@@ -173,6 +173,21 @@ test "a thread is closed only as its replacement opens" {
   expect broken == rule
 }
 
+test "a replacement is a new, unprotected thread, and the room stays full" {
+  rule = "a thread is closed only as its replacement opens"
+  var room = room_with(6)
+  start_new(edit room, 1, replaced_id: "1")
+  expect broken_by(room, "bo", close_first) == rule
+
+  is_protected = each(true, false)
+  broken = broken_by(room_with(7), "bo", :admin, db => {
+    replace_first(edit db)
+    if is_protected { set_status(edit db, "new", :protected) } else { db.threads.remove("2") }
+  })
+
+  expect broken == rule
+}
+
 test "only a quiet, unprotected thread is closed" {
   var room = room_with(7)
   room.add_post("1", post_by("cy", age: each(48h - 1ms, 0s, -100h)))

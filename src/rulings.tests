@@ -3,6 +3,7 @@ import test_tabs { css }
 import server/scenarios { TestClient, kill, start, wait }
 import ./account { joined }
 import ./disputes { closed_thread, object }
+import ./history
 import ./main { play }
 import ./people { invited }
 
@@ -91,6 +92,34 @@ test "every version of a note is kept through a restart, and the latest is shown
     expect mo.send(Server.rulings.record(id)).map(ruling => ruling.disputed_note)
       == ["We agreed.", "Second"]
     expect case_as_seen(mo, id).value.note == "Third"
+  })
+}
+
+test "a bystander sees who wrote, disputed and ruled, and when" {
+  play(() => {
+    (ann, bo, cy) = (joined("Ann"), joined("Bo"), joined("Cy"))
+    (mo, max) = (invited("Mo", :moderator).0, invited("Max", :moderator).0)
+    id = closed_thread(ann, bo)
+    wait(1h)
+    object(bo, id, "No.")
+    wait(1h)
+    mo.send(Server.rulings.correct(case_as_seen(mo, id), "We argued."))
+    wait(1h)
+    object(ann, id, "We didn't.", note: "We argued.")
+    wait(1h)
+    max.send(Server.rulings.uphold(case_as_seen(max, id), "You did."))
+
+    entry = cy.send(Server.history.page(:everything, "", "")).entries[0]
+    expect (entry.note, entry.author) == ("We argued.", "Ann") and entry.corrected_by == "Mo"
+
+    var events = List<(Text, Moment)>()
+    for ruling in cy.send(Server.rulings.record(id)) {
+      for dispute in ruling.disputes { events.push((dispute.author, dispute.raised_at)) }
+      events.push((ruling.moderator, ruling.ruled_at))
+    }
+
+    expect events.map(((name, time)) => "{name} {(time - entry.closed_at).ms() / 1h.ms()}h")
+      == ["Bo 1h", "Mo 2h", "Ann 3h", "Max 4h"]
   })
 }
 

@@ -121,6 +121,18 @@ test "only its author can edit a post, and only for 15 minutes" with test_tabs {
   })
 }
 
+test "in a long thread, an edit reaches the post that's shown with its number" {
+  play(() => {
+    ann = joined("Ann")
+    id = start_thread(ann, "Lunch")
+    for number in 2..=11 { say(ann, id, "{number}") }
+    _ = ann.send(Server.threads.reword(id, 10, Edit.of("10", "ten")))
+    posts = ann.send(Server.threads.conversation(id)).posts
+    expect posts[1..].map(post => post.text).join(" ") == "2 3 4 5 6 7 8 9 ten 11"
+    expect posts.filter(post => post.is_edited).map(post => post.number) == [10]
+  })
+}
+
 test "the longest post is accepted, even if every character takes four bytes" {
   play(() => {
     ann = joined("Ann")
