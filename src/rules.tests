@@ -177,7 +177,12 @@ test "a replacement is a new, unprotected thread, and the room stays full" {
   rule = "a thread is closed only as its replacement opens"
   var room = room_with(6)
   start_new(edit room, 1, replaced_id: "1")
-  expect broken_by(room, "bo", close_first) == rule
+  naming_an_older_thread = broken_by(room, "bo", db => {
+    close_first(edit db)
+    add_thread(edit db, "another", 7)
+  })
+
+  expect naming_an_older_thread == rule
 
   is_protected = each(true, false)
   broken = broken_by(room_with(7), "bo", :admin, db => {
