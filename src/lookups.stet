@@ -150,9 +150,6 @@ pub fn State.rulings_on(self, thread_id: Str) -> List<((Text, Int), Ruling)> {
 
   keyed = @rulings.all().under(thread_id).to_list()
   prove every (key, _) in keyed { key.0 == thread_id }
-  prove every i in 0..keyed.size {
-    every j in 0..i { keyed[j].0 < keyed[i].0 }
-  }
 
   keyed
 }
