@@ -9,6 +9,7 @@ Each has the answer that the app gives today.
 4. **What if no thread may be closed?** The new topic waits, even a moderator's. The app says when the next thread could go quiet.
 5. **How many participants make a dispute?** One.
 6. **May a moderator rule on a note that they wrote or disputed?** Yes, since a small team may have only one. Everyone can see who wrote, disputed and ruled.
+7. **When are two names the same?** When they differ only in case, in the amount or kind of space between words, or in characters that aren't drawn. Accents count, and so does a letter from another alphabet, even one that looks the same.
 
 ## Rules that must always hold
 
@@ -21,28 +22,35 @@ Each has the answer that the app gives today.
 - Only moderators and admins see email addresses. Nobody sees what anyone else has read.
 
 ### The room
-- There are never more than seven open threads.
+- There are never more than seven open threads, and no two share a place.
+- A thread's title, its place and the thread that it replaced never change.
 - A thread is only closed to make room: its note and its replacement are saved together, or neither is.
 - A thread isn't closed if anyone has posted in it in the past two days, whether or not the note's writer has seen that.
 - A protected thread isn't closed.
 - At most two threads are protected, and only a moderator changes which.
 - A closed thread takes no replies, and is never reopened or removed.
 - Nobody writes in someone else's name, or changes what someone else has said.
+- Posts, notes, disputes and rulings have their true times, and an edited post says that it was edited.
 
 ### The history
 - A closing note is never lost. A correction is kept beside it, and not over it.
 - Only a moderator corrects a note, and only while a participant disputes it.
 - A dispute stays until its author withdraws it or a moderator rules on it.
+- A ruling settles all of a note's open disputes, and keeps them in its record.
+
+### Names
+- Nobody is given a name that someone else has.
+- Once someone has written anything, only they can change their name, and nobody can remove it.
 
 ## Other rules that a user would notice
 - Two days is 48 hours by the server's clock, weekends included. A thread may be closed from the moment that they're up.
 - A note is also refused if the thread has an older reply that came after its writer chose the thread. They can send it once they've read that.
-- A title has up to 120 characters, a post 10,000, and a note or a reason 2,000. A title can't be changed.
+- A title has up to 120 characters, a post 10,000, and a note or a reason 2,000.
 - A new thread takes the place of the one that it closed.
-- People can change their own name, but two people can't have the same one. Old posts show the new name.
+- People can change their own name, and old posts show the new one. Until an invitation is accepted, a moderator can mend its name by sending it again.
 - A search of the history finds the entries whose title or current note has every word, whatever the case or accents. It doesn't look in the posts.
 - A note can be disputed at any time, even by its writer if they took part. Each participant has one open dispute of it at most, and a withdrawn one leaves no trace.
-- A moderator can also let a disputed note stand, and has to say why. Either ruling settles all of its open disputes, and is refused if they haven't seen one of them. The note can then be disputed again.
+- A moderator can also let a disputed note stand, and has to say why. Either ruling is refused if they haven't seen one of the open disputes. The note can then be disputed again.
 - Opening a thread marks all of it as read. Participants get a notice in the room, and no mail, when it's closed or its note is ruled on. The room shows three of those at a time.
 - Posts and notes are plain text, in which web addresses become links.
 - A post's author can edit it for 15 minutes, and that doesn't count as a reply. Nobody can delete a post.

@@ -9,31 +9,49 @@ Sign in at http://127.0.0.1:8081, and invite your team from People. `stet run` p
 `stet test` runs the tests and `stet prove` the proofs. Run `stet accept` after changing a saved type. The tests and `--watch` need Node 22.15 or later.
 
 ## What's proved
-No call to the server can break these, whoever makes it. Each is also checked as a change is saved. The proofs take Stet's store and the server's clock on trust.
+The proofs take Stet's store, its accounts and the server's clock on trust. They say nothing of a call that panics, which saves nothing.
 
-- No change takes the room past seven open threads, or past two protected ones.
+No call to the server can break these, whoever makes it. Each is also checked as a change is saved.
+
+- No change takes the room past seven open threads, or past two protected ones. Two open threads never share a place.
 - A thread is closed only when the room is full, and in the same change that opens a new thread in its place.
 - A thread isn't closed if it's protected, or has a post from the past 48 hours.
+- A thread begins with a post. Its title, its place and the thread that it replaced never change.
 - Only a moderator or an admin changes what's protected, or rules on a note. They rule only on a note that's disputed.
 - A closed thread takes no posts. No thread, post or ruling is ever removed, and no note or ruling is overwritten.
-- Posts, notes, disputes and rulings are saved under the account that sent them. Only its author edits a post, and only for 15 minutes.
-- Nobody else removes your dispute without a ruling on that note.
+- Posts, notes, disputes and rulings are saved under the account that sent them, with the true time.
+- Only its author edits a post, and only for 15 minutes. An edit changes just the text, and is marked. A thread's posts are numbered from 1 with no gaps.
+- Only someone who posted in a thread disputes its note. Nobody else removes their dispute without a ruling on that note.
+- A ruling settles all of a note's disputes, keeps each as it was written, and goes after the earlier rulings.
+- Once you've posted or ruled, only you can change your name, and nobody can remove it. Before that, a moderator can too. Nobody is given a name that someone else has. These hold because each call that sets or removes a name checks them.
+
+These are proved of today's calls, and wouldn't cover one that's added later.
+
+- Starting, closing, replying, protecting, disputing and withdrawing a dispute are refused only when NOTES.md says they should be. They save what was sent, and so does a ruling.
+- A note is refused if its writer's count of the posts is out of date. A ruling is refused unless the moderator was shown the words and the time of each open dispute.
+- A thread's posts are all sent to the page, in order, each with the number that it's saved under.
+- Adding or moving someone's bookmark, which is the record of what they've read, changes no reply or refusal that anyone else gets from the queries in src/privacy.stet. Those are all that read the rows, apart from the list of people.
 
 These are proved of one function each. That it's given the right rows, and that its answer is used, is only tested.
 
-- The checks on closing and on protecting refuse only what NOTES.md says they should. A note is refused if its writer's count of the posts is out of date.
 - The list of threads that may be closed has just the quiet ones, longest silent first.
-- Only its owner can look inside a bookmark, which is the record of what someone has read.
+- A note as it stands is its latest correction, or the original if there's none.
+- Only its owner can look inside a bookmark.
+
+## What's only checked as it runs
+- Each change is checked for a post that has no account behind it.
+- A new release checks the rows that an earlier one saved for shared places and gaps in the posts' numbers, and doesn't start if it finds one. It doesn't check their names.
 
 ## What's only tested
-- The page, including its figures, lists and drawings, and the words of the refusals.
-- Only participants can dispute a note. That rule is proved, but finding who took part is only tested.
-- The latest correction is the one that's shown, and a ruling doesn't settle a dispute that the moderator hasn't seen.
-- Visitors get nothing, members don't get email addresses, and nobody can tell what another has read. The searches for those two leaks don't reach all of the calls that dispute or rule.
+- The page, including its figures, lists and drawings, the names and dates that it's sent, and the words of the refusals.
+- Which names count as the same.
+- A valid edit, ruling or change of name is accepted, and an edit or a change of name saves what was typed.
+- Every call refuses a visitor, apart from those for signing in and choosing a password.
+- Members can't learn an email address, and neither a mutation nor the list of people tells what someone has read. The searches for those two leaks reach every call, but try only some combinations of the history's shelf, search and cursor. They don't look at timing or mail.
 - People acting at once, lost and repeated requests, restarts, and a crash or a failing disk during a closing.
 
 ## Where things are
-- src/rows.stet and src/state.stet have what's saved, src/rules.stet what every change has to keep true, and src/access.stet who may do what. Most other files in src/ are one feature each, with its tests beside it.
+- src/rows.stet and src/state.stet have what's saved, src/rules.stet what every change has to keep true, src/lookups.stet the questions that both rules and mutations ask, and src/access.stet who may do what. Most other files in src/ are one feature each, with its tests beside it.
 - site/src/ is the page, which starts in app.stet. share/ has the numbers that both sides use.
 - Every row is held in memory, and a search reads the whole history. That suits one team.
 
