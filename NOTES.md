@@ -49,7 +49,7 @@ Each has the answer that the app gives today.
 - A new thread takes the place of the one that it closed.
 - People can change their own name, and old posts show the new one. Until an invitation is accepted, a moderator can mend its name by sending it again.
 - A search of the history finds the entries whose title or current note has every word, whatever the case or accents. It doesn't look in the posts.
-- A note can be disputed at any time, even by its writer if they took part. Each participant has one open dispute of it at most, and a withdrawn one leaves no trace.
+- A note can be disputed at any time, even by its writer if they took part. A dispute is refused if the note has been corrected since its author read it. Each participant has one open dispute of it at most, and a withdrawn one leaves no trace.
 - A moderator can also let a disputed note stand, and has to say why. Either ruling is refused if they haven't seen one of the open disputes. The note can then be disputed again.
 - Opening a thread marks all of it as read. Participants get a notice in the room, and no mail, when it's closed or its note is ruled on. The room shows three of those at a time.
 - Posts and notes are plain text, in which web addresses become links.

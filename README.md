@@ -27,14 +27,15 @@ No call to the server can break these, whoever makes it. Each is also checked as
 
 These are proved of today's calls, and wouldn't cover one that's added later.
 
-- Starting, closing, replying, protecting, disputing and withdrawing a dispute are refused only when NOTES.md says they should be. They save what was sent, and so does a ruling.
-- A note is refused if its writer's count of the posts is out of date. A ruling is refused unless the moderator was shown the words and the time of each open dispute.
+- Starting, closing, replying, protecting, disputing and withdrawing a dispute are refused only when NOTES.md says they should be. They save what was sent.
+- A note is refused if its writer's count of the posts is out of date.
 - A thread's posts are all sent to the page, in order, each with the number that it's saved under.
 - Adding or moving someone's bookmark, which is the record of what they've read, changes no reply or refusal that anyone else gets from the queries in src/privacy.stet. Those are all that read the rows, apart from the list of people.
 
 These are proved of one function each. That it's given the right rows, and that its answer is used, is only tested.
 
 - The list of threads that may be closed has just the quiet ones, longest silent first.
+- A ruling is saved with its verdict, and is refused unless the moderator's page sends back the words and the time of each open dispute.
 - A note as it stands is its latest correction, or the original if there's none.
 - Only its owner can look inside a bookmark.
 
@@ -47,7 +48,7 @@ These are proved of one function each. That it's given the right rows, and that 
 - Which names count as the same.
 - A valid edit, ruling or change of name is accepted, and an edit or a change of name saves what was typed.
 - Every call refuses a visitor, apart from those for signing in and choosing a password.
-- Members can't learn an email address, and neither a mutation nor the list of people tells what someone has read. The searches for those two leaks reach every call, but try only some combinations of the history's shelf, search and cursor. They don't look at timing or mail.
+- Members can't learn an email address, and neither a mutation nor the list of people tells what someone has read. The searches for those two leaks reach all of the app's queries and mutations, but try only some combinations of the history's shelf, search and cursor. They don't look at timing or mail.
 - People acting at once, lost and repeated requests, restarts, and a crash or a failing disk during a closing.
 
 ## Where things are
