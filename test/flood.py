@@ -1,0 +1,84 @@
+#!/usr/bin/env python3
+# Has members write as much as the built server will take, and checks that it can all still be read.
+import http.client
+import json
+import os
+import re
+import subprocess
+import time
+import uuid
+from pathlib import Path
+
+PASSWORD = "a-password"
+LOG = Path("server.log")
+
+
+class Client:
+    def __init__(self):
+        self.connection = http.client.HTTPConnection("127.0.0.1", int(os.environ["PORT"]), timeout=60)
+        self.cookie = ""
+
+    def post(self, export, **arguments):
+        """Returns the reply's status and its JSON."""
+        headers = {"Content-Type": "application/json", "Cookie": self.cookie, "Idempotency-Key": str(uuid.uuid4())}
+        self.connection.request("POST", f"/_calls/{export}", json.dumps(arguments), headers)
+        reply = self.connection.getresponse()
+        if cookies := reply.headers.get_all("Set-Cookie"):
+            self.cookie = "; ".join(cookie.split(";")[0] for cookie in cookies)
+        return reply.status, json.loads(reply.read())
+
+    def send(self, export, **arguments):
+        status, result = self.post(export, **arguments)
+        assert status == 200, (export, status, result)
+        return result
+
+
+def wait_for_log(pattern, since=0):
+    for _ in range(600):
+        if found := re.search(pattern, LOG.read_bytes()[since:].decode(errors="replace")):
+            return found
+        time.sleep(0.05)
+    raise AssertionError(f"the server didn't print {pattern}")
+
+
+def signed_in(name):
+    client = Client()
+    client.send("account/sign_in", email=f"{name}@example.com", password=PASSWORD)
+    return client
+
+
+def invited(admin, name):
+    since = LOG.stat().st_size
+    admin.send("people/invite", name=name, email=f"{name}@example.com", role="member")
+    Client().send("reset/set_password", code=wait_for_log(r"/reset#([\w-]+)\W", since)[1], password=PASSWORD)
+    return signed_in(name)
+
+
+def flood(members, text):
+    """Fills a new thread until each member is refused, or it's more than one request could hold."""
+    thread_id = members[0].send("starting/start", topic={"title": "Flood", "message": text})
+    count = 1
+    for member in members:
+        while count < 7_000 and member.post("threads/reply", id=thread_id, text=text)[0] == 200:
+            count += 1
+    return thread_id, count
+
+
+def check():
+    admin = signed_in("admin")
+    thread_id, count = flood([invited(admin, "ann")], "🧵" * 10_000)
+    assert admin.send("room/open_threads")[-1]["reply_count"] == count - 1
+    assert admin.send("room/choices")["closable"] == []
+    assert admin.send("reading/news")["unread_posts"][thread_id] == count
+    assert len(admin.send("threads/conversation", id=thread_id)["posts"]) == count
+
+
+settings = {"DATA": "data", "SMTP": "log", "ADMIN_EMAIL": "admin@example.com", "ADMIN_PASSWORD": PASSWORD}
+with LOG.open("w") as log:
+    server = subprocess.Popen([os.environ["PROGRAM"]], env={**os.environ, **settings}, stdout=log, stderr=log)
+try:
+    wait_for_log("ready")
+    check()
+finally:
+    server.kill()
+    server.wait()
