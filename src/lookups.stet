@@ -113,6 +113,15 @@ pub fn State.took_part(self, thread_id: Str, user_id: Str) -> Bool {
   @posts.count_by(it => it.thread_and_author, (thread_id, user_id)) > 0
 }
 
+pub fn State.thread_weight(self, thread_id: Str) -> Int {
+  @posts.sum_by(it => it.thread, thread_id)
+}
+
+// The weight of one person's posts in a thread.
+pub fn State.share_of(self, thread_id: Str, user_id: Str) -> Int {
+  @posts.sum_by(it => it.thread_and_author, (thread_id, user_id))
+}
+
 // ## Disputes and rulings
 
 pub fn State.disputes_of(self, thread_id: Str) -> List<Dispute> {

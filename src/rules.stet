@@ -130,6 +130,16 @@ pub fn posts_are_in_open_threads(before: State, after: State) -> Bool {
   })
 }
 
+// A thread is read whole, even to close it, so one that outgrew a request's memory would be stuck.
+// And someone who could fill a thread could silence it, and then close it.
+pub fn threads_stay_readable(before: State, after: State) -> Bool {
+  after.posts.all_changes(before.posts, ((id, _), _, new_post) => {
+    author_id = new_post?.author_id else return true
+    after.thread_weight(id) <= max(10_000_000, before.thread_weight(id))
+      and after.share_of(id, author_id) <= max(2_000_000, before.share_of(id, author_id))
+  })
+}
+
 // ## Disputes and rulings
 
 pub fn disputes_are_by_participants(before: State, after: State, tx: Tx) -> Bool {

@@ -271,6 +271,28 @@ test "only an open thread takes posts" {
     == "only an open thread takes posts"
 }
 
+// Adds posts to thread "1" that weigh 10,000 bytes each.
+fn add_long_posts(edit db: State, author_id: Str, count: Int) {
+  for _ in 0..count {
+    db.add_post("1", Post { ..post_by(author_id), text: "é".repeat(4_750) })
+  }
+}
+
+test "a thread stays small enough to read, and no one person fills it" {
+  rule = "a thread stays small enough to read, and no one person fills it"
+  var room = State {}
+  add_thread(edit room, "1", 1)
+  (by_bo, by_others) = each((199, 0), (1, 998))
+  add_long_posts(edit room, "bo", by_bo)
+  add_long_posts(edit room, "ann", by_others)
+  expect broken_by(room, "bo", db => add_long_posts(edit db, "bo", 1)) is none
+
+  add_long_posts(edit room, "bo", 1)
+  expect broken_by(room, "bo", :admin, db => db.add_post("1", post_by("bo"))) == rule
+  lengthened = Post { ..post_by("bo"), text: "a".repeat(9_501), is_edited: true }
+  expect broken_by(room, "bo", :admin, db => db.posts.put(("1", 1), lengthened)) == rule
+}
+
 test "only a moderator protects threads, and only two, and then nobody closes them" {
   var room = room_with(7)
   set_status(edit room, "1", :protected)

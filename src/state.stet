@@ -8,7 +8,7 @@ import server/private_rows { Private }
 import server/saved_state
 import server/store
 import ./roles { Role }
-import ./rows { Bookmark, Closing, Dispute, Note, Post, Ruling, Thread, UserName }
+import ./rows { Bookmark, Closing, Dispute, Note, Post, Ruling, Thread, UserName, weight }
 import ./rules
 
 pub data ThreadIndexes {
@@ -41,11 +41,16 @@ pub ThreadIndexes is store.Indexes<Text, Thread> {
   }
 }
 
-pub data PostIndexes { thread_and_author: store.Index<(Text, Text)>, author: store.Index<Text> }
+pub data PostIndexes {
+  thread: store.Index<Text>,
+  thread_and_author: store.Index<(Text, Text)>,
+  author: store.Index<Text>,
+}
 
 pub PostIndexes is store.Indexes<(Text, Int), Post> {
   fn add_keys(edit self, key: (Text, Int), post: Post) {
-    @thread_and_author.add((key.0, post.author_id))
+    @thread.add_amount(key.0, weight(post.text))
+    @thread_and_author.add_amount((key.0, post.author_id), weight(post.text))
     @author.add(post.author_id)
   }
 }
@@ -172,6 +177,12 @@ pub State is saved_state.Stored {
       rules.posts_are_in_open_threads(before, after),
     )
     proved require no_late_replies
+
+    readable = tx.keeps_rule(
+      "a thread stays small enough to read, and no one person fills it",
+      rules.threads_stay_readable(before, after),
+    )
+    proved require readable
 
     // ## Disputes and rulings
 
