@@ -10,6 +10,7 @@ Each has the answer that the app gives today.
 5. **How many participants make a dispute?** One.
 6. **May a moderator rule on a note that they wrote or disputed?** Yes, since a small team may have only one. Everyone can see who wrote, disputed and ruled.
 7. **When are two names the same?** When they differ only in case, in the amount or kind of space between words, or in characters that aren't drawn. Accents count, and so does a letter from another alphabet, even one that looks the same.
+8. **How long may a thread get?** 10 MB, of which one person may write 2 MB, counting each post as its text and 500 bytes more. With posts of 500 letters, that's 10,000 in all and 2,000 each. Past that a reply or an edit is refused, even in a protected thread, so a full thread goes quiet. To have no limit, a thread would have to be read in pages.
 
 ## Rules that must always hold
 
@@ -29,6 +30,7 @@ Each has the answer that the app gives today.
 - A protected thread isn't closed.
 - At most two threads are protected, and only a moderator changes which.
 - A closed thread takes no replies, and is never reopened or removed.
+- A thread never gets too long to read or close, and no one person can fill it.
 - Nobody writes in someone else's name, or changes what someone else has said.
 - Posts, notes, disputes and rulings have their true times, and an edited post says that it was edited.
 

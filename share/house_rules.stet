@@ -8,3 +8,8 @@ pub const quiet_time = 48h
 
 // How long a post's author has to mend it. After that, a closing note can rely on what it says.
 pub const editing_time = 15m
+
+// A thread is read whole, so these keep it well within one request's memory. They're in bytes, as
+// `weight` in src/rows.stet counts them. A share is one person's posts in one thread.
+pub const max_thread_weight = 10_000_000
+pub const max_share = 2_000_000

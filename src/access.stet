@@ -5,7 +5,7 @@ import calls
 import server/backend { Tx, User }
 import server/private_rows { Private }
 import server/store
-import ../share/house_rules { editing_time }
+import ../share/house_rules { editing_time, max_share, max_thread_weight }
 import ./roles { Role }
 import ./rows { Bookmark, Post, Thread }
 import ./state { State }
@@ -45,6 +45,19 @@ pub fn edit_refusal(post: Post, user_id: Str, now: Moment) -> Text? {
   if post.author_id != user_id { return "Only its author can edit a post." }
   if now - post.posted_at >= editing_time {
     return "A post can only be edited for 15 minutes. Add a reply instead."
+  }
+
+  none
+}
+
+// Returns why a thread can't keep what someone has just written in it, or none if it can.
+pub fn size_refusal(db: State, user_id: Str, thread_id: Str) -> Text? {
+  if db.thread_weight(thread_id) > max_thread_weight {
+    return "This thread is too long to take that. Carry on in a new one."
+  }
+
+  if db.share_of(thread_id, user_id) > max_share {
+    return "That's more than one person can write in a thread. Carry on in a new one."
   }
 
   none

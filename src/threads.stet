@@ -65,7 +65,11 @@ fn shown(db: State, user: User, now: Moment, number: Int, post: Post) -> ShownPo
 }
 
 export mutation reply(user: User, edit db: State, edit tx: Tx, id: Text, text: Message) {
-  claim succeeds == ((old db).threads.row(id)?.status is some(:open | :protected))
+  // A refusal undoes the edit after this returns, so these weights include the reply either way.
+  claim succeeds
+    == ((old db).threads.row(id)?.status is some(:open | :protected)
+      and db.thread_weight(id) <= 10_000_000
+      and db.share_of(id, tx.user_id) <= 2_000_000)
   claim if succeeds {
     any number: Int {
       (old db).posts.row((id, number)) is none and db.posts.row((id, number))?.text == text
@@ -74,6 +78,7 @@ export mutation reply(user: User, edit db: State, edit tx: Tx, id: Text, text: M
 
   check_is_open(db, user, id)
   db.add_post(id, Post { author_id: tx.user_id, text, posted_at: tx.now })
+  if access.size_refusal(db, tx.user_id, id) is some(refusal) { fail calls.invalid(refusal) }
 }
 
 export mutation reword(
@@ -93,6 +98,7 @@ export mutation reword(
   new_text = text.over(post.text)
   if new_text != post.text {
     db.posts.put((id, number), Post { ..post, text: new_text, is_edited: true })
+    if access.size_refusal(db, tx.user_id, id) is some(refusal) { fail calls.invalid(refusal) }
   }
 
   new_text

@@ -141,3 +141,21 @@ test "the longest post is accepted, even if every character takes four bytes" {
     expect ann.send(Server.threads.conversation(id)).posts[1].text == longest
   })
 }
+
+test "someone who has used up their share of a thread is told, and stops nobody else" {
+  play(() => {
+    (ann, bo) = (joined("Ann"), joined("Bo"))
+    (id, longest) = (start_thread(ann, "Lunch"), "🧵".repeat(10_000))
+    for _ in 0..49 { say(ann, id, longest) }
+
+    refusal = "That's more than one person can write in a thread. Carry on in a new one."
+    lengthening = Server.threads.reword(id, 1, Edit.of("What do you all think?", longest))
+    expect say(ann, id, longest) fails e and e.message == refusal
+    expect ann.send(lengthening) fails e and e.message == refusal
+
+    say(bo, id, longest)
+    say(ann, start_thread(ann, "Lunch, continued"), longest)
+    posts = bo.send(Server.threads.conversation(id)).posts
+    expect posts.size == 51 and posts[0].text == "What do you all think?"
+  })
+}

@@ -66,11 +66,16 @@ def flood(members, text):
 
 def check():
     admin = signed_in("admin")
-    thread_id, count = flood([invited(admin, "ann")], "🧵" * 10_000)
-    assert admin.send("room/open_threads")[-1]["reply_count"] == count - 1
-    assert admin.send("room/choices")["closable"] == []
-    assert admin.send("reading/news")["unread_posts"][thread_id] == count
-    assert len(admin.send("threads/conversation", id=thread_id)["posts"]) == count
+    team = [invited(admin, name) for name in ["ann", "bo", "cy", "di", "ed", "flo"]]
+
+    # The first takes the most bytes to save, and the second grows the most as JSON.
+    for text, most_posts in [("🧵" * 10_000, 246), ("\x01" * 10_000, 952)]:
+        thread_id, count = flood(team, text)
+        assert admin.send("room/open_threads")[-1]["reply_count"] == count - 1
+        assert admin.send("room/choices")["closable"] == []
+        assert admin.send("reading/news")["unread_posts"][thread_id] == count
+        assert len(admin.send("threads/conversation", id=thread_id)["posts"]) == count
+        assert count == most_posts, count
 
 
 settings = {"DATA": "data", "SMTP": "log", "ADMIN_EMAIL": "admin@example.com", "ADMIN_PASSWORD": PASSWORD}
