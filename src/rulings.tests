@@ -184,3 +184,18 @@ test "a moderator keeps their words if the dispute is withdrawn as they write" w
     expect not tab.is_visible("Save correction") and tab.screen().contains("A careful rewrite")
   })
 }
+
+test "someone who has had 20 rulings on a note can't dispute it again, but others can" {
+  play(() => {
+    (ann, (mo, _)) = (joined("Ann"), invited("Mo", :moderator))
+    id = closed_thread(ann, mo)
+    for _ in 0..20 {
+      object(mo, id, "No.")
+      mo.send(Server.rulings.uphold(case_as_seen(mo, id), "Yes."))
+    }
+
+    expect object(mo, id, "No.") fails e and e.message.contains("20 times")
+    object(ann, id, "No.")
+    mo.send(Server.rulings.correct(case_as_seen(mo, id), "We argued."))
+  })
+}
