@@ -163,6 +163,12 @@ pub fn State.rulings_on(self, thread_id: Str) -> List<((Text, Int), Ruling)> {
   keyed
 }
 
+// How many of the rulings on a thread's note have settled a dispute of this person's.
+pub fn State.times_answered(self, thread_id: Str, user_id: Str) -> Int {
+  @rulings_on(thread_id)
+    .count(((_, ruling)) => ruling.disputes.any(dispute => dispute.author_id == user_id))
+}
+
 pub fn State.add_ruling(edit self, thread_id: Str, take ruling: Ruling) {
   last = @rulings.keys_in(:under(thread_id)).map(key => key.1).max() else 0
   @rulings.insert((thread_id, last + 1), ruling)

@@ -152,6 +152,13 @@ pub fn disputes_are_by_participants(before: State, after: State, tx: Tx) -> Bool
   })
 }
 
+// A note's rulings are read whole. Each one takes a dispute, so this limits them too.
+pub fn disputes_come_to_an_end(before: State, after: State) -> Bool {
+  after.disputes.all_changes(before.disputes, ((thread_id, user_id), _, new_dispute) => {
+    new_dispute is none or before.times_answered(thread_id, user_id) < 20
+  })
+}
+
 pub fn disputes_are_kept(before: State, after: State, tx: Tx) -> Bool {
   after.disputes.all_changes(before.disputes, ((thread_id, user_id), _, _) => {
     user_id == tx.user_id

@@ -371,6 +371,18 @@ test "a ruling settles all of a note's disputes, and keeps them as they were" {
   }
 }
 
+test "nobody disputes a note that has been ruled on for them 20 times" {
+  var room = room_with_history()
+  for _ in 0..19 { room.add_ruling("1", correction_by_mo([dispute_by("ann")])) }
+  room.add_ruling("1", correction_by_mo([dispute_by("cy")]))
+  room.add_ruling("2", correction_by_mo([dispute_by("ann")]))
+  expect broken_by(room, "ann", db => add_dispute(edit db, "1", "ann")) is none
+
+  room.add_ruling("1", correction_by_mo([dispute_by("cy"), dispute_by("ann")]))
+  expect broken_by(room, "ann", :admin, db => add_dispute(edit db, "1", "ann"))
+    == "nobody disputes a note that has been ruled on for them 20 times"
+}
+
 test "a ruling on one note doesn't remove a dispute of another" {
   var room = room_with_dispute()
   add_dispute(edit room, "10", "ann")

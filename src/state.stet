@@ -192,6 +192,12 @@ pub State is saved_state.Stored {
     )
     proved require by_participants
 
+    finite = tx.keeps_rule(
+      "nobody disputes a note that has been ruled on for them 20 times",
+      rules.disputes_come_to_an_end(before, after),
+    )
+    proved require finite
+
     disputes_kept = tx.keeps_rule(
       "a dispute stays until it's withdrawn or ruled on",
       rules.disputes_are_kept(before, after, tx),
