@@ -11,6 +11,7 @@ Each has the answer that the app gives today.
 6. **May a moderator rule on a note that they wrote or disputed?** Yes, since a small team may have only one. Everyone can see who wrote, disputed and ruled.
 7. **When are two names the same?** When they differ only in case, in the amount or kind of space between words, or in characters that aren't drawn. Accents count, and so does a letter from another alphabet, even one that looks the same.
 8. **How long may a thread get?** 10 MB, of which one person may write 2 MB, counting each post as its text and 500 bytes more. With posts of 500 letters, that's 10,000 in all and 2,000 each. Past that a reply or an edit is refused, even in a protected thread, so a full thread goes quiet. To have no limit, a thread would have to be read in pages.
+9. **How often may someone dispute one note?** Until they've had 20 rulings on it, and then the page stops offering it to them. Otherwise a note's record could grow too long to read.
 
 ## Rules that must always hold
 

@@ -13,3 +13,6 @@ pub const editing_time = 15m
 // `weight` in src/rows.stet counts them. A share is one person's posts in one thread.
 pub const max_thread_weight = 10_000_000
 pub const max_share = 2_000_000
+
+// How many times one person may dispute a note. A dispute that they withdraw doesn't count.
+pub const max_disputes = 20

@@ -5,7 +5,7 @@ import calls
 import server/backend { Tx, User }
 import server/private_rows { Private }
 import server/store
-import ../share/house_rules { editing_time, max_share, max_thread_weight }
+import ../share/house_rules { editing_time, max_disputes, max_share, max_thread_weight }
 import ./roles { Role }
 import ./rows { Bookmark, Post, Thread }
 import ./state { State }
@@ -70,6 +70,10 @@ pub fn dispute_refusal(db: State, user_id: Str, thread_id: Str) -> Text? {
   }
 
   if db.disputes.has((thread_id, user_id)) { return "You're already disputing this note." }
+  if db.times_answered(thread_id, user_id) >= max_disputes {
+    return "You've disputed this note {max_disputes} times, which is the most that anyone can."
+  }
+
   none
 }
 

@@ -53,6 +53,7 @@ export mutation raise(
     == ((old db).threads.row(id)?.status is some(:closed(closing))
       and (old db).took_part(id, tx.user_id)
       and not (old db).disputes.has((id, tx.user_id))
+      and (old db).times_answered(id, tx.user_id) < 20
       and seen.value == (old db).current_note(id, closing).0)
   claim if succeeds { db.disputes.row((id, tx.user_id))?.reason == reason }
 
