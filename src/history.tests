@@ -77,3 +77,10 @@ test "someone who is replying as a thread closes sees its note, and keeps their 
     expect tab.address() == "/threads/{id}"
   })
 }
+
+test "a search of thousands of words is refused" {
+  play(() => {
+    request = `{"shelf":"everything","cursor":"","search":"` + "e ".repeat(30_000) + `"}`
+    expect joined("Ann").post("/_calls/history/page", request).status() == 400
+  })
+}
