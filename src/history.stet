@@ -27,6 +27,9 @@ pub data HistoryPage { entries: List<Entry>, next: Text? }
 
 pub type Shelf = everything | mine | disputed
 
+// Each word is looked for in every note, so a search's length multiplies its cost.
+pub type Search = Text where it.char_count() <= 200, "Search for up to 200 characters."
+
 const page_size = 20
 
 // The most recently closed thread comes first. The first page's cursor is "".
@@ -48,7 +51,7 @@ fn is_on_shelf(db: State, user: User, id: Str, shelf: Shelf) -> Bool {
   }
 }
 
-fn has_words(entry: Entry, search: Str) -> Bool {
+fn has_words(entry: Entry, search: Search) -> Bool {
   search.words()
     .all(word => text_search.contains(entry.title, word) or text_search.contains(entry.note, word))
 }
