@@ -48,7 +48,7 @@ Each has the answer that the app gives today.
 ## Other rules that a user would notice
 - Two days is 48 hours by the server's clock, weekends included. A thread may be closed from the moment that they're up.
 - A note is also refused if the thread has an older reply that came after its writer chose the thread. They can send it once they've read that.
-- A title has up to 120 characters, a post 10,000, and a note or a reason 2,000.
+- A title has up to 120 characters, a post 10,000, a note or a reason 2,000, and a search 200.
 - A new thread takes the place of the one that it closed.
 - People can change their own name, and old posts show the new one. Until an invitation is accepted, a moderator can mend its name by sending it again.
 - A search of the history finds the entries whose title or current note has every word, whatever the case or accents. It doesn't look in the posts.

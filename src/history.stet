@@ -33,11 +33,19 @@ pub type Search = Text where it.char_count() <= 200, "Search for up to 200 chara
 const page_size = 20
 
 // The most recently closed thread comes first. The first page's cursor is "".
-export query page(user: User, db: State, shelf: Shelf, search: Text, cursor: Text) -> HistoryPage {
+export query page(
+  user: User,
+  db: State,
+  shelf: Shelf,
+  search: Search,
+  cursor: Text,
+) -> HistoryPage {
   found = access.closed_threads(db, user).reversed().page(cursor, page_size, (id, thread) => {
     if not is_on_shelf(db, user, id, shelf) { return none }
-    entry = try entry_for(db, id, thread)
-    if has_words(entry, search) { some(entry) } else { none }
+
+    // An entry reads all of its thread's posts, so only a match gets one.
+    (note, _) = db.current_note(id, try thread.closing())
+    if has_words("{thread.title} {note}", search) { entry_for(db, id, thread) } else { none }
   })
 
   HistoryPage { entries: found.items, next: found.next }
@@ -51,9 +59,9 @@ fn is_on_shelf(db: State, user: User, id: Str, shelf: Shelf) -> Bool {
   }
 }
 
-fn has_words(entry: Entry, search: Search) -> Bool {
-  search.words()
-    .all(word => text_search.contains(entry.title, word) or text_search.contains(entry.note, word))
+fn has_words(text: Str, search: Search) -> Bool {
+  folded = text_search.fold(text)
+  search.words().all(word => folded.contains(text_search.fold(word)))
 }
 
 // An open thread has no entry.

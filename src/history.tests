@@ -84,3 +84,17 @@ test "a search of thousands of words is refused" {
     expect joined("Ann").post("/_calls/history/page", request).status() == 400
   })
 }
+
+test "the longest search works, and a longer one leaves the history on the screen" with test_tabs {
+  play(() => {
+    (ann, longest) = (joined("Ann"), "é".repeat(200))
+    id = fill_room(ann)[0]
+    wait(48h)
+    _ = ann.send(closing_call(id, note: longest))
+    tab = ann.open_tab("/history?search=pizza")
+    tab.type("Search", longest)
+    expect becomes_true(2s, () => tab.texts(css("article h2")) == ["T1"])
+    expect tab.attribute("Search", "maxlength") == "200"
+    expect ann.open_tab("/history?search={"a".repeat(201)}").is_visible("Where things ended up")
+  })
+}

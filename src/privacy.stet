@@ -4,7 +4,7 @@ import server/backend { Now, User }
 import server/private_rows { Private }
 import ./account
 import ./disputes
-import ./history { Shelf }
+import ./history { Search, Shelf }
 import ./reading
 import ./room
 import ./rows { Bookmark }
@@ -20,7 +20,7 @@ pub type Query =
   | conversation(id: Text)
   | dispute_case(id: Text)
   | rulings(id: Text)
-  | history(shelf: Shelf, search: Text, cursor: Text)
+  | history(shelf: Shelf, search: Search, cursor: Text)
   | news
   | bookmark(id: Text)
 

@@ -1,13 +1,13 @@
 // Every closing note, newest first.
 import locale
 import widgets/tabs
-import ../../src/history { Entry, Shelf }
+import ../../src/history { Entry, Search, Shelf }
 import ./closing_note { ClosingNote }
 import ./layout { Shell }
 
 view HistoryScreen(
   edit shelf: Shelf = :everything,
-  edit search: Text = "",
+  edit search: Search = "",
   edit cursor: Text = "",
 ) at "/history" in Shell {
   live page = await Server.history.page(@shelf, @search, @cursor)
@@ -22,6 +22,7 @@ view HistoryScreen(
       type="search"
       aria-label="Search"
       placeholder="Search titles and notes"
+      maxlength="200"
       value={edit @search}
       on.input={@cursor = ""}
     />
