@@ -98,3 +98,7 @@ test "the longest search works, and a longer one leaves the history on the scree
     expect ann.open_tab("/history?search={"a".repeat(201)}").is_visible("Where things ended up")
   })
 }
+
+test "any kind of space separates the words of a search" {
+  expect has_words("We agreed on Friday.", each("friday\u{3000}agreed", "friday\u{a0}agreed"))
+}
