@@ -1,5 +1,6 @@
 // The closing notes, as a history to read and search.
 import text_search
+import unicode
 import server/backend { User }
 import ./access
 import ./account { name_of }
@@ -61,7 +62,7 @@ fn is_on_shelf(db: State, user: User, id: Str, shelf: Shelf) -> Bool {
 
 fn has_words(text: Str, search: Search) -> Bool {
   folded = text_search.fold(text)
-  search.words().all(word => folded.contains(text_search.fold(word)))
+  unicode.words(search).all(word => folded.contains(text_search.fold(word)))
 }
 
 // An open thread has no entry.
