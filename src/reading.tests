@@ -1,5 +1,5 @@
 import test_tabs { css }
-import server/scenarios { TestClient, anonymous, becomes_true, wait }
+import server/scenarios { TestClient, anonymous, becomes_true, checkpoint, wait }
 import server/two_worlds
 import ./account { joined, signed_in }
 import ./disputes { closed_thread, object }
@@ -120,5 +120,16 @@ test "nobody can tell what someone else has read, not even an admin" {
     }
 
     admin.send(Server.account.change_password("a-password", "another-password"))
+  })
+}
+
+test "the log says which thread someone wrote in, but not which they read" {
+  play(() => {
+    ann = joined("Ann")
+    (id, since) = (start_thread(ann, "Lunch"), checkpoint())
+    ann.send(Server.reading.mark(id, Progress { posts: 1, notes: 0 }))
+    expect not since.was_logged(id)
+    say(ann, id)
+    expect since.was_logged(id)
   })
 }
