@@ -133,3 +133,21 @@ test "the log says which thread someone wrote in, but not which they read" {
     expect since.was_logged(id)
   })
 }
+
+test "reading every screen puts no thread in the log, the metrics or a mail" with test_tabs {
+  play(() => {
+    (ann, bo) = (joined("Ann"), joined("Bo"))
+    closed_id = closed_thread(ann, bo)
+    open_id = ann.send(Server.room.open_threads())[2].id
+    since = checkpoint()
+    tab = bo.open_tab("/new")
+    tab.click("Conclude T3")
+    for path in ["/", "/threads/{open_id}", "/history?search=agreed", "/threads/{closed_id}"] {
+      tab.visit(path)
+      wait(5s)
+    }
+
+    for id in [open_id, closed_id] { expect bo.send(Server.reading.bookmark(id)).posts > 0 }
+    for text in [open_id, closed_id, "agreed"] { expect since.places_reached(text) == [] }
+  })
+}
