@@ -25,7 +25,7 @@ test "each route keeps users apart" with scenarios {
     :shared("/_calls/threads/*"),
 
     // Anyone may read any thread, but the bookmark that they leave in it is their own.
-    :shared_input("POST /_calls/reading/mark", "id"),
+    :shared_input("POST /_calls/reading/mark", "thread_id"),
   ])
 }
 

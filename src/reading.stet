@@ -62,17 +62,19 @@ export query bookmark(user: User, db: State, id: Text) -> Progress {
 
 // The page says how much it has shown, so what has come since stays unread. A screen that's out of
 // date can't move a bookmark back.
-export mutation mark(user: User, edit db: State, edit tx: Tx, id: Text, shown: Progress) {
+//
+// The log would show an argument named `id`, and so who read what.
+export mutation mark(user: User, edit db: State, edit tx: Tx, thread_id: Text, shown: Progress) {
   // Reading leaves no other trace, which privacy.stet relies on.
   claim identical(db, State { ..old db, bookmarks: db.bookmarks })
 
-  (saved, end) = (access.bookmark(db, user, id), end_of(db, user, id))
+  (saved, end) = (access.bookmark(db, user, thread_id), end_of(db, user, thread_id))
   moved = Bookmark {
     posts: max(saved.posts, min(shown.posts, end.posts)),
     notes: max(saved.notes, min(shown.notes, end.notes)),
   }
 
-  db.bookmarks.put((tx.user_id, id), Private(tx.user_id, moved))
+  db.bookmarks.put((tx.user_id, thread_id), Private(tx.user_id, moved))
 }
 
 // The bookmark of someone who has read all of a thread.
