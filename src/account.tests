@@ -120,3 +120,25 @@ test "a name that only differs from a teammate's in spacing or unseen characters
     expect bo.send(Server.account.rename(Edit.of("Zoe Lee", "ZoëLee"))) == "ZoëLee"
   })
 }
+
+test "a name with a hidden character is refused, whether it's chosen or given" with scenarios {
+  play(() => {
+    (ann, bo, admin) = (joined("Ann"), joined("Bo"), signed_in("admin"))
+    _ = ann.send(Server.account.rename(Edit.of("Ann", "Ann Lee")))
+
+    // Chromium draws the last as nothing, and each of the others as Ann Lee.
+    for name in [
+      "\u{202e}eeL nnA",
+      "Ann Lee\u{2800}",
+      "Ann Lee\u{fffc}",
+      "Ann Lee\u{fff9}",
+      "A\u{200a}nn Lee",
+      "\u{ad}",
+    ] {
+      expect bo.send(Server.account.rename(Edit.of("Bo", name))) fails e
+        and e.message.contains("can't be seen")
+      expect admin.send(Server.people.invite(name, "cy@example.com", :member)) fails e
+        and e.message.contains("can't be seen")
+    }
+  })
+}
