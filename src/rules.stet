@@ -1,6 +1,7 @@
 // What each rule in state.stet means. A rule compares the rows before a change with those after it.
 // Mutations make their own checks, to explain a refusal, and these stop one that forgets to.
 import server/saved_state { Tx }
+import ./names
 import ./roles { Role }
 import ./rows { Post, Thread }
 import ./state { State }
@@ -230,6 +231,14 @@ pub fn names_are_not_shared(before: State, after: State) -> Bool {
   after.names.all_changes(before.names, (user_id, _, new_name) => {
     name = new_name else return true
     not after.is_name_taken(name, except_by: user_id)
+  })
+}
+
+// Otherwise two names that the rule above tells apart could be drawn alike.
+pub fn names_are_legible(before: State, after: State) -> Bool {
+  after.names.all_changes(before.names, (_, _, new_name) => {
+    name = new_name else return true
+    names.is_legible(name)
   })
 }
 

@@ -109,6 +109,15 @@ test "nobody is given a name that someone else has" {
   expect broken_by(team, "bo", :admin, db => db.names.put(user_id, " ANN")) == rule
 }
 
+test "nobody is given a name with a hidden character, but an older one can be mended" {
+  var team = State {}
+  team.names.put("bo", "\u{202e}nnA")
+  expect broken_by(team, "bo", db => db.names.put("bo", "Bo")) is none
+  expect broken_by(team, "cy", db => db.names.put("cy", "Cy")) is none
+  expect broken_by(team, "cy", :admin, db => db.names.put("cy", "\u{202e}oB"))
+    == "nobody is given a name with a hidden character"
+}
+
 test "there are never more than seven open threads" {
   expect broken_by(room_with(6), "bo", db => start_new(edit db, 7)) is none
   expect broken_by(room_with(7), "bo", :admin, db => start_new(edit db, 7))

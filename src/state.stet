@@ -256,6 +256,12 @@ pub State is saved_state.Stored {
     )
     proved require names_apart
 
+    legible = tx.keeps_rule(
+      "nobody is given a name with a hidden character",
+      rules.names_are_legible(before, after),
+    )
+    proved require legible
+
     // A job or a visitor's call has the user "", whom the rules above take for a member. A proof
     // doesn't know that a member's id is never "", so this one is only checked.
     tx.guard_rule("only a member writes", rules.writers_are_members(before, after, tx))

@@ -1,0 +1,25 @@
+// Which names can be told apart on a screen.
+import unicode
+import server/account
+
+// Whether a name shows something, and has no character that hides itself or reorders the others.
+pub fn is_legible(name: Str) -> Bool {
+  drawn = unicode.split_where(name, only_shapes_others).join("")
+  unicode.display_width(unicode.trim(drawn)) > 0
+    and not drawn.chars.any(may_be_blank)
+    and unicode.split_where(drawn, is_full_space).all(word => account.is_visible_name(word))
+}
+
+// Joiners and variation selectors, which some names and emoji need. Comparing names ignores them.
+fn only_shapes_others(c: Char) -> Bool {
+  c is '\u{200c}' | '\u{200d}' | '\u{fe00}'..='\u{fe0f}' | '\u{e0100}'..='\u{e01ef}'
+}
+
+// A narrower space could hide inside a word.
+fn is_full_space(c: Char) -> Bool { c is ' ' | '\u{a0}' | '\u{3000}' }
+
+// `is_visible_name` lets some of these through, but a font may draw them as nothing.
+fn may_be_blank(c: Char) -> Bool {
+  unicode.category(c) is :format
+    or c is '\u{303f}' | '\u{fffc}' | '\u{13441}' | '\u{13442}' | '\u{16fe4}' | '\u{1d159}'
+}
