@@ -9,7 +9,7 @@ Each has the answer that the app gives today.
 4. **What if no thread may be closed?** The new topic waits, even a moderator's. The app says when the next thread could go quiet.
 5. **How many participants make a dispute?** One.
 6. **May a moderator rule on a note that they wrote or disputed?** Yes, since a small team may have only one. Everyone can see who wrote, disputed and ruled.
-7. **When are two names the same?** When they differ only in case, in the amount or kind of space between words, or in characters that aren't drawn. Accents count, and so does a letter from another alphabet, even one that looks the same.
+7. **When are two names the same?** When they differ only in case, in the amount or kind of space between words, or in characters that aren't drawn. Accents count, and so does a different letter that looks the same, such as a Cyrillic А for an A, or a capital I for an l. So a member can still pose as a teammate, and a moderator can then only disable them. Only having a moderator approve each new name would stop that.
 8. **How long may a thread get?** 10 MB, of which one person may write 2 MB, counting each post as its text and 500 bytes more. With posts of 500 letters, that's 10,000 in all and 2,000 each. Past that a reply or an edit is refused, even in a protected thread, so a full thread goes quiet. To have no limit, a thread would have to be read in pages.
 9. **How often may someone dispute one note?** Until they've had 20 rulings on it, and then the page stops offering it to them. Otherwise a note's record could grow too long to read.
 
@@ -42,7 +42,7 @@ Each has the answer that the app gives today.
 - A ruling settles all of a note's open disputes, and keeps them in its record.
 
 ### Names
-- Nobody is given a name that someone else has.
+- Nobody is given a name that someone else has, or one with a character that hides itself or reorders the rest.
 - Once someone has written anything, only they can change their name, and nobody can remove it.
 
 ## Other rules that a user would notice

@@ -5,6 +5,7 @@ import server/backend { Password, Session, User }
 import ../share/joining { anyone_may_join }
 import ./access
 import ./account_mail
+import ./names
 import ./roles { Role }
 import ./rows
 import ./state { database, State }
@@ -17,16 +18,28 @@ export query my_name(user: User, db: State) -> UserName { own_name(db, user) }
 
 export mutation rename(user: User, edit db: State, name: Edit<UserName>) -> UserName {
   new_name = name.over(own_name(db, user))
-  check_name_is_free(db, new_name, user.id)
+  check_name(db, new_name, user.id)
   db.names.put(user.id, new_name)
   new_name
 }
 
-// A name is all that a post or a note shows of its writer, so two people can't share one.
-pub fn check_name_is_free(db: State, name: Str, user_id: Str) {
-  if db.is_name_taken(name, except_by: user_id) {
-    fail calls.invalid("Someone on the team already has that name.", field: "name")
+pub fn check_name(db: State, name: Str, user_id: Str) {
+  if name_refusal(db, name, user_id) is some(refusal) {
+    fail calls.invalid("{refusal}", field: "name")
   }
+}
+
+// A name is all that a post or a note shows of its writer, so it has to tell them from the others.
+fn name_refusal(db: State, name: Str, user_id: Str) -> error.Sentence? {
+  if db.is_name_taken(name, except_by: user_id) {
+    return "Someone on the team already has that name."
+  }
+
+  if not names.is_legible(name) {
+    return "That has a character that can't be seen. Type it afresh."
+  }
+
+  none
 }
 
 fn own_name(db: State, user: User) -> UserName {
@@ -52,10 +65,7 @@ export mutation join(
   if not anyone_may_join { fail calls.forbidden("You need an invitation to join.") }
   account_mail.check_can_send()
   backend.sign_up_with_code(edit session, email, password, code, database, (draft, user) => {
-    if draft.state.is_name_taken(name, except_by: user.id) {
-      fail error.conflict("Someone on the team already has that name.")
-    }
-
+    if name_refusal(draft.state, name, user.id) is some(refusal) { fail error.conflict(refusal) }
     draft.state.names.insert(user.id, name)
   })
 }

@@ -12,6 +12,7 @@ import server/password_reset
 import ./account
 import ./account { UserName }
 import ./account_mail
+import ./names
 import ./roles
 import ./roles { Role }
 import ./state { database, State }
@@ -38,6 +39,7 @@ fn admin_name(db: State, admin_id: Str) -> UserName {
     name = "Admin {number}"
   }
 
+  if not names.is_legible(name) { panic("that's plain ASCII") }
   UserName.of(name) else panic("that's short enough")
 }
 
@@ -82,7 +84,7 @@ Invitation is backend.Change {
     member = password_reset.invite(edit tx, @email, members.as_staff(staff), database)
     members.set_role(edit tx, member.id, @role.rank(), members.as_staff(staff), database)
     check_has_not_written(db, member.id)
-    account.check_name_is_free(db, @name, member.id)
+    account.check_name(db, @name, member.id)
     db.names.put(member.id, @name)
   }
 }
