@@ -86,6 +86,17 @@ test "participants hear of a note and of a ruling, and moderators of a dispute" 
   })
 }
 
+test "a ruling that comes while its thread is on the screen is shown" with test_tabs {
+  play(() => {
+    (ann, (mo, _)) = (joined("Ann"), invited("Mo", :moderator))
+    id = closed_thread(mo, ann)
+    object(ann, id, "No.")
+    tab = ann.open_tab("/threads/{id}")
+    mo.send(Server.rulings.uphold(case_as_seen(mo, id), "It's true."))
+    expect becomes_true(5s, () => tab.is_visible("It's true."))
+  })
+}
+
 test "the room shows the three newest unread notes, and the next when one is read" with test_tabs {
   play(() => {
     (ann, bo) = (joined("Ann"), joined("Bo"))
