@@ -97,6 +97,32 @@ test "a ruling that comes while its thread is on the screen is shown" with test_
   })
 }
 
+type Whereabouts = in_the_room | in_the_thread | with_the_rulings_folded
+
+test "wherever a participant is when a ruling comes, they see it or a notice of it" with test_tabs {
+  play(() => {
+    (ann, (mo, _)) = (joined("Ann"), invited("Mo", :moderator))
+    id = closed_thread(mo, ann)
+    tab = ann.open_tab("/threads/{id}")
+    for answer in ["It's true.", "It's still true."] {
+      whereabouts = each(Whereabouts.in_the_room, :in_the_thread, :with_the_rulings_folded)
+      if whereabouts is :in_the_room { tab.click("Room") }
+      if whereabouts is :with_the_rulings_folded and tab.is_visible("It's true.") {
+        tab.click("1 ruling on this note")
+      }
+
+      object(ann, id, "No.")
+      mo.send(Server.rulings.uphold(case_as_seen(mo, id), answer))
+      wait(5s)
+      if whereabouts is :in_the_room { tab.click("The note for “T1” has a new ruling.") }
+      expect tab.is_visible(answer)
+    }
+
+    tab.reload()
+    expect not tab.is_visible("It's true.")
+  })
+}
+
 test "the room shows the three newest unread notes, and the next when one is read" with test_tabs {
   play(() => {
     (ann, bo) = (joined("Ann"), joined("Bo"))
