@@ -65,7 +65,6 @@ test "a moderator corrects a disputed note, and later lets it stand" with test_t
     tab.click("Let it stand")
     tab.type("Why does it stand?", "It's true.")
     tab.click("Save answer")
-    tab.click("2 rulings on this note")
     expect tab.texts(css(".ruling .dispute .prose")).sorted()
       == ["I didn't agree.", "I was hasty.", "That's unkind."]
     expect tab.texts(css(".verdict .fine"))

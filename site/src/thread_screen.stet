@@ -26,7 +26,7 @@ view ThreadScreen(id: Text) at "/threads/{id}" in Shell {
 
   // These are vars so that they keep what was new on arrival, after the bookmark has moved.
   var left_off_at = if @bookmark.posts < @thread.posts.size { @bookmark.posts } else { 0 }
-  var has_unread_ruling = @bookmark.notes <= @record.size and not @record.is_empty()
+  var notes_read = @bookmark.notes
 
   task go_to_unread {
     if @left_off_at > 0 and @thread.entry is none { Window.scroll_to("unread") }
@@ -47,7 +47,8 @@ view ThreadScreen(id: Text) at "/threads/{id}" in Shell {
     <ThreadHeader thread={@thread}/>
     if @thread.entry is some(entry) and @case is some(case) { <Ending entry={entry} case={case}/> }
     if not @record.is_empty() {
-      <PastRulings record={@record} is_unfolded={@has_unread_ruling}/>
+      // The key unfolds it afresh for each new ruling, which the bookmark is about to pass.
+      <PastRulings key={@record.size} record={@record} is_unfolded={@notes_read < @shown.notes}/>
     }
     <Posts thread={@thread} posts_read={@left_off_at}/>
     if @thread.entry is none { <ReplyForm id={id}/> }
