@@ -8,6 +8,9 @@ expect addresses("See https://a.example/x?y=1, or (http://b.example).")
 expect addresses("Café: https://a.example/Thread_(yarn)\nMore")
   == ["https://a.example/Thread_(yarn)"]
 
+expect addresses("See “https://a.example/x” (or https://a.example/Thread_(yarn)).")
+  == ["https://a.example/x", "https://a.example/Thread_(yarn)"]
+
 expect addresses("javascript:alert(1) and http").is_empty()
 
 test "the pieces add up to what was typed" (parts: List<Text>) {
