@@ -14,8 +14,6 @@ pub view Prose(text: Str, ...p) {
 
 data Piece { text: Text, is_address: Bool = false }
 
-const address_ends = ascii_set(" \t\r\n<>\"")
-
 fn pieces(text: Str) -> List<Piece> {
   var found = List<Piece>(), done = 0, at = 0
   while at < text.size {
@@ -35,14 +33,19 @@ fn pieces(text: Str) -> List<Piece> {
   found
 }
 
-// Punctuation at the end belongs to the sentence, unless it closes a bracket in the address.
+// An address stops at a bracket that it didn't open, and punctuation at its end is the sentence's.
 fn leading_address(text: Str) -> Str {
-  var end = text.find_in(address_ends) else text.size
-  has_bracket = text[..end].has('(')
-  while text[end - 1] is '.' | ',' | ';' | ':' | '!' | '?'
-      or (text[end - 1] == ')' and not has_bracket) {
-    end -= 1
+  var size = 0, end = 0, open_brackets = 0
+  for c in text.chars {
+    if c is '(' | '[' { open_brackets += 1 }
+    if c is ')' | ']' { open_brackets -= 1 }
+    if open_brackets < 0 or never_in_address.contains("{c}") { break }
+    size += "{c}".size
+    if not never_last.contains("{c}") { end = size }
   }
 
   text[..end]
 }
+
+const never_in_address = " \t\r\n\u{a0}\u{202f}\u{3000}<>\"`“”«»…—。、，；：！？（）「」"
+const never_last = ".,;:!?'’"
