@@ -56,6 +56,7 @@ export mutation raise(
       and (old db).times_answered(id, tx.user_id) < 20
       and seen.value == (old db).current_note(id, closing).0)
   claim if succeeds { db.disputes.row((id, tx.user_id))?.reason == reason }
+  claim db.disputes.differs_only_at((old db).disputes, (id, tx.user_id))
 
   case =
     case_for(db, user, id) else fail calls.invalid("That thread is still open, so it has no note.")
@@ -67,6 +68,7 @@ export mutation raise(
 export mutation withdraw(_user: User, edit db: State, edit tx: Tx, id: Text) {
   claim succeeds == (old db).disputes.has((id, tx.user_id))
   claim not db.disputes.has((id, tx.user_id))
+  claim db.disputes.differs_only_at((old db).disputes, (id, tx.user_id))
 
   if not db.disputes.has((id, tx.user_id)) {
     fail calls.invalid(

@@ -25,6 +25,8 @@ export mutation set_protected(
     (db.threads.row(id)?.status is some(:protected)) == is_protected
   }
 
+  claim db.threads.differs_only_at((old db).threads, id)
+
   access.check_moderator(tx, "protect a thread, or stop protecting one")
   var thread = access.thread(db, user, id)
   check_change(thread.status, is_protected, db.protected_count())

@@ -60,6 +60,10 @@ fn rule_on(user: User, edit db: State, tx: Tx, seen: Seen<Case>, verdict: Verdic
     }
   }
 
+  claim every key: (Text, Int) {
+    key.0 == thread_id or identical(db.rulings.row(key), (old db).rulings.row(key))
+  }
+
   access.check_moderator(tx, "rule on a dispute")
   id = seen.value.thread_id
   if not db.is_disputed(id) {

@@ -57,6 +57,12 @@ export mutation replace(
       and closing.successor_id == result
   }
 
+  claim if succeeds {
+    every other: Text {
+      other == id or other == result or db.threads.row(other) == (old db).threads.row(other)
+    }
+  }
+
   Conclusion { thread_id, posts_seen, note } = conclusion
   var thread = access.thread(db, user, thread_id)
   if obstacle(db.open_count(), thread.status, db.posts_in(thread_id), posts_seen, tx.now)

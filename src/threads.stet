@@ -76,6 +76,8 @@ export mutation reply(user: User, edit db: State, edit tx: Tx, id: Text, text: M
     }
   }
 
+  claim every key: (Text, Int) { key.0 == id or db.posts.row(key) == (old db).posts.row(key) }
+
   check_is_open(db, user, id)
   db.add_post(id, Post { author_id: tx.user_id, text, posted_at: tx.now })
   if access.size_refusal(db, tx.user_id, id) is some(refusal) { fail calls.invalid(refusal) }
