@@ -6,7 +6,7 @@ A team forum with seven places. When it's full, someone with a new topic picks a
 
 Sign in at http://127.0.0.1:8081, and invite your team from People. `stet run` prints each invitation's link in the terminal, and a built server does that if you set SMTP=log. The server also starts with no settings at all, but nobody can sign in until it has an admin. Admins give out roles, and can demote or disable each other.
 
-`stet test` runs the tests and `stet prove` the proofs. Run `stet accept` after changing a saved type. The tests and `--watch` need Node 22.15 or later.
+`stet test` runs the tests and `stet prove` the proofs. Run `stet accept` after changing a saved type. The tests and `--watch` need Node 22.15 or later, and test/flood.py needs Python 3.
 
 ## What's proved
 The proofs take Stet's store, its accounts and the server's clock on trust. They say nothing of a call that panics, which saves nothing.
@@ -21,13 +21,15 @@ No call to the server can break these, whoever makes it. Each is also checked as
 - A closed thread takes no posts. No thread, post or ruling is ever removed, and no note or ruling is overwritten.
 - Posts, notes, disputes and rulings are saved under the account that sent them, with the true time.
 - Only its author edits a post, and only for 15 minutes. An edit changes just the text, and is marked. A thread's posts are numbered from 1 with no gaps.
-- Only someone who posted in a thread disputes its note. Nobody else removes their dispute without a ruling on that note.
+- No change takes the recorded size of a thread past 10 MB, or of one person's posts in it past 2 MB. This holds because each call that writes a post checks it. Adding up those sizes is only tested.
+- Only someone who posted in a thread disputes its note, and only until they've had 20 rulings on it. Counting those is only tested. Nobody else removes their dispute without a ruling on that note.
 - A ruling settles all of a note's disputes, keeps each as it was written, and goes after the earlier rulings.
-- Once you've posted or ruled, only you can change your name, and nobody can remove it. Before that, a moderator can too. Nobody is given a name that someone else has. These hold because each call that sets or removes a name checks them.
+- Once you've posted or ruled, only you can change your name, and nobody can remove it. Before that, a moderator can too. Nobody is given a name that someone else has, or one that fails the test for hidden characters. These hold because each call that sets or removes a name checks them.
 
 These are proved of today's calls, and wouldn't cover one that's added later.
 
 - Starting, closing, replying, protecting, disputing and withdrawing a dispute are refused only when NOTES.md says they should be. They save what was sent.
+- A note closes no other thread than the one that it names. Likewise, a reply, a protection, a dispute, its withdrawal and a ruling don't do the same to any other thread.
 - A note is refused if its writer's count of the posts is out of date.
 - A thread's posts are all sent to the page, in order, each with the number that it's saved under.
 - Adding or moving someone's bookmark, which is the record of what they've read, changes no reply or refusal that anyone else gets from the queries in src/privacy.stet. Those are all that read the rows, apart from the list of people.
@@ -45,10 +47,12 @@ These are proved of one function each. That it's given the right rows, and that 
 
 ## What's only tested
 - The page, including its figures, lists and drawings, the names and dates that it's sent, and the words of the refusals.
-- Which names count as the same.
+- Which names count as the same, and which characters as hidden. Letters that only look alike make different names.
 - A valid edit, ruling or change of name is accepted, and an edit or a change of name saves what was typed.
 - Every call refuses a visitor, apart from those for signing in and choosing a password.
 - Members can't learn an email address, and neither a mutation nor the list of people tells what someone has read. The searches for those two leaks reach all of the app's queries and mutations, but try only some combinations of the history's shelf, search and cursor. They don't look at timing or mail.
+- The log doesn't say which threads someone has read. Whoever has the data folder can still find that out.
+- The built server can still show the room and a thread once that's as long as it may be. A thread that an earlier release let grow longer stays as it is.
 - People acting at once, lost and repeated requests, restarts, and a crash or a failing disk during a closing.
 
 ## Where things are

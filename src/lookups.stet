@@ -1,5 +1,6 @@
 // Questions about the saved rows. The rules and the mutations both ask these, so a slip here would
 // change both alike. That's why each one claims its exact answer, in terms of the rows themselves.
+// The exceptions are the totals that have limits, which rules.tests tries on both sides of each.
 part of state
 
 // ## Threads

@@ -35,8 +35,7 @@ pub fn Thread.closing(self) -> Closing? {
 
 pub data Post { author_id: Text, text: Message, posted_at: Moment, is_edited: Bool = false }
 
-// The bytes that a post adds to its thread. The 500 is for its author's name, its time and the
-// like.
+// The bytes that a post adds to its thread. The 500 is for its author's name and its time.
 pub fn weight(text: Message) -> Size { text.size + 500 }
 
 pub data Dispute { author_id: Text, reason: Reason, raised_at: Moment }
