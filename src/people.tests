@@ -80,7 +80,7 @@ test "nobody is invited under a teammate's name" with scenarios {
   })
 }
 
-fn names_listed(staff: TestClient) -> List<Text> {
+pub fn names_listed(staff: TestClient) -> List<Text> {
   staff.send(Server.people.list()).map(person => person.name).sorted()
 }
 
