@@ -12,7 +12,6 @@ Each has the answer that the app gives today.
 7. **When are two names the same?** When they differ only in case, in the amount or kind of space between words, or in characters that aren't drawn. Accents count, and so does a different letter that looks the same, such as a Cyrillic А for an A, or a capital I for an l. So a member can still pose as a teammate, and a moderator can then only disable them. Only having a moderator approve each new name would stop that.
 8. **How long may a thread get?** 10 MB, of which one person may write 2 MB, counting each post as its text and 500 bytes more. With posts of 500 letters, that's 10,000 in all and 2,000 each. Past that a reply or an edit is refused, even in a protected thread, so a full thread goes quiet. To have no limit, a thread would have to be read in pages.
 9. **How often may someone dispute one note?** Until they've had 20 rulings on it, and then the page stops offering it to them. Otherwise a note's record could grow too long to read.
-10. **Does disabling or demoting someone end the invitations that they've sent?** No. So an admin who is leaving can invite a second address of their own as an admin, and accept it within a week. Whoever disables them has to look for that on People. The alternative is to record who sent each invitation, and withdraw those too.
 11. **May a moderator let back in a member whom an admin disabled?** Yes. The alternative is that only an admin enables anyone.
 12. **Is a note's writer asked to confirm it?** No, though a closing can't be undone. Pressing Enter in the title sends the note as far as it's written, and any note that isn't blank will do, even a full stop or an invisible character.
 13. **Is there a limit on how fast a member may call the server?** No. Each reply to a mutation is kept for a day, so a script that kept saving a long edit could use 4 GB of memory, and stop others from writing on a small server until that had expired. The alternative is a daily allowance for each account.
@@ -26,6 +25,11 @@ Each has the answer that the app gives today.
 - **A moderator** is a member who also protects threads, rules on disputes, and invites and disables members. The rules below bind them too.
 - **An admin** is a moderator who also gives out roles.
 - Only moderators and admins see email addresses. Nobody sees what anyone else has read. The server's log says when someone read something, but not what.
+
+### Invitations
+- An invitation belongs to whoever sent it last.
+- When someone is disabled or given a lower role, all of their invitations that haven't been accepted are withdrawn in the same change, whatever role they offered. One that's being accepted at that moment is accepted first, or not at all. Enabling or promoting the sender brings none back.
+- A withdrawn invitation lets nobody in, by its link or by a password reset. It leaves People, and its name and address are free.
 
 ### The room
 - There are never more than seven open threads, and no two share a place.
@@ -55,6 +59,7 @@ Each has the answer that the app gives today.
 - A title has up to 120 characters, a post 10,000, a note or a reason 2,000, and a search 200.
 - A new thread takes the place of the one that it closed.
 - People can change their own name, and old posts show the new one. Until an invitation is accepted, a moderator can mend its name by sending it again.
+- Whoever disables or demotes someone is shown the names and addresses on the invitations that this ended. Those stay on People until they dismiss them or reload the page.
 - A search of the history finds the entries whose title or current note has every word, whatever the case or accents. It doesn't look in the posts.
 - A note can be disputed at any time, even by its writer if they took part. A dispute is refused if the note has been corrected since its author read it. Each participant has one open dispute of it at most, and a withdrawn one leaves no trace.
 - A moderator can also let a disputed note stand, and has to say why. Either ruling is refused if they haven't seen one of the open disputes. The note can then be disputed again.

@@ -6,6 +6,8 @@ A team forum with seven places. When it's full, someone with a new topic picks a
 
 Sign in at http://127.0.0.1:8081, and invite your team from People. `stet run` prints each invitation's link in the terminal, and a built server does that if you set SMTP=log. The server also starts with no settings at all, but nobody can sign in until it has an admin. Admins give out roles, and can demote or disable each other.
 
+Disabling or demoting someone withdraws their invitations that haven't been accepted. An invitation from a release that didn't record senders has no known sender, so it stays. Look for those on People, and either withdraw them or send them again, which makes them yours.
+
 `stet test` runs the tests and `stet prove` the proofs. Run `stet accept` after changing a saved type. The tests and `--watch` need Node 22.15 or later, and test/flood.py needs Python 3.
 
 ## What's proved
@@ -25,12 +27,14 @@ No call to the server can break these, whoever makes it. Each is also checked as
 - Only someone who posted in a thread disputes its note, and only until they've had 20 rulings on it. Counting those is only tested. Nobody else removes their dispute without a ruling on that note.
 - A ruling settles all of a note's disputes, keeps each as it was written, and goes after the earlier rulings.
 - Once you've posted or ruled, only you can change your name, and nobody can remove it. Before that, a moderator can too. Nobody is given a name that someone else has, or one that fails the test for hidden characters. These hold because each call that sets or removes a name checks them.
+- An invitation's sender is never recorded as anyone but the account that made the call.
 
 These are proved of today's calls, and wouldn't cover one that's added later.
 
 - Starting, closing, replying, protecting, disputing and withdrawing a dispute are refused only when NOTES.md says they should be. They save what was sent.
 - A note closes no other thread than the one that it names. Likewise, a reply, a protection, a dispute, its withdrawal and a ruling don't do the same to any other thread.
 - A note is refused if its writer's count of the posts is out of date.
+- Disabling or demoting someone removes the record of each invitation of theirs, and frees its name. It leaves every other invitation and name as it was, and enabling or promoting someone leaves them all.
 - A thread's posts are all sent to the page, in order, each with the number that it's saved under.
 - Adding or moving someone's bookmark, which is the record of what they've read, changes no reply or refusal that anyone else gets from the queries in src/privacy.stet. Those are all that read the rows, apart from the list of people.
 
@@ -43,12 +47,14 @@ These are proved of one function each. That it's given the right rows, and that 
 
 ## What's only checked as it runs
 - Each change is checked for a post that has no account behind it.
+- Each change is checked for an invitation whose sender is disabled, or has a lower role than they sent it with, and for one whose record goes while its account is still invited.
 - A new release checks the rows that an earlier one saved for shared places and gaps in the posts' numbers, and doesn't start if it finds one. It doesn't check their names.
 
 ## What's only tested
 - The page, including its figures, lists and drawings, the names and dates that it's sent, and the words of the refusals.
 - Which names count as the same, and which characters as hidden. Letters that only look alike make different names.
 - A valid edit, ruling or change of name is accepted, and an edit or a change of name saves what was typed.
+- Sending an invitation records its sender, and accepting it ends that record. No link or password reset works for one that's withdrawn.
 - Every call refuses a visitor, apart from those for signing in and choosing a password.
 - Members can't learn an email address, and neither a mutation nor the list of people tells what someone has read. The searches for those two leaks reach all of the app's queries and mutations, but try only some combinations of the history's shelf, search and cursor. They don't look at timing or mail.
 - The log doesn't say which threads someone has read. Whoever has the data folder can still find that out.

@@ -52,7 +52,8 @@ test "an admin who is disabled can't come back by an invitation of their own" wi
     tab.click("Change ann@example.com")
     tab.click("Disable")
     expect not accept(spares_code) and not is_sent_a_link("Spare")
-    expect tab.is_visible("Ann's invitation to Spare (spare@example.com) was withdrawn.")
+    expect tab.has_text(css(".withdrawal"), "These invitations from Ann were withdrawn.")
+    expect tab.texts(css(".withdrawal li")) == ["Spare (spare@example.com)"]
     expect tab.texts(css("tbody td:nth-child(2)"))
       == ["Admin", "Ann", "Bo", "Cy", "Mo"].map(name => address_of(name))
     expect signed_in("Bo").send(Server.account.my_name()) == "Bo"
@@ -81,6 +82,32 @@ test "a promotion ends no invitation" {
     code = invite(mo, "Cy")
     _ = signed_in("admin").send(Server.people.set_role(mo_id, :admin))
     expect accept(code)
+  })
+}
+
+test "the page names every invitation that ended, even one that had expired or been changed"
+    with test_tabs {
+  play(() => {
+    (admin, (mo, _)) = (signed_in("admin"), invited("Mo", :moderator))
+    for name in ["Cy", "Di", "Ed"] { _ = invite(mo, name) }
+    _ = admin.send(Server.people.set_role(id_of(admin, "Cy"), :admin))
+    _ = admin.send(Server.people.set_disabled(id_of(admin, "Di"), true))
+    wait(each(0s, 200h))
+
+    tab = admin.open_tab("/people")
+    tab.click("Change mo@example.com")
+    tab.set_network(each(:ok, :lost_reply(1)), only: "/_calls/people/set_role")
+    tab.click("Make member")
+    wait(5m)
+    expect names_listed(admin) == ["Admin", "Mo"]
+
+    // A later change that ends none leaves the notice as it is.
+    tab.click("Change mo@example.com")
+    tab.click("Disable")
+    expect tab.texts(css(".withdrawal li"))
+      == ["Cy (cy@example.com)", "Di (di@example.com)", "Ed (ed@example.com)"]
+    tab.click("Dismiss")
+    expect tab.count(css(".withdrawal")) == 0
   })
 }
 

@@ -15,6 +15,7 @@ import ./account_mail
 import ./names
 import ./roles
 import ./roles { Role }
+import ./rows { Sender }
 import ./state { database, State }
 
 // If the role went to whoever joined first, a stranger could take over a new server. If no admin
@@ -86,6 +87,7 @@ Invitation is backend.Change {
     check_has_not_written(db, member.id)
     account.check_name(db, @name, member.id)
     db.names.put(member.id, @name)
+    db.invitations.put(member.id, Sender { id: tx.user_id, rank: tx.role })
   }
 }
 
@@ -94,6 +96,7 @@ export mutation withdraw(staff: Staff, edit db: State, edit tx: Tx, id: Text) {
   members.withdraw_invitation(edit tx, id, members.as_staff(staff), database)
   check_has_not_written(db, id)
   db.names.remove(id)
+  db.invitations.remove(id)
 }
 
 // Stet already refuses to invite or withdraw someone who has joined. This asks the rows instead,
@@ -104,22 +107,85 @@ fn check_has_not_written(db: State, user_id: Str) {
   }
 }
 
-export mutation set_role(staff: Staff, edit _db: State, edit tx: Tx, id: Text, role: Role) {
+// Returns those whose invitations this has ended.
+export mutation set_role(
+  staff: Staff,
+  edit db: State,
+  edit tx: Tx,
+  id: Text,
+  role: Role,
+) -> List<Invitee> {
+  spec is_lower = (old tx).members.get(id) is some(member) and role.rank() < member.role
+  claim if succeeds { ends_invitations(old db, db, id, when: is_lower) }
+
   roles.check_at_least(staff.role, :admin)
+  is_demotion = tx.members.get(id) is some(member) and role.rank() < member.role
   members.set_role(edit tx, id, role.rank(), members.as_staff(staff), database)
+  if is_demotion { withdraw_all_from(staff, edit db, edit tx, id) } else { [] }
 }
 
-// For someone who has left. They're signed out and can't sign in, and their rows stay.
+// For someone who has left. They're signed out and can't sign in, and what they wrote stays.
+// Returns those whose invitations this has ended.
 export mutation set_disabled(
   staff: Staff,
-  edit _db: State,
+  edit db: State,
   edit tx: Tx,
   id: Text,
   is_disabled: Bool,
-) {
+) -> List<Invitee> {
+  claim if succeeds { ends_invitations(old db, db, id, when: is_disabled) }
+
   if is_disabled {
     members.disable(edit tx, id, members.as_staff(staff), database)
+    withdraw_all_from(staff, edit db, edit tx, id)
   } else {
     members.enable(edit tx, id, members.as_staff(staff), database)
+    []
   }
+}
+
+// Whether that sender's invitations are gone, or else are kept, and everyone else's are kept.
+spec fn ends_invitations(before: State, after: State, sender_id: Str, when: Bool) -> Bool {
+  every id: Text {
+    if when and before.invitations.row(id)?.id == sender_id {
+      after.invitations.row(id) is none and after.names.row(id) is none
+    } else {
+      after.invitations.row(id) == before.invitations.row(id)
+        and after.names.row(id) == before.names.row(id)
+    }
+  }
+}
+
+// What it takes to invite someone again.
+pub data Invitee { name: Text, email: Text }
+
+// Any of someone's invitations could be to another address of their own.
+fn withdraw_all_from(staff: Staff, edit db: State, edit tx: Tx, sender_id: Str) -> List<Invitee> {
+  claim if succeeds { ends_invitations(old db, db, sender_id, when: true) }
+  claim identical(db, State { ..old db, names: db.names, invitations: db.invitations })
+  claim every id: Text {
+    db.names.row(id) == (old db).names.row(id) or not (old db).has_written(id)
+  }
+
+  ids = db.invitations.all().keys().filter(id => db.invitations.get(id)?.id == sender_id)
+  var invitees = List<Invitee>()
+  for done, id in ids {
+    invariant identical(db, State { ..old db, names: db.names, invitations: db.invitations })
+    invariant every other: Text {
+      if ids[..done].has(other) {
+        db.invitations.row(other) is none
+          and db.names.row(other) is none
+          and not (old db).has_written(other)
+      } else {
+        db.invitations.row(other) == (old db).invitations.row(other)
+          and db.names.row(other) == (old db).names.row(other)
+      }
+    }
+
+    member = tx.members.get(id) else panic("an invitation goes when its account does")
+    invitees.push(Invitee { name: account.name_of(db, id), email: member.name })
+    withdraw(staff, edit db, edit tx, id)
+  }
+
+  invitees
 }

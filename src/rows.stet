@@ -45,5 +45,8 @@ pub data Ruling { moderator_id: Text, ruled_at: Moment, disputes: List<Dispute>,
 
 pub type Verdict = corrected(Note) | upheld(Reason)
 
+// Who last sent an invitation, and the rank of their role at the time.
+pub data Sender { id: Text, rank: Int }
+
 // How much of a thread someone has read. `notes` counts its closing note and each ruling on that.
 pub data Bookmark { posts: Size = 0, notes: Size = 0 }

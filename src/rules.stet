@@ -246,3 +246,25 @@ pub fn names_are_legible(before: State, after: State) -> Bool {
 pub fn writers_are_members(before: State, after: State, tx: Tx) -> Bool {
   after.posts.all_changes(before.posts, (_, _, _) => tx.user_id != "")
 }
+
+// ## Invitations
+
+pub fn invitations_are_signed(before: State, after: State, tx: Tx) -> Bool {
+  after.invitations.all_changes(before.invitations, (_, _, new_sender) => {
+    sender = new_sender else return true
+    sender.id == tx.user_id and sender.rank == tx.role
+  })
+}
+
+pub fn invitations_are_kept(before: State, after: State, tx: Tx) -> Bool {
+  after.invitations.all_changes(before.invitations, (user_id, _, new_sender) => {
+    new_sender is not none or tx.members.get(user_id)?.invited != true
+  })
+}
+
+// A rule isn't told which accounts a change has disabled, so this reads every waiting invitation.
+pub fn senders_are_still_trusted(after: State, tx: Tx) -> Bool {
+  after.invitations.all().values().all(sender => {
+    tx.members.get(sender.id) is some(member) and not member.disabled and member.role >= sender.rank
+  })
+}

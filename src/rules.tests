@@ -1,8 +1,10 @@
 // These tests break each rule on purpose. The mutations never do, so nothing else would notice if a
 // rule were weakened or removed.
+import server/members
 import server/private_rows { Private }
 import server/saved_state
-import ./rows { Bookmark, Closing, Dispute, Place, Post, Ruling, Status, Thread }
+import ./rows { Bookmark, Closing, Dispute, Place, Post, Ruling, Sender, Status, Thread }
+import ./state { database }
 
 const now = Moment.epoch() + 1000h
 
@@ -442,6 +444,56 @@ test "only its reader moves a bookmark" {
     == "only its reader moves a bookmark"
   expect broken_by(room_with(1), "bo", db => db.bookmarks.put(("bo", "1"), bookmark))
     == "only its reader moves a bookmark"
+}
+
+test "an invitation has its true sender" {
+  sender = each(Sender { id: "max", rank: 5 }, Sender { id: "mo", rank: 1 })
+  expect broken_by(State {}, "mo", :admin, db => db.invitations.put("cy", sender))
+    == "an invitation has its true sender"
+}
+
+// Has an admin invite Cy, and returns the first rule that's broken by a change after that. The
+// change is given the sender's id and Cy's.
+fn broken_after_inviting(make_change: fn(edit State, edit saved_state.Tx, Str, Str)) -> Text? {
+  var before = State {}, tx = saved_state.fake_tx("max", now, Role.admin.rank())
+  sender = members.add_account(edit tx, "ann@example.com", members.no_password(), database).id
+  cy = members.add_account(edit tx, "cy@example.com", members.no_password(), database).id
+  members.set_role(edit tx, sender, Role.admin.rank(), members.allowed_by_app(), database)
+  before.invitations.put(cy, Sender { id: sender, rank: Role.admin.rank() })
+
+  var after = copy before
+  make_change(edit after, edit tx, sender, cy)
+  saved_state.run_rules(before, after, edit tx)
+  tx.broken_rule.map(rule => "{rule.text()}")
+}
+
+test "an invitation stays on record until it's accepted or withdrawn" {
+  is_withdrawn = each(true, false)
+  broken = broken_after_inviting((db, tx, _, cy) => {
+    if is_withdrawn {
+      members.withdraw_invitation(edit tx, cy, members.allowed_by_app(), database)
+    }
+
+    db.invitations.remove(cy)
+  })
+
+  rule = "an invitation stays on record until it's accepted or withdrawn"
+  expect if is_withdrawn { broken is none } else { broken == rule }
+}
+
+type Removal = disable | demote | delete
+
+test "no invitation outlasts its sender's access" {
+  expect broken_after_inviting((_, _, _, _) => {}) is none
+
+  (removal, allowed) = (each(Removal.disable, :demote, :delete), members.allowed_by_app())
+  broken = broken_after_inviting((_, tx, sender, _) => match removal {
+    :disable => members.disable(edit tx, sender, allowed, database)
+    :demote => members.set_role(edit tx, sender, Role.moderator.rank(), allowed, database)
+    :delete => members.remove_account(edit tx, sender, allowed, database)
+  })
+
+  expect broken == "no invitation outlasts its sender's access"
 }
 
 test "two open threads never share a place" {

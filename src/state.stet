@@ -8,7 +8,7 @@ import server/private_rows { Private }
 import server/saved_state
 import server/store
 import ./roles { Role }
-import ./rows { Bookmark, Closing, Dispute, Note, Post, Ruling, Thread, UserName, weight }
+import ./rows { Bookmark, Closing, Dispute, Note, Post, Ruling, Sender, Thread, UserName, weight }
 import ./rules
 
 pub data ThreadIndexes {
@@ -58,6 +58,10 @@ pub PostIndexes is store.Indexes<(Text, Int), Post> {
 pub type State {
   // By user id. Show these to others, and not email addresses.
   pub names: store.Table<Text, UserName> = store.Table(),
+
+  // The invitations that haven't been accepted, by the invited user's id. One from a release that
+  // didn't record its sender isn't here.
+  pub invitations: store.Table<Text, Sender> = store.Table(),
   pub threads: store.Table<Text, Thread, store.InMemory, ThreadIndexes> = store.Table(),  // by id
 
   // By thread and number. A thread's first message is number 1, and its replies follow.
@@ -96,7 +100,15 @@ pub State is saved_state.Stored {
   // that in this function, so the whole list is here, and rules.stet says what each one means.
   fn rules(before: State, after: State, edit tx: saved_state.Tx) {
     // A new table won't compile until it's listed here, as a reminder to give it a rule.
-    State { names: _, threads: _, posts: _, disputes: _, rulings: _, bookmarks: _ } = after
+    State {
+      names: _,
+      invitations: _,
+      threads: _,
+      posts: _,
+      disputes: _,
+      rulings: _,
+      bookmarks: _,
+    } = after
 
     // ## The room
 
@@ -265,6 +277,25 @@ pub State is saved_state.Stored {
     // A job or a visitor's call has the user "", whom the rules above take for a member. A proof
     // doesn't know that a member's id is never "", so this one is only checked.
     tx.guard_rule("only a member writes", rules.writers_are_members(before, after, tx))
+
+    // ## Invitations
+
+    senders_true = tx.keeps_rule(
+      "an invitation has its true sender",
+      rules.invitations_are_signed(before, after, tx),
+    )
+    proved require senders_true
+
+    // A proof doesn't know what a call does to the accounts, so these two are only checked.
+    tx.guard_rule(
+      "an invitation stays on record until it's accepted or withdrawn",
+      rules.invitations_are_kept(before, after, tx),
+    )
+
+    tx.guard_rule(
+      "no invitation outlasts its sender's access",
+      rules.senders_are_still_trusted(after, tx),
+    )
 
     // ## The invariants below, which a new server starts out with and every mutation keeps
 

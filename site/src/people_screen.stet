@@ -6,9 +6,15 @@ import extra/data_table
 import widgets/menus
 import widgets/toasts
 import ../../src/account
-import ../../src/people { Person }
+import ../../src/people { Invitee, Person }
 import ../../src/roles { Role }
 import ./layout { Field, Shell }
+
+// The invitations that ended when their sender was disabled or demoted.
+data Withdrawal { sender: Text, invitees: List<Invitee> }
+
+// These outlast a visit to another screen, since the server no longer has those names.
+var withdrawals: List<Withdrawal> = []
 
 view PeopleScreen() at "/people" in Shell {
   live everyone = await Server.people.list()
@@ -19,6 +25,9 @@ view PeopleScreen() at "/people" in Shell {
     <h1>"People"</h1>
     <p>"Everyone here reads every thread. Moderators also protect threads and rule on disputes."</p>
   </hgroup>
+  for i, withdrawal in @withdrawals key i {
+    <WithdrawalNotice withdrawal={withdrawal} on.dismiss={_ = @withdrawals.remove(i)}/>
+  }
   <div class="columns">
     <div class="wide"><PeopleTable everyone={@everyone} is_admin={@is_admin}/></div>
     <div><InviteForm is_admin={@is_admin}/></div>
@@ -55,11 +64,18 @@ view PersonMenu(person: Person, is_admin: Bool) {
   <menus.Menu class="ghost icon" aria-label="Change {person.email}">
     view label() { <Icon name={icons.ellipsis}/> }
     for role in Role.all.filter(it => is_admin and it != person.role) key role {
-      <menus.MenuItem on.click={await Server.people.set_role(person.id, role)}>
+      <menus.MenuItem
+        on.click={report_withdrawn(person, await Server.people.set_role(person.id, role))}
+      >
         "Make {role.name}"
       </menus.MenuItem>
     }
-    <menus.MenuItem on.click={await Server.people.set_disabled(person.id, not person.is_disabled)}>
+    <menus.MenuItem
+      on.click={report_withdrawn(
+        person,
+        await Server.people.set_disabled(person.id, not person.is_disabled),
+      )}
+    >
       if person.is_disabled { "Enable" } else { "Disable" }
     </menus.MenuItem>
     if person.is_invited {
@@ -68,6 +84,27 @@ view PersonMenu(person: Person, is_admin: Bool) {
       </menus.MenuItem>
     }
   </menus.Menu>
+}
+
+fn report_withdrawn(sender: Person, invitees: List<Invitee>) {
+  if not invitees.is_empty() {
+    @withdrawals.push(Withdrawal { sender: sender.name, invitees })
+  }
+}
+
+// A toast would cover the form that invites them again. Taking the focus brings this into view.
+view WithdrawalNotice(withdrawal: Withdrawal, on.dismiss) {
+  <div class="alert warning stack withdrawal" role="alert" tabindex="-1" autofocus>
+    <p>
+      "These invitations from {withdrawal.sender} were withdrawn. Invite any real newcomers again."
+    </p>
+    <ul>
+      for invitee in withdrawal.invitees key invitee.email {
+        <li>"{invitee.name} ({invitee.email})"</li>
+      }
+    </ul>
+    <div><button type="button" class="small" on.click={on.dismiss()}>"Dismiss"</button></div>
+  </div>
 }
 
 view InviteForm(is_admin: Bool) {
