@@ -3,6 +3,7 @@ import test_tabs { BrowserTab, css }
 import server/scenarios { TestClient, becomes_true, kill, wait }
 import ./account { joined, signed_in }
 import ./helpers { closing_call, fill_room, say, start_thread, topic }
+import ./history
 import ./main { play }
 import ./room
 import ./threads
@@ -157,6 +158,41 @@ test "in a full room, a note closes one thread, whatever the network does" with 
     wait(45s)
     expect tab.texts(css("h1")) == ["Offsite"]
     expect open_titles(ann) == "T1 Offsite T3 T4 T5 T6 T7"
+  })
+}
+
+fn notes(member: TestClient) -> List<Text> {
+  member.send(Server.history.page(:everything, "", "")).entries.map(entry => entry.note)
+}
+
+test "Enter in the title doesn't close a thread with half a note" with test_tabs {
+  play(() => {
+    ann = joined("Ann")
+    _ = fill_room(ann)
+    wait(48h)
+    tab = type_topic(ann)
+    tab.click("Conclude T1")
+    tab.type("Closing note", "We agreed to")
+    tab.press_in("Title", "enter")
+    expect open_titles(ann) == "T1 T2 T3 T4 T5 T6 T7" and notes(ann).is_empty()
+    expect ["Title", "First message", "Closing note"].map(field => tab.value(field))
+      == ["Offsite", "Where shall we go?", "We agreed to"]
+
+    tab.type("Closing note", "We agreed to meet in May.")
+    tab.click("Close it and open mine")
+    expect open_titles(ann) == "Offsite T2 T3 T4 T5 T6 T7"
+    expect notes(ann) == ["We agreed to meet in May."]
+  })
+}
+
+test "Enter in the title doesn't open a thread in a free place" with test_tabs {
+  play(() => {
+    ann = joined("Ann")
+    tab = type_topic(ann)
+    tab.press_in("Title", "enter")
+    expect open_titles(ann) == ""
+    tab.click("Open the thread")
+    expect open_titles(ann) == "Offsite"
   })
 }
 
