@@ -1,6 +1,6 @@
 import tasks
 import test_tabs { BrowserTab, css }
-import server/scenarios { TestClient, becomes_true, kill, wait }
+import server/scenarios { TestClient, becomes_true, checkpoint, kill, wait }
 import ./account { joined, signed_in }
 import ./helpers { closing_call, fill_room, say, start_thread, topic }
 import ./history
@@ -193,6 +193,40 @@ test "Enter in the title doesn't open a thread in a free place" with test_tabs {
     expect open_titles(ann) == ""
     tab.click("Open the thread")
     expect open_titles(ann) == "Offsite"
+  })
+}
+
+type Stage = free_place | choosing | concluding
+
+test "no key in any field sends the form, and its button does however it's pressed" with test_tabs {
+  set_time_limit(2m)
+  play(() => {
+    (ann, stage) = (joined("Ann"), each(Stage.free_place, :choosing, :concluding))
+    if stage is not :free_place {
+      _ = fill_room(ann)
+      wait(48h)
+    }
+
+    tab = if stage is :concluding { type_note(ann) } else { type_topic(ann) }
+    since = checkpoint()
+    for field in tab.texts(css("form label")) {
+      for key in ["enter", "shift+enter", "ctrl+enter", "alt+enter", "meta+enter", "space"] {
+        typed = tab.value(field)
+        tab.press_in(field, key)
+        expect not since.was_logged("/_calls/starting/")
+        expect tab.value(field).trim() == typed.trim() and tab.count(css("[role=alert]")) == 0
+      }
+    }
+
+    if stage is :choosing { return }
+    button = if stage is :concluding { "Close it and open mine" } else { "Open the thread" }
+    match each("click", "tap", "enter", "space") {
+      "click" => tab.click(button)
+      "tap" => tab.tap(button)
+      key => tab.press_in(button, key)
+    }
+
+    expect since.was_logged("/_calls/starting/") and tab.texts(css("h1")) == ["Offsite"]
   })
 }
 
