@@ -13,7 +13,7 @@ Each has the answer that the app gives today.
 8. **How long may a thread get?** 10 MB, of which one person may write 2 MB, counting each post as its text and 500 bytes more. With posts of 500 letters, that's 10,000 in all and 2,000 each. Past that a reply or an edit is refused, even in a protected thread, so a full thread goes quiet. To have no limit, a thread would have to be read in pages.
 9. **How often may someone dispute one note?** Until they've had 20 rulings on it, and then the page stops offering it to them. Otherwise a note's record could grow too long to read.
 11. **May a moderator let back in a member whom an admin disabled?** Yes. The alternative is that only an admin enables anyone.
-12. **Is a note's writer asked to confirm it?** No, though a closing can't be undone. Pressing Enter in the title sends the note as far as it's written, and any note that isn't blank will do, even a full stop or an invisible character.
+12. **Is a note's writer asked to confirm it?** No, though a closing can't be undone. Any note that isn't blank will do, even a full stop or an invisible character.
 13. **Is there a limit on how fast a member may call the server?** No. Each reply to a mutation is kept for a day, so a script that kept saving a long edit could use 4 GB of memory, and stop others from writing on a small server until that had expired. The alternative is a daily allowance for each account.
 
 ## Rules that must always hold
@@ -36,6 +36,7 @@ Each has the answer that the app gives today.
 - A thread's title, its place and the thread that it replaced never change.
 - A thread is only closed to make room: its note and its replacement are saved together, or neither is.
 - A thread isn't closed if anyone has posted in it in the past two days, whether or not the note's writer has seen that.
+- The page opens or closes a thread only by the form's own button, and asks for no confirmation. Enter in the title sends nothing, and keeps what was typed.
 - A protected thread isn't closed.
 - At most two threads are protected, and only a moderator changes which.
 - A closed thread takes no replies, and is never reopened or removed.

@@ -8,7 +8,7 @@ Sign in at http://127.0.0.1:8081, and invite your team from People. `stet run` p
 
 Disabling or demoting someone withdraws their invitations that haven't been accepted. An invitation from a release that didn't record senders has no known sender, so it stays. Look for those on People, and either withdraw them or send them again, which makes them yours.
 
-`stet test` runs the tests and `stet prove` the proofs. Run `stet accept` after changing a saved type. The tests and `--watch` need Node 22.15 or later, and test/flood.py needs Python 3.
+`stet test` runs the tests and `stet prove` the proofs. Run `stet accept` after changing a saved type. The tests and `--watch` need Node 22.15 or later, the test that taps a button needs Chromium, and test/flood.py needs Python 3.
 
 ## What's proved
 The proofs take Stet's store, its accounts and the server's clock on trust. They say nothing of a call that panics, which saves nothing.
@@ -52,6 +52,7 @@ These are proved of one function each. That it's given the right rows, and that 
 
 ## What's only tested
 - The page, including its figures, lists and drawings, the names and dates that it's sent, and the words of the refusals.
+- Only its button sends the form that opens or closes a thread.
 - Which names count as the same, and which characters as hidden. Letters that only look alike make different names.
 - A valid edit, ruling or change of name is accepted, and an edit or a change of name saves what was typed.
 - Sending an invitation records its sender, and accepting it ends that record. No link or password reset works for one that's withdrawn.

@@ -37,7 +37,13 @@ view NewThreadScreen() at "/new" in Shell {
       </p>
     </hgroup>
     <drafts.Autosave name="new thread"/>
-    <Field label="Title" value={edit @draft.topic.title} required/>
+    // A browser would send the form at Enter, even with Shift held, and a closing can't be undone.
+    <Field
+      label="Title"
+      value={edit @draft.topic.title}
+      required
+      on.keydown={if event.key == "Enter" { event.prevent_default() }}
+    />
     <div>
       <label>
         "First message" <textarea value={edit @draft.topic.message} required></textarea>
