@@ -77,6 +77,28 @@ test "a moderator corrects a disputed note, and later lets it stand" with test_t
   })
 }
 
+test "a correction that shows nothing is refused, and any other is saved as typed" with test_tabs {
+  play(() => {
+    (ann, (mo, _)) = (joined("Ann"), invited("Mo", :moderator))
+    id = closed_thread(ann, ann)
+    object(ann, id, "No.")
+    tab = mo.open_tab("/threads/{id}")
+    tab.click("Correct the note")
+    for note in [" ", "\u{3164}"] {
+      tab.type("Corrected note", note)
+      tab.click("Save correction")
+      expect case_as_seen(ann, id).value.disputes.size == 1
+      expect tab.texts(css("label + .field-error"))
+        == ["Say where the thread ended up, in up to 2,000 characters."]
+    }
+
+    tab.type("Corrected note", "👩\u{200d}💻 took it on")
+    tab.click("Save correction")
+    case = case_as_seen(ann, id).value
+    expect case.note == "👩\u{200d}💻 took it on" and case.disputes.is_empty()
+  })
+}
+
 test "every version of a note is kept through a restart, and the latest is shown" {
   play(() => {
     mo = invited("Mo", :moderator).0

@@ -248,6 +248,28 @@ test "a blank note closes nothing, and a note doesn't follow its writer to anoth
   })
 }
 
+test "a note that shows nothing is refused as a blank one is, and a full stop will do"
+    with test_tabs {
+  play(() => {
+    ann = joined("Ann")
+    _ = fill_room(ann)
+    wait(48h)
+    tab = type_note(ann)
+    for note in [" ", "\u{3164}", "\u{2800} \u{2800}"] {
+      tab.type("Closing note", note)
+      tab.click("Close it and open mine")
+      expect open_titles(ann) == "T1 T2 T3 T4 T5 T6 T7"
+      expect tab.texts(css("label + .field-error"))
+        == ["Say where the thread ended up, in up to 2,000 characters."]
+      expect tab.is_focused("Closing note") and tab.value("Closing note") == note
+    }
+
+    tab.type("Closing note", ".")
+    tab.click("Close it and open mine")
+    expect open_titles(ann) == "T1 Offsite T3 T4 T5 T6 T7" and notes(ann) == ["."]
+  })
+}
+
 test "a reply that overtakes a note keeps the thread open, and the writer keeps their words"
     with test_tabs {
   play(() => {
