@@ -1,4 +1,4 @@
-// Which names can be told apart on a screen.
+// Which names can be told apart on a screen, and which texts can be seen there at all.
 import unicode
 import server/account
 
@@ -11,6 +11,11 @@ pub fn is_legible(name: Str) -> Bool {
   unicode.display_width(unicode.trim(drawn)) > 0
     and not drawn.chars.any(may_be_blank)
     and unicode.split_where(drawn, is_full_space).all(word => account.is_visible_name(word))
+}
+
+// Whether a text has anything but spaces, joiners and the characters that a name can't have.
+pub fn shows_something(text: Str) -> Bool {
+  text.chars.any(c => not is_full_space(c) and not only_shapes_others(c) and is_legible("A{c}"))
 }
 
 // Joiners and variation selectors, which some names and emoji need. Comparing names ignores them.

@@ -57,6 +57,19 @@ pub fn closings_are_signed(before: State, after: State, tx: Tx) -> Bool {
   )
 }
 
+// This isn't a `where` on Note, since a note that was saved without it still has to load.
+pub fn notes_show_something(before: State, after: State) -> Bool {
+  closings_do = after.threads.all_changes(before.threads, (_, _, new_thread) => {
+    some(:closed(closing)) = new_thread?.status else return true
+    names.shows_something(closing.note)
+  })
+
+  closings_do and after.rulings.all_changes(before.rulings, (_, _, new_ruling) => {
+    some(:corrected(note)) = new_ruling?.verdict else return true
+    names.shows_something(note)
+  })
+}
+
 pub fn threads_are_kept(before: State, after: State) -> Bool {
   after.threads.all_changes(before.threads, (_, old_thread, new_thread) => {
     new_thread is not none and old_thread?.status is not some(:closed(_))

@@ -355,6 +355,27 @@ test "only a moderator rules, and only on a disputed note" {
   expect broken_by(room_with_history(), "mo", :admin, rule_on_first) == rule
 }
 
+test "a new note or correction shows something" {
+  rule = "a new note or correction shows something"
+  closing = Closing { note: "\u{3164}", author_id: "bo", closed_at: now, successor_id: "new" }
+  broken = broken_by(room_with(7), "bo", :admin, db => {
+    replace_first(edit db)
+    set_status(edit db, "1", :closed(closing))
+  })
+
+  expect broken == rule
+
+  ruling = Ruling { ..correction_by_mo([dispute_by("ann")]), verdict: :corrected("\u{3164}") }
+  expect broken_by(room_with_dispute(), "mo", :admin, db => save_ruling(edit db, ruling)) == rule
+
+  // One that's already saved can still be disputed and corrected.
+  var room = room_with_history()
+  set_status(edit room, "1", :closed(closing))
+  expect broken_by(room, "ann", db => add_dispute(edit db, "1", "ann")) is none
+  add_dispute(edit room, "1", "ann")
+  expect broken_by(room, "mo", :moderator, rule_on_first) is none
+}
+
 test "a ruling settles all of a note's disputes, and keeps them as they were" {
   rule = "a ruling settles all of a note's disputes, and keeps them as they were"
   (anns, cys) = (dispute_by("ann"), dispute_by("cy"))

@@ -136,6 +136,12 @@ pub State is saved_state.Stored {
     )
     proved require notes_signed
 
+    notes_shown = tx.keeps_rule(
+      "a new note or correction shows something",
+      rules.notes_show_something(before, after),
+    )
+    proved require notes_shown
+
     threads_kept = tx.keeps_rule(
       "a thread is never removed, and a closed one never changes",
       rules.threads_are_kept(before, after),
