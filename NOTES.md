@@ -13,7 +13,6 @@ Each has the answer that the app gives today.
 8. **How long may a thread get?** 10 MB, of which one person may write 2 MB, counting each post as its text and 500 bytes more. With posts of 500 letters, that's 10,000 in all and 2,000 each. Past that a reply or an edit is refused, even in a protected thread, so a full thread goes quiet. To have no limit, a thread would have to be read in pages.
 9. **How often may someone dispute one note?** Until they've had 20 rulings on it, and then the page stops offering it to them. Otherwise a note's record could grow too long to read.
 11. **May a moderator let back in a member whom an admin disabled?** Yes. The alternative is that only an admin enables anyone.
-12. **Is a note's writer asked to confirm it?** No, though a closing can't be undone. Any note that isn't blank will do, even a full stop or an invisible character.
 13. **Is there a limit on how fast a member may call the server?** No. Each reply to a mutation is kept for a day, so a script that kept saving a long edit could use 4 GB of memory, and stop others from writing on a small server until that had expired. The alternative is a daily allowance for each account.
 
 ## Rules that must always hold
@@ -45,6 +44,7 @@ Each has the answer that the app gives today.
 - Posts, notes, disputes and rulings have their true times, and an edited post says that it was edited.
 
 ### The history
+- A new note or correction shows something. One that has only spaces and hidden characters is refused as a blank one is, and any other is saved as typed. Notes that are already saved stay, and can be disputed and corrected.
 - A closing note is never lost. A correction is kept beside it, and not over it.
 - Only a moderator corrects a note, and only while a participant disputes it.
 - A dispute stays until its author withdraws it or a moderator rules on it.
@@ -57,6 +57,7 @@ Each has the answer that the app gives today.
 ## Other rules that a user would notice
 - Two days is 48 hours by the server's clock, weekends included. A thread may be closed from the moment that they're up.
 - A note is also refused if the thread has an older reply that came after its writer chose the thread. They can send it once they've read that.
+- In a note, the hidden characters are those that a name can't have, and also joiners and variation selectors, which show nothing by themselves. A lone full stop or accent is enough.
 - A title has up to 120 characters, a post 10,000, a note or a reason 2,000, and a search 200.
 - A new thread takes the place of the one that it closed.
 - People can change their own name, and old posts show the new one. Until an invitation is accepted, a moderator can mend its name by sending it again.

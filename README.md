@@ -18,6 +18,7 @@ No call to the server can break these, whoever makes it. Each is also checked as
 - No change takes the room past seven open threads, or past two protected ones. Two open threads never share a place.
 - A thread is closed only when the room is full, and in the same change that opens a new thread in its place.
 - A thread isn't closed if it's protected, or has a post from the past 48 hours.
+- A new note or correction has a character that isn't a space and passes the test for hidden ones. This holds because each call that saves one checks it.
 - A thread begins with a post. Its title, its place and the thread that it replaced never change.
 - Only a moderator or an admin changes what's protected, or rules on a note. They rule only on a note that's disputed.
 - A closed thread takes no posts. No thread, post or ruling is ever removed, and no note or ruling is overwritten.

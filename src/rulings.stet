@@ -5,6 +5,7 @@ import ./access
 import ./account { name_of }
 import ./disputes { Case, ShownDispute }
 import ./rows { Note, Reason, Ruling, Verdict }
+import ./starting { check_note }
 import ./state { State }
 
 pub data ShownRuling {
@@ -35,6 +36,7 @@ export query record(user: User, db: State, id: Text) -> List<ShownRuling> {
 }
 
 export mutation correct(user: User, edit db: State, edit tx: Tx, seen: Seen<Case>, note: Note) {
+  check_note(note, field: "note")
   rule_on(user, edit db, tx, seen, :corrected(note))
 }
 

@@ -1,11 +1,15 @@
 import tasks
 import test_tabs { css }
+import server/backend { fake_user }
+import server/saved_state
 import server/scenarios { TestClient, kill, start, wait }
 import ./account { joined }
 import ./disputes { closed_thread, object }
 import ./history
 import ./main { play }
 import ./people { invited }
+import ./roles { Role }
+import ./rows { Closing, Post, Thread }
 
 with scenarios
 
@@ -97,6 +101,20 @@ test "a correction that shows nothing is refused, and any other is saved as type
     case = case_as_seen(ann, id).value
     expect case.note == "👩\u{200d}💻 took it on" and case.disputes.is_empty()
   })
+}
+
+test "a note that showed nothing when it was saved can still be disputed and corrected" {
+  var db = State {}, tx = saved_state.fake_tx("mo", Moment.epoch(), Role.moderator.rank())
+  closing = Closing { note: "\u{3164}", author_id: "mo", closed_at: tx.now, successor_id: "2" }
+  db.threads.put("1", Thread { title: "T1", place: 1, status: :closed(closing) })
+  db.add_post("1", Post { author_id: "mo", text: "Hello", posted_at: tx.now })
+
+  mo = fake_user("mo")
+  disputes.raise(mo, edit db, edit tx, "1", Seen.of(closing.note), "It says nothing.")
+  case = disputes.case_for(db, mo, "1") else panic("it's closed")
+  correct(mo, edit db, edit tx, Seen.of(case), "We agreed.")
+  expect record(mo, db, "1").map(ruling => ruling.disputed_note) == ["\u{3164}"]
+  expect db.current_note("1", closing).0 == "We agreed."
 }
 
 test "every version of a note is kept through a restart, and the latest is shown" {

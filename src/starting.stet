@@ -4,6 +4,7 @@ import server/backend { Tx, User }
 import ../share/house_rules { place_count }
 import ./access
 import ./account { name_of }
+import ./names
 import ./rows { Closing, Message, Note, Place, Post, Status, Thread, Title }
 import ./standing { standing_of }
 import ./state { State }
@@ -45,6 +46,7 @@ export mutation replace(
   claim succeeds
     == ((old db).open_count() >= 7
       and (old db).threads.row(id)?.status is some(:open)
+      and names.shows_something(conclusion.note)
       and conclusion.posts_seen == (old db).posts.count_under(id)
       and every number: Int {
         if (old db).posts.row((id, number)) is some(post) { tx.now - post.posted_at >= 48h }
@@ -64,6 +66,7 @@ export mutation replace(
   }
 
   Conclusion { thread_id, posts_seen, note } = conclusion
+  check_note(note, field: "conclusion.note")
   var thread = access.thread(db, user, thread_id)
   if obstacle(db.open_count(), thread.status, db.posts_in(thread_id), posts_seen, tx.now)
       is some(found) {
@@ -74,6 +77,13 @@ export mutation replace(
   thread.status = :closed(Closing { note, author_id: tx.user_id, closed_at: tx.now, successor_id })
   db.threads.put(thread_id, thread)
   successor_id
+}
+
+// Refuses a note that shows nothing, in the words that `Note` has for a blank one.
+pub fn check_note(note: Note, field: Str) {
+  if not names.shows_something(note) {
+    fail calls.invalid("Say where the thread ended up, in up to 2,000 characters.", field)
+  }
 }
 
 spec fn is_opened(db: State, id: Str, topic: Topic) -> Bool {
