@@ -1,7 +1,7 @@
 import tasks
 import test_tabs { css }
 import server/scenarios { anonymous, becomes_true, wait }
-import ./account { joined }
+import ./account { joined, signed_in }
 import ./helpers { say, start_thread }
 import ./main { play }
 
@@ -157,5 +157,37 @@ test "someone who has used up their share of a thread is told, and stops nobody 
     say(ann, start_thread(ann, "Lunch, continued"), longest)
     posts = bo.send(Server.threads.conversation(id)).posts
     expect posts.size == 51 and posts[0].text == "What do you all think?"
+  })
+}
+
+const too_many_edits = "You've saved 200 edits in the past 24 hours, which is the most that anyone can. Add a reply instead."
+
+test "someone's 201st edit in a day is refused, and stops nothing else" with test_tabs {
+  play(() => {
+    (ann, bo) = (joined("Ann"), joined("Bo"))
+    id = start_thread(ann, "Lunch")
+    say(ann, id, "0")
+    say(bo, id, "Soap?")
+    for count in 1..=100 {
+      _ = ann.send(Server.threads.reword(id, 2, Edit.of("{count - 1}", "{count}")))
+      _ = ann.send(Server.threads.reword(id, 2, Edit.of("{count}", "{count}")))
+    }
+
+    tab = signed_in("Ann").open_tab("/threads/{id}", browser: "phone")
+    tab.click("Edit post 2")
+    tab.type("Your post", "101")
+    tab.click("Save")
+    expect bo.send(Server.threads.conversation(id)).posts[1].text == "100"
+    expect tab.is_visible(too_many_edits) and tab.value("Your post") == "101"
+
+    tab.type("Your reply", "I meant 101.")
+    tab.click("Reply")
+    expect tab.is_visible("I meant 101.")
+    expect bo.send(Server.threads.reword(id, 3, Edit.of("Soap?", "Soup?"))) == "Soup?"
+
+    tab.close()
+    wait(25h)
+    say(ann, id, "Pie?")
+    expect ann.send(Server.threads.reword(id, 5, Edit.of("Pie?", "Pies?"))) == "Pies?"
   })
 }

@@ -7,6 +7,7 @@ import re
 import subprocess
 import time
 import uuid
+from collections import Counter
 from pathlib import Path
 
 PASSWORD = "a-password"
@@ -64,9 +65,26 @@ def flood(members, text):
     return thread_id, count
 
 
+def megabytes_in_use():
+    return int(subprocess.check_output(["ps", "-o", "rss=", "-p", str(server.pid)])) / 1000
+
+
+def check_edits(editor, bystander):
+    """The server keeps each accepted edit's reply for a day."""
+    text = "🧵" * 10_000
+    thread_id = editor.send("starting/start", topic={"title": "Edits", "message": text})
+    before = megabytes_in_use()
+    edit = {"was": text, "now": text}
+    statuses = [editor.post("threads/reword", id=thread_id, number=1, text=edit)[0] for _ in range(5_000)]
+    growth = megabytes_in_use() - before
+    assert statuses == [200] * 200 + [403] * 4_800 and growth < 50, (Counter(statuses), growth)
+    bystander.send("threads/reply", id=thread_id, text="Still here.")
+
+
 def check():
     admin = signed_in("admin")
     team = [invited(admin, name) for name in ["ann", "bo", "cy", "di", "ed", "flo"]]
+    check_edits(team[0], team[1])
 
     # The first takes the most bytes to save, and the second grows the most as JSON.
     for text, most_posts in [("🧵" * 10_000, 246), ("\x01" * 10_000, 952)]:
