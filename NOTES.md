@@ -13,7 +13,6 @@ Each has the answer that the app gives today.
 8. **How long may a thread get?** 10 MB, of which one person may write 2 MB, counting each post as its text and 500 bytes more. With posts of 500 letters, that's 10,000 in all and 2,000 each. Past that a reply or an edit is refused, even in a protected thread, so a full thread goes quiet. To have no limit, a thread would have to be read in pages.
 9. **How often may someone dispute one note?** Until they've had 20 rulings on it, and then the page stops offering it to them. Otherwise a note's record could grow too long to read.
 11. **May a moderator let back in a member whom an admin disabled?** Yes. The alternative is that only an admin enables anyone.
-13. **Is there a limit on how fast a member may call the server?** No. Each reply to a mutation is kept for a day, so a script that kept saving a long edit could use 4 GB of memory, and stop others from writing on a small server until that had expired. The alternative is a daily allowance for each account.
 
 ## Rules that must always hold
 
@@ -40,6 +39,7 @@ Each has the answer that the app gives today.
 - At most two threads are protected, and only a moderator changes which.
 - A closed thread takes no replies, and is never reopened or removed.
 - A thread never gets too long to read or close, and no one person can fill it.
+- No account saves more than 200 edits in any 24 hours while the server runs, over all of its posts and browsers, whatever its role. One that changes nothing counts, and one that's refused doesn't. A further edit changes nothing, and stops nothing else.
 - Nobody writes in someone else's name, or changes what someone else has said.
 - Posts, notes, disputes and rulings have their true times, and an edited post says that it was edited.
 
@@ -68,3 +68,4 @@ Each has the answer that the app gives today.
 - Opening a thread marks all of it as read. Participants get a notice in the room, and no mail, when it's closed or its note is ruled on. The room shows three of those at a time.
 - Posts and notes are plain text, in which web addresses become links.
 - A post's author can edit it for 15 minutes, and that doesn't count as a reply. Nobody can delete a post.
+- Someone who has used up their edits is told when they press Save, and keeps what they typed. Each edit stops counting 24 hours after it was saved, and a restart resets everyone's count.

@@ -24,6 +24,7 @@ No call to the server can break these, whoever makes it. Each is also checked as
 - A closed thread takes no posts. No thread, post or ruling is ever removed, and no note or ruling is overwritten.
 - Posts, notes, disputes and rulings are saved under the account that sent them, with the true time.
 - Only its author edits a post, and only for 15 minutes. An edit changes just the text, and is marked. A thread's posts are numbered from 1 with no gaps.
+- Each edit that changes a post is counted against its account for 24 hours, and none is saved once the account has 200. A restart forgets the counts.
 - No change takes the recorded size of a thread past 10 MB, or of one person's posts in it past 2 MB. This holds because each call that writes a post checks it. Adding up those sizes is only tested.
 - Only someone who posted in a thread disputes its note, and only until they've had 20 rulings on it. Counting those is only tested. Nobody else removes their dispute without a ruling on that note.
 - A ruling settles all of a note's disputes, keeps each as it was written, and goes after the earlier rulings.
@@ -36,6 +37,7 @@ These are proved of today's calls, and wouldn't cover one that's added later.
 - A note closes no other thread than the one that it names. Likewise, a reply, a protection, a dispute, its withdrawal and a ruling don't do the same to any other thread.
 - A note is refused if its writer's count of the posts is out of date.
 - Disabling or demoting someone removes the record of each invitation of theirs, and frees its name. It leaves every other invitation and name as it was, and enabling or promoting someone leaves them all.
+- An edit that changes nothing is counted too, and has the same limit.
 - A thread's posts are all sent to the page, in order, each with the number that it's saved under.
 - Adding or moving someone's bookmark, which is the record of what they've read, changes no reply or refusal that anyone else gets from the queries in src/privacy.stet. Those are all that read the rows, apart from the list of people.
 
@@ -61,12 +63,13 @@ These are proved of one function each. That it's given the right rows, and that 
 - Members can't learn an email address, and neither a mutation nor the list of people tells what someone has read. The searches for those two leaks reach all of the app's queries and mutations, but try only some combinations of the history's shelf, search and cursor. They don't look at timing or mail.
 - The log doesn't say which threads someone has read. Whoever has the data folder can still find that out.
 - The built server can still show the room and a thread once that's as long as it may be. A thread that an earlier release let grow longer stays as it is.
+- One member's edits of the longest post add less than 50 MB to the built server's memory.
 - People acting at once, lost and repeated requests, restarts, and a crash or a failing disk during a closing.
 
 ## Where things are
 - src/rows.stet and src/state.stet have what's saved, src/rules.stet what every change has to keep true, src/lookups.stet the questions that both rules and mutations ask, and src/access.stet who may do what. Most other files in src/ are one feature each, with its tests beside it.
 - site/src/ is the page, which starts in app.stet. share/ has the numbers that both sides use.
-- Every row is held in memory, and a search reads the whole history. That suits one team.
+- Every row is held in memory, and a search reads the whole history. That suits one team. The reply to each accepted mutation is kept for a day too. An edit's has the whole post, so edits have a daily limit. The others take some 500 bytes each, and have none.
 
 The page uses Stet's look, data table, diff view, icons, dialog, toasts, tabs and menus. It leaves out these parts:
 - The data table, for the room and the history. The room is seven fixed places, and the history is prose in one order, so neither has columns to sort.

@@ -9,6 +9,11 @@ pub const quiet_time = 48h
 // How long a post's author has to mend it. After that, a closing note can rely on what it says.
 pub const editing_time = 15m
 
+// How many edits one account may save in any such window. The server keeps each one's reply, which
+// has the whole post, in memory for a day.
+pub const max_edits = 200
+pub const edit_window = 24h
+
 // A thread is read whole, so these keep it well within one request's memory. They're in bytes, as
 // `weight` in src/rows.stet counts them. A share is one person's posts in one thread.
 pub const max_thread_weight = 10_000_000

@@ -131,6 +131,19 @@ pub fn edits_are_marked(before: State, after: State) -> Bool {
   })
 }
 
+// An edit adds its time to its editor's list, and a time only leaves that once it's a day old.
+pub fn edits_are_limited(before: State, after: State, tx: Tx) -> Bool {
+  is_edit = not after.posts.all_old_rows(before.posts, _ => false)
+  if not is_edit and after.edit_times.all_changes(before.edit_times, (_, _, _) => false) {
+    return true
+  }
+
+  earlier = (before.edit_times.get(tx.user_id) else []).filter(time => tx.now - time < 24h)
+  earlier.size < 200
+    and after.edit_times.get(tx.user_id) == earlier + [tx.now]
+    and after.edit_times.all_changes(before.edit_times, (user_id, _, _) => user_id == tx.user_id)
+}
+
 pub fn posts_are_numbered(before: State, after: State) -> Bool {
   after.posts.all_changes(before.posts, ((thread_id, number), _, new_post) => {
     new_post is not none

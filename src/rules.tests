@@ -133,6 +133,12 @@ test "a post has its true author and time" {
     == "a post has its true author and time"
 }
 
+// Has Cy edit the second post of thread "1", and counts that as their only edit.
+fn save_edit(edit db: State, post: Post) {
+  db.posts.put(("1", 2), post)
+  db.edit_times.put("cy", [now])
+}
+
 test "a post stays, and only its author edits it, for 15 minutes" {
   rule = "a post stays, and only its author edits it, for 15 minutes"
   reworded = Post { ..post_by("ann", age: 48h), text: "Goodbye" }
@@ -143,7 +149,7 @@ test "a post stays, and only its author edits it, for 15 minutes" {
   var room = room_with(1)
   room.add_post("1", post_by("cy", age: 14m))
   mended = Post { ..post_by("cy", age: 14m), text: "Hello!", is_edited: true }
-  expect broken_by(room, "cy", db => db.posts.put(("1", 2), mended)) is none
+  expect broken_by(room, "cy", db => save_edit(edit db, mended)) is none
   expect broken_by(room, user_id, :admin, db => db.posts.put(("1", 2), mended)) == rule
   expect broken_by(room, "cy", db => db.posts.remove(("1", 2))) == rule
 }
@@ -153,7 +159,7 @@ test "an edit is refused from the moment that its 15 minutes are up" {
   age = each(15m - 1ms, 15m)
   room.add_post("1", post_by("cy", age))
   mended = Post { ..post_by("cy", age), text: "Hello!", is_edited: true }
-  expect (broken_by(room, "cy", db => db.posts.put(("1", 2), mended)) is none) == (age < 15m)
+  expect (broken_by(room, "cy", db => save_edit(edit db, mended)) is none) == (age < 15m)
 }
 
 test "an edit changes only a post's text, and marks it as edited" {
@@ -163,6 +169,30 @@ test "an edit changes only a post's text, and marks it as edited" {
   edited = each(Post { ..post, text: "Hello!" }, Post { ..post, posted_at: now, is_edited: true })
   expect broken_by(room, "cy", db => db.posts.put(("1", 2), edited))
     == "an edit changes only a post's text, and marks it as edited"
+}
+
+test "each edit counts for 24 hours, and nobody has more than 200" {
+  rule = "each edit counts for 24 hours, and nobody has more than 200"
+  var room = room_with(1)
+  room.add_post("1", post_by("cy"))
+  mended = Post { ..post_by("cy"), text: "Hello!", is_edited: true }
+  expect broken_by(room, "cy", :admin, db => db.posts.put(("1", 2), mended)) == rule
+
+  (count, age) = each((199, 24h - 1ms), (200, 24h - 1ms), (200, -100h), (200, 24h))
+  earlier = List.filled(count, now - age)
+  room.edit_times.put("cy", earlier)
+  expect broken_by(room, "cy", :admin, db => db.edit_times.remove("cy")) == rule
+  expect (broken_by(room, "cy", db => save_edit(edit db, mended)) is none) == (age == 24h)
+
+  adding_one = broken_by(room, "cy", db => db.edit_times.put("cy", earlier + [now]))
+  expect (adding_one is none) == (count == 199)
+
+  while_editing = broken_by(room, "bo", :admin, db => {
+    db.edit_times.put("bo", [now])
+    db.edit_times.remove("cy")
+  })
+
+  expect while_editing == rule
 }
 
 test "only a member writes" {

@@ -67,6 +67,9 @@ pub type State {
   // By thread and number. A thread's first message is number 1, and its replies follow.
   pub posts: store.Table<(Text, Int), Post, store.InMemory, PostIndexes> = store.Table(),
 
+  // When each user saved their recent edits of posts. A restart empties it.
+  pub edit_times: store.Table<Text, List<Moment>, store.Unsaved> = store.Table(),
+
   // The disputes that are waiting for a moderator, by thread and author.
   pub disputes: store.Table<(Text, Text), Dispute> = store.Table(),
   pub rulings: store.Table<(Text, Int), Ruling> = store.Table(),  // by thread and number
@@ -105,6 +108,7 @@ pub State is saved_state.Stored {
       invitations: _,
       threads: _,
       posts: _,
+      edit_times: _,
       disputes: _,
       rulings: _,
       bookmarks: _,
@@ -201,6 +205,12 @@ pub State is saved_state.Stored {
       rules.threads_stay_readable(before, after),
     )
     proved require readable
+
+    edits_limited = tx.keeps_rule(
+      "each edit counts for 24 hours, and nobody has more than 200",
+      rules.edits_are_limited(before, after, tx),
+    )
+    proved require edits_limited
 
     // ## Disputes and rulings
 

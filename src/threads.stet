@@ -1,7 +1,7 @@
 // Reading a thread, and replying to it.
 import calls { Edit }
 import server/backend { Now, Tx, User }
-import ../share/house_rules { quiet_time }
+import ../share/house_rules { edit_window, max_edits, quiet_time }
 import ./access
 import ./account { name_of }
 import ./history { Entry, ThreadLink, entry_for, link_to }
@@ -91,12 +91,19 @@ export mutation reword(
   number: Int,
   text: Edit<Message>,
 ) -> Message {
+  // The rules can't see an edit that changes nothing.
+  claim if succeeds {
+    recent_edits(old db, tx).size < 200
+      and db.edit_times.row(tx.user_id) == recent_edits(old db, tx) + [tx.now]
+  }
+
   check_is_open(db, user, id)
   post = db.posts.get((id, number)) else fail calls.not_found("There's no such post.")
   if access.edit_refusal(post, tx.user_id, tx.now) is some(refusal) {
     fail calls.forbidden(refusal)
   }
 
+  count_edit(edit db, tx)
   new_text = text.over(post.text)
   if new_text != post.text {
     db.posts.put((id, number), Post { ..post, text: new_text, is_edited: true })
@@ -104,6 +111,27 @@ export mutation reword(
   }
 
   new_text
+}
+
+// If the edit is refused after this, its count is undone with it.
+fn count_edit(edit db: State, tx: Tx) {
+  claim succeeds == (recent_edits(old db, tx).size < 200)
+
+  var times = db.edit_times.get(tx.user_id) else []
+  times.retain(time => tx.now - time < edit_window)
+  if times.size >= max_edits {
+    fail calls.forbidden(
+      "You've saved {max_edits} edits in the past 24 hours, which is the most that anyone can. Add a reply instead."
+    )
+  }
+
+  times.push(tx.now)
+  db.edit_times.put(tx.user_id, times)
+}
+
+// The times of the caller's edits in the past 24 hours.
+spec fn recent_edits(db: State, tx: Tx) -> [Moment] {
+  (db.edit_times.row(tx.user_id) else []).filter(time => tx.now - time < 24h)
 }
 
 fn check_is_open(db: State, user: User, id: Str) {
