@@ -1,18 +1,7 @@
 # Notes
 
 ## Open questions about the spec
-Each has the answer that the app gives today.
-
-1. **Does a thread's first message count as a reply?** Yes. Otherwise a new topic could be closed a minute after it was opened, before anyone had read it.
-2. **Is it two protected threads in all, or two for each moderator?** Two in all. Otherwise four moderators could lock the whole room.
-3. **Can a thread be closed with nothing to replace it, or while a place is free?** No. So once the room has filled, it stays full.
-4. **What if no thread may be closed?** The new topic waits, even a moderator's. The app says when the next thread could go quiet.
-5. **How many participants make a dispute?** One.
-6. **May a moderator rule on a note that they wrote or disputed?** Yes, since a small team may have only one. Everyone can see who wrote, disputed and ruled.
-7. **When are two names the same?** When they differ only in case, in the amount or kind of space between words, or in characters that aren't drawn. Accents count, and so does a different letter that looks the same, such as a Cyrillic А for an A, or a capital I for an l. So a member can still pose as a teammate, and a moderator can then only disable them. Only having a moderator approve each new name would stop that.
-8. **How long may a thread get?** 10 MB, of which one person may write 2 MB, counting each post as its text and 500 bytes more. With posts of 500 letters, that's 10,000 in all and 2,000 each. Past that a reply or an edit is refused, even in a protected thread, so a full thread goes quiet. To have no limit, a thread would have to be read in pages.
-9. **How often may someone dispute one note?** Until they've had 20 rulings on it, and then the page stops offering it to them. Otherwise a note's record could grow too long to read.
-11. **May a moderator let back in a member whom an admin disabled?** Yes. The alternative is that only an admin enables anyone.
+None.
 
 ## Rules that must always hold
 
@@ -20,7 +9,7 @@ Each has the answer that the app gives today.
 - **A visitor** sees only the sign-in form. Nobody gets an account without an invitation.
 - **A member** reads every thread and note, starts threads, replies, and closes a quiet thread to make room for their own.
 - **A participant** is a member who has written in a thread. Only they can dispute its closing note.
-- **A moderator** is a member who also protects threads, rules on disputes, and invites and disables members. The rules below bind them too.
+- **A moderator** is a member who also protects threads, rules on disputes, and invites, disables and enables members, even one whom an admin disabled. The rules below bind them too.
 - **An admin** is a moderator who also gives out roles.
 - Only moderators and admins see email addresses. Nobody sees what anyone else has read. The server's log says when someone read something, but not what.
 
@@ -32,13 +21,14 @@ Each has the answer that the app gives today.
 ### The room
 - There are never more than seven open threads, and no two share a place.
 - A thread's title, its place and the thread that it replaced never change.
-- A thread is only closed to make room: its note and its replacement are saved together, or neither is.
-- A thread isn't closed if anyone has posted in it in the past two days, whether or not the note's writer has seen that.
+- A thread is only closed to make room: its note and its replacement are saved together, or neither is. None is closed while a place is free, so once the room has filled, it stays full.
+- A thread isn't closed if anyone has posted in it in the past two days, whether or not the note's writer has seen that. Its first message counts as a post.
+- If no thread may be closed, a new topic waits, even a moderator's. The app says when the next thread could go quiet.
 - The page opens or closes a thread only by the form's own button, and asks for no confirmation. Enter in the title sends nothing, and keeps what was typed.
 - A protected thread isn't closed.
-- At most two threads are protected, and only a moderator changes which.
+- At most two threads are protected in all, however many moderators there are, and only a moderator changes which.
 - A closed thread takes no replies, and is never reopened or removed.
-- A thread never gets too long to read or close, and no one person can fill it.
+- A thread never gets too long to read or close, and no one person can fill it. It may have 10 MB, of which one person may write 2 MB, counting each post as its text and 500 bytes more. Past that a reply or an edit is refused, even in a protected thread, so a full thread goes quiet.
 - No account saves more than 200 edits in any 24 hours while the server runs, over all of its posts and browsers, whatever its role. One that changes nothing counts, and one that's refused doesn't. A further edit changes nothing, and stops nothing else.
 - Nobody writes in someone else's name, or changes what someone else has said.
 - Posts, notes, disputes and rulings have their true times, and an edited post says that it was edited.
@@ -46,12 +36,15 @@ Each has the answer that the app gives today.
 ### The history
 - A new note or correction shows something. One that has only spaces and hidden characters is refused as a blank one is, and any other is saved as typed. Notes that are already saved stay, and can be disputed and corrected.
 - A closing note is never lost. A correction is kept beside it, and not over it.
-- Only a moderator corrects a note, and only while a participant disputes it.
+- Only a moderator corrects a note, and only while a participant disputes it. One participant is enough.
+- A moderator may rule on a note that they wrote or disputed. Everyone can see who wrote, disputed and ruled.
+- Someone may dispute a note until they've had 20 rulings on it, and then the page stops offering that to them.
 - A dispute stays until its author withdraws it or a moderator rules on it.
 - A ruling settles all of a note's open disputes, and keeps them in its record.
 
 ### Names
-- Nobody is given a name that someone else has, or one with a character that hides itself or reorders the rest.
+- Nobody is given a name that someone else has, or one with a character that hides itself or reorders the rest. Names that are already saved aren't checked again.
+- Two names are the same if they differ only in case, in the amount or kind of space between words, or in characters that aren't drawn. Accents count, and so does a different letter that looks the same, such as a Cyrillic А for an A, or a capital I for an l.
 - Once someone has written anything, only they can change their name, and nobody can remove it.
 
 ## Other rules that a user would notice

@@ -56,7 +56,7 @@ These are proved of one function each. That it's given the right rows, and that 
 ## What's only tested
 - The page, including its figures, lists and drawings, the names and dates that it's sent, and the words of the refusals.
 - Only its button sends the form that opens or closes a thread.
-- Which names count as the same, and which characters as hidden. Letters that only look alike make different names.
+- Which names count as the same, and which characters as hidden. Letters that only look alike make different names, so a member can still pose as a teammate, and a moderator can then only disable them.
 - A valid edit, ruling or change of name is accepted, and an edit or a change of name saves what was typed.
 - Sending an invitation records its sender, and accepting it ends that record. No link or password reset works for one that's withdrawn.
 - Every call refuses a visitor, apart from those for signing in and choosing a password.
