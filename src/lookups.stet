@@ -211,7 +211,7 @@ pub fn State.has_written(self, user_id: Str) -> Bool {
   }
 
   @posts.count_by(it => it.author, user_id) > 0
-    or @rulings.all().to_list().any(((_, ruling)) => ruling.moderator_id == user_id)
+    or @rulings.count_by(it => it.moderator, user_id) > 0
 }
 
 pub fn State.is_name_taken(self, name: Str, except_by: Str) -> Bool {

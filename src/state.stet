@@ -55,6 +55,12 @@ pub PostIndexes is store.Indexes<(Text, Int), Post> {
   }
 }
 
+pub data RulingIndexes { moderator: store.Index<Text> }
+
+pub RulingIndexes is store.Indexes<(Text, Int), Ruling> {
+  fn add_keys(edit self, _key: (Text, Int), ruling: Ruling) { @moderator.add(ruling.moderator_id) }
+}
+
 pub type State {
   // By user id. Show these to others, and not email addresses.
   pub names: store.Table<Text, UserName> = store.Table(),
@@ -72,7 +78,9 @@ pub type State {
 
   // The disputes that are waiting for a moderator, by thread and author.
   pub disputes: store.Table<(Text, Text), Dispute> = store.Table(),
-  pub rulings: store.Table<(Text, Int), Ruling> = store.Table(),  // by thread and number
+
+  // By thread and number.
+  pub rulings: store.Table<(Text, Int), Ruling, store.InMemory, RulingIndexes> = store.Table(),
 
   // By reader and thread. These are the only rows that the whole team doesn't share.
   pub bookmarks: store.Table<(Text, Text), Private<Bookmark>> = store.Table(),
