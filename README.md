@@ -18,7 +18,7 @@ No call to the server can break these, whoever makes it. Each is also checked as
 - No change takes the room past seven open threads, or past two protected ones. Two open threads never share a place.
 - A thread is closed only when the room is full, and in the same change that opens a new thread in its place.
 - A thread isn't closed if it's protected, or has a post from the past 48 hours.
-- A new note or correction has a character that isn't a space and passes the test for hidden ones. This holds because each call that saves one checks it.
+- No new note or correction fails the test that it shows something. This holds because each call that saves one checks it.
 - A thread begins with a post. Its title, its place and the thread that it replaced never change.
 - Only a moderator or an admin changes what's protected, or rules on a note. They rule only on a note that's disputed.
 - A closed thread takes no posts. No thread, post or ruling is ever removed, and no note or ruling is overwritten.
@@ -56,7 +56,7 @@ These are proved of one function each. That it's given the right rows, and that 
 ## What's only tested
 - The page, including its figures, lists and drawings, the names and dates that it's sent, and the words of the refusals.
 - Only its button sends the form that opens or closes a thread.
-- Which names count as the same, and which characters as hidden. Letters that only look alike make different names, so a member can still pose as a teammate, and a moderator can then only disable them.
+- Which names count as the same, which characters as hidden, and which notes as showing something. Letters that only look alike make different names, so a member can still pose as a teammate, and a moderator can then only disable them.
 - A valid edit, ruling or change of name is accepted, and an edit or a change of name saves what was typed.
 - Sending an invitation records its sender, and accepting it ends that record. No link or password reset works for one that's withdrawn.
 - Every call refuses a visitor, apart from those for signing in and choosing a password.
@@ -73,6 +73,7 @@ These are proved of one function each. That it's given the right rows, and that 
 
 The page uses Stet's look, data table, diff view, icons, dialog, toasts, tabs and menus. It leaves out these parts:
 - The data table, for the room and the history. The room is seven fixed places, and the history is prose in one order, so neither has columns to sort.
+- Toasts, for the list of withdrawn invitations, since a long one covers the form that invites them again.
 - Shortcuts, since the only one is Ctrl+Enter in the reply field.
 - Tooltips, since each explanation is written out where a phone shows it too.
 - The combobox, since the longest list to pick from has seven items.
