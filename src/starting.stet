@@ -74,6 +74,9 @@ export mutation replace(
   }
 
   successor_id = open_thread(edit db, edit tx, topic, thread.place, replaced_id: thread_id)
+
+  // This shortens the search.
+  prove is_opened(db, successor_id, topic) and successor_id != thread_id
   thread.status = :closed(Closing { note, author_id: tx.user_id, closed_at: tx.now, successor_id })
   db.threads.put(thread_id, thread)
   successor_id
