@@ -7,9 +7,9 @@ None.
 
 ### Who may see and do what
 - **A visitor** sees only the sign-in form. Nobody gets an account without an invitation.
-- **A member** reads every thread and note, starts threads, replies, and closes a quiet thread to make room for their own.
+- **A member** reads every thread and note, starts threads, replies, and closes a quiet thread to make room for their own. They also read the waiting list, and can put a topic on it.
 - **A participant** is a member who has written in a thread. Only they can dispute its closing note.
-- **A moderator** is a member who also protects threads, rules on disputes, and invites, disables and enables members, even one whom an admin disabled. The rules below bind them too.
+- **A moderator** is a member who also protects threads, rules on disputes, removes waiting topics, and invites, disables and enables members, even one whom an admin disabled. The rules below bind them too.
 - **An admin** is a moderator who also gives out roles.
 - Only moderators and admins see email addresses. Nobody sees what anyone else has read. The server's log says when someone read something, but not what.
 
@@ -23,15 +23,26 @@ None.
 - A thread's title, its place and the thread that it replaced never change.
 - A thread is only closed to make room: its note and its replacement are saved together, or neither is. None is closed while a place is free, so once the room has filled, it stays full.
 - A thread isn't closed if anyone has posted in it in the past two days, whether or not the note's writer has seen that. Its first message counts as a post.
-- If no thread may be closed, a new topic waits, even a moderator's. The app says when the next thread could go quiet.
+- If no thread may be closed, a new topic waits, even a moderator's, and can join the waiting list. The app says when the next thread could go quiet.
 - The page opens or closes a thread only by the form's own button, and asks for no confirmation. Enter in the title sends nothing, and keeps what was typed.
 - A protected thread isn't closed.
 - At most two threads are protected in all, however many moderators there are, and only a moderator changes which.
 - A closed thread takes no replies, and is never reopened or removed.
 - A thread never gets too long to read or close, and no one person can fill it. It may have 10 MB, of which one person may write 2 MB, counting each post as its text and 500 bytes more. Past that a reply or an edit is refused, even in a protected thread, so a full thread goes quiet.
-- No account saves more than 200 edits in any 24 hours while the server runs, over all of its posts and browsers, whatever its role. One that changes nothing counts, and one that's refused doesn't. A further edit changes nothing, and stops nothing else.
+- No account saves more than 200 edits in any 24 hours while the server runs, over all of its posts, waiting topics and browsers, whatever its role. One that changes nothing counts, and one that's refused doesn't. A further edit changes nothing, and stops nothing else.
 - Nobody writes in someone else's name, or changes what someone else has said.
 - Posts, notes, disputes and rulings have their true times, and an edited post says that it was edited.
+
+### The waiting list
+- Nobody jumps the line. No thread is closed until it has been available for 24 hours for each topic ahead of its closer, counted when the note is saved. Someone who isn't waiting is behind the whole list, whatever their role.
+- A thread becomes available when it goes quiet or when its protection is lifted, whichever is later. A lifting from before there was a list doesn't count. A reply or a new protection makes it unavailable again.
+- A topic joins only while the room is full, and goes last, under its true author and time. No topic passes an earlier one.
+- Nobody has two waiting topics. A waiting topic takes no replies, and isn't in the history.
+- Only its author rewords a topic. That keeps its position and its time, and is one of their 200 edits.
+- A topic leaves the list only when its author withdraws it, opens any thread or is disabled, or when a moderator removes it with a reason. Opening or disabling takes it off in that same change. A refusal or a change of role leaves it, and enabling someone doesn't bring it back.
+- Only its author is shown who removed a topic, why, and its whole text. That stays until they dismiss it or join again.
+- Nothing opens or closes by itself. A thread's first post is dated at its opening, however long its topic waited.
+- It's a waiting person's turn while there's a thread that they may close. They're mailed the form's link within 15 minutes, and daily while it lasts, but never twice in 24 hours, even across a restart. If mail is failing or isn't set up, everything else works.
 
 ### The history
 - A new note or correction shows something. One that has only spaces and hidden characters is refused as a blank one is, and any other is saved as typed. Notes that are already saved stay, and can be disputed and corrected.
@@ -62,3 +73,10 @@ None.
 - Posts and notes are plain text, in which web addresses become links.
 - A post's author can edit it for 15 minutes, and that doesn't count as a reply. Nobody can delete a post.
 - Someone who has used up their edits is told when they press Save, and keeps what they typed. Each edit stops counting 24 hours after it was saved, and a restart resets everyone's count.
+- The form lists every quiet thread. One that's held for others can't be chosen, and says when it could be. If one becomes held after it was chosen, the form says so, keeps what was typed, and offers the list.
+- The room tells a waiting person when it's their turn, and otherwise when that would come if nobody acted.
+- In any browser, a waiting person's form starts with their topic. Changing it there doesn't reword the list.
+- Stopping the protection of a thread that has none isn't a lifting.
+- A withdrawal or a removal is refused if the topic has changed since it was shown. A reason for a removal has to show something, as a note does.
+- Disabling someone leaves them no notice about their topic.
+- The 24 hours between two mails about a turn hold even if the person leaves the list and joins again, or a new turn begins. A mail that couldn't be sent is tried again while the turn lasts. One that may have been sent counts as sent.
