@@ -7,7 +7,7 @@ import server/private_rows { Private }
 import server/store
 import ../share/house_rules { editing_time, max_disputes, max_share, max_thread_weight }
 import ./roles { Role }
-import ./rows { Bookmark, Post, Thread }
+import ./rows { Bookmark, Post, Thread, WaitingTopic }
 import ./state { State }
 
 pub fn is_moderator(user: User) -> Bool { user.role >= Role.moderator.rank() }
@@ -38,6 +38,22 @@ pub fn closed_threads(
   claim not result.has_started
 
   db.threads.all_by(it => it.closed_at)
+}
+
+// Something of each waiting topic, given its author's id, with the first in line first.
+pub fn waiting_list<T: Owned + Copy>(
+  db: State,
+  _user: User,
+  describe: fn(Str, WaitingTopic) -> T,
+) -> List<T> {
+  db.waiting.all()
+    .map(row => (row.value().number, describe(row.key(), row.value())))
+    .sorted_by(((number, _)) => number)
+    .map(((_, described)) => described)
+}
+
+pub fn waiting_topic(db: State, _user: User, author_id: Str) -> WaitingTopic {
+  db.waiting.get(author_id) else fail calls.invalid("That topic has left the waiting list.")
 }
 
 // Returns why someone may not edit a post, or none if they may.

@@ -3,11 +3,13 @@ import server/scenarios { Checkpoint, Reply, TestClient, anonymous, as_user, che
 import server/two_worlds
 import ./account { joined, mailed_code, signed_in }
 import ./disputes { closed_thread }
+import ./helpers { join_list }
 import ./history { Shelf }
 import ./main { play }
 import ./people { invited }
 import ./reset
 import ./rulings { moderators_steps, try_disputing_and_ruling }
+import ./waiting
 
 // This fails if a user can see or change what's another's, or use what's only for staff. It finds
 // each export by itself, so keep it when you replace the example. If the app is meant to share
@@ -23,6 +25,7 @@ test "each route keeps users apart" with scenarios {
     :shared("/_calls/rulings/record"),
     :shared("/_calls/starting/*"),
     :shared("/_calls/threads/*"),
+    :shared("/_calls/waiting/*"),
 
     // Anyone may read any thread, but the bookmark that they leave in it is their own.
     :shared_input("POST /_calls/reading/mark", "thread_id"),
@@ -43,7 +46,8 @@ test "only a moderator can tell what a member's email address is" with scenarios
       () => invite_ann_and_cy(admin, "amy@example.com", "ci@example.com"),
     )
 
-    // Ann joins, and puts her name to posts, notes, disputes and rulings. Cy stays invited.
+    // Ann joins, and puts her name to posts, notes, disputes, rulings and the waiting list. Cy
+    // stays invited.
     ann = accept_invitation(admin, "Ann", since)
     id = closed_thread(ann, bo)
     expect try_disputing_and_ruling(ann, id) == moderators_steps
@@ -51,6 +55,9 @@ test "only a moderator can tell what a member's email address is" with scenarios
     for shelf in Shelf.all {
       expect bo.send(Server.history.page(shelf, "ann@example.com", "")).entries.is_empty()
     }
+
+    join_list(ann, "Offsite")
+    _ = bo.send(Server.waiting.whole_topic(bo.send(Server.waiting.list())[0].author_id))
   })
 }
 

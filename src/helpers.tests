@@ -1,9 +1,11 @@
 // The steps that many scenes share.
 import calls { ExportCall }
 import server/scenarios { TestClient }
+import ./room
 import ./rows { Message, Note, Title }
 import ./starting { Conclusion, Topic }
 import ./threads
+import ./waiting
 
 pub fn topic(title: Title) -> Topic { Topic { title, message: "What do you all think?" } }
 
@@ -29,4 +31,16 @@ pub fn closing_call(
   title: Title = "New",
 ) -> ExportCall<Text> {
   Server.starting.replace(topic(title), Conclusion { thread_id, posts_seen, note })
+}
+
+pub fn join_list(member: TestClient, title: Title) {
+  member.send(Server.waiting.join(Topic { title, message: "About {title}." }))
+}
+
+pub fn waiting_titles(member: TestClient) -> List<Text> {
+  member.send(Server.waiting.list()).map(listed => listed.title)
+}
+
+pub fn open_titles(member: TestClient) -> Text {
+  member.send(Server.room.open_threads()).map(thread => thread.title).join(" ")
 }

@@ -123,6 +123,14 @@ pub fn State.share_of(self, thread_id: Str, user_id: Str) -> Int {
   @posts.sum_by(it => it.thread_and_author, (thread_id, user_id))
 }
 
+// ## The waiting list
+
+pub fn State.waiting_numbers(self) -> List<Int> {
+  claim result == @waiting.entries().map(((_, topic)) => topic.number)
+
+  @waiting.all().map(row => row.value().number)
+}
+
 // ## Disputes and rulings
 
 pub fn State.disputes_of(self, thread_id: Str) -> List<Dispute> {
@@ -206,12 +214,13 @@ spec fn State.correction(self, thread_id: Str, number: Int) -> (Note, Text?)? {
 // A note comes with a post in the new thread, and only someone who has posted can dispute one. So
 // this covers everything that's shown under a name.
 pub fn State.has_written(self, user_id: Str) -> Bool {
-  claim result == any key: (Text, Int) {
+  claim result == (@waiting.row(user_id) is not none or any key: (Text, Int) {
     @posts.row(key)?.author_id == user_id or @rulings.row(key)?.moderator_id == user_id
-  }
+  })
 
   @posts.count_by(it => it.author, user_id) > 0
     or @rulings.count_by(it => it.moderator, user_id) > 0
+    or @waiting.has(user_id)
 }
 
 pub fn State.is_name_taken(self, name: Str, except_by: Str) -> Bool {

@@ -11,6 +11,7 @@ import ./rows { Bookmark }
 import ./rulings
 import ./state { State }
 import ./threads
+import ./waiting
 
 // Every query that takes the State, with its arguments. Add a case for each new one.
 pub type Query =
@@ -23,6 +24,9 @@ pub type Query =
   | history(shelf: Shelf, search: Search, cursor: Text)
   | news
   | bookmark(id: Text)
+  | waiting_list
+  | whole_topic(author_id: Text)
+  | own_topic
 
 // Adding or moving someone else's bookmark changes neither a query's reply nor its refusal.
 pub fn bookmark_changes_no_reply(
@@ -50,6 +54,9 @@ pub fn bookmark_changes_no_reply(
       agree(before, db, it => history.page(user, it, shelf, search, cursor))
     :news => agree(before, db, it => reading.news(user, it))
     :bookmark(id) => agree(before, db, it => reading.bookmark(user, it, id))
+    :waiting_list => agree(before, db, it => waiting.list(user, it))
+    :whole_topic(author_id) => agree(before, db, it => waiting.whole_topic(user, it, author_id))
+    :own_topic => agree(before, db, it => waiting.own_topic(user, it))
   }
 }
 

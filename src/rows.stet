@@ -38,6 +38,9 @@ pub data Post { author_id: Text, text: Message, posted_at: Moment, is_edited: Bo
 // The bytes that a post adds to its thread. The 500 is for its author's name and its time.
 pub fn weight(text: Message) -> Size { text.size + 500 }
 
+// A topic on the waiting list. One with a lower `number` is ahead of it, whatever the clock said.
+pub data WaitingTopic { title: Title, message: Message, number: Int, joined_at: Moment }
+
 pub data Dispute { author_id: Text, reason: Reason, raised_at: Moment }
 
 // A ruling keeps the disputes that it settled.

@@ -167,6 +167,18 @@ pub fn threads_stay_readable(before: State, after: State) -> Bool {
   })
 }
 
+// ## The waiting list
+
+pub fn topics_join_last(before: State, after: State, tx: Tx) -> Bool {
+  after.waiting.all_changes(before.waiting, (author_id, old_topic, new_topic) => {
+    (none, some(topic)) = (old_topic, new_topic) else return true
+    author_id == tx.user_id
+      and topic.joined_at == tx.now
+      and before.open_count() >= 7
+      and before.waiting_numbers().all(number => number < topic.number)
+  })
+}
+
 // ## Disputes and rulings
 
 pub fn disputes_are_by_participants(before: State, after: State, tx: Tx) -> Bool {
@@ -270,7 +282,7 @@ pub fn names_are_legible(before: State, after: State) -> Bool {
 
 // Starting or closing a thread takes a post, and disputing takes an earlier one.
 pub fn writers_are_members(before: State, after: State, tx: Tx) -> Bool {
-  after.posts.all_changes(before.posts, (_, _, _) => tx.user_id != "")
+  after.posts.all_changes(before.posts, (_, _, _) => tx.user_id != "") and not after.waiting.has("")
 }
 
 // ## Invitations

@@ -3,7 +3,9 @@
 import server/members
 import server/private_rows { Private }
 import server/saved_state
-import ./rows { Bookmark, Closing, Dispute, Place, Post, Ruling, Sender, Status, Thread }
+import ./rows {
+  Bookmark, Closing, Dispute, Place, Post, Ruling, Sender, Status, Thread, WaitingTopic,
+}
 import ./state { database }
 
 const now = Moment.epoch() + 1000h
@@ -90,11 +92,12 @@ test "only its owner changes a writer's name, and nobody removes it" {
   rule = "only its owner changes a writer's name, and nobody removes it"
   var room = room_with_dispute()
   rule_on_first(edit room)
-  for user_id in ["ann", "bo", "mo", "newcomer"] { room.names.put(user_id, user_id) }
+  room.waiting.put("cy", waiting_topic(1))
+  for user_id in ["ann", "bo", "mo", "cy", "newcomer"] { room.names.put(user_id, user_id) }
   expect broken_by(room, "max", :admin, db => db.names.put("newcomer", "Zed")) is none
   expect broken_by(room, "max", :admin, db => db.names.remove("newcomer")) is none
 
-  writer = each("ann", "bo", "mo")  // of posts, of a note and of a ruling
+  writer = each("ann", "bo", "mo", "cy")  // of posts, a note, a ruling and a waiting topic
   expect broken_by(room, writer, db => db.names.put(writer, "Zed")) is none
   expect broken_by(room, "max", :admin, db => db.names.put(writer, "Zed")) == rule
   expect broken_by(room, "max", :admin, db => db.names.remove(writer)) == rule
@@ -348,6 +351,29 @@ test "only a moderator protects threads, and only two, and then nobody closes th
   set_status(edit room, "2", :protected)
   expect broken_by(room, "mo", :admin, db => set_status(edit db, "3", :protected))
     == "at most two threads are protected"
+}
+
+fn waiting_topic(number: Int, age: Duration = 0s) -> WaitingTopic {
+  WaitingTopic { title: "Offsite", message: "Where?", number, joined_at: now - age }
+}
+
+// A full room, for which these people have been waiting for an hour, in this order.
+fn room_with_line(author_ids: [Str]) -> State {
+  var db = room_with(7)
+  for index, id in author_ids { db.waiting.put(id, waiting_topic(index + 1, age: 1h)) }
+  db
+}
+
+test "a topic joins last, in a full room, with its true author and time" {
+  rule = "a topic joins last, in a full room, with its true author and time"
+  room = room_with_line(["cy", "ann"])
+  expect broken_by(room, "bo", db => db.waiting.put("bo", waiting_topic(3))) is none
+  expect broken_by(room, "di", :admin, db => db.waiting.put("bo", waiting_topic(3))) == rule
+  expect broken_by(room_with(6), "bo", db => db.waiting.put("bo", waiting_topic(3))) == rule
+  expect broken_by(room, "", db => db.waiting.put("", waiting_topic(3))) == "only a member writes"
+  for topic in [waiting_topic(2), waiting_topic(0), waiting_topic(3, age: 1ms)] {
+    expect broken_by(room, "bo", :admin, db => db.waiting.put("bo", topic)) == rule
+  }
 }
 
 test "only a participant disputes a note" {

@@ -2,17 +2,13 @@ import tasks
 import test_tabs { BrowserTab, css }
 import server/scenarios { TestClient, becomes_true, checkpoint, kill, wait }
 import ./account { joined, signed_in }
-import ./helpers { closing_call, fill_room, say, start_thread, topic }
+import ./helpers { closing_call, fill_room, open_titles, say, start_thread, topic }
 import ./history
 import ./main { play }
 import ./room
 import ./threads
 
 with scenarios
-
-fn open_titles(member: TestClient) -> Text {
-  member.send(Server.room.open_threads()).map(thread => thread.title).join(" ")
-}
 
 test "three people race for the last place, and one gets it" {
   play(() => {

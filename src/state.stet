@@ -8,7 +8,7 @@ import server/private_rows { Private }
 import server/saved_state
 import server/store
 import ./roles { Role }
-import ./rows { Bookmark, Closing, Dispute, Note, Post, Ruling, Sender, Thread, UserName, weight }
+import ./rows { Bookmark, Closing, Dispute, Note, Post, Ruling, Sender, Thread, UserName, WaitingTopic, weight }
 import ./rules
 
 pub data ThreadIndexes {
@@ -73,6 +73,9 @@ pub type State {
   // By thread and number. A thread's first message is number 1, and its replies follow.
   pub posts: store.Table<(Text, Int), Post, store.InMemory, PostIndexes> = store.Table(),
 
+  // The waiting list, by author, so nobody can have two topics on it.
+  pub waiting: store.Table<Text, WaitingTopic> = store.Table(),
+
   // When each user saved their recent edits of posts. A restart empties it.
   pub edit_times: store.Table<Text, List<Moment>, store.Unsaved> = store.Table(),
 
@@ -116,6 +119,7 @@ pub State is saved_state.Stored {
       invitations: _,
       threads: _,
       posts: _,
+      waiting: _,
       edit_times: _,
       disputes: _,
       rulings: _,
@@ -219,6 +223,14 @@ pub State is saved_state.Stored {
       rules.edits_are_limited(before, after, tx),
     )
     proved require edits_limited
+
+    // ## The waiting list
+
+    joined_last = tx.keeps_rule(
+      "a topic joins last, in a full room, with its true author and time",
+      rules.topics_join_last(before, after, tx),
+    )
+    proved require joined_last
 
     // ## Disputes and rulings
 

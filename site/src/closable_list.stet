@@ -13,7 +13,7 @@ pub view ClosableList(choices: Choices, on.choose: OpenThread) {
         <strong>"No thread may be closed right now."</strong>
         if choices.next_quiet_at is some(time) {
           <p>
-            "The next could go quiet on {locale.date_time(time)}. Until then, your topic stays here as a draft."
+            "The next could go quiet on {locale.date_time(time)}."
           </p>
         }
       </div>

@@ -1,10 +1,12 @@
 // Starting a thread. If the room is full, the same form goes on to ask for a closing note, so what
 // has been typed stays when someone else takes the last place.
+import calls
 import drafts
 import editing { Draft }
 import router
 import ../../src/room
 import ../../src/starting { Conclusion, Topic }
+import ../../src/waiting
 import ./closable_list { ClosableList }
 import ./conclusion_step { ConclusionStep }
 import ./layout { Field, Shell }
@@ -13,6 +15,7 @@ data Proposal { topic: Topic, conclusion: Conclusion? = none }
 
 view NewThreadScreen() at "/new" in Shell {
   live choices = await Server.room.choices()
+  live own = await Server.waiting.own_topic()
   var draft = Draft<Proposal>.blank()
 
   <title>"Start a thread"</title>
@@ -62,7 +65,37 @@ view NewThreadScreen() at "/new" in Shell {
         }
       />
     }
+    if @choices.is_full and @own is none {
+      <WaitingOffer
+        on.click={
+          await join(@draft.topic.value())
+
+          // The list doesn't keep a note, so one that has been begun stays here.
+          if @draft.conclusion.note.text().is_blank() {
+            form.reset()
+            router.push("/")
+          }
+        }
+      />
+    }
   </form>
+}
+
+// Its button doesn't send the form, since joining needs no note.
+view WaitingOffer(...button) {
+  <section class="stack step">
+    <hgroup>
+      <h2>"Or wait for your turn"</h2>
+      <p>"Everyone can read a waiting topic, and you're told when there's a thread to close."</p>
+    </hgroup>
+    <div><button type="button" ...>"Join the waiting list"</button></div>
+  </section>
+}
+
+fn join(typed: Topic?) {
+  topic = typed
+    else fail calls.invalid("Enter a title of up to 120 characters, and a message of up to 10,000.")
+  await Server.waiting.join(topic)
 }
 
 // Returns the new thread's id.

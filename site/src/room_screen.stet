@@ -4,14 +4,17 @@ import widgets/relative_time { RelativeTime }
 import ../../share/house_rules { place_count }
 import ../../src/reading
 import ../../src/room { OpenThread }
+import ../../src/waiting
 import ./layout { Shell }
 import ./notices { Notices }
 import ./standing_badge { StandingBadge }
 import ./strand { Strand, StrandScale }
+import ./waiting_list { WaitingList }
 
 view RoomScreen() at "/" in Shell {
   live threads = await Server.room.open_threads()
   live news = await Server.reading.news()
+  live waiting_topics = await Server.waiting.list()
 
   <header>
     <hgroup>
@@ -34,6 +37,7 @@ view RoomScreen() at "/" in Shell {
       }
     </ol>
   </div>
+  if @threads.size >= place_count { <WaitingList topics={@waiting_topics}/> }
 }
 
 fn summary(threads: [OpenThread]) -> Text {

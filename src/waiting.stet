@@ -1,0 +1,59 @@
+// The waiting list, on which new topics take turns while the room is full.
+import calls
+import server/backend { Tx, User }
+import ../share/house_rules { place_count }
+import ./access
+import ./account { name_of }
+import ./rows { WaitingTopic }
+import ./starting { Topic }
+import ./state { State }
+
+pub data ListedTopic { key author_id: Text, author: Text, title: Text, joined_at: Moment }
+
+// This leaves out the messages, so that a long list doesn't slow the room.
+export query list(user: User, db: State) -> List<ListedTopic> {
+  access.waiting_list(db, user, (author_id, topic) => ListedTopic {
+    author_id,
+    author: name_of(db, author_id),
+    title: topic.title,
+    joined_at: topic.joined_at,
+  })
+}
+
+pub data WholeTopic { author_id: Text, joined_at: Moment, topic: Topic }
+
+export query whole_topic(user: User, db: State, author_id: Text) -> WholeTopic {
+  WaitingTopic { title, message, joined_at, .. } = access.waiting_topic(db, user, author_id)
+  WholeTopic { author_id, joined_at, topic: Topic { title, message } }
+}
+
+export query own_topic(user: User, db: State) -> WholeTopic? {
+  if db.waiting.has(user.id) { whole_topic(user, db, user.id) } else { none }
+}
+
+export mutation join(_user: User, edit db: State, edit tx: Tx, topic: Topic) {
+  claim succeeds == ((old db).open_count() >= 7 and not (old db).waiting.has(tx.user_id))
+  claim if succeeds { is_waiting_with(db, tx.user_id, topic) }
+
+  if db.waiting.has(tx.user_id) {
+    fail calls.invalid("You already have a topic on the waiting list.")
+  }
+
+  if db.open_count() < place_count {
+    fail calls.invalid("There's a free place, so you don't need to wait.")
+  }
+
+  number = (db.waiting_numbers().max() else 0) + 1
+  db.waiting.insert(tx.user_id, WaitingTopic {
+    title: topic.title,
+    message: topic.message,
+    number,
+    joined_at: tx.now,
+  })
+}
+
+spec fn is_waiting_with(db: State, author_id: Str, topic: Topic) -> Bool {
+  db.waiting.row(author_id) is some(saved)
+    and saved.title == topic.title
+    and saved.message == topic.message
+}

@@ -1,0 +1,105 @@
+// A scene's hour 0 is 09:00 on March 1.
+import tasks
+import test_tabs { css }
+import server/scenarios { anonymous, kill, move_clock, wait }
+import ./account { joined }
+import ./helpers { fill_room, join_list, open_titles, say, start_thread, topic, waiting_titles }
+import ./history
+import ./main { play }
+
+with scenarios
+
+test "every member reads the list in order, even after a restart, and a visitor doesn't"
+    with test_tabs {
+  play(() => {
+    // The accounts are made in another order than the one in which they join.
+    (di, cy, ann, bo) = (joined("Di"), joined("Cy"), joined("Ann"), joined("Bo"))
+    _ = fill_room(di)
+    wait(1h)
+    join_list(ann, "Offsite")
+    join_list(bo, "Budget")
+    wait(5m)
+    join_list(cy, "Hiring")
+    kill()
+    scenarios.start([])
+
+    tab = di.open_tab("/")
+    expect tab.texts(css(".waiting h3")) == ["Offsite", "Budget", "Hiring"]
+    expect tab.texts(css(".waiting .position")) == ["1", "2", "3"]
+    expect tab.texts(css(".waiting .since")) == [
+      "Ann · waiting since Mar 1, 2027, 10:00 AM",
+      "Bo · waiting since Mar 1, 2027, 10:00 AM",
+      "Cy · waiting since Mar 1, 2027, 10:05 AM",
+    ]
+    for title in ["Offsite", "Hiring"] { tab.click("Read {title}") }
+    expect tab.texts(css(".waiting .prose")) == ["About Offsite.", "About Hiring."]
+    expect tab.count(css("textarea")) == 0
+
+    anns_id = di.send(Server.waiting.list())[0].author_id
+    expect say(di, anns_id) fails e and e.kind is :not_found
+    expect open_titles(di) == "T1 T2 T3 T4 T5 T6 T7"
+    expect di.send(Server.history.page(:everything, "", "")).entries.is_empty()
+    expect waiting_titles(anonymous()) fails e and e.kind is :signed_out
+    expect anonymous().send(Server.waiting.whole_topic(anns_id)) fails e and e.kind is :signed_out
+  })
+}
+
+test "a topic joins only while the room is full, and only as its author's one topic" {
+  play(() => {
+    ann = joined("Ann")
+    for number in 1..=6 { _ = start_thread(ann, "T{number}") }
+    expect join_list(ann, "Offsite") fails e and e.message.starts_with("There's a free place")
+    _ = start_thread(ann, "T7")
+    join_list(ann, "Offsite")
+    expect join_list(ann, "Budget") fails e and e.message.starts_with("You already have a topic")
+    expect waiting_titles(ann) == ["Offsite"]
+  })
+}
+
+test "a topic goes last even if the clock has been set back" {
+  play(() => {
+    (ann, bo) = (joined("Ann"), joined("Bo"))
+    _ = fill_room(ann)
+    wait(3h)
+    join_list(bo, "Budget")
+    move_clock(-2h)
+    join_list(ann, "Offsite")
+    expect waiting_titles(ann) == ["Budget", "Offsite"]
+  })
+}
+
+test "of three joinings that are sent at once, each person gets one" {
+  play(() => {
+    (ann, bo) = (joined("Ann"), joined("Bo"))
+    _ = fill_room(ann)
+    replies = simulate(only: [], () => tasks.map_index(3, i => match i {
+      1 => bo.post_call(Server.waiting.join(topic("Budget")))
+      else => ann.post_call(Server.waiting.join(topic("Offsite")))
+    }))
+
+    expect replies.count(reply => reply.status() == 200) == 2
+    expect waiting_titles(ann).sorted() == ["Budget", "Offsite"]
+  })
+}
+
+test "the form offers the list in a full room, and needs a title and a message" with test_tabs {
+  play(() => {
+    ann = joined("Ann")
+    tab = ann.open_tab("/new")
+    expect not tab.is_visible("Join the waiting list")
+    _ = fill_room(ann)
+    tab.visit("/")
+    tab.click("Add a topic")
+    tab.type("Title", "Offsite")
+    tab.click("Join the waiting list")
+    expect tab.has_text(css("body"), "and a message of up to 10,000.")
+    expect waiting_titles(ann).is_empty() and tab.value("Title") == "Offsite"
+
+    tab.type("First message", "Where shall we go?")
+    tab.click("Join the waiting list")
+    tab.click("Read Offsite")
+    expect tab.texts(css(".waiting .prose")) == ["Where shall we go?"]
+    tab.click("Start a thread")
+    expect not tab.is_visible("Join the waiting list")
+  })
+}
