@@ -1,5 +1,5 @@
 // The steps that many scenes share.
-import calls { ExportCall }
+import calls { ExportCall, Seen }
 import server/scenarios { TestClient }
 import ./room
 import ./rows { Message, Note, Title }
@@ -43,4 +43,9 @@ pub fn waiting_titles(member: TestClient) -> List<Text> {
 
 pub fn open_titles(member: TestClient) -> Text {
   member.send(Server.room.open_threads()).map(thread => thread.title).join(" ")
+}
+
+pub fn withdraw_topic(member: TestClient) {
+  own = member.send(Server.waiting.own_topic()) else panic("they aren't waiting")
+  member.send(Server.waiting.withdraw(Seen.of(own)))
 }

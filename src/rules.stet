@@ -3,7 +3,7 @@
 import server/saved_state { Tx }
 import ./names
 import ./roles { Role }
-import ./rows { Post, Thread }
+import ./rows { Post, Thread, WaitingTopic }
 import ./state { State }
 
 // ## The room
@@ -134,6 +134,10 @@ pub fn edits_are_marked(before: State, after: State) -> Bool {
 // An edit adds its time to its editor's list, and a time only leaves that once it's a day old.
 pub fn edits_are_limited(before: State, after: State, tx: Tx) -> Bool {
   is_edit = not after.posts.all_old_rows(before.posts, _ => false)
+    or not after.waiting.all_changes(before.waiting, (_, old_topic, new_topic) => {
+      old_topic is none or new_topic is none
+    })
+
   if not is_edit and after.edit_times.all_changes(before.edit_times, (_, _, _) => false) {
     return true
   }
@@ -176,6 +180,20 @@ pub fn topics_join_last(before: State, after: State, tx: Tx) -> Bool {
       and topic.joined_at == tx.now
       and before.open_count() >= 7
       and before.waiting_numbers().all(number => number < topic.number)
+  })
+}
+
+pub fn topics_keep_their_positions(before: State, after: State, tx: Tx) -> Bool {
+  after.waiting.all_changes(before.waiting, (author_id, old_topic, new_topic) => {
+    (some(topic), some(reworded)) = (old_topic, new_topic) else return true
+    author_id == tx.user_id
+      and reworded == WaitingTopic { ..topic, title: reworded.title, message: reworded.message }
+  })
+}
+
+pub fn topics_are_kept(before: State, after: State, tx: Tx) -> Bool {
+  after.waiting.all_changes(before.waiting, (author_id, _, new_topic) => {
+    new_topic is not none or author_id == tx.user_id
   })
 }
 

@@ -376,6 +376,32 @@ test "a topic joins last, in a full room, with its true author and time" {
   }
 }
 
+test "only its author rewords a topic, which keeps its position and its time, and is an edit" {
+  rule = "only its author rewords a topic, which keeps its position and its time"
+  room = room_with_line(["cy", "ann"])
+  reworded = WaitingTopic { ..waiting_topic(2, age: 1h), title: "Budget", message: "How much?" }
+  expect broken_by(room, "ann", db => reword_anns(edit db, "ann", reworded)) is none
+  expect broken_by(room, "bo", :admin, db => reword_anns(edit db, "bo", reworded)) == rule
+  for moved in [waiting_topic(0, age: 1h), waiting_topic(3, age: 1h), waiting_topic(2)] {
+    expect broken_by(room, "ann", :admin, db => reword_anns(edit db, "ann", moved)) == rule
+  }
+
+  expect broken_by(room, "ann", db => db.waiting.put("ann", reworded))
+    == "each edit counts for 24 hours, and nobody has more than 200"
+}
+
+fn reword_anns(edit db: State, editor_id: Str, topic: WaitingTopic) {
+  db.waiting.put("ann", topic)
+  db.edit_times.put(editor_id, [now])
+}
+
+test "only its author takes a topic off the list" {
+  room = room_with_line(["cy", "ann"])
+  expect broken_by(room, "ann", db => db.waiting.remove("ann")) is none
+  expect broken_by(room, "ann", db => db.waiting.remove("cy"))
+    == "only its author takes a topic off the list"
+}
+
 test "only a participant disputes a note" {
   (room, rule) = (room_with_history(), "only a participant disputes a note")
   expect broken_by(room, "ann", db => add_dispute(edit db, "1", "ann")) is none

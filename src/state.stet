@@ -76,7 +76,8 @@ pub type State {
   // The waiting list, by author, so nobody can have two topics on it.
   pub waiting: store.Table<Text, WaitingTopic> = store.Table(),
 
-  // When each user saved their recent edits of posts. A restart empties it.
+  // When each user saved their recent edits of posts and waiting topics. A restart
+  // empties it.
   pub edit_times: store.Table<Text, List<Moment>, store.Unsaved> = store.Table(),
 
   // The disputes that are waiting for a moderator, by thread and author.
@@ -231,6 +232,18 @@ pub State is saved_state.Stored {
       rules.topics_join_last(before, after, tx),
     )
     proved require joined_last
+
+    positions_kept = tx.keeps_rule(
+      "only its author rewords a topic, which keeps its position and its time",
+      rules.topics_keep_their_positions(before, after, tx),
+    )
+    proved require positions_kept
+
+    topics_kept = tx.keeps_rule(
+      "only its author takes a topic off the list",
+      rules.topics_are_kept(before, after, tx),
+    )
+    proved require topics_kept
 
     // ## Disputes and rulings
 

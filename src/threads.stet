@@ -103,7 +103,7 @@ export mutation reword(
     fail calls.forbidden(refusal)
   }
 
-  count_edit(edit db, tx)
+  count_edit(edit db, tx, advice: "Add a reply instead.")
   new_text = text.over(post.text)
   if new_text != post.text {
     db.posts.put((id, number), Post { ..post, text: new_text, is_edited: true })
@@ -114,14 +114,14 @@ export mutation reword(
 }
 
 // If the edit is refused after this, its count is undone with it.
-fn count_edit(edit db: State, tx: Tx) {
+pub fn count_edit(edit db: State, tx: Tx, advice: Str) {
   claim succeeds == (recent_edits(old db, tx).size < 200)
 
   var times = db.edit_times.get(tx.user_id) else []
   times.retain(time => tx.now - time < edit_window)
   if times.size >= max_edits {
     fail calls.forbidden(
-      "You've saved {max_edits} edits in the past 24 hours, which is the most that anyone can. Add a reply instead."
+      "You've saved {max_edits} edits in the past 24 hours, which is the most that anyone can. {advice}"
     )
   }
 
@@ -130,7 +130,7 @@ fn count_edit(edit db: State, tx: Tx) {
 }
 
 // The times of the caller's edits in the past 24 hours.
-spec fn recent_edits(db: State, tx: Tx) -> [Moment] {
+pub spec fn recent_edits(db: State, tx: Tx) -> [Moment] {
   (db.edit_times.row(tx.user_id) else []).filter(time => tx.now - time < 24h)
 }
 

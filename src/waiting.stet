@@ -1,5 +1,5 @@
 // The waiting list, on which new topics take turns while the room is full.
-import calls
+import calls { Edit, Seen }
 import server/backend { Tx, User }
 import ../share/house_rules { place_count }
 import ./access
@@ -7,6 +7,7 @@ import ./account { name_of }
 import ./rows { WaitingTopic }
 import ./starting { Topic }
 import ./state { State }
+import ./threads { count_edit, recent_edits }
 
 pub data ListedTopic { key author_id: Text, author: Text, title: Text, joined_at: Moment }
 
@@ -50,6 +51,30 @@ export mutation join(_user: User, edit db: State, edit tx: Tx, topic: Topic) {
     number,
     joined_at: tx.now,
   })
+}
+
+export mutation reword(user: User, edit db: State, edit tx: Tx, change: Edit<Topic>) -> Topic {
+  claim if succeeds { is_waiting_with(db, tx.user_id, result) }
+
+  // The rules can't see an edit that changes nothing.
+  claim if succeeds {
+    recent_edits(old db, tx).size < 200
+      and db.edit_times.row(tx.user_id) == recent_edits(old db, tx) + [tx.now]
+  }
+
+  saved = access.waiting_topic(db, user, tx.user_id)
+  count_edit(edit db, tx, advice: "You can still change your topic as you open it.")
+  topic = change.over(Topic { title: saved.title, message: saved.message })
+  db.waiting.put(tx.user_id, WaitingTopic { ..saved, title: topic.title, message: topic.message })
+  topic
+}
+
+// A position can't be won back, so a late request mustn't withdraw a topic that has joined since.
+export mutation withdraw(user: User, edit db: State, edit tx: Tx, seen: Seen<WholeTopic>) {
+  claim if succeeds { not db.waiting.has(tx.user_id) }
+
+  seen.check_unchanged(whole_topic(user, db, tx.user_id))
+  db.waiting.remove(tx.user_id)
 }
 
 spec fn is_waiting_with(db: State, author_id: Str, topic: Topic) -> Bool {

@@ -2,10 +2,13 @@
 import tasks
 import test_tabs { css }
 import server/scenarios { anonymous, kill, move_clock, wait }
-import ./account { joined }
-import ./helpers { fill_room, join_list, open_titles, say, start_thread, topic, waiting_titles }
+import ./account { joined, signed_in }
+import ./helpers {
+  fill_room, join_list, open_titles, say, start_thread, topic, waiting_titles, withdraw_topic,
+}
 import ./history
 import ./main { play }
+import ./threads
 
 with scenarios
 
@@ -101,5 +104,77 @@ test "the form offers the list in a full room, and needs a title and a message" 
     expect tab.texts(css(".waiting .prose")) == ["Where shall we go?"]
     tab.click("Start a thread")
     expect not tab.is_visible("Join the waiting list")
+  })
+}
+
+test "rewording keeps a topic's position and time, and joining again puts it last" with test_tabs {
+  play(() => {
+    (ann, bo, cy) = (joined("Ann"), joined("Bo"), joined("Cy"))
+    _ = fill_room(ann)
+    wait(1h)
+    join_list(ann, "Offsite")
+    join_list(bo, "Budget")
+    join_list(cy, "Hiring")
+    wait(4h)
+    tab = ann.open_tab("/")
+    tab.click("Reword")
+    tab.type("Title", "Offsite dates")
+    tab.type("First message", "May or June?")
+    tab.click("Save")
+    tab.click("Read Offsite dates")
+    expect tab.texts(css(".waiting .prose")) == ["May or June?"]
+    expect tab.texts(css(".waiting h3")) == ["Offsite dates", "Budget", "Hiring"]
+    expect tab.texts(css(".waiting .since"))[0] == "Ann · waiting since Mar 1, 2027, 10:00 AM"
+
+    bos_tab = bo.open_tab("/")
+    bos_tab.click("Withdraw my topic")
+    bos_tab.click("Withdraw")
+    expect waiting_titles(bo) == ["Offsite dates", "Hiring"] and not bos_tab.is_visible("Reword")
+    join_list(bo, "Budget")
+    expect waiting_titles(bo) == ["Offsite dates", "Hiring", "Budget"]
+  })
+}
+
+test "nobody else rewords or withdraws a topic, and nor does a request about an earlier one"
+    with test_tabs {
+  play(() => {
+    (ann, admin) = (joined("Ann"), signed_in("admin"))
+    _ = fill_room(ann)
+    join_list(ann, "Offsite")
+    first = ann.send(Server.waiting.own_topic()) else panic("she has joined")
+    rewording = Server.waiting.reword(Edit.of(first.topic, topic("Late")))
+    withdrawing = Server.waiting.withdraw(Seen.of(first))
+    expect not admin.open_tab("/").is_visible("Reword")
+    expect admin.send(rewording) fails e and e.kind is :invalid
+    expect admin.send(withdrawing) fails e and e.kind is :invalid
+    expect waiting_titles(ann) == ["Offsite"]
+
+    withdraw_topic(ann)
+    expect ann.send(rewording) fails e and e.message == "That topic has left the waiting list."
+    join_list(ann, "Budget")
+    expect ann.send(rewording) fails e and e.code == "changed_elsewhere"
+    expect ann.send(withdrawing) fails e and e.code == "changed_elsewhere"
+    expect waiting_titles(ann) == ["Budget"]
+  })
+}
+
+test "rewordings and edits of posts share the 200 of a day" {
+  play(() => {
+    ann = joined("Ann")
+    id = fill_room(ann)[0]
+    ann.send(Server.waiting.join(topic("Offsite")))
+    say(ann, id, "Soup?")
+    editing = Server.threads.reword(id, 2, Edit.of("Soup?", "Soup?"))
+    for _ in 0..100 {
+      _ = ann.send(editing)
+      _ = ann.send(Server.waiting.reword(Edit.of(topic("Offsite"), topic("Offsite"))))
+    }
+
+    rewording = Server.waiting.reword(Edit.of(topic("Offsite"), topic("Offsite dates")))
+    expect ann.send(editing) fails e and e.message.starts_with("You've saved 200 edits")
+    expect ann.send(rewording) fails e and e.message.starts_with("You've saved 200 edits")
+    expect waiting_titles(ann) == ["Offsite"]
+    wait(24h)
+    expect ann.send(rewording) == topic("Offsite dates")
   })
 }

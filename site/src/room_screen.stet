@@ -7,6 +7,7 @@ import ../../src/room { OpenThread }
 import ../../src/waiting
 import ./layout { Shell }
 import ./notices { Notices }
+import ./own_topic { OwnTopic }
 import ./standing_badge { StandingBadge }
 import ./strand { Strand, StrandScale }
 import ./waiting_list { WaitingList }
@@ -15,6 +16,7 @@ view RoomScreen() at "/" in Shell {
   live threads = await Server.room.open_threads()
   live news = await Server.reading.news()
   live waiting_topics = await Server.waiting.list()
+  live own = await Server.waiting.own_topic()
 
   <header>
     <hgroup>
@@ -23,6 +25,7 @@ view RoomScreen() at "/" in Shell {
     </hgroup>
     <a class="button primary" href="/new"><Icon name={icons.plus}/>"Start a thread"</a>
   </header>
+  if @own is some(own) { <OwnTopic own={own}/> }
   <Notices news={@news}/>
   <div>
     if not @threads.is_empty() {
