@@ -197,6 +197,11 @@ pub fn topics_are_kept(before: State, after: State, tx: Tx) -> Bool {
   })
 }
 
+pub fn openings_end_the_wait(before: State, after: State, tx: Tx) -> Bool {
+  not after.waiting.has(tx.user_id)
+    or after.threads.all_changes(before.threads, (_, old_thread, _) => old_thread is not none)
+}
+
 // ## Disputes and rulings
 
 pub fn disputes_are_by_participants(before: State, after: State, tx: Tx) -> Bool {

@@ -402,6 +402,17 @@ test "only its author takes a topic off the list" {
     == "only its author takes a topic off the list"
 }
 
+test "whoever opens a thread leaves the waiting list" {
+  room = room_with_line(["bo", "ann"])
+  expect broken_by(room, "bo", replace_first) == "whoever opens a thread leaves the waiting list"
+  expect broken_by(room, "bo", replace_and_leave) is none
+}
+
+fn replace_and_leave(edit db: State) {
+  replace_first(edit db)
+  db.waiting.remove("bo")
+}
+
 test "only a participant disputes a note" {
   (room, rule) = (room_with_history(), "only a participant disputes a note")
   expect broken_by(room, "ann", db => add_dispute(edit db, "1", "ann")) is none

@@ -107,6 +107,7 @@ fn open_thread(
   db.threads.insert(id, Thread { title: topic.title, place, replaced_id })
   db.add_post(id, Post { author_id: tx.user_id, text: topic.message, posted_at: tx.now })
   if access.size_refusal(db, tx.user_id, id) is not none { panic("one post can't fill a thread") }
+  db.waiting.remove(tx.user_id)
   id
 }
 

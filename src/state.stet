@@ -245,6 +245,12 @@ pub State is saved_state.Stored {
     )
     proved require topics_kept
 
+    wait_ended = tx.keeps_rule(
+      "whoever opens a thread leaves the waiting list",
+      rules.openings_end_the_wait(before, after, tx),
+    )
+    proved require wait_ended
+
     // ## Disputes and rulings
 
     by_participants = tx.keeps_rule(

@@ -4,11 +4,13 @@ import test_tabs { css }
 import server/scenarios { anonymous, kill, move_clock, wait }
 import ./account { joined, signed_in }
 import ./helpers {
-  fill_room, join_list, open_titles, say, start_thread, topic, waiting_titles, withdraw_topic,
+  closing_call, fill_room, join_list, open_titles, say, start_thread, topic, waiting_titles,
+  withdraw_topic,
 }
 import ./history
 import ./main { play }
 import ./threads
+import ./room
 
 with scenarios
 
@@ -176,5 +178,62 @@ test "rewordings and edits of posts share the 200 of a day" {
     expect waiting_titles(ann) == ["Offsite"]
     wait(24h)
     expect ann.send(rewording) == topic("Offsite dates")
+  })
+}
+
+test "in any browser the form starts with the waiting topic, which leaves the list as it opens"
+    with test_tabs {
+  play(() => {
+    (ann, bo) = (joined("Ann"), joined("Bo"))
+    _ = fill_room(bo)
+    wait(1h)
+    join_list(ann, "Offsite")
+    join_list(bo, "Budget")
+    wait(48h)
+    tab = signed_in("Ann").open_tab("/new", browser: "phone")
+    expect tab.value("Title") == "Offsite" and tab.value("First message") == "About Offsite."
+    title = each("Offsite", "Something else")
+    if title != "Offsite" { tab.type("Title", title) }
+    tab.click("Conclude T1")
+    tab.type("Closing note", "We agreed.")
+    tab.click("Close it and open mine")
+    expect open_titles(bo) == "{title} T2 T3 T4 T5 T6 T7" and waiting_titles(bo) == ["Budget"]
+
+    first =
+      copy bo.send(Server.threads.conversation(bo.send(Server.room.open_threads())[0].id)).posts[0]
+    expect first.text == "About Offsite." and "{first.posted_at}".starts_with("2027-03-03T10:00")
+    tab.visit("/new")
+    expect tab.value("Title") == ""
+  })
+}
+
+test "an older draft in a browser doesn't hide the waiting topic" with test_tabs {
+  play(() => {
+    ann = joined("Ann")
+    _ = fill_room(ann)
+    first_visit = ann.open_tab("/new")
+    first_visit.type("Title", "An older idea")
+    wait(2s)
+    first_visit.close()
+    join_list(ann, "Offsite")
+
+    tab = ann.open_tab("/new")
+    expect tab.value("Title") == "Offsite" and tab.value("First message") == "About Offsite."
+    tab.click("Continue here")
+    expect tab.value("Title") == "An older idea"
+  })
+}
+
+test "someone whose note is refused keeps their position" {
+  play(() => {
+    (ann, bo) = (joined("Ann"), joined("Bo"))
+    id = fill_room(bo)[0]
+    join_list(ann, "Offsite")
+    join_list(bo, "Budget")
+    wait(49h)
+    say(bo, id)
+    expect ann.send(closing_call(id)) fails e and e.message.contains("past two days")
+    expect start_thread(ann, "Offsite") fails e and e.message.starts_with("All seven places")
+    expect waiting_titles(ann) == ["Offsite", "Budget"]
   })
 }

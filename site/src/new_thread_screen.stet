@@ -17,6 +17,7 @@ view NewThreadScreen() at "/new" in Shell {
   live choices = await Server.room.choices()
   live own = await Server.waiting.own_topic()
   var draft = Draft<Proposal>.blank()
+    .preset((edit new) => if @own is some(own) { new.topic.set(own.topic) })
 
   <title>"Start a thread"</title>
   <form
@@ -65,7 +66,11 @@ view NewThreadScreen() at "/new" in Shell {
         }
       />
     }
-    if @choices.is_full and @own is none {
+    if @own is some(own) {
+      <p class="muted fine" role="status">
+        "“{own.topic.title}” is on the waiting list until you open a thread. What you change here doesn't reword it."
+      </p>
+    } else if @choices.is_full {
       <WaitingOffer
         on.click={
           await join(@draft.topic.value())
