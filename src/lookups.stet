@@ -131,6 +131,17 @@ pub fn State.waiting_numbers(self) -> List<Int> {
   @waiting.all().map(row => row.value().number)
 }
 
+// Someone who isn't waiting is behind the whole list.
+pub fn State.topics_ahead_of(self, user_id: Str) -> Size {
+  claim result == match @waiting.row(user_id) {
+    some(own) => @waiting_numbers().count(number => number < own.number)
+    none => @waiting.entries().size
+  }
+
+  own = @waiting.get(user_id) else return @waiting.size()
+  @waiting_numbers().count(number => number < own.number)
+}
+
 // ## Disputes and rulings
 
 pub fn State.disputes_of(self, thread_id: Str) -> List<Dispute> {

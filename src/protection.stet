@@ -30,6 +30,7 @@ export mutation set_protected(
   access.check_moderator(tx, "protect a thread, or stop protecting one")
   var thread = access.thread(db, user, id)
   check_change(thread.status, is_protected, db.protected_count())
+  if thread.status is :protected and not is_protected { db.liftings.put(id, tx.now) }
   thread.status = if is_protected { :protected } else { :open }
   db.threads.put(id, thread)
 }

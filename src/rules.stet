@@ -173,6 +173,30 @@ pub fn threads_stay_readable(before: State, after: State) -> Bool {
 
 // ## The waiting list
 
+pub fn closings_are_in_turn(before: State, after: State, tx: Tx) -> Bool {
+  after.threads.all_changes(before.threads, (id, _, new_thread) => {
+    if new_thread?.status is not some(:closed(_)) { return true }
+    held_for = 24h * before.topics_ahead_of(tx.user_id)
+    if held_for == 0s { return true }
+    if before.liftings.get(id) is some(lifted_at) and tx.now - lifted_at < held_for { return false }
+    before.posts_in(id).all(post => tx.now - post.posted_at >= 48h + held_for)
+  })
+}
+
+pub fn liftings_are_dated(before: State, after: State, tx: Tx) -> Bool {
+  are_recorded = after.threads.all_changes(before.threads, (id, _, _) => {
+    not is_lifted(before, after, id) or after.liftings.get(id) == tx.now
+  })
+
+  are_recorded
+    and after.liftings.all_changes(before.liftings, (id, _, _) => is_lifted(before, after, id))
+}
+
+fn is_lifted(before: State, after: State, id: Str) -> Bool {
+  before.threads.get(id)?.status is some(:protected)
+    and after.threads.get(id)?.status is some(:open)
+}
+
 pub fn topics_join_last(before: State, after: State, tx: Tx) -> Bool {
   after.waiting.all_changes(before.waiting, (author_id, old_topic, new_topic) => {
     (none, some(topic)) = (old_topic, new_topic) else return true

@@ -402,6 +402,40 @@ test "only its author takes a topic off the list" {
     == "only its author takes a topic off the list"
 }
 
+test "a thread is held for 24 hours for each topic ahead of its closer" {
+  rule = "a thread is held for 24 hours for each topic ahead of its closer"
+  (line, hold): (List<Str>, Duration) = each(
+    (["cy"], 24h),
+    (["cy", "bo", "ann"], 24h),
+    (["cy", "ann", "bo"], 48h),
+    (["cy", "ann"], 48h),
+  )
+  (short_of_quiet, short_of_lifting) = each((0s, 0s), (1ms, 0s), (0s, 1ms))
+  var room = room_with_line(line)
+  room.posts.put(("1", 1), post_by("ann", age: 48h + hold - short_of_quiet))
+  room.liftings.put("1", now - hold + short_of_lifting)
+  broken = broken_by(room, "bo", :admin, replace_and_leave)
+  expect if short_of_quiet + short_of_lifting == 0s { broken is none } else { broken == rule }
+}
+
+test "each lifting of a protection is recorded, with its true time" {
+  rule = "each lifting of a protection is recorded, with its true time"
+  var room = room_with(7)
+  set_status(edit room, "1", :protected)
+  room.liftings.put("2", now - 1h)
+  expect broken_by(room, "mo", :admin, db => set_status(edit db, "1", :open)) == rule
+  expect broken_by(room, "mo", :admin, db => db.liftings.put("2", now)) == rule
+  expect broken_by(room, "mo", :admin, db => db.liftings.remove("2")) == rule
+
+  lifted_at = each(now, now - 1ms)
+  broken = broken_by(room, "mo", :admin, db => {
+    set_status(edit db, "1", :open)
+    db.liftings.put("1", lifted_at)
+  })
+
+  expect if lifted_at == now { broken is none } else { broken == rule }
+}
+
 test "whoever opens a thread leaves the waiting list" {
   room = room_with_line(["bo", "ann"])
   expect broken_by(room, "bo", replace_first) == "whoever opens a thread leaves the waiting list"

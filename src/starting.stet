@@ -8,6 +8,7 @@ import ./names
 import ./rows { Closing, Message, Note, Place, Post, Status, Thread, Title }
 import ./standing { standing_of }
 import ./state { State }
+import ./turns { closable_at, is_in_turn }
 
 pub data Topic { title: Title, message: Message }
 
@@ -50,7 +51,13 @@ export mutation replace(
       and conclusion.posts_seen == (old db).posts.count_under(id)
       and every number: Int {
         if (old db).posts.row((id, number)) is some(post) { tx.now - post.posted_at >= 48h }
-      })
+      }
+      and is_in_turn(
+        (old db).posts_in(id),
+        (old db).liftings.row(id),
+        (old db).topics_ahead_of(tx.user_id),
+        tx.now,
+      ))
 
   claim if succeeds {
     is_opened(db, result, topic)
@@ -68,9 +75,14 @@ export mutation replace(
   Conclusion { thread_id, posts_seen, note } = conclusion
   check_note(note, field: "conclusion.note")
   var thread = access.thread(db, user, thread_id)
-  if obstacle(db.open_count(), thread.status, db.posts_in(thread_id), posts_seen, tx.now)
-      is some(found) {
+  posts = db.posts_in(thread_id)
+  if obstacle(db.open_count(), thread.status, posts, posts_seen, tx.now) is some(found) {
     fail calls.invalid(explain(db, found))
+  }
+
+  topics_ahead = db.topics_ahead_of(tx.user_id)
+  if tx.now < closable_at(posts, db.liftings.get(thread_id), topics_ahead) {
+    fail calls.invalid(explain(db, :out_of_turn(topics_ahead)))
   }
 
   successor_id = open_thread(edit db, edit tx, topic, thread.place, replaced_id: thread_id)
@@ -111,9 +123,9 @@ fn open_thread(
   id
 }
 
-type Obstacle = closed_by(Text) | protected | recent_reply | unseen_reply | free_place
+type Obstacle = closed_by(Text) | protected | recent_reply | unseen_reply | free_place | out_of_turn(topics_ahead: Int)
 
-// Returns what stops a thread from being closed, if anything does.
+// Returns what stops a thread from being closed, if anything but the waiting list does.
 fn obstacle(
   open_count: Int,
   status: Status,
@@ -143,5 +155,7 @@ fn explain(db: State, found: Obstacle) -> Text {
     :recent_reply => "Someone has written in that thread in the past two days, so it stays open."
     :unseen_reply => "That thread has had a reply since you chose it. Read that first."
     :free_place => "There's a free place, so you don't need to close anything."
+    :out_of_turn(topics_ahead) =>
+      "It isn't your turn. That thread is held for the {topics_ahead.with_noun("topic", "topics")} ahead of you on the waiting list."
   }
 }

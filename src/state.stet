@@ -73,6 +73,9 @@ pub type State {
   // By thread and number. A thread's first message is number 1, and its replies follow.
   pub posts: store.Table<(Text, Int), Post, store.InMemory, PostIndexes> = store.Table(),
 
+  // When each thread's protection was last lifted. A lifting from before the waiting list isn't here.
+  pub liftings: store.Table<Text, Moment> = store.Table(),
+
   // The waiting list, by author, so nobody can have two topics on it.
   pub waiting: store.Table<Text, WaitingTopic> = store.Table(),
 
@@ -120,6 +123,7 @@ pub State is saved_state.Stored {
       invitations: _,
       threads: _,
       posts: _,
+      liftings: _,
       waiting: _,
       edit_times: _,
       disputes: _,
@@ -226,6 +230,18 @@ pub State is saved_state.Stored {
     proved require edits_limited
 
     // ## The waiting list
+
+    in_turn = tx.keeps_rule(
+      "a thread is held for 24 hours for each topic ahead of its closer",
+      rules.closings_are_in_turn(before, after, tx),
+    )
+    proved require in_turn
+
+    liftings_dated = tx.keeps_rule(
+      "each lifting of a protection is recorded, with its true time",
+      rules.liftings_are_dated(before, after, tx),
+    )
+    proved require liftings_dated
 
     joined_last = tx.keeps_rule(
       "a topic joins last, in a full room, with its true author and time",
