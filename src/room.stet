@@ -6,12 +6,14 @@ import ./account { name_of }
 import ./rows { Post, Thread }
 import ./standing { Standing, silent_since, standing_of }
 import ./state { State }
+import ./turns { closable_at }
 
 pub data OpenThread {
   key id: Text,
   place: Int,
   title: Text,
   standing: Standing,
+  held_until: Moment?,  // if it's quiet, but held for topics that are ahead of this reader
   reply_count: Int,
   last_author: Text,
   silent_since: Moment,
@@ -47,16 +49,20 @@ fn closable(threads: [OpenThread]) -> List<OpenThread> {
 }
 
 fn describe_room(db: State, user: User, now: Moment) -> List<OpenThread> {
-  access.open_threads(db, user).map(((id, thread)) => describe(db, id, thread, now))
+  topics_ahead = db.topics_ahead_of(user.id)
+  access.open_threads(db, user).map(((id, thread)) => describe(db, id, thread, topics_ahead, now))
 }
 
-fn describe(db: State, id: Str, thread: Thread, now: Moment) -> OpenThread {
+fn describe(db: State, id: Str, thread: Thread, topics_ahead: Size, now: Moment) -> OpenThread {
   posts = db.posts_in(id)
+  standing = standing_of(thread.status, posts, now)
+  turn_at = closable_at(posts, db.liftings.get(id), topics_ahead)
   OpenThread {
     id,
     place: thread.place,
     title: thread.title,
-    standing: standing_of(thread.status, posts, now),
+    standing,
+    held_until: if standing is :quiet and now < turn_at { turn_at } else { none },
     reply_count: posts.size - 1,
     last_author: name_of(db, posts[posts.size - 1].author_id),
     silent_since: silent_since(posts),

@@ -123,7 +123,13 @@ fn open_thread(
   id
 }
 
-type Obstacle = closed_by(Text) | protected | recent_reply | unseen_reply | free_place | out_of_turn(topics_ahead: Int)
+type Obstacle =
+  | closed_by(Text)
+  | protected
+  | recent_reply
+  | unseen_reply
+  | free_place
+  | out_of_turn(topics_ahead: Int)
 
 // Returns what stops a thread from being closed, if anything but the waiting list does.
 fn obstacle(
@@ -155,7 +161,6 @@ fn explain(db: State, found: Obstacle) -> Text {
     :recent_reply => "Someone has written in that thread in the past two days, so it stays open."
     :unseen_reply => "That thread has had a reply since you chose it. Read that first."
     :free_place => "There's a free place, so you don't need to close anything."
-    :out_of_turn(topics_ahead) =>
-      "It isn't your turn. That thread is held for the {topics_ahead.with_noun("topic", "topics")} ahead of you on the waiting list."
+    :out_of_turn(topics_ahead) => "It isn't your turn. That thread is held for the {topics_ahead.with_noun("topic", "topics")} ahead of you on the waiting list."
   }
 }

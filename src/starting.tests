@@ -110,7 +110,7 @@ fn type_topic(member: TestClient) -> BrowserTab {
 }
 
 // Gets as far as a note for T2, which is ready to send.
-fn type_note(member: TestClient) -> BrowserTab {
+pub fn type_note(member: TestClient) -> BrowserTab {
   tab = type_topic(member)
   tab.click("Conclude T2")
   tab.type("Closing note", "We agreed.")

@@ -1,5 +1,7 @@
 // A scene's hour 0 is 09:00 on March 1.
-import server/scenarios { TestClient, kill, move_clock, wait }
+import tasks
+import test_tabs { css }
+import server/scenarios { TestClient, becomes_true, kill, move_clock, wait }
 import ./account { joined, signed_in }
 import ./helpers {
   closing_call, fill_room, join_list, open_titles, say, waiting_titles, withdraw_topic,
@@ -7,6 +9,7 @@ import ./helpers {
 import ./main { play }
 import ./people { invited }
 import ./protection
+import ./starting { type_note }
 
 with scenarios
 
@@ -97,5 +100,90 @@ test "with nobody waiting, a lifting holds nothing, even if the clock is set bac
     for is_protected in [true, false] { mo.send(Server.protection.set_protected(id, is_protected)) }
     move_clock(-2h)
     _ = mo.send(closing_call(id))
+  })
+}
+
+// ## Through the page
+
+test "the form lists every quiet thread, and one that's held can't be chosen until it says"
+    with test_tabs {
+  play(() => {
+    (ann, bo, ids) = line_of_two()
+    wait(49h)
+    tab = bo.open_tab("/new")
+    expect tab.texts(css(".closable .held"))
+      == List.filled(7, "Held for others until Mar 4, 2027, 9:00 AM")
+    for number in 1..=7 { expect tab.is_disabled("Conclude T{number}") }
+    tab.close()
+
+    anns_tab = ann.open_tab("/new")
+    expect anns_tab.count(css(".held")) == 0 and not anns_tab.is_disabled("Conclude T1")
+    anns_tab.close()
+
+    // T1 is still among the longest silent, though it's the last to become available.
+    admin = signed_in("admin")
+    for is_protected in [true, false] {
+      admin.send(Server.protection.set_protected(ids[0], is_protected))
+    }
+
+    wait(22h)
+    later = bo.open_tab("/new")
+    expect later.texts(css(".closable strong")) == ["T1", "T2", "T3", "T4", "T5", "T6", "T7"]
+    expect later.texts(css(".held")) == ["Held for others until Mar 4, 2027, 11:00 AM"]
+    expect later.is_disabled("Conclude T1") and not later.is_disabled("Conclude T2")
+  })
+}
+
+test "someone whose note is out of turn keeps their words, and joins the list from there"
+    with test_tabs {
+  play(() => {
+    (ann, di) = (joined("Ann"), joined("Di"))
+    _ = fill_room(ann)
+    wait(48h)
+    tab = type_note(di)
+    is_sent = each(true, false)
+    if is_sent {
+      tab.set_network(:late_request(2s))
+      tab.click("Close it and open mine")
+    }
+
+    join_list(ann, "Budget")
+    wait(10s)
+    tab.set_network(:ok)
+    expect tab.has_text(css("body"), "held for the 1 topic ahead of you") == is_sent
+    expect tab.has_text(css(".alert"), "This thread is held until Mar 4, 2027, 9:00 AM")
+    expect tab.is_disabled("Close it and open mine")
+    expect open_titles(di) == "T1 T2 T3 T4 T5 T6 T7"
+
+    fields = ["Title", "First message", "Closing note"]
+    typed: List<Text> = ["Offsite", "Where shall we go?", "We agreed."]
+    expect fields.map(field => tab.value(field)) == typed
+    tab.click("Join the waiting list")
+    expect waiting_titles(di) == ["Budget", "Offsite"]
+    expect fields.map(field => tab.value(field)) == typed
+    expect tab.has_text(css("body"), "“Offsite” is on the waiting list")
+
+    withdraw_topic(ann)
+    expect becomes_true(10s, () => not tab.is_disabled("Close it and open mine"))
+    tab.click("Close it and open mine")
+    expect open_titles(di) == "T1 Offsite T3 T4 T5 T6 T7" and waiting_titles(di).is_empty()
+  })
+}
+
+test "of two notes in turn that are sent at once, one gets through and the other is then first" {
+  play(() => {
+    (members, titles) = ([joined("Ann"), joined("Di")], ["Offsite", "Budget"])
+    id = fill_room(members[0])[0]
+    wait(48h)
+    for i in 0..2 { join_list(members[i], titles[i]) }
+    wait(24h)
+    replies = simulate(only: [], () => tasks.map_index(2, i => {
+      members[i].post_call(closing_call(id, title: titles[i]))
+    }))
+
+    winner = if replies[0].status() == 200 { 0 } else { 1 }
+    expect replies[1 - winner].contains("has already closed that thread")
+    expect open_titles(members[0]) == "{titles[winner]} T2 T3 T4 T5 T6 T7"
+    expect waiting_titles(members[0]) == [titles[1 - winner]]
   })
 }

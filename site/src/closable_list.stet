@@ -35,8 +35,11 @@ view ClosableRow(thread: OpenThread, on.choose) {
       <small>
         "Silent for {thread.silent_days.with_noun("day", "days")} · {thread.reply_count.with_noun("reply", "replies")}"
       </small>
+      if thread.held_until is some(time) {
+        <small class="held">"Held for others until {locale.date_time(time)}"</small>
+      }
     </div>
-    <button type="button" aria-label="Conclude {thread.title}" on.click={on.choose()}>
+    <button type="button" aria-label="Conclude {thread.title}" disabled={thread.held_until is not none} on.click={on.choose()}>
       "Conclude"
     </button>
   </li>

@@ -1,14 +1,17 @@
 // The last part of starting a thread in a full room: reading the chosen one, and writing its note.
 import editing { Draft }
+import locale
 import widgets/dialog
+import ../../src/room { OpenThread }
 import ../../src/standing { Standing }
 import ../../src/starting { Conclusion }
 import ../../src/threads { Conversation }
 import ./posts { Posts }
 
-pub view ConclusionStep(edit draft: Draft<Conclusion?>) {
+pub view ConclusionStep(edit draft: Draft<Conclusion?>, closable: [OpenThread]) {
   live chosen = Server.threads.conversation(@draft.thread_id.text())
   live posts_seen = @draft.posts_seen.value() else 0
+  live held_until = closable.first_where(thread => thread.id == @draft.thread_id.text())?.held_until
 
   // A note is about one thread, so it mustn't follow its writer to another.
   action choose_another() {
@@ -41,6 +44,7 @@ pub view ConclusionStep(edit draft: Draft<Conclusion?>) {
         <News
           thread={thread}
           posts_seen={@posts_seen}
+          held_until={@held_until}
           on.read={@draft.posts_seen.set(thread.posts.size)}
         />
       }
@@ -58,7 +62,7 @@ pub view ConclusionStep(edit draft: Draft<Conclusion?>) {
     <div class="row">
       <button
         class="primary"
-        disabled={@chosen?.standing != :quiet or @chosen?.posts.size != @posts_seen}
+        disabled={@chosen?.standing != :quiet or @chosen?.posts.size != @posts_seen or @held_until is not none}
       >
         "Close it and open mine"
       </button>
@@ -70,9 +74,13 @@ pub view ConclusionStep(edit draft: Draft<Conclusion?>) {
 }
 
 // Says what has happened to the thread since it was chosen.
-view News(thread: Conversation, posts_seen: Int, on.read) {
+view News(thread: Conversation, posts_seen: Int, held_until: Moment?, on.read) {
   if obstacle(thread.standing) is some(reason) {
     <p class="alert warning" role="alert">{reason}</p>
+  } else if held_until is some(time) {
+    <p class="alert warning" role="alert">
+      "It isn't your turn. This thread is held until {locale.date_time(time)}, for those ahead of you on the waiting list."
+    </p>
   } else if thread.posts.size != posts_seen {
     <div class="alert warning row" role="alert">
       <span>"This thread has had a reply since you chose it. Does your note still hold?"</span>

@@ -54,7 +54,7 @@ view NewThreadScreen() at "/new" in Shell {
       </label>
     </div>
     if @draft.conclusion.is_on() {
-      <ConclusionStep draft={edit @draft.conclusion}/>
+      <ConclusionStep draft={edit @draft.conclusion} closable={@choices.closable}/>
     } else if not @choices.is_full {
       <footer><button class="primary">"Open the thread"</button></footer>
     } else {
