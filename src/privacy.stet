@@ -11,6 +11,7 @@ import ./rows { Bookmark }
 import ./rulings
 import ./state { State }
 import ./threads
+import ./turns
 import ./waiting
 
 // Every query that takes the State, with its arguments. Add a case for each new one.
@@ -27,6 +28,7 @@ pub type Query =
   | waiting_list
   | whole_topic(author_id: Text)
   | own_topic
+  | own_turn
 
 // Adding or moving someone else's bookmark changes neither a query's reply nor its refusal.
 pub fn bookmark_changes_no_reply(
@@ -57,6 +59,7 @@ pub fn bookmark_changes_no_reply(
     :waiting_list => agree(before, db, it => waiting.list(user, it))
     :whole_topic(author_id) => agree(before, db, it => waiting.whole_topic(user, it, author_id))
     :own_topic => agree(before, db, it => waiting.own_topic(user, it))
+    :own_turn => agree(before, db, it => turns.own_turn(user, it, now))
   }
 }
 

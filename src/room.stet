@@ -6,7 +6,7 @@ import ./account { name_of }
 import ./rows { Post, Thread }
 import ./standing { Standing, silent_since, standing_of }
 import ./state { State }
-import ./turns { closable_at }
+import ./turns { outlook_of }
 
 pub data OpenThread {
   key id: Text,
@@ -56,13 +56,13 @@ fn describe_room(db: State, user: User, now: Moment) -> List<OpenThread> {
 fn describe(db: State, id: Str, thread: Thread, topics_ahead: Size, now: Moment) -> OpenThread {
   posts = db.posts_in(id)
   standing = standing_of(thread.status, posts, now)
-  turn_at = closable_at(posts, db.liftings.get(id), topics_ahead)
+  closable_at = outlook_of(posts, db.liftings.get(id)).closable_at(topics_ahead)
   OpenThread {
     id,
     place: thread.place,
     title: thread.title,
     standing,
-    held_until: if standing is :quiet and now < turn_at { turn_at } else { none },
+    held_until: if standing is :quiet and now < closable_at { closable_at } else { none },
     reply_count: posts.size - 1,
     last_author: name_of(db, posts[posts.size - 1].author_id),
     silent_since: silent_since(posts),

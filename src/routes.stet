@@ -14,6 +14,7 @@ import ./rulings
 import ./starting
 import ./state { database }
 import ./threads
+import ./turns
 import ./waiting
 
 // To keep one user from filling the server, add `calls_per_tenant` (`stet doc OVERLOAD`).
@@ -36,6 +37,7 @@ pub fn add(edit router: backend.Router) {
   rulings.add_routes(edit router)
   starting.add_routes(edit router)
   threads.add_routes(edit router)
+  turns.add_routes(edit router)
   waiting.add_routes(edit router)
   backend.add_sign_out(edit router, database)
   router.background(() => account_mail.send_codes(database))

@@ -8,7 +8,7 @@ import ./names
 import ./rows { Closing, Message, Note, Place, Post, Status, Thread, Title }
 import ./standing { standing_of }
 import ./state { State }
-import ./turns { closable_at, is_in_turn }
+import ./turns { is_in_turn, outlook_of }
 
 pub data Topic { title: Title, message: Message }
 
@@ -81,7 +81,7 @@ export mutation replace(
   }
 
   topics_ahead = db.topics_ahead_of(tx.user_id)
-  if tx.now < closable_at(posts, db.liftings.get(thread_id), topics_ahead) {
+  if tx.now < outlook_of(posts, db.liftings.get(thread_id)).closable_at(topics_ahead) {
     fail calls.invalid(explain(db, :out_of_turn(topics_ahead)))
   }
 

@@ -1,21 +1,25 @@
 // When a thread may be closed, and by whom, while topics are waiting.
-import server/backend { Now }
+import server/backend { Now, User }
 import ../share/house_rules { hold_time, quiet_time }
 import ./rows { Post }
 import ./standing { silent_since }
+import ./state { State }
 
-// When someone could close an unprotected thread, if nobody acts.
-pub fn closable_at(posts: [Post], lifted_at: Moment?, topics_ahead: Size) -> Moment {
-  claim every now: Now {
-    (result <= now) == is_in_turn(posts, lifted_at, topics_ahead, now)
+// When an unprotected thread goes quiet and when it's available, if nobody acts.
+pub type Outlook { quiet_at: Moment, available_at: Moment }
+
+pub fn outlook_of(posts: [Post], lifted_at: Moment?) -> Outlook {
+  claim every topics_ahead: Size, now: Now {
+    (result.closable_at(topics_ahead) <= now) == is_in_turn(posts, lifted_at, topics_ahead, now)
   }
 
   quiet_at = silent_since(posts) + quiet_time
+  Outlook { quiet_at, available_at: max(quiet_at, lifted_at else quiet_at) }
+}
 
-  // A lifting can be dated later than now, if the clock has been set back.
-  if topics_ahead == 0 { return quiet_at }
-  available_at = max(quiet_at, lifted_at else quiet_at)
-  available_at + hold_time * topics_ahead
+pub fn Outlook.closable_at(self, topics_ahead: Size) -> Moment {
+  // The first in line doesn't wait for a lifting that a clock's being set back has put after now.
+  if topics_ahead == 0 { @quiet_at } else { @available_at + hold_time * topics_ahead }
 }
 
 // Whether a thread is quiet, and has been available for 24 hours for each topic ahead.
@@ -25,8 +29,42 @@ pub spec fn is_in_turn(posts: [Post], lifted_at: Moment?, topics_ahead: Size, no
 }
 
 // Nobody can close a thread sooner than someone who is ahead of them.
-pub proof fn turns_come_in_order(posts: [Post], lifted_at: Moment?, ahead: Size, more: Size) {
-  claim if ahead <= more {
-    closable_at(posts, lifted_at, ahead) <= closable_at(posts, lifted_at, more)
+pub proof fn turns_come_in_order(
+  posts: [Post],
+  lifted_at: Moment?,
+  ahead: Size,
+  more: Size,
+  now: Now,
+) {
+  claim if ahead <= more and is_in_turn(posts, lifted_at, more, now) {
+    is_in_turn(posts, lifted_at, ahead, now)
   }
+}
+
+// The outlook of each open thread that isn't protected.
+pub fn outlooks(db: State) -> List<Outlook> {
+  db.threads
+    .all_with_key(it => it.open, state.in_the_room)
+    .keys()
+    .filter(id => db.threads.get(id)?.status is some(:open))
+    .map(id => outlook_of(db.posts_in(id), db.liftings.get(id)))
+}
+
+// When there's first a thread to close for someone with that many topics ahead, if nobody acts.
+pub fn turn_at(threads: [Outlook], topics_ahead: Size) -> Moment {
+  claim every thread in threads { result <= thread.closable_at(topics_ahead) }
+  claim any thread in threads { result == thread.closable_at(topics_ahead) }
+
+  threads.map(thread => thread.closable_at(topics_ahead)).min()
+    else panic("the room is full while anyone waits, and only two threads are protected")
+}
+
+pub data Turn { topics_ahead: Int, comes_at: Moment, has_come: Bool }
+
+// Someone who isn't waiting has no turn.
+export query own_turn(user: User, db: State, now: Now) -> Turn? {
+  if not db.waiting.has(user.id) { return none }
+  topics_ahead = db.topics_ahead_of(user.id)
+  comes_at = turn_at(outlooks(db), topics_ahead)
+  Turn { topics_ahead, comes_at, has_come: comes_at <= now }
 }

@@ -187,3 +187,44 @@ test "of two notes in turn that are sent at once, one gets through and the other
     expect waiting_titles(members[0]) == [titles[1 - winner]]
   })
 }
+
+fn turn_shown(member: TestClient) -> List<Text> {
+  tab = member.open_tab("/")
+  shown = tab.texts(css(".turn"))
+  tab.close()
+  shown
+}
+
+test "an open room says when a turn would come, and links to the form once it has" with test_tabs {
+  play(() => {
+    (ann, bo, ids) = line_of_two()
+    wait(47h - 10s)
+    tab = ann.open_tab("/")
+    expect tab.texts(css(".turn"))
+      == ["You're first in line. If nobody acts, your turn comes on Mar 3, 2027, 9:00 AM."]
+    expect becomes_true(15s, () => tab.is_visible("It's your turn."))
+    expect turn_shown(bo)
+      == ["1 topic is ahead of yours. If nobody acts, your turn comes on Mar 4, 2027, 9:00 AM."]
+    expect turn_shown(signed_in("admin")).is_empty()
+    tab.click("Choose a thread to close")
+    expect tab.value("Title") == "Offsite"
+
+    tab.back()
+    for id in ids { say(bo, id) }
+    expect becomes_true(5s, () => tab.has_text(css(".turn"), "comes on Mar 5, 2027, 9:00 AM."))
+  })
+}
+
+test "a protected thread gives nobody a turn until it's let go" with test_tabs {
+  play(() => {
+    ((ann, bo, ids), admin) = (line_of_two(), signed_in("admin"))
+    admin.send(Server.protection.set_protected(ids[0], true))
+    wait(99h)
+    for id in ids[1..] { say(bo, id) }
+    expect turn_shown(ann)[0].ends_with("comes on Mar 7, 2027, 1:00 PM.")
+    expect turn_shown(bo)[0].ends_with("comes on Mar 8, 2027, 1:00 PM.")
+    admin.send(Server.protection.set_protected(ids[0], false))
+    expect turn_shown(ann)[0].starts_with("It's your turn.")
+    expect turn_shown(bo)[0].ends_with("comes on Mar 6, 2027, 1:00 PM.")
+  })
+}

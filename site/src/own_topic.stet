@@ -1,12 +1,14 @@
 // What the room tells someone about their own waiting topic, and what they can do with it.
 import calls
 import editing { Draft }
+import locale
 import widgets/dialog
 import ../../src/starting { Topic }
+import ../../src/turns { Turn }
 import ../../src/waiting { WholeTopic }
 import ./layout { Field }
 
-pub view OwnTopic(own: WholeTopic) {
+pub view OwnTopic(own: WholeTopic, turn: Turn) {
   live decision = calls.deciding_on(own)
   var is_rewording = false
 
@@ -23,9 +25,16 @@ pub view OwnTopic(own: WholeTopic) {
     }
   }
 
-  <section class="card stack own-topic" tabindex="-1">
+  <section class="card stack own-topic" class.has-turn={turn.has_come} tabindex="-1">
     <p class="eyebrow">"Your waiting topic"</p>
     <h2>{own.topic.title}</h2>
+    <p class="turn" role="status">
+      if turn.has_come {
+        <strong>"It's your turn."</strong> " " <a href="/new">"Choose a thread to close"</a>
+      } else {
+        "{place_in_line(turn)} If nobody acts, your turn comes on {locale.date_time(turn.comes_at)}."
+      }
+    </p>
     if @is_rewording {
       <TopicEditor topic={own.topic} on.close={@is_rewording = false}/>
     } else {
@@ -35,6 +44,11 @@ pub view OwnTopic(own: WholeTopic) {
       </div>
     }
   </section>
+}
+
+fn place_in_line(turn: Turn) -> Text {
+  if turn.topics_ahead == 0 { return "You're first in line." }
+  "{turn.topics_ahead.with_noun("topic is", "topics are")} ahead of yours."
 }
 
 view TopicEditor(topic: Topic, on.close) {

@@ -4,6 +4,7 @@ import widgets/relative_time { RelativeTime }
 import ../../share/house_rules { place_count }
 import ../../src/reading
 import ../../src/room { OpenThread }
+import ../../src/turns
 import ../../src/waiting
 import ./layout { Shell }
 import ./notices { Notices }
@@ -17,6 +18,7 @@ view RoomScreen() at "/" in Shell {
   live news = await Server.reading.news()
   live waiting_topics = await Server.waiting.list()
   live own = await Server.waiting.own_topic()
+  live turn = await Server.turns.own_turn()
 
   <header>
     <hgroup>
@@ -25,7 +27,7 @@ view RoomScreen() at "/" in Shell {
     </hgroup>
     <a class="button primary" href="/new"><Icon name={icons.plus}/>"Start a thread"</a>
   </header>
-  if @own is some(own) { <OwnTopic own={own}/> }
+  if @own is some(own) and @turn is some(turn) { <OwnTopic own={own} turn={turn}/> }
   <Notices news={@news}/>
   <div>
     if not @threads.is_empty() {
