@@ -7,7 +7,7 @@ import server/private_rows { Private }
 import server/store
 import ../share/house_rules { editing_time, max_disputes, max_share, max_thread_weight }
 import ./roles { Role }
-import ./rows { Bookmark, Post, Thread, WaitingTopic }
+import ./rows { Bookmark, Post, Removal, Thread, WaitingTopic }
 import ./state { State }
 
 pub fn is_moderator(user: User) -> Bool { user.role >= Role.moderator.rank() }
@@ -55,6 +55,8 @@ pub fn waiting_list<T: Owned + Copy>(
 pub fn waiting_topic(db: State, _user: User, author_id: Str) -> WaitingTopic {
   db.waiting.get(author_id) else fail calls.invalid("That topic has left the waiting list.")
 }
+
+pub fn own_removal(db: State, user: User) -> Removal? { db.removals.get(user.id) }
 
 // Returns why someone may not edit a post, or none if they may.
 pub fn edit_refusal(post: Post, user_id: Str, now: Moment) -> Text? {

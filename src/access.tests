@@ -3,7 +3,7 @@ import server/scenarios { Checkpoint, Reply, TestClient, anonymous, as_user, che
 import server/two_worlds
 import ./account { joined, mailed_code, signed_in }
 import ./disputes { closed_thread }
-import ./helpers { join_list }
+import ./helpers { join_list, withdraw_topic }
 import ./history { Shelf }
 import ./main { play }
 import ./people { invited }
@@ -58,6 +58,8 @@ test "only a moderator can tell what a member's email address is" with scenarios
 
     join_list(ann, "Offsite")
     _ = bo.send(Server.waiting.whole_topic(bo.send(Server.waiting.list())[0].author_id))
+    join_list(bo, "Budget")
+    withdraw_topic(bo)
   })
 }
 
@@ -100,8 +102,8 @@ fn set_up_users(name: Str) -> Customer {
     people: [user],
     staff: [copy admin, copy clerk],  // They may see every user's data.
     staff_only: [
-      "/_calls/people/*", "/_calls/protection/*", "/_calls/rulings/correct",
-      "/_calls/rulings/uphold",
+      "/_calls/people/*", "/_calls/protection/*", "/_calls/removals/remove",
+      "/_calls/rulings/correct", "/_calls/rulings/uphold",
     ],
     refused: [
       (signed_out, "/_calls/account/my_name"),

@@ -1,8 +1,9 @@
 // The steps that many scenes share.
 import calls { ExportCall, Seen }
 import server/scenarios { TestClient }
+import ./removals
 import ./room
-import ./rows { Message, Note, Title }
+import ./rows { Message, Note, Reason, Title }
 import ./starting { Conclusion, Topic }
 import ./threads
 import ./waiting
@@ -48,4 +49,11 @@ pub fn open_titles(member: TestClient) -> Text {
 pub fn withdraw_topic(member: TestClient) {
   own = member.send(Server.waiting.own_topic()) else panic("they aren't waiting")
   member.send(Server.waiting.withdraw(Seen.of(own)))
+}
+
+// The call that removes the waiting topic with this title, as it stands now.
+pub fn removal_call(reader: TestClient, title: Str, reason: Reason = "Not now.") -> ExportCall<()> {
+  line = reader.send(Server.waiting.list())
+  listed = line.first_where(it => it.title == title) else panic("it isn't waiting")
+  Server.removals.remove(Seen.of(reader.send(Server.waiting.whole_topic(listed.author_id))), reason)
 }

@@ -1,13 +1,14 @@
-// Proves that what someone has read makes no difference to what anyone else is shown. Nothing calls
-// this code.
+// Proves that what someone has read, and why their topic was removed, make no difference to what
+// anyone else is shown. Nothing calls this code.
 import server/backend { Now, User }
 import server/private_rows { Private }
 import ./account
 import ./disputes
 import ./history { Search, Shelf }
 import ./reading
+import ./removals
 import ./room
-import ./rows { Bookmark }
+import ./rows { Bookmark, Removal }
 import ./rulings
 import ./state { State }
 import ./threads
@@ -29,6 +30,7 @@ pub type Query =
   | whole_topic(author_id: Text)
   | own_topic
   | own_turn
+  | own_removal
 
 // Adding or moving someone else's bookmark changes neither a query's reply nor its refusal.
 pub fn bookmark_changes_no_reply(
@@ -45,6 +47,27 @@ pub fn bookmark_changes_no_reply(
   if reader_id == user.id { return proof_only(true) }
   before = copy db
   db.bookmarks.put((reader_id, thread_id), moved)
+  same_reply(before, db, user, now, query)
+}
+
+// Adding or changing the record of a removal of someone else's topic changes neither of those.
+pub fn removal_changes_no_reply(
+  edit db: State,
+  user: User,
+  now: Now,
+  query: Query,
+  author_id: Text,
+  removal: Removal,
+) -> ProofOnly<Bool> fails nothing {
+  claim result
+
+  if author_id == user.id { return proof_only(true) }
+  before = copy db
+  db.removals.put(author_id, removal)
+  same_reply(before, db, user, now, query)
+}
+
+fn same_reply(before: State, db: State, user: User, now: Now, query: Query) -> ProofOnly<Bool> {
   match query {
     :my_name => agree(before, db, it => account.my_name(user, it))
     :open_threads => agree(before, db, it => room.open_threads(user, it, now))
@@ -60,6 +83,7 @@ pub fn bookmark_changes_no_reply(
     :whole_topic(author_id) => agree(before, db, it => waiting.whole_topic(user, it, author_id))
     :own_topic => agree(before, db, it => waiting.own_topic(user, it))
     :own_turn => agree(before, db, it => turns.own_turn(user, it, now))
+    :own_removal => agree(before, db, it => removals.own(user, it))
   }
 }
 

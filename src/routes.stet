@@ -8,6 +8,7 @@ import ./history
 import ./people
 import ./protection
 import ./reading
+import ./removals
 import ./reset
 import ./room
 import ./rulings
@@ -32,6 +33,7 @@ pub fn add(edit router: backend.Router) {
   people.add_routes(edit router)
   protection.add_routes(edit router)
   reading.add_routes(edit router)
+  removals.add_routes(edit router)
   reset.add_routes(edit router)
   room.add_routes(edit router)
   rulings.add_routes(edit router)

@@ -217,13 +217,38 @@ pub fn topics_keep_their_positions(before: State, after: State, tx: Tx) -> Bool 
 
 pub fn topics_are_kept(before: State, after: State, tx: Tx) -> Bool {
   after.waiting.all_changes(before.waiting, (author_id, _, new_topic) => {
-    new_topic is not none or author_id == tx.user_id
+    new_topic is not none
+      or author_id == tx.user_id
+      or (tx.role >= Role.moderator.rank() and after.removals.has(author_id))
   })
 }
 
 pub fn openings_end_the_wait(before: State, after: State, tx: Tx) -> Bool {
   not after.waiting.has(tx.user_id)
     or after.threads.all_changes(before.threads, (_, old_thread, _) => old_thread is not none)
+}
+
+pub fn removals_are_true(before: State, after: State, tx: Tx) -> Bool {
+  after.removals.all_changes(before.removals, (author_id, _, new_removal) => {
+    removal = new_removal else return true
+    tx.role >= Role.moderator.rank()
+      and removal.moderator_id == tx.user_id
+      and names.shows_something(removal.reason)
+      and before.waiting.get(author_id) is some(topic)
+      and (removal.title, removal.message) == (topic.title, topic.message)
+      and not after.waiting.has(author_id)
+  })
+}
+
+// One that outlasted a new joining could be passed off as the reason for removing that topic too.
+pub fn removals_are_kept(before: State, after: State, tx: Tx) -> Bool {
+  are_kept = after.removals.all_changes(before.removals, (author_id, _, new_removal) => {
+    new_removal is not none or author_id == tx.user_id
+  })
+
+  are_kept and after.waiting.all_changes(before.waiting, (author_id, old_topic, _) => {
+    old_topic is not none or not after.removals.has(author_id)
+  })
 }
 
 // ## Disputes and rulings

@@ -4,7 +4,7 @@ import server/members
 import server/private_rows { Private }
 import server/saved_state
 import ./rows {
-  Bookmark, Closing, Dispute, Place, Post, Ruling, Sender, Status, Thread, WaitingTopic,
+  Bookmark, Closing, Dispute, Place, Post, Removal, Ruling, Sender, Status, Thread, WaitingTopic,
 }
 import ./state { database }
 
@@ -93,11 +93,13 @@ test "only its owner changes a writer's name, and nobody removes it" {
   var room = room_with_dispute()
   rule_on_first(edit room)
   room.waiting.put("cy", waiting_topic(1))
-  for user_id in ["ann", "bo", "mo", "cy", "newcomer"] { room.names.put(user_id, user_id) }
+  room.removals.put("ann", Removal { ..removal_by_mo, moderator_id: "di" })
+  for user_id in ["ann", "bo", "mo", "cy", "di", "newcomer"] { room.names.put(user_id, user_id) }
   expect broken_by(room, "max", :admin, db => db.names.put("newcomer", "Zed")) is none
   expect broken_by(room, "max", :admin, db => db.names.remove("newcomer")) is none
 
-  writer = each("ann", "bo", "mo", "cy")  // of posts, a note, a ruling and a waiting topic
+  // They wrote posts, a note, a ruling, a waiting topic and the reason for a removal.
+  writer = each("ann", "bo", "mo", "cy", "di")
   expect broken_by(room, writer, db => db.names.put(writer, "Zed")) is none
   expect broken_by(room, "max", :admin, db => db.names.put(writer, "Zed")) == rule
   expect broken_by(room, "max", :admin, db => db.names.remove(writer)) == rule
@@ -395,11 +397,50 @@ fn reword_anns(edit db: State, editor_id: Str, topic: WaitingTopic) {
   db.edit_times.put(editor_id, [now])
 }
 
-test "only its author takes a topic off the list" {
+const removal_by_mo = Removal {
+  moderator_id: "mo",
+  reason: "No.",
+  title: "Offsite",
+  message: "Where?",
+}
+
+fn remove_anns(edit db: State, removal: Removal = removal_by_mo) {
+  db.waiting.remove("ann")
+  db.removals.put("ann", removal)
+}
+
+test "only its author or a moderator takes a topic off the list" {
+  rule = "only its author or a moderator takes a topic off the list"
   room = room_with_line(["cy", "ann"])
   expect broken_by(room, "ann", db => db.waiting.remove("ann")) is none
-  expect broken_by(room, "ann", db => db.waiting.remove("cy"))
-    == "only its author takes a topic off the list"
+  expect broken_by(room, "ann", db => db.waiting.remove("cy")) == rule
+  expect broken_by(room, "mo", :moderator, db => remove_anns(edit db)) is none
+  expect broken_by(room, "mo", :member, db => remove_anns(edit db)) == rule
+  expect broken_by(room, "mo", :admin, db => db.waiting.remove("ann")) == rule
+}
+
+test "a removal has its true moderator, a reason and the topic's whole text" {
+  rule = "a removal has its true moderator, a reason and the topic's whole text"
+  room = room_with_line(["ann"])
+  expect broken_by(room, "mo", :admin, db => db.removals.put(each("ann", "cy"), removal_by_mo))
+    == rule
+  for removal in [
+    Removal { ..removal_by_mo, moderator_id: "max" },
+    Removal { ..removal_by_mo, reason: "\u{3164}" },
+    Removal { ..removal_by_mo, title: "Off" },
+    Removal { ..removal_by_mo, message: "Where" },
+  ] {
+    expect broken_by(room, "mo", :admin, db => remove_anns(edit db, removal)) == rule
+  }
+}
+
+test "a removal stays until the topic's author dismisses it or joins again" {
+  rule = "a removal stays until the topic's author dismisses it or joins again"
+  var room = room_with(7)
+  room.removals.put("ann", removal_by_mo)
+  expect broken_by(room, "ann", db => db.removals.remove("ann")) is none
+  expect broken_by(room, "mo", :admin, db => db.removals.remove("ann")) == rule
+  expect broken_by(room, "ann", db => db.waiting.put("ann", waiting_topic(1))) == rule
 }
 
 test "a thread is held for 24 hours for each topic ahead of its closer" {
@@ -629,12 +670,12 @@ test "an invitation stays on record until it's accepted or withdrawn" {
   expect if is_withdrawn { broken is none } else { broken == rule }
 }
 
-type Removal = disable | demote | delete
+type LossOfAccess = disable | demote | delete
 
 test "no invitation outlasts its sender's access" {
   expect broken_after_inviting((_, _, _, _) => {}) is none
 
-  (removal, allowed) = (each(Removal.disable, :demote, :delete), members.allowed_by_app())
+  (removal, allowed) = (each(LossOfAccess.disable, :demote, :delete), members.allowed_by_app())
   broken = broken_after_inviting((_, tx, sender, _) => match removal {
     :disable => members.disable(edit tx, sender, allowed, database)
     :demote => members.set_role(edit tx, sender, Role.moderator.rank(), allowed, database)

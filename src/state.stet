@@ -8,7 +8,7 @@ import server/private_rows { Private }
 import server/saved_state
 import server/store
 import ./roles { Role }
-import ./rows { Bookmark, Closing, Dispute, Note, Post, Ruling, Sender, Thread, UserName, WaitingTopic, weight }
+import ./rows { Bookmark, Closing, Dispute, Note, Post, Removal, Ruling, Sender, Thread, UserName, WaitingTopic, weight }
 import ./rules
 
 pub data ThreadIndexes {
@@ -61,6 +61,12 @@ pub RulingIndexes is store.Indexes<(Text, Int), Ruling> {
   fn add_keys(edit self, _key: (Text, Int), ruling: Ruling) { @moderator.add(ruling.moderator_id) }
 }
 
+pub data RemovalIndexes { moderator: store.Index<Text> }
+
+pub RemovalIndexes is store.Indexes<Text, Removal> {
+  fn add_keys(edit self, _author_id: Text, removal: Removal) { @moderator.add(removal.moderator_id) }
+}
+
 pub type State {
   // By user id. Show these to others, and not email addresses.
   pub names: store.Table<Text, UserName> = store.Table(),
@@ -79,6 +85,9 @@ pub type State {
   // The waiting list, by author, so nobody can have two topics on it.
   pub waiting: store.Table<Text, WaitingTopic> = store.Table(),
 
+  // By the topic's author, who alone is shown it.
+  pub removals: store.Table<Text, Removal, store.InMemory, RemovalIndexes> = store.Table(),
+
   // When each user saved their recent edits of posts and waiting topics. A restart
   // empties it.
   pub edit_times: store.Table<Text, List<Moment>, store.Unsaved> = store.Table(),
@@ -89,7 +98,7 @@ pub type State {
   // By thread and number.
   pub rulings: store.Table<(Text, Int), Ruling, store.InMemory, RulingIndexes> = store.Table(),
 
-  // By reader and thread. These are the only rows that the whole team doesn't share.
+  // By reader and thread. Only its reader is shown one.
   pub bookmarks: store.Table<(Text, Text), Private<Bookmark>> = store.Table(),
 }
 
@@ -125,6 +134,7 @@ pub State is saved_state.Stored {
       posts: _,
       liftings: _,
       waiting: _,
+      removals: _,
       edit_times: _,
       disputes: _,
       rulings: _,
@@ -256,7 +266,7 @@ pub State is saved_state.Stored {
     proved require positions_kept
 
     topics_kept = tx.keeps_rule(
-      "only its author takes a topic off the list",
+      "only its author or a moderator takes a topic off the list",
       rules.topics_are_kept(before, after, tx),
     )
     proved require topics_kept
@@ -266,6 +276,18 @@ pub State is saved_state.Stored {
       rules.openings_end_the_wait(before, after, tx),
     )
     proved require wait_ended
+
+    removals_true = tx.keeps_rule(
+      "a removal has its true moderator, a reason and the topic's whole text",
+      rules.removals_are_true(before, after, tx),
+    )
+    proved require removals_true
+
+    removals_kept = tx.keeps_rule(
+      "a removal stays until the topic's author dismisses it or joins again",
+      rules.removals_are_kept(before, after, tx),
+    )
+    proved require removals_kept
 
     // ## Disputes and rulings
 

@@ -24,12 +24,16 @@ export query list(user: User, db: State) -> List<ListedTopic> {
 pub data WholeTopic { author_id: Text, joined_at: Moment, topic: Topic }
 
 export query whole_topic(user: User, db: State, author_id: Text) -> WholeTopic {
+  whole_topic_of(db, user, author_id)
+}
+
+pub fn whole_topic_of(db: State, user: User, author_id: Str) -> WholeTopic {
   WaitingTopic { title, message, joined_at, .. } = access.waiting_topic(db, user, author_id)
   WholeTopic { author_id, joined_at, topic: Topic { title, message } }
 }
 
 export query own_topic(user: User, db: State) -> WholeTopic? {
-  if db.waiting.has(user.id) { whole_topic(user, db, user.id) } else { none }
+  if db.waiting.has(user.id) { whole_topic_of(db, user, user.id) } else { none }
 }
 
 export mutation join(_user: User, edit db: State, edit tx: Tx, topic: Topic) {
@@ -44,6 +48,7 @@ export mutation join(_user: User, edit db: State, edit tx: Tx, topic: Topic) {
     fail calls.invalid("There's a free place, so you don't need to wait.")
   }
 
+  db.removals.remove(tx.user_id)
   number = (db.waiting_numbers().max() else 0) + 1
   db.waiting.insert(tx.user_id, WaitingTopic {
     title: topic.title,
@@ -73,7 +78,7 @@ export mutation reword(user: User, edit db: State, edit tx: Tx, change: Edit<Top
 export mutation withdraw(user: User, edit db: State, edit tx: Tx, seen: Seen<WholeTopic>) {
   claim if succeeds { not db.waiting.has(tx.user_id) }
 
-  seen.check_unchanged(whole_topic(user, db, tx.user_id))
+  seen.check_unchanged(whole_topic_of(db, user, tx.user_id))
   db.waiting.remove(tx.user_id)
 }
 

@@ -2,13 +2,16 @@
 import icons { Icon }
 import widgets/relative_time { RelativeTime }
 import ../../share/house_rules { place_count }
+import ../../src/account
 import ../../src/reading
+import ../../src/removals
 import ../../src/room { OpenThread }
 import ../../src/turns
 import ../../src/waiting
 import ./layout { Shell }
 import ./notices { Notices }
 import ./own_topic { OwnTopic }
+import ./removal_views { RemovalNotice }
 import ./standing_badge { StandingBadge }
 import ./strand { Strand, StrandScale }
 import ./waiting_list { WaitingList }
@@ -19,6 +22,8 @@ view RoomScreen() at "/" in Shell {
   live waiting_topics = await Server.waiting.list()
   live own = await Server.waiting.own_topic()
   live turn = await Server.turns.own_turn()
+  live removal = await Server.removals.own()
+  live is_moderator = await Server.account.is_moderator()
 
   <header>
     <hgroup>
@@ -28,6 +33,7 @@ view RoomScreen() at "/" in Shell {
     <a class="button primary" href="/new"><Icon name={icons.plus}/>"Start a thread"</a>
   </header>
   if @own is some(own) and @turn is some(turn) { <OwnTopic own={own} turn={turn}/> }
+  if @removal is some(removal) { <RemovalNotice removal={removal}/> }
   <Notices news={@news}/>
   <div>
     if not @threads.is_empty() {
@@ -42,7 +48,7 @@ view RoomScreen() at "/" in Shell {
       }
     </ol>
   </div>
-  if @threads.size >= place_count { <WaitingList topics={@waiting_topics}/> }
+  if @threads.size >= place_count { <WaitingList topics={@waiting_topics} may_remove={@is_moderator}/> }
 }
 
 fn summary(threads: [OpenThread]) -> Text {

@@ -2,8 +2,9 @@
 import locale
 import ../../src/waiting { ListedTopic }
 import ./prose { Prose }
+import ./removal_views { RemovalForm }
 
-pub view WaitingList(topics: [ListedTopic]) {
+pub view WaitingList(topics: [ListedTopic], may_remove: Bool) {
   <section class="stack">
     <hgroup>
       <h2>"Waiting list"</h2>
@@ -13,13 +14,13 @@ pub view WaitingList(topics: [ListedTopic]) {
       <p class="muted">"Nobody is waiting. " <a href="/new">"Add a topic"</a></p>
     } else {
       <ol class="waiting card" tabindex="-1">
-        for index, listed in topics { <WaitingRow position={index + 1} listed={listed}/> }
+        for index, listed in topics { <WaitingRow position={index + 1} listed={listed} may_remove={may_remove}/> }
       </ol>
     }
   </section>
 }
 
-view WaitingRow(position: Int, listed: ListedTopic) {
+view WaitingRow(position: Int, listed: ListedTopic, may_remove: Bool) {
   var is_open = false
 
   <li>
@@ -39,14 +40,17 @@ view WaitingRow(position: Int, listed: ListedTopic) {
     >
       if @is_open { "Hide" } else { "Read" }
     </button>
-    if @is_open { <FirstMessage author_id={listed.author_id}/> }
+    if @is_open { <FirstMessage author_id={listed.author_id} may_remove={may_remove}/> }
   </li>
 }
 
-view FirstMessage(author_id: Str) {
+view FirstMessage(author_id: Str, may_remove: Bool) {
   live whole = Server.waiting.whole_topic(author_id)
 
   if @whole is some(whole) {
-    <div class="stack message"><Prose text={whole.topic.message}/></div>
+    <div class="stack message">
+      <Prose text={whole.topic.message}/>
+      if may_remove { <RemovalForm whole={whole}/> }
+    </div>
   }
 }

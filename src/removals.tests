@@ -1,0 +1,97 @@
+import calls { Edit }
+import test_tabs { css }
+import server/scenarios { anonymous, becomes_true, kill, wait }
+import server/two_worlds
+import ./account { joined, signed_in }
+import ./helpers {
+  closing_call, fill_room, join_list, removal_call, topic, waiting_titles, withdraw_topic,
+}
+import ./main { play }
+import ./people { invited }
+import ./turns { line_of_two }
+
+with scenarios
+
+test "a moderator removes a topic with a reason, which its author sees until they dismiss it"
+    with test_tabs {
+  play(() => {
+    ((ann, _, _), di, (mo, _)) = (line_of_two(), joined("Di"), invited("Mo", :moderator))
+    dis_tab = di.open_tab("/")
+    dis_tab.click("Read Offsite")
+    expect not dis_tab.is_visible("Remove Offsite")
+    expect di.send(removal_call(di, "Offsite")) fails e and e.kind is :forbidden
+
+    tab = mo.open_tab("/")
+    tab.click("Read Offsite")
+    tab.click("Remove Offsite")
+    for reason in [" ", "\u{3164}"] {
+      tab.type("Why are you removing it?", reason)
+      tab.click("Remove the topic")
+      expect tab.is_visible("Give a reason of up to 2,000 characters.")
+      expect waiting_titles(mo) == ["Offsite", "Budget"]
+    }
+
+    tab.type("Why are you removing it?", "Away until March")
+    tab.click("Remove the topic")
+    expect becomes_true(5s, () => dis_tab.texts(css(".waiting h3")) == ["Budget"])
+    for other in [tab, dis_tab] {
+      expect not other.screen().contains("Away") and not other.screen().contains("Offsite")
+      other.close()
+    }
+
+    kill()
+    scenarios.start([])
+    anns_tab = ann.open_tab("/")
+    expect anns_tab.texts(css(".removal h2, .removal h3, .removal .prose")) == [
+      "Mo removed your topic from the waiting list",
+      "Away until March",
+      "Offsite",
+      "About Offsite.",
+    ]
+    anns_tab.click("Dismiss")
+    expect anns_tab.count(css(".removal")) == 0 and ann.send(Server.removals.own()) is none
+  })
+}
+
+test "joining again ends a removal's notice, and a late dismissal doesn't end the next one's" {
+  play(() => {
+    ((ann, _, _), admin) = (line_of_two(), signed_in("admin"))
+    admin.send(removal_call(admin, "Offsite"))
+    first = ann.send(Server.removals.own()) else panic("it was removed")
+    join_list(ann, "Lunch")
+    expect ann.send(Server.removals.own()) is none and waiting_titles(ann) == ["Budget", "Lunch"]
+
+    admin.send(removal_call(admin, "Lunch"))
+    expect ann.send(Server.removals.dismiss(Seen.of(first))) fails e
+      and e.code == "changed_elsewhere"
+    expect ann.send(Server.removals.own())?.topic.title == "Lunch"
+  })
+}
+
+test "a topic isn't removed if it has changed or gone since the moderator read it" {
+  play(() => {
+    ((ann, _, _), admin) = (line_of_two(), signed_in("admin"))
+    removing = removal_call(admin, "Offsite")
+    own = ann.send(Server.waiting.own_topic()) else panic("she has joined")
+    _ = ann.send(Server.waiting.reword(Edit.of(own.topic, topic("Offsite"))))
+    expect admin.send(removing) fails e and e.message == "That topic has changed since you read it."
+    withdraw_topic(ann)
+    expect admin.send(removing) fails e and e.message == "That topic has left the waiting list."
+    expect ann.send(Server.removals.own()) is none
+  })
+}
+
+test "another member can't tell who removed a topic or why, nor that it wasn't withdrawn" {
+  set_time_limit(5m)
+  two_worlds.run(play, worlds => {
+    ((ann, bo, _), admin) = (line_of_two(), signed_in("admin"))
+    removing = removal_call(admin, "Offsite", "Away until March")
+    own = ann.send(Server.waiting.own_topic()) else panic("she has joined")
+    _ = worlds.secretly_either(
+      owner: ann,
+      outsiders: [bo, anonymous()],
+      () => admin.post_call(removing),
+      () => ann.post_call(Server.waiting.withdraw(Seen.of(own))),
+    )
+  })
+}
