@@ -117,6 +117,7 @@ export mutation set_role(
 ) -> List<Invitee> {
   spec is_lower = (old tx).members.get(id) is some(member) and role.rank() < member.role
   claim if succeeds { ends_invitations(old db, db, id, when: is_lower) }
+  claim identical(db.waiting, (old db).waiting)
 
   roles.check_at_least(staff.role, :admin)
   is_demotion = tx.members.get(id) is some(member) and role.rank() < member.role
@@ -124,8 +125,8 @@ export mutation set_role(
   if is_demotion { withdraw_all_from(staff, edit db, edit tx, id) } else { [] }
 }
 
-// For someone who has left. They're signed out and can't sign in, and what they wrote stays.
-// Returns those whose invitations this has ended.
+// For someone who has left. They're signed out and can't sign in, and what they wrote stays,
+// apart from a waiting topic. Returns those whose invitations this has ended.
 export mutation set_disabled(
   staff: Staff,
   edit db: State,
@@ -134,10 +135,16 @@ export mutation set_disabled(
   is_disabled: Bool,
 ) -> List<Invitee> {
   claim if succeeds { ends_invitations(old db, db, id, when: is_disabled) }
+  claim db.waiting.differs_only_at((old db).waiting, id)
+  claim if not is_disabled { identical(db.waiting, (old db).waiting) }
 
   if is_disabled {
     members.disable(edit tx, id, members.as_staff(staff), database)
-    withdraw_all_from(staff, edit db, edit tx, id)
+    invitees = withdraw_all_from(staff, edit db, edit tx, id)
+
+    // The rule goes by the account, and its proof doesn't know what `disable` did to that.
+    if tx.members.get(id)?.disabled == true { db.waiting.remove(id) }
+    invitees
   } else {
     members.enable(edit tx, id, members.as_staff(staff), database)
     []

@@ -1,4 +1,5 @@
 import calls { Edit }
+import tasks
 import test_tabs { css }
 import server/scenarios { anonymous, becomes_true, kill, wait }
 import server/two_worlds
@@ -7,7 +8,8 @@ import ./helpers {
   closing_call, fill_room, join_list, removal_call, topic, waiting_titles, withdraw_topic,
 }
 import ./main { play }
-import ./people { invited }
+import ./people { id_of, invited }
+import ./roles { Role }
 import ./turns { line_of_two }
 
 with scenarios
@@ -93,5 +95,42 @@ test "another member can't tell who removed a topic or why, nor that it wasn't w
       () => admin.post_call(removing),
       () => ann.post_call(Server.waiting.withdraw(Seen.of(own))),
     )
+  })
+}
+
+test "disabling someone removes their topic for good, and a change of role leaves it" {
+  play(() => {
+    ((_, _, ids), cy, admin) = (line_of_two(), joined("Cy"), signed_in("admin"))
+    join_list(cy, "Hiring")
+    for role in [Role.moderator, :member] {
+      _ = admin.send(Server.people.set_role(id_of(admin, "Bo"), role))
+    }
+
+    _ = admin.send(Server.people.set_disabled(id_of(admin, "Cy"), false))
+    expect waiting_titles(admin) == ["Offsite", "Budget", "Hiring"]
+
+    admin.send(removal_call(admin, "Offsite"))
+    for is_disabled in [true, false] {
+      _ = admin.send(Server.people.set_disabled(id_of(admin, "Bo"), is_disabled))
+      expect waiting_titles(admin) == ["Hiring"]
+    }
+
+    expect signed_in("Bo").send(Server.removals.own()) is none
+    wait(47h)
+    _ = cy.send(closing_call(ids[0]))
+  })
+}
+
+test "a topic that joins as its author is disabled doesn't stay" {
+  play(() => {
+    (admin, (ann, ann_id)) = (signed_in("admin"), invited("Ann"))
+    _ = fill_room(admin)
+    replies = simulate(only: [], () => tasks.map_index(2, i => match i {
+      0 => admin.post_call(Server.people.set_disabled(ann_id, true))
+      else => ann.post_call(Server.waiting.join(topic("Offsite")))
+    }))
+
+    expect replies[0].status() == 200 and replies[1].status() is 200 | 401
+    expect waiting_titles(admin).is_empty()
   })
 }

@@ -219,9 +219,17 @@ pub fn topics_are_kept(before: State, after: State, tx: Tx) -> Bool {
   after.waiting.all_changes(before.waiting, (author_id, _, new_topic) => {
     new_topic is not none
       or author_id == tx.user_id
-      or (tx.role >= Role.moderator.rank() and after.removals.has(author_id))
+      or (tx.role >= Role.moderator.rank()
+        and (after.removals.has(author_id) or is_disabled(tx, author_id)))
   })
 }
+
+// A rule isn't told which accounts a change has disabled, so this looks up everyone who is waiting.
+pub fn nobody_disabled_waits(after: State, tx: Tx) -> Bool {
+  not after.waiting.all().keys().any(author_id => is_disabled(tx, author_id))
+}
+
+fn is_disabled(tx: Tx, user_id: Str) -> Bool { tx.members.get(user_id)?.disabled == true }
 
 pub fn openings_end_the_wait(before: State, after: State, tx: Tx) -> Bool {
   not after.waiting.has(tx.user_id)

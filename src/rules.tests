@@ -685,6 +685,24 @@ test "no invitation outlasts its sender's access" {
   expect broken == "no invitation outlasts its sender's access"
 }
 
+test "nobody who is disabled has a waiting topic" {
+  var before = State {}, tx = saved_state.fake_tx("max", now, Role.admin.rank())
+  ann = members.add_account(edit tx, "ann@example.com", members.no_password(), database).id
+  before.waiting.put(ann, waiting_topic(1))
+  members.disable(edit tx, ann, members.allowed_by_app(), database)
+
+  var after = copy before
+  is_taken_off = each(true, false)
+  if is_taken_off { after.waiting.remove(ann) }
+  saved_state.run_rules(before, after, edit tx)
+  broken = tx.broken_rule.map(rule => "{rule.text()}")
+  expect if is_taken_off {
+    broken is none
+  } else {
+    broken == "nobody who is disabled has a waiting topic"
+  }
+}
+
 test "two open threads never share a place" {
   rule = "two open threads never share a place"
   var room = room_with(3)

@@ -289,6 +289,9 @@ pub State is saved_state.Stored {
     )
     proved require removals_kept
 
+    // A proof doesn't know what a call does to the accounts, so this is only checked.
+    tx.guard_rule("nobody who is disabled has a waiting topic", rules.nobody_disabled_waits(after, tx))
+
     // ## Disputes and rulings
 
     by_participants = tx.keeps_rule(
