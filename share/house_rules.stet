@@ -6,7 +6,8 @@ pub const max_protected = 2
 // How long a thread has to have been silent before it may be closed.
 pub const quiet_time = 48h
 
-// How long a thread is held, once it's available, for each waiting topic that's ahead of its closer.
+// How long a thread is held, once it's available, for each waiting topic that's ahead of its
+// closer.
 pub const hold_time = 24h
 
 // How long a post's author has to mend it. After that, a closing note can rely on what it says.

@@ -225,11 +225,12 @@ spec fn State.correction(self, thread_id: Str, number: Int) -> (Note, Text?)? {
 // A note comes with a post in the new thread, and only someone who has posted can dispute one. So
 // this covers everything that's shown under a name.
 pub fn State.has_written(self, user_id: Str) -> Bool {
-  claim result == (@waiting.row(user_id) is not none
-    or (any author_id: Text { @removals.row(author_id)?.moderator_id == user_id })
-    or any key: (Text, Int) {
-    @posts.row(key)?.author_id == user_id or @rulings.row(key)?.moderator_id == user_id
-  })
+  claim result
+    == (@waiting.row(user_id) is not none
+      or (any author_id: Text { @removals.row(author_id)?.moderator_id == user_id })
+      or any key: (Text, Int) {
+        @posts.row(key)?.author_id == user_id or @rulings.row(key)?.moderator_id == user_id
+      })
 
   @posts.count_by(it => it.author, user_id) > 0
     or @rulings.count_by(it => it.moderator, user_id) > 0

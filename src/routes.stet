@@ -15,6 +15,7 @@ import ./rulings
 import ./starting
 import ./state { database }
 import ./threads
+import ./turn_mail
 import ./turns
 import ./waiting
 
@@ -44,6 +45,8 @@ pub fn add(edit router: backend.Router) {
   backend.add_sign_out(edit router, database)
   router.background(() => account_mail.send_codes(database))
   router.background(() => account_mail.send_links(database))
+  router.background(() => turn_mail.watch_turns())
+  router.background(() => turn_mail.send_mails())
 }
 
 // Says who sent each request.

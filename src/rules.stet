@@ -224,6 +224,13 @@ pub fn topics_are_kept(before: State, after: State, tx: Tx) -> Bool {
   })
 }
 
+// If leaving the list forgot someone's last mail, joining again would bring another at once.
+pub fn mails_are_dated(before: State, after: State, tx: Tx) -> Bool {
+  after.mailed_at.all_changes(before.mailed_at, (_, _, new_time) => {
+    tx.user_id == "" and (new_time is none or new_time == tx.now)
+  })
+}
+
 // A rule isn't told which accounts a change has disabled, so this looks up everyone who is waiting.
 pub fn nobody_disabled_waits(after: State, tx: Tx) -> Bool {
   not after.waiting.all().keys().any(author_id => is_disabled(tx, author_id))

@@ -488,6 +488,15 @@ fn replace_and_leave(edit db: State) {
   db.waiting.remove("bo")
 }
 
+test "only the server records a mail, with its true time" {
+  rule = "only the server records a mail, with its true time"
+  var room = room_with_line(["ann"])
+  room.mailed_at.put("ann", now - 24h)
+  expect broken_by(room, "", db => db.mailed_at.put("ann", now)) is none
+  expect broken_by(room, "", db => db.mailed_at.put("ann", now - 1ms)) == rule
+  expect broken_by(room, "ann", :admin, db => db.mailed_at.remove("ann")) == rule
+}
+
 test "only a participant disputes a note" {
   (room, rule) = (room_with_history(), "only a participant disputes a note")
   expect broken_by(room, "ann", db => add_dispute(edit db, "1", "ann")) is none

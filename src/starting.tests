@@ -5,7 +5,6 @@ import ./account { joined, signed_in }
 import ./helpers { closing_call, fill_room, open_titles, say, start_thread, topic }
 import ./history
 import ./main { play }
-import ./room
 import ./threads
 
 with scenarios

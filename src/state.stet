@@ -8,7 +8,10 @@ import server/private_rows { Private }
 import server/saved_state
 import server/store
 import ./roles { Role }
-import ./rows { Bookmark, Closing, Dispute, Note, Post, Removal, Ruling, Sender, Thread, UserName, WaitingTopic, weight }
+import ./rows {
+  Bookmark, Closing, Dispute, Note, Post, Removal, Ruling, Sender, Thread, UserName, WaitingTopic,
+  weight,
+}
 import ./rules
 
 pub data ThreadIndexes {
@@ -64,7 +67,9 @@ pub RulingIndexes is store.Indexes<(Text, Int), Ruling> {
 pub data RemovalIndexes { moderator: store.Index<Text> }
 
 pub RemovalIndexes is store.Indexes<Text, Removal> {
-  fn add_keys(edit self, _author_id: Text, removal: Removal) { @moderator.add(removal.moderator_id) }
+  fn add_keys(edit self, _author_id: Text, removal: Removal) {
+    @moderator.add(removal.moderator_id)
+  }
 }
 
 pub type State {
@@ -79,7 +84,8 @@ pub type State {
   // By thread and number. A thread's first message is number 1, and its replies follow.
   pub posts: store.Table<(Text, Int), Post, store.InMemory, PostIndexes> = store.Table(),
 
-  // When each thread's protection was last lifted. A lifting from before the waiting list isn't here.
+  // When each thread's protection was last lifted. A lifting from before the waiting list isn't
+  // here.
   pub liftings: store.Table<Text, Moment> = store.Table(),
 
   // The waiting list, by author, so nobody can have two topics on it.
@@ -87,6 +93,9 @@ pub type State {
 
   // By the topic's author, who alone is shown it.
   pub removals: store.Table<Text, Removal, store.InMemory, RemovalIndexes> = store.Table(),
+
+  // When each user was last mailed about their turn. It outlasts their topic.
+  pub mailed_at: store.Table<Text, Moment> = store.Table(),
 
   // When each user saved their recent edits of posts and waiting topics. A restart
   // empties it.
@@ -135,6 +144,7 @@ pub State is saved_state.Stored {
       liftings: _,
       waiting: _,
       removals: _,
+      mailed_at: _,
       edit_times: _,
       disputes: _,
       rulings: _,
@@ -289,8 +299,17 @@ pub State is saved_state.Stored {
     )
     proved require removals_kept
 
+    // A proof doesn't know that a job has no user, so this is only checked.
+    tx.guard_rule(
+      "only the server records a mail, with its true time",
+      rules.mails_are_dated(before, after, tx),
+    )
+
     // A proof doesn't know what a call does to the accounts, so this is only checked.
-    tx.guard_rule("nobody who is disabled has a waiting topic", rules.nobody_disabled_waits(after, tx))
+    tx.guard_rule(
+      "nobody who is disabled has a waiting topic",
+      rules.nobody_disabled_waits(after, tx),
+    )
 
     // ## Disputes and rulings
 

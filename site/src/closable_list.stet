@@ -12,9 +12,7 @@ pub view ClosableList(choices: Choices, on.choose: OpenThread) {
       <div class="empty">
         <strong>"No thread may be closed right now."</strong>
         if choices.next_quiet_at is some(time) {
-          <p>
-            "The next could go quiet on {locale.date_time(time)}."
-          </p>
+          <p>"The next could go quiet on {locale.date_time(time)}."</p>
         }
       </div>
     } else {
@@ -39,7 +37,12 @@ view ClosableRow(thread: OpenThread, on.choose) {
         <small class="held">"Held for others until {locale.date_time(time)}"</small>
       }
     </div>
-    <button type="button" aria-label="Conclude {thread.title}" disabled={thread.held_until is not none} on.click={on.choose()}>
+    <button
+      type="button"
+      aria-label="Conclude {thread.title}"
+      disabled={thread.held_until is not none}
+      on.click={on.choose()}
+    >
       "Conclude"
     </button>
   </li>

@@ -62,7 +62,11 @@ pub view ConclusionStep(edit draft: Draft<Conclusion?>, closable: [OpenThread]) 
     <div class="row">
       <button
         class="primary"
-        disabled={@chosen?.standing != :quiet or @chosen?.posts.size != @posts_seen or @held_until is not none}
+        disabled={
+          @chosen?.standing != :quiet
+            or @chosen?.posts.size != @posts_seen
+            or @held_until is not none
+        }
       >
         "Close it and open mine"
       </button>

@@ -16,8 +16,8 @@ data Proposal { topic: Topic, conclusion: Conclusion? = none }
 view NewThreadScreen() at "/new" in Shell {
   live choices = await Server.room.choices()
   live own = await Server.waiting.own_topic()
-  var draft = Draft<Proposal>.blank()
-    .preset((edit new) => if @own is some(own) { new.topic.set(own.topic) })
+  var draft =
+    Draft<Proposal>.blank().preset((edit new) => if @own is some(own) { new.topic.set(own.topic) })
 
   <title>"Start a thread"</title>
   <form

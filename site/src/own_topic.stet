@@ -63,7 +63,9 @@ view TopicEditor(topic: Topic, on.close) {
     }
   >
     <Field label="Title" value={edit @draft.title} required autofocus/>
-    <div><label>"First message" <textarea value={edit @draft.message} required></textarea></label></div>
+    <div>
+      <label>"First message" <textarea value={edit @draft.message} required></textarea></label>
+    </div>
     <footer>
       <button>"Save"</button>
       <button type="button" class="ghost" on.click={on.close()}>"Cancel"</button>

@@ -41,7 +41,9 @@ pub view RemovalNotice(removal: ShownRemoval) {
       <Prose text={removal.topic.message}/>
     </div>
     <div class="row">
-      <button class="small" on.click={await Server.removals.dismiss(@decision.seen)}>"Dismiss"</button>
+      <button class="small" on.click={await Server.removals.dismiss(@decision.seen)}>
+        "Dismiss"
+      </button>
       <span class="muted fine">"Copy anything that you want to keep first."</span>
     </div>
   </section>

@@ -48,7 +48,9 @@ view RoomScreen() at "/" in Shell {
       }
     </ol>
   </div>
-  if @threads.size >= place_count { <WaitingList topics={@waiting_topics} may_remove={@is_moderator}/> }
+  if @threads.size >= place_count {
+    <WaitingList topics={@waiting_topics} may_remove={@is_moderator}/>
+  }
 }
 
 fn summary(threads: [OpenThread]) -> Text {

@@ -14,7 +14,9 @@ pub view WaitingList(topics: [ListedTopic], may_remove: Bool) {
       <p class="muted">"Nobody is waiting. " <a href="/new">"Add a topic"</a></p>
     } else {
       <ol class="waiting card" tabindex="-1">
-        for index, listed in topics { <WaitingRow position={index + 1} listed={listed} may_remove={may_remove}/> }
+        for index, listed in topics {
+          <WaitingRow position={index + 1} listed={listed} may_remove={may_remove}/>
+        }
       </ol>
     }
   </section>
@@ -40,7 +42,9 @@ view WaitingRow(position: Int, listed: ListedTopic, may_remove: Bool) {
     >
       if @is_open { "Hide" } else { "Read" }
     </button>
-    if @is_open { <FirstMessage author_id={listed.author_id} may_remove={may_remove}/> }
+    if @is_open {
+      <FirstMessage author_id={listed.author_id} may_remove={may_remove}/>
+    }
   </li>
 }
 
