@@ -170,6 +170,29 @@ test "someone whose note is out of turn keeps their words, and joins the list fr
   })
 }
 
+test "a note that was begun before joining can be taken up again when the turn comes"
+    with test_tabs {
+  play(() => {
+    (ann, di) = (joined("Ann"), joined("Di"))
+    _ = fill_room(ann)
+    wait(48h)
+    first_visit = type_note(di)
+    join_list(ann, "Budget")
+    wait(5s)
+    first_visit.click("Join the waiting list")
+    wait(2s)
+    first_visit.close()
+    wait(24h)
+
+    tab = di.open_tab("/new")
+    expect tab.value("Title") == "Offsite"
+    tab.click("Continue here")
+    expect tab.value("Closing note") == "We agreed."
+    tab.click("Close it and open mine")
+    expect open_titles(di) == "T1 Offsite T3 T4 T5 T6 T7" and waiting_titles(di) == ["Budget"]
+  })
+}
+
 test "of two notes in turn that are sent at once, one gets through and the other is then first" {
   play(() => {
     (members, titles) = ([joined("Ann"), joined("Di")], ["Offsite", "Budget"])

@@ -1,3 +1,4 @@
+section { border-block-start: 1px solid var(--border) }
 .waiting { margin: 0; padding: 0; list-style: none }
 li { display: grid; grid-template-columns: 2.25rem minmax(0, 1fr) auto; align-items: center; gap: 0.5rem 1.25rem; margin: 0; padding: 0.6rem 1.25rem }
 li + li { border-block-start: 1px solid var(--border) }
