@@ -128,7 +128,10 @@ pub fn State.share_of(self, thread_id: Str, user_id: Str) -> Int {
 pub fn State.waiting_numbers(self) -> List<Int> {
   claim result == @waiting.entries().map(((_, topic)) => topic.number)
 
-  @waiting.all().map(row => row.value().number)
+  // A walk's `values` would copy every message.
+  @waiting.all()
+    .keys()
+    .map(id => @waiting.read(id, topic => topic.number) else panic("it was just listed"))
 }
 
 // Someone who isn't waiting is behind the whole list.

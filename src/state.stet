@@ -299,11 +299,11 @@ pub State is saved_state.Stored {
     )
     proved require removals_kept
 
-    // A proof doesn't know that a job has no user, so this is only checked.
-    tx.guard_rule(
+    mails_dated = tx.keeps_rule(
       "only the server records a mail, with its true time",
       rules.mails_are_dated(before, after, tx),
     )
+    proved require mails_dated
 
     // A proof doesn't know what a call does to the accounts, so this is only checked.
     tx.guard_rule(

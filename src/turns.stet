@@ -43,6 +43,19 @@ pub proof fn turns_come_in_order(
 
 // The outlook of each open thread that isn't protected.
 pub fn outlooks(db: State) -> List<Outlook> {
+  claim every id: Text {
+    if db.threads.row(id)?.status is some(:open) {
+      result.has(outlook_of(db.posts_in(id), db.liftings.row(id)))
+    }
+  }
+
+  claim every outlook in result {
+    any id: Text {
+      db.threads.row(id)?.status is some(:open)
+        and outlook == outlook_of(db.posts_in(id), db.liftings.row(id))
+    }
+  }
+
   db.threads
     .all_with_key(it => it.open, state.in_the_room)
     .keys()
@@ -59,12 +72,31 @@ pub fn turn_at(threads: [Outlook], topics_ahead: Size) -> Moment {
     else panic("the room is full while anyone waits, and only two threads are protected")
 }
 
+pub spec fn has_thread_to_close(db: State, user_id: Str, now: Moment) -> Bool {
+  any id: Text {
+    db.threads.row(id)?.status is some(:open)
+      and is_in_turn(db.posts_in(id), db.liftings.row(id), db.topics_ahead_of(user_id), now)
+  }
+}
+
 pub data Turn { topics_ahead: Int, comes_at: Moment, has_come: Bool }
 
 // Someone who isn't waiting has no turn.
 export query own_turn(user: User, db: State, now: Now) -> Turn? {
+  claim succeeds and (result is none) == (db.waiting.row(user.id) is none)
+  claim if succeeds and result is some(turn) {
+    turn.has_come == has_thread_to_close(db, user.id, now)
+  }
+
   if not db.waiting.has(user.id) { return none }
   topics_ahead = db.topics_ahead_of(user.id)
   comes_at = turn_at(outlooks(db), topics_ahead)
+  prove every id: Text {
+    if db.threads.row(id)?.status is some(:open) {
+      (outlook_of(db.posts_in(id), db.liftings.row(id)).closable_at(topics_ahead) <= now)
+        == is_in_turn(db.posts_in(id), db.liftings.row(id), topics_ahead, now)
+    }
+  }
+
   Turn { topics_ahead, comes_at, has_come: comes_at <= now }
 }
