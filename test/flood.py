@@ -81,6 +81,27 @@ def check_edits(editor, bystander):
     bystander.send("threads/reply", id=thread_id, text="Still here.")
 
 
+def check_waiting_list(admin, team):
+    """Fifty of the largest topics wait for a room that has the longest threads."""
+    while len(admin.send("room/open_threads")) < 7:
+        admin.send("starting/start", topic={"title": "Filler", "message": "Hello"})
+    members = team + [invited(admin, f"member{number}") for number in range(len(team), 50)]
+    topic = {"title": "🧵" * 120, "message": "\x01" * 10_000}
+    for member in members:
+        member.send("waiting/join", topic=topic)
+    assert [member.send("turns/own_turn")["topics_ahead"] for member in members] == list(range(50))
+
+    last = members[-1]
+    edit = {"was": topic, "now": topic}
+    statuses = [last.post("waiting/reword", change=edit)[0] for _ in range(1_000)]
+    assert statuses == [200] * 200 + [403] * 800, Counter(statuses)
+
+    line = admin.send("waiting/list")
+    whole = admin.send("waiting/whole_topic", author_id=line[-1]["author_id"])
+    admin.send("removals/remove", seen=whole, reason="🧵" * 2_000)
+    assert len(line) == 50 and last.send("removals/own")["topic"] == topic
+
+
 def check():
     admin = signed_in("admin")
     team = [invited(admin, name) for name in ["ann", "bo", "cy", "di", "ed", "flo"]]
@@ -94,6 +115,8 @@ def check():
         assert admin.send("reading/news")["unread_posts"][thread_id] == count
         assert len(admin.send("threads/conversation", id=thread_id)["posts"]) == count
         assert count == most_posts, count
+
+    check_waiting_list(admin, team)
 
 
 settings = {"DATA": "data", "SMTP": "log", "ADMIN_EMAIL": "admin@example.com", "ADMIN_PASSWORD": PASSWORD}
