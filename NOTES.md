@@ -76,6 +76,7 @@ None.
 - The form lists every quiet thread. One that's held for others can't be chosen, and says when it could be. If one becomes held after it was chosen, the form says so, keeps what was typed, and offers the list.
 - The room tells a waiting person when it's their turn, and otherwise when that would come if nobody acted.
 - In any browser, a waiting person's form starts with their topic. Changing it there doesn't reword the list.
+- Joining from the form leads to the room, unless a note has been begun. Then the form stays as it is. A draft that a browser kept from before the joining waits there behind "Continue here".
 - Stopping the protection of a thread that has none isn't a lifting.
 - A withdrawal or a removal is refused if the topic has changed since it was shown. A reason for a removal has to show something, as a note does.
 - Disabling someone leaves them no notice about their topic.

@@ -1,6 +1,6 @@
 # Room for Seven Threads
 
-A team forum with seven places. When it's full, someone with a new topic picks a thread that has been silent for two days, and writes a note saying where it ended up. The notes make a history to read and search. Participants can dispute a note, and moderators correct disputed notes and protect up to two threads. NOTES.md has the rules.
+A team forum with seven places. When it's full, someone with a new topic picks a thread that has been silent for two days, and writes a note saying where it ended up. The notes make a history to read and search. Participants can dispute a note, and moderators correct disputed notes and protect up to two threads. While the room is full, topics take turns on a waiting list, and each author is told in the room and by mail when theirs comes. NOTES.md has the rules.
 
     ADMIN_EMAIL=you@example.com ADMIN_PASSWORD=choose-a-password stet run --watch
 
@@ -18,61 +18,75 @@ No call to the server can break these, whoever makes it. Each is also checked as
 - No change takes the room past seven open threads, or past two protected ones. Two open threads never share a place.
 - A thread is closed only when the room is full, and in the same change that opens a new thread in its place.
 - A thread isn't closed if it's protected, or has a post from the past 48 hours.
+- Nobody jumps the line: a thread isn't closed until it has been available for 24 hours for each topic ahead of its closer. Someone who isn't waiting is behind them all. Each lifting of a protection is recorded with its true time, and nothing else is recorded as one.
+- A topic joins the waiting list only in a full room, behind all the others, under the account that sent it and with the true time. Nobody has two.
+- Only its author changes a waiting topic, and only its title and message, so it keeps its position and its time.
+- Whoever opens a thread leaves the list in that same change. Otherwise a topic leaves only by a call of its author's, or by a moderator's that records a removal or leaves its author disabled. That no other call of the author's takes it off is only tested.
+- A removal is saved with its true moderator, the topic's whole text, and a reason that passes the test that it shows something. It stays until a call of the author's ends it, as joining again does.
 - No new note or correction fails the test that it shows something. This holds because each call that saves one checks it.
 - A thread begins with a post. Its title, its place and the thread that it replaced never change.
 - Only a moderator or an admin changes what's protected, or rules on a note. They rule only on a note that's disputed.
 - A closed thread takes no posts. No thread, post or ruling is ever removed, and no note or ruling is overwritten.
 - Posts, notes, disputes and rulings are saved under the account that sent them, with the true time.
 - Only its author edits a post, and only for 15 minutes. An edit changes just the text, and is marked. A thread's posts are numbered from 1 with no gaps.
-- Each edit that changes a post is counted against its account for 24 hours, and none is saved once the account has 200. A restart forgets the counts.
+- Each edit that changes a post or a waiting topic is counted against its account for 24 hours, and none is saved once the account has 200. A restart forgets the counts.
 - No change takes the recorded size of a thread past 10 MB, or of one person's posts in it past 2 MB. This holds because each call that writes a post checks it. Adding up those sizes is only tested.
 - Only someone who posted in a thread disputes its note, and only until they've had 20 rulings on it. Counting those is only tested. Nobody else removes their dispute without a ruling on that note.
 - A ruling settles all of a note's disputes, keeps each as it was written, and goes after the earlier rulings.
-- Once you've posted or ruled, only you can change your name, and nobody can remove it. Before that, a moderator can too. Nobody is given a name that someone else has, or one that fails the test for hidden characters. These hold because each call that sets or removes a name checks them.
+- Once you've posted or ruled, and while a waiting topic or a removal of yours is saved, only you can change your name, and nobody can remove it. Otherwise a moderator can too. Nobody is given a name that someone else has, or one that fails the test for hidden characters. These hold because each call that sets or removes a name checks them.
 - An invitation's sender is never recorded as anyone but the account that made the call.
 
 These are proved of today's calls, and wouldn't cover one that's added later.
 
-- Starting, closing, replying, protecting, disputing and withdrawing a dispute are refused only when NOTES.md says they should be. They save what was sent.
+- Starting, closing, replying, protecting, joining the waiting list, disputing and withdrawing a dispute are refused only when NOTES.md says they should be. They save what was sent.
 - A note closes no other thread than the one that it names. Likewise, a reply, a protection, a dispute, its withdrawal and a ruling don't do the same to any other thread.
 - A note is refused if its writer's count of the posts is out of date.
 - Disabling or demoting someone removes the record of each invitation of theirs, and frees its name. It leaves every other invitation and name as it was, and enabling or promoting someone leaves them all.
+- A change of role leaves the waiting list as it was, and so does enabling someone. Disabling someone or removing their topic leaves everyone else's.
+- The room is sent that it's someone's turn just when they're waiting, and an unprotected thread has been available for long enough for them.
 - An edit that changes nothing is counted too, and has the same limit.
 - A thread's posts are all sent to the page, in order, each with the number that it's saved under.
-- Adding or moving someone's bookmark, which is the record of what they've read, changes no reply or refusal that anyone else gets from the queries in src/privacy.stet. Those are all that read the rows, apart from the list of people.
+- Adding or moving someone's bookmark, which is the record of what they've read, changes no reply or refusal that anyone else gets from the queries in src/privacy.stet. Nor does the record of who removed their topic, and why. Those queries are all that read the rows, apart from the list of people.
 
 These are proved of one function each. That it's given the right rows, and that its answer is used, is only tested.
 
 - The list of threads that may be closed has just the quiet ones, longest silent first.
 - A ruling is saved with its verdict, and is refused unless the moderator's page sends back the words and the time of each open dispute.
 - A note as it stands is its latest correction, or the original if there's none.
+- Nobody's turn at a thread comes before that of someone who is ahead of them.
+- A mail about a turn is only cleared to go if its reader is waiting, and has none on record from the past 24 hours.
 - Only its owner can look inside a bookmark.
 
 ## What's only checked as it runs
-- Each change is checked for a post that has no account behind it.
+- Each change is checked for a post or a waiting topic that has no account behind it.
 - Each change is checked for an invitation whose sender is disabled, or has a lower role than they sent it with, and for one whose record goes while its account is still invited.
+- Each change is checked for a waiting topic whose author is disabled.
 - A new release checks the rows that an earlier one saved for shared places and gaps in the posts' numbers, and doesn't start if it finds one. It doesn't check their names.
 
 ## What's only tested
 - The page, including its figures, lists and drawings, the names and dates that it's sent, and the words of the refusals.
 - Only its button sends the form that opens or closes a thread.
+- The order in which the waiting list is shown, and the times that the room and the form give for a turn. The order, which threads are held and whose turn it is are also compared with a plain model.
+- The mail about a turn: who gets it and when, that it's tried again, and that a restart, a crash or a relay that doesn't answer sends no second one in 24 hours. A crash just as one is handed to the relay can lose that day's.
 - Which names count as the same, which characters as hidden, and which notes as showing something. Letters that only look alike make different names, so a member can still pose as a teammate, and a moderator can then only disable them.
-- A valid edit, ruling or change of name is accepted, and an edit or a change of name saves what was typed.
+- A valid edit, ruling, change of name, or withdrawal or removal of a waiting topic is accepted, and an edit or a change of name saves what was typed.
 - Sending an invitation records its sender, and accepting it ends that record. No link or password reset works for one that's withdrawn.
 - Every call refuses a visitor, apart from those for signing in and choosing a password.
-- Members can't learn an email address, and neither a mutation nor the list of people tells what someone has read. The searches for those two leaks reach all of the app's queries and mutations, but try only some combinations of the history's shelf, search and cursor. They don't look at timing or mail.
+- Members can't learn an email address, and neither a mutation nor the list of people tells what someone has read, or why their topic left the waiting list. The searches for those three leaks reach all of the app's queries and mutations, but try only some combinations of the history's shelf, search and cursor. They don't look at timing or mail.
 - The log doesn't say which threads someone has read. Whoever has the data folder can still find that out.
 - The built server can still show the room and a thread once that's as long as it may be. A thread that an earlier release let grow longer stays as it is.
+- The built server takes 50 waiting topics of the largest size.
 - One member's edits of the longest post add less than 50 MB to the built server's memory.
 - People acting at once, lost and repeated requests, restarts, and a crash or a failing disk during a closing.
 
 ## Where things are
 - src/rows.stet and src/state.stet have what's saved, src/rules.stet what every change has to keep true, src/lookups.stet the questions that both rules and mutations ask, and src/access.stet who may do what. Most other files in src/ are one feature each, with its tests beside it.
 - site/src/ is the page, which starts in app.stet. share/ has the numbers that both sides use.
-- Every row is held in memory, and a search reads the whole history. That suits one team. The reply to each accepted mutation is kept for a day too. An edit's has the whole post, so edits have a daily limit. The others take some 500 bytes each, and have none.
+- src/turns.stet works out the turns, and src/turn_mail.stet looks every five minutes for someone to mail about theirs.
+- Every row is held in memory, and a search reads the whole history. That suits one team. The reply to each accepted mutation is kept for a day too. An edit's has the whole post or topic, so edits have a daily limit. The others take some 500 bytes each, and have none.
 
 The page uses Stet's look, data table, diff view, icons, dialog, toasts, tabs and menus. It leaves out these parts:
-- The data table, for the room and the history. The room is seven fixed places, and the history is prose in one order, so neither has columns to sort.
+- The data table, for the room, the waiting list and the history. The room is seven fixed places, and the others are prose in one order, so none has columns to sort.
 - Toasts, for the list of withdrawn invitations, since a long one covers the form that invites them again.
 - Shortcuts, since the only one is Ctrl+Enter in the reply field.
 - Tooltips, since each explanation is written out where a phone shows it too.
@@ -86,4 +100,4 @@ For a hosting service, run `stet release --verify --target x86_64-linux-gnu` and
 - STET_BEHIND_PROXY=https says that a proxy in front of it handles TLS. With no proxy, as on a local network, set it to `none`. Passwords and cookies then travel unencrypted.
 - DATA is the folder that it saves in, which has to be on a disk that lasts. After the first start, set DATA_THERE=1, so that it won't start empty if that disk is missing. Back it up with `out/backup --from FOLDER --to NEW_FOLDER`, and never with cp.
 - ADMIN_EMAIL and ADMIN_PASSWORD add an admin. Use an address that's yours, since its mail can reset the password. If no admin can sign in, a new address adds another.
-- SMTP is the mail relay's HOST:PORT, and SMTP_LOGIN is user:password@HOST if it needs a login. MAIL_FROM is the sender's address, and SITE_URL is where a mail's links lead.
+- SMTP is the mail relay's HOST:PORT, and SMTP_LOGIN is user:password@HOST if it needs a login. MAIL_FROM is the sender's address, and SITE_URL is where a mail's links lead. Without those nobody is mailed about their turn, and the waiting list works all the same.
