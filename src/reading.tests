@@ -3,7 +3,7 @@ import server/scenarios { TestClient, anonymous, becomes_true, checkpoint, wait 
 import server/two_worlds
 import ./account { joined, signed_in }
 import ./disputes { closed_thread, object }
-import ./helpers { closing_call, fill_room, say, start_thread }
+import ./helpers { closing_call, fill_room, join_list, say, start_thread, withdraw_topic }
 import ./history { Shelf }
 import ./main { play }
 import ./people { invited }
@@ -156,6 +156,8 @@ test "nobody can tell what someone else has read, not even an admin" {
       expect admin.send(Server.history.page(shelf, "argued", "")).entries.size == 1
     }
 
+    join_list(admin, "Offsite")
+    withdraw_topic(admin)
     admin.send(Server.account.change_password("a-password", "another-password"))
   })
 }

@@ -4,12 +4,14 @@ import test_tabs { css }
 import server/scenarios { anonymous, becomes_true, kill, wait }
 import server/two_worlds
 import ./account { joined, signed_in }
+import ./disputes { closed_thread }
 import ./helpers {
   closing_call, fill_room, join_list, removal_call, topic, waiting_titles, withdraw_topic,
 }
 import ./main { play }
 import ./people { id_of, invited }
 import ./roles { Role }
+import ./rulings { try_disputing_and_ruling }
 import ./turns { line_of_two }
 
 with scenarios
@@ -86,7 +88,10 @@ test "a topic isn't removed if it has changed or gone since the moderator read i
 test "another member can't tell who removed a topic or why, nor that it wasn't withdrawn" {
   set_time_limit(5m)
   two_worlds.run(play, worlds => {
-    ((ann, bo, _), admin) = (line_of_two(), signed_in("admin"))
+    (ann, bo, admin) = (joined("Ann"), joined("Bo"), signed_in("admin"))
+    closed_id = closed_thread(ann, bo)
+    join_list(ann, "Offsite")
+    join_list(bo, "Budget")
     removing = removal_call(admin, "Offsite", "Away until March")
     own = ann.send(Server.waiting.own_topic()) else panic("she has joined")
     _ = worlds.secretly_either(
@@ -95,6 +100,9 @@ test "another member can't tell who removed a topic or why, nor that it wasn't w
       () => admin.post_call(removing),
       () => ann.post_call(Server.waiting.withdraw(Seen.of(own))),
     )
+
+    expect try_disputing_and_ruling(bo, closed_id) == [:raise, :withdraw, :raise]
+    bo.send(Server.account.change_password("a-password", "another-password"))
   })
 }
 
