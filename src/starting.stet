@@ -115,6 +115,8 @@ fn open_thread(
   place: Place,
   replaced_id: Text?,
 ) -> Text {
+  claim is_opened(db, result, topic)
+
   id = tx.new_id()
   db.threads.insert(id, Thread { title: topic.title, place, replaced_id })
   db.add_post(id, Post { author_id: tx.user_id, text: topic.message, posted_at: tx.now })
