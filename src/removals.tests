@@ -102,6 +102,7 @@ test "another member can't tell who removed a topic or why, nor that it wasn't w
     )
 
     expect try_disputing_and_ruling(bo, closed_id) == [:raise, :withdraw, :raise]
+    withdraw_topic(bo)
     bo.send(Server.account.change_password("a-password", "another-password"))
   })
 }
