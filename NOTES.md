@@ -1,7 +1,7 @@
 # Notes
 
 ## Open questions about the spec
-None.
+- **May a quote differ from its post?** The ticket on quotes saves whatever is in the field, and shows it under the name of the post's author. But nobody may write in someone else's name, or change what they said. That rule wins, so a note is refused unless its quote is one unbroken passage of the post. That also refuses a mended typo, and a cut from the middle, which could drop a "not". If those should be allowed, the history needs a way to show what the note's writer changed.
 
 ## Rules that must always hold
 
@@ -53,6 +53,12 @@ None.
 - A dispute stays until its author withdraws it or a moderator rules on it.
 - A ruling settles all of a note's open disputes, and keeps them in its record.
 
+### Quotes
+- A note has one quote at most, from a post of the thread that it closes. It's saved in the same change as the note and the new thread, or not at all.
+- A quote is one unbroken passage of its post, word for word. A note with any other is refused. Only the way that a line break is encoded may differ, since a browser's field changes that.
+- A saved quote is never changed or lost. It's shown under the current name of the post's author, and the post's date.
+- Once a note has been corrected, its quote is out of the history and the search for good, and the thread's page shows it with the original note. Letting a note stand changes nothing about its quote.
+
 ### Names
 - Nobody is given a name that someone else has, or one with a character that hides itself or reorders the rest. Names that are already saved aren't checked again.
 - Two names are the same if they differ only in case, in the amount or kind of space between words, or in characters that aren't drawn. Accents count, and so does a different letter that looks the same, such as a Cyrillic А for an A, or a capital I for an l.
@@ -62,21 +68,24 @@ None.
 - Two days is 48 hours by the server's clock, weekends included. A thread may be closed from the moment that they're up.
 - A note is also refused if the thread has an older reply that came after its writer chose the thread. They can send it once they've read that.
 - In a note, the hidden characters are those that a name can't have, and also joiners and variation selectors, which show nothing by themselves. A lone full stop or accent is enough.
-- A title has up to 120 characters, a post 10,000, a note or a reason 2,000, and a search 200.
+- A title has up to 120 characters, a post 10,000, a note or a reason 2,000, a quote 500, and a search 200.
+- While a note is being written, each post has a Quote button, which copies its text into a field and replaces any earlier quote. The writer can drop the quote, and choosing another thread drops it too.
+- A quote is counted and saved without the space at its ends. One that's blank, or shows nothing in the way that a note mustn't, is dropped, and the note is saved with none.
+- Whenever a note is refused, the page says why, and keeps the topic, the note and the quote.
 - A new thread takes the place of the one that it closed.
 - People can change their own name, and old posts show the new one. Until an invitation is accepted, a moderator can mend its name by sending it again.
 - Whoever disables or demotes someone is shown the names and addresses on the invitations that this ended. Those stay on People until they dismiss them or reload the page.
-- A search of the history finds the entries whose title or current note has every word, whatever the case or accents. It doesn't look in the posts.
+- A search of the history finds the entries whose title, current note and quote have every word between them, whatever the case or accents. It doesn't look in the posts, or at who is quoted.
 - A note can be disputed at any time, even by its writer if they took part. A dispute is refused if the note has been corrected since its author read it. Each participant has one open dispute of it at most, and a withdrawn one leaves no trace.
 - A moderator can also let a disputed note stand, and has to say why. Either ruling is refused if they haven't seen one of the open disputes. The note can then be disputed again.
 - Opening a thread marks all of it as read. Participants get a notice in the room, and no mail, when it's closed or its note is ruled on. The room shows three of those at a time.
-- Posts and notes are plain text, in which web addresses become links.
+- Posts, notes and quotes are plain text, in which web addresses become links.
 - A post's author can edit it for 15 minutes, and that doesn't count as a reply. Nobody can delete a post.
 - Someone who has used up their edits is told when they press Save, and keeps what they typed. Each edit stops counting 24 hours after it was saved, and a restart resets everyone's count.
 - The form lists every quiet thread. One that's held for others can't be chosen, and says when it could be. If one becomes held after it was chosen, the form says so, keeps what was typed, and offers the list.
 - The room tells a waiting person when it's their turn, and otherwise when that would come if nobody acted.
 - In any browser, a waiting person's form starts with their topic. Changing it there doesn't reword the list.
-- Joining from the form leads to the room, unless a note has been begun. Then the form stays as it is. A draft that a browser kept from before the joining waits there behind "Continue here".
+- Joining from the form leads to the room, unless a note has been begun or a post quoted. Then the form stays as it is. A draft that a browser kept from before the joining waits there behind "Continue here".
 - Stopping the protection of a thread that has none isn't a lifting.
 - A withdrawal or a removal is refused if the topic has changed since it was shown. A reason for a removal has to show something, as a note does.
 - Disabling someone leaves them no notice about their topic.
