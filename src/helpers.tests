@@ -1,6 +1,7 @@
 // The steps that many scenes share.
 import calls { ExportCall, Seen }
 import server/scenarios { TestClient }
+import ./quotes { TypedQuote }
 import ./removals
 import ./room
 import ./rows { Message, Note, Reason, Title }
@@ -30,8 +31,9 @@ pub fn closing_call(
   posts_seen: Int = 1,
   note: Note = "We agreed.",
   title: Title = "New",
+  quote: TypedQuote? = none,
 ) -> ExportCall<Text> {
-  Server.starting.replace(topic(title), Conclusion { thread_id, posts_seen, note })
+  Server.starting.replace(topic(title), Conclusion { thread_id, posts_seen, note, quote })
 }
 
 pub fn join_list(member: TestClient, title: Title) {

@@ -18,6 +18,8 @@ pub type Note = Text
 pub type Reason = Text
   where not it.is_blank() and it.char_count() <= 2_000, "Give a reason of up to 2,000 characters."
 
+pub type Passage = Text where not it.is_blank() and it.char_count() <= 500
+
 pub type Place = Int where 1 <= it <= place_count
 
 // `replaced_id` is the thread that was closed to make room for this one.
@@ -27,7 +29,10 @@ pub data Thread { title: Title, place: Place, replaced_id: Text? = none, status:
 pub type Status = open | protected | closed(Closing)
 
 // `successor_id` is the thread that took this one's place.
-pub data Closing { note: Note, author_id: Text, closed_at: Moment, successor_id: Text }
+pub data Closing { note: Note, author_id: Text, closed_at: Moment, successor_id: Text, quote: Quote? = none }
+
+// Words from a post of the closed thread. Their author and their date are that post's.
+pub data Quote { post_number: Int, text: Passage }
 
 pub fn Thread.closing(self) -> Closing? {
   if @status is :closed(closing) { closing } else { none }

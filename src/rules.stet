@@ -70,6 +70,17 @@ pub fn notes_show_something(before: State, after: State) -> Bool {
   })
 }
 
+// A quote is shown under the name of its post's author, so it has to be what they wrote.
+pub fn quotes_are_true(before: State, after: State) -> Bool {
+  after.threads.all_changes(before.threads, (id, _, new_thread) => {
+    some(:closed(closing)) = new_thread?.status else return true
+    quote = closing.quote else return true
+    post = after.posts.get((id, quote.post_number)) else return false
+    post.text.contains(quote.text)
+      or post.text.replace("\r\n", "\n").replace("\r", "\n").contains(quote.text)
+  })
+}
+
 pub fn threads_are_kept(before: State, after: State) -> Bool {
   after.threads.all_changes(before.threads, (_, old_thread, new_thread) => {
     new_thread is not none and old_thread?.status is not some(:closed(_))

@@ -4,7 +4,8 @@ import server/members
 import server/private_rows { Private }
 import server/saved_state
 import ./rows {
-  Bookmark, Closing, Dispute, Place, Post, Removal, Ruling, Sender, Status, Thread, WaitingTopic,
+  Bookmark, Closing, Dispute, Place, Post, Quote, Removal, Ruling, Sender, Status, Thread,
+  WaitingTopic,
 }
 import ./state { database }
 
@@ -268,6 +269,46 @@ test "a thread is never removed, and a closed one never changes" {
   var room = room_with(1)
   close_first(edit room)
   expect broken_by(room, "bo", :admin, db => add_thread(edit db, "1", 1)) == rule
+}
+
+// Gives the note of thread "1" this quote.
+fn set_quote(edit db: State, quote: Quote?) {
+  closing = db.threads.get("1")?.closing() else panic("it's closed")
+  set_status(edit db, "1", :closed(Closing { ..closing, quote }))
+}
+
+fn replace_first_quoting(edit db: State, quote: Quote) {
+  replace_first(edit db)
+  set_quote(edit db, quote)
+}
+
+test "a quote is a passage of a post in the thread that its note closes" {
+  var room = room_with(7)
+  room.add_post("1", Post { ..post_by("cy", age: 48h), text: "We will not go." })
+  for _ in 0..2 {
+    room.add_post("2", Post { ..post_by("cy", age: 48h), text: "Elsewhere" })
+  }
+
+  true_quote = Quote { post_number: 2, text: "not go" }
+  expect broken_by(room, "bo", db => replace_first_quoting(edit db, true_quote)) is none
+
+  forged = each(
+    Quote { post_number: 2, text: "We will go." },
+    Quote { post_number: 1, text: "not go" },
+    Quote { post_number: 2, text: "Elsewhere" },
+    Quote { post_number: 3, text: "Elsewhere" },
+  )
+
+  expect broken_by(room, "bo", :admin, db => replace_first_quoting(edit db, forged))
+    == "a quote is a passage of a post in the thread that its note closes"
+}
+
+test "a saved quote is never changed or lost, and none is added later" {
+  var room = room_with(7)
+  replace_first_quoting(edit room, Quote { post_number: 1, text: "Hello" })
+  other = some(Quote { post_number: 1, text: "Hell" })
+  expect broken_by(room, "bo", :admin, db => set_quote(edit db, each(none, other))) is not none
+  expect broken_by(room_with_history(), "bo", :admin, db => set_quote(edit db, other)) is not none
 }
 
 type ThreadPart = title | place | replaced_id

@@ -5,6 +5,7 @@ import ../share/house_rules { place_count }
 import ./access
 import ./account { name_of }
 import ./names
+import ./quotes { TypedQuote }
 import ./rows { Closing, Message, Note, Place, Post, Status, Thread, Title }
 import ./standing { standing_of }
 import ./state { State }
@@ -13,7 +14,7 @@ import ./turns { is_in_turn, outlook_of }
 pub data Topic { title: Title, message: Message }
 
 // `posts_seen` is how many posts the thread had when the note's writer read it.
-pub data Conclusion { thread_id: Text, posts_seen: Int, note: Note }
+pub data Conclusion { thread_id: Text, posts_seen: Int, note: Note, quote: TypedQuote? = none }
 
 // Opens a thread in the first free place, and returns its id.
 export mutation start(_user: User, edit db: State, edit tx: Tx, topic: Topic) -> Text {
@@ -48,6 +49,7 @@ export mutation replace(
     == ((old db).open_count() >= 7
       and (old db).threads.row(id)?.status is some(:open)
       and names.shows_something(conclusion.note)
+      and quotes.is_acceptable(old db, id, conclusion.quote)
       and conclusion.posts_seen == (old db).posts.count_under(id)
       and every number: Int {
         if (old db).posts.row((id, number)) is some(post) { tx.now - post.posted_at >= 48h }
@@ -63,6 +65,7 @@ export mutation replace(
     is_opened(db, result, topic)
       and db.threads.row(id)?.status is some(:closed(closing))
       and closing.note == conclusion.note
+      and quotes.is_saved_as(conclusion.quote, closing.quote)
       and closing.successor_id == result
   }
 
@@ -72,7 +75,7 @@ export mutation replace(
     }
   }
 
-  Conclusion { thread_id, posts_seen, note } = conclusion
+  Conclusion { thread_id, posts_seen, note, quote: typed_quote } = conclusion
   check_note(note, field: "conclusion.note")
   var thread = access.thread(db, user, thread_id)
   posts = db.posts_in(thread_id)
@@ -85,11 +88,12 @@ export mutation replace(
     fail calls.invalid(explain(db, :out_of_turn(topics_ahead)))
   }
 
+  quote = quotes.checked(db, thread_id, typed_quote)
   successor_id = open_thread(edit db, edit tx, topic, thread.place, replaced_id: thread_id)
 
   // This shortens the search.
   prove is_opened(db, successor_id, topic) and successor_id != thread_id
-  thread.status = :closed(Closing { note, author_id: tx.user_id, closed_at: tx.now, successor_id })
+  thread.status = :closed(Closing { note, author_id: tx.user_id, closed_at: tx.now, successor_id, quote })
   db.threads.put(thread_id, thread)
   successor_id
 }

@@ -183,6 +183,12 @@ pub State is saved_state.Stored {
     )
     proved require notes_shown
 
+    quotes_true = tx.keeps_rule(
+      "a quote is a passage of a post in the thread that its note closes",
+      rules.quotes_are_true(before, after),
+    )
+    proved require quotes_true
+
     threads_kept = tx.keeps_rule(
       "a thread is never removed, and a closed one never changes",
       rules.threads_are_kept(before, after),

@@ -1,0 +1,57 @@
+// The words that a closing note quotes from a post of its thread.
+import calls
+import unicode
+import ./names
+import ./rows { Passage, Quote }
+import ./state { State }
+
+// What's in the form's field, and the post that it was copied from.
+pub data TypedQuote { post_number: Int, text: Text }
+
+// Returns the quote to save with a thread's note, or none if the field is blank. It will be shown
+// under the name of the post's author, so it's refused unless it's what they wrote.
+pub fn checked(db: State, thread_id: Str, typed: TypedQuote?) -> Quote? {
+  claim succeeds == is_acceptable(db, thread_id, typed)
+  claim if succeeds { is_saved_as(typed, result) }
+
+  TypedQuote { post_number, text: untrimmed } = try typed
+  trimmed = unicode.trim(untrimmed)
+  if trimmed.is_blank() { return none }
+  text = Passage.of(trimmed) else fail refusal("Cut the quote down to 500 characters or fewer.")
+  if not names.shows_something(text) { return none }
+
+  post = db.posts.get((thread_id, post_number))
+    else fail refusal("That post isn't in this thread. Quote another, or drop the quote.")
+  if not has_passage(post.text, text) {
+    fail refusal(
+      "A quote has to be one unbroken passage of the post, word for word. Press Quote again, and cut only from its start and its end."
+    )
+  }
+
+  Quote { post_number, text }
+}
+
+fn refusal(message: Str) -> calls.CallError {
+  calls.invalid(message, field: "conclusion.quote.text")
+}
+
+// A browser's field turns every kind of line break into "\n".
+fn has_passage(text: Str, passage: Str) -> Bool {
+  text.contains(passage) or text.replace("\r\n", "\n").replace("\r", "\n").contains(passage)
+}
+
+pub spec fn is_acceptable(db: State, thread_id: Str, typed: TypedQuote?) -> Bool {
+  quote = typed else return true
+  text = unicode.trim(quote.text)
+  if text.is_blank() { return true }
+  if text.char_count() > 500 { return false }
+  not names.shows_something(text)
+    or (db.posts.row((thread_id, quote.post_number)) is some(post) and has_passage(post.text, text))
+}
+
+pub spec fn is_saved_as(typed: TypedQuote?, saved: Quote?) -> Bool {
+  quote = typed else return saved is none
+  text = unicode.trim(quote.text)
+  if text.is_blank() or not names.shows_something(text) { return saved is none }
+  saved?.post_number == quote.post_number and saved?.text == text
+}
