@@ -4,6 +4,7 @@ import unicode
 import server/backend { User }
 import ./access
 import ./account { name_of }
+import ./quotes { ShownQuote }
 import ./rows { Note, Thread }
 import ./state { State }
 
@@ -14,6 +15,7 @@ pub data Entry {
   title: Text,
   place: Int,
   note: Note,
+  quote: ShownQuote?,
   author: Text,
   corrected_by: Text?,
   closed_at: Moment,
@@ -45,8 +47,10 @@ export query page(
     if not is_on_shelf(db, user, id, shelf) { return none }
 
     // An entry reads all of its thread's posts, so only a match gets one.
-    (note, _) = db.current_note(id, try thread.closing())
-    if has_words("{thread.title} {note}", search) { entry_for(db, id, thread) } else { none }
+    closing = try thread.closing()
+    (note, _) = db.current_note(id, closing)
+    searched = "{thread.title} {note} {closing.quote?.text else ""}"
+    if has_words(searched, search) { entry_for(db, id, thread) } else { none }
   })
 
   HistoryPage { entries: found.items, next: found.next }
@@ -78,6 +82,7 @@ pub fn entry_for(db: State, id: Str, thread: Thread) -> Entry? {
     title: thread.title,
     place: thread.place,
     note,
+    quote: closing.quote.map(quote => quotes.shown(db, id, quote)),
     author: name_of(db, closing.author_id),
     corrected_by: corrector_id.map(user_id => name_of(db, user_id)),
     closed_at: closing.closed_at,

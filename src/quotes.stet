@@ -1,12 +1,20 @@
 // The words that a closing note quotes from a post of its thread.
 import calls
 import unicode
+import ./account { name_of }
 import ./names
 import ./rows { Passage, Quote }
 import ./state { State }
 
 // What's in the form's field, and the post that it was copied from.
 pub data TypedQuote { post_number: Int, text: Text }
+
+pub data ShownQuote { text: Text, author: Text, posted_at: Moment }
+
+pub fn shown(db: State, thread_id: Str, quote: Quote) -> ShownQuote {
+  post = db.posts.get((thread_id, quote.post_number)) else panic("a post is never removed")
+  ShownQuote { text: quote.text, author: name_of(db, post.author_id), posted_at: post.posted_at }
+}
 
 // Returns the quote to save with a thread's note, or none if the field is blank. It will be shown
 // under the name of the post's author, so it's refused unless it's what they wrote.

@@ -1,6 +1,10 @@
-import server/scenarios { TestClient, wait }
+import calls { Edit }
+import tasks
+import test_tabs { BrowserTab, css }
+import server/scenarios { TestClient, kill, wait }
 import ./account { joined }
 import ./helpers { closing_call, open_titles, say, start_thread }
+import ./history
 import ./main { play }
 import ./rows { Message, Post }
 import ./starting { Topic }
@@ -86,5 +90,91 @@ test "a note that puts words in someone's mouth closes nothing" {
     expect open_titles(team.cy) == "T1 T2 T3 T4 T5 T6 T7"
     _ = team.cy.send(team.quoting(decision))
     expect open_titles(team.cy) == "New T2 T3 T4 T5 T6 T7"
+  })
+}
+
+// Each quote on the page, after the name and the date that it's under.
+fn quotations(tab: BrowserTab) -> List<Text> {
+  tab.texts(css(".quotation .fine, .quotation .prose"))
+}
+
+const bos_decision: List<Text> = ["Bo wrote on Mar 2, 2027", decision]
+
+fn found_by(member: TestClient, search: history.Search) -> List<Text> {
+  member.send(Server.history.page(:everything, search, "")).entries.map(entry => entry.title)
+}
+
+test "after a restart, a quote is under its author's name, and its note under its writer's"
+    with test_tabs {
+  play(() => {
+    (team, di) = (quiet_room(), joined("Di"))
+    _ = team.cy.send(team.quoting(decision))
+    kill()
+    scenarios.start([])
+    for address in ["/history", "/threads/{team.id}"] {
+      tab = di.open_tab(address)
+      expect quotations(tab) == bos_decision
+      expect tab.texts(css(".note, .signature"))
+        == ["The offsite is settled.", "Closed by Cy on Mar 4, 2027, to make room for New"]
+    }
+
+    _ = team.bo.send(Server.account.rename(Edit.of("Bo", "Bob")))
+    for address in ["/history", "/threads/{team.id}"] {
+      expect quotations(di.open_tab(address)) == ["Bob wrote on Mar 2, 2027", decision]
+    }
+  })
+}
+
+test "a search finds a quote's words, but not the rest of its post" {
+  play(() => {
+    team = quiet_room()
+    _ = team.cy.send(team.quoting(decision))
+    for search in ["lisbon", "LISBON offsite", "t1 lisbón"] {
+      expect found_by(team.cy, search) == ["T1"]
+    }
+
+    for search in ["book", "lisbon book", "settled.we"] {
+      expect found_by(team.cy, search).is_empty()
+    }
+  })
+}
+
+test "a quote is plain text, in which a web address becomes a link" with test_tabs {
+  play(() => {
+    text = "<b>Yes</b>, see https://example.com/plan."
+    team = quiet_room(reply: text)
+    _ = team.cy.send(team.quoting(text))
+    tab = team.ann.open_tab("/history")
+    expect quotations(tab)[1] == text
+    expect tab.texts(css(".quotation a, .quotation b")) == ["https://example.com/plan"]
+  })
+}
+
+test "a quote is saved with its note and the new thread or not at all, even in a crash" {
+  play(() => {
+    team = quiet_room()
+    wait(240h)  // The thread then stays quiet if the simulation sets the clock back.
+    _ = simulate(() => team.cy.post_call(team.quoting(decision)))
+    entries = team.cy.send(Server.history.page(:everything, "", "")).entries
+    if entries.is_empty() {
+      expect open_titles(team.cy) == "T1 T2 T3 T4 T5 T6 T7"
+    } else {
+      expect open_titles(team.cy) == "New T2 T3 T4 T5 T6 T7"
+      expect entries.size == 1 and entries[0].quote?.text == decision
+    }
+  })
+}
+
+test "of two notes that are sent at once, the one that's saved has its own quote" {
+  play(() => {
+    team = quiet_room()
+    (writers, texts) = ([team.ann, team.cy], ["Thanks, all.", decision])
+    replies = simulate(
+      only: [],
+      () => tasks.map_index(2, i => writers[i].post_call(team.quoting(texts[i]))),
+    )
+    expect replies.count(reply => reply.status() == 200) == 1
+    entry = team.bo.send(Server.history.page(:everything, "", "")).entries[0]
+    expect entry.quote?.text == texts[if entry.author == "Ann" { 0 } else { 1 }]
   })
 }

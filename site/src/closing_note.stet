@@ -1,6 +1,7 @@
 // A closing note and its signature, as both the history and its own thread show it.
 import locale
 import ../../src/history { Entry }
+import ../../src/quotes { ShownQuote }
 import ./prose { Prose }
 
 pub view ClosingNote(entry: Entry) {
@@ -15,4 +16,15 @@ pub view ClosingNote(entry: Entry) {
       if entry.is_disputed { <span class="badge warning">"Disputed"</span> }
     </div>
   }
+  if entry.quote is some(quote) { <Quotation quote={quote}/> }
+}
+
+view Quotation(quote: ShownQuote) {
+  <figure class="quotation">
+    <figcaption class="fine">
+      <strong>{quote.author}</strong>
+      <span class="muted">" wrote on {locale.moment_date(quote.posted_at)}"</span>
+    </figcaption>
+    <blockquote><Prose text={quote.text}/></blockquote>
+  </figure>
 }

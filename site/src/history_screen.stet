@@ -21,7 +21,7 @@ view HistoryScreen(
     <input
       type="search"
       aria-label="Search"
-      placeholder="Search titles and notes"
+      placeholder="Search titles, notes and quotes"
       maxlength="200"
       value={edit @search}
       on.input={@cursor = ""}
