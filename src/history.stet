@@ -5,7 +5,7 @@ import server/backend { User }
 import ./access
 import ./account { name_of }
 import ./quotes { ShownQuote }
-import ./rows { Note, Thread }
+import ./rows { Closing, Note, Quote, Thread }
 import ./state { State }
 
 pub data ThreadLink { id: Text, title: Text }
@@ -15,7 +15,7 @@ pub data Entry {
   title: Text,
   place: Int,
   note: Note,
-  quote: ShownQuote?,
+  quote: ShownQuote?,  // until the note is corrected
   author: Text,
   corrected_by: Text?,
   closed_at: Moment,
@@ -48,8 +48,8 @@ export query page(
 
     // An entry reads all of its thread's posts, so only a match gets one.
     closing = try thread.closing()
-    (note, _) = db.current_note(id, closing)
-    searched = "{thread.title} {note} {closing.quote?.text else ""}"
+    (note, corrector_id) = db.current_note(id, closing)
+    searched = "{thread.title} {note} {current_quote(closing, corrector_id)?.text else ""}"
     if has_words(searched, search) { entry_for(db, id, thread) } else { none }
   })
 
@@ -69,6 +69,11 @@ fn has_words(text: Str, search: Search) -> Bool {
   unicode.words(search).all(word => folded.contains(text_search.fold(word)))
 }
 
+// A quote was chosen to back the original note, so it doesn't go with a correction.
+fn current_quote(closing: Closing, corrector_id: Text?) -> Quote? {
+  if corrector_id is none { closing.quote } else { none }
+}
+
 // An open thread has no entry.
 pub fn entry_for(db: State, id: Str, thread: Thread) -> Entry? {
   closing = try thread.closing()
@@ -82,7 +87,7 @@ pub fn entry_for(db: State, id: Str, thread: Thread) -> Entry? {
     title: thread.title,
     place: thread.place,
     note,
-    quote: closing.quote.map(quote => quotes.shown(db, id, quote)),
+    quote: current_quote(closing, corrector_id).map(quote => quotes.shown(db, id, quote)),
     author: name_of(db, closing.author_id),
     corrected_by: corrector_id.map(user_id => name_of(db, user_id)),
     closed_at: closing.closed_at,

@@ -3,10 +3,13 @@ import tasks
 import test_tabs { BrowserTab, css }
 import server/scenarios { TestClient, kill, wait }
 import ./account { joined }
+import ./disputes { object }
 import ./helpers { closing_call, open_titles, say, start_thread }
 import ./history
 import ./main { play }
+import ./people { invited }
 import ./rows { Message, Post }
+import ./rulings { Step, case_as_seen }
 import ./starting { Topic }
 
 with scenarios
@@ -176,5 +179,63 @@ test "of two notes that are sent at once, the one that's saved has its own quote
     expect replies.count(reply => reply.status() == 200) == 1
     entry = team.bo.send(Server.history.page(:everything, "", "")).entries[0]
     expect entry.quote?.text == texts[if entry.author == "Ann" { 0 } else { 1 }]
+  })
+}
+
+test "a quote stays if its note stands, and a correction leaves it only on the thread's page"
+    with test_tabs {
+  play(() => {
+    (team, (mo, _)) = (quiet_room(), invited("Mo", :moderator))
+    (id, note, correction) = (team.id, "The offsite is settled.", "No place is chosen yet.")
+    _ = team.cy.send(team.quoting(decision))
+    object(team.ann, id, "It isn't.", note)
+    mo.send(Server.rulings.uphold(case_as_seen(mo, id), "Bo said so."))
+    object(team.bo, id, "I only suggested it.", note)
+    for address in ["/history", "/threads/{id}"] {
+      tab = team.ann.open_tab(address)
+      expect quotations(tab) == bos_decision and tab.count(css(".original")) == 0
+    }
+
+    expect found_by(mo, "lisbon") == ["T1"]
+    mo.send(Server.rulings.correct(case_as_seen(mo, id), correction))
+
+    // No later ruling brings it back, even one that restores the note's words.
+    later = each(none, some(Step.uphold), some(Step.correct))
+    if later is not none { object(team.ann, id, "It was chosen.", correction) }
+    if later == :uphold {
+      mo.send(Server.rulings.uphold(case_as_seen(mo, id), "It wasn't."))
+    }
+
+    if later == :correct { mo.send(Server.rulings.correct(case_as_seen(mo, id), note)) }
+
+    tab = team.cy.open_tab("/history")
+    expect tab.texts(css(".note")) == [if later == :correct { note } else { correction }]
+    expect quotations(tab).is_empty() and found_by(mo, "lisbon").is_empty()
+    tab.click("T1")
+
+    // The rulings are folded on a second visit.
+    for _ in 0..2 {
+      expect tab.texts(css(".original > .prose, .original > .fine"))
+        == [note, "The original note, by Cy"]
+      expect quotations(tab) == bos_decision and tab.count(css(".original .quotation")) == 1
+      expect tab.is_visible(css(".quotation"))
+      tab.reload()
+    }
+  })
+}
+
+test "a note with no quote gains nothing on the page, even once it's corrected" with test_tabs {
+  play(() => {
+    (team, (mo, _)) = (quiet_room(), invited("Mo", :moderator))
+    _ = team.cy.send(closing_call(team.id, 2))
+    tabs = ["/history", "/threads/{team.id}"].map(address => mo.open_tab(address))
+    for tab in tabs { expect tab.count(css(".quotation, .original")) == 0 }
+    object(team.bo, team.id, "No.")
+    mo.send(Server.rulings.correct(case_as_seen(mo, team.id), "We argued."))
+    wait(3s)
+    for tab in tabs {
+      expect tab.texts(css(".note")) == ["We argued."]
+      expect tab.count(css(".quotation, .original")) == 0
+    }
   })
 }

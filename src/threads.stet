@@ -5,7 +5,8 @@ import ../share/house_rules { edit_window, max_edits, quiet_time }
 import ./access
 import ./account { name_of }
 import ./history { Entry, ThreadLink, entry_for, link_to }
-import ./rows { Message, Post }
+import ./quotes { ShownQuote }
+import ./rows { Message, Note, Post, Thread }
 import ./standing { Standing, silent_since, standing_of }
 import ./state { State }
 
@@ -18,6 +19,9 @@ pub data ShownPost {
   may_edit: Bool,
 }
 
+// A note as it was first written, with its quote.
+pub data Original { note: Note, author: Text, quote: ShownQuote }
+
 pub data Conversation {
   id: Text,
   title: Text,
@@ -27,6 +31,7 @@ pub data Conversation {
   may_protect: Bool,
   replaced: ThreadLink?,
   entry: Entry?,  // if it's closed
+  original: Original?,  // if a correction has taken the quote out of the entry
   posts: List<ShownPost>,
 }
 
@@ -49,8 +54,16 @@ export query conversation(user: User, db: State, now: Now, id: Text) -> Conversa
     may_protect: access.is_moderator(user) and thread.status is not :closed(_),
     replaced: thread.replaced_id.map(replaced_id => link_to(db, replaced_id)),
     entry: entry_for(db, id, thread),
+    original: original_of(db, id, thread),
     posts: List.filled_by(posts.size, i => shown(db, user, now, i + 1, posts[i])),
   }
+}
+
+fn original_of(db: State, id: Str, thread: Thread) -> Original? {
+  closing = try thread.closing()
+  quote = try closing.quote
+  if db.current_note(id, closing).1 is none { return none }
+  Original { note: closing.note, author: name_of(db, closing.author_id), quote: quotes.shown(db, id, quote) }
 }
 
 fn shown(db: State, user: User, now: Moment, number: Int, post: Post) -> ShownPost {

@@ -2,6 +2,7 @@
 import locale
 import ../../src/history { Entry }
 import ../../src/quotes { ShownQuote }
+import ../../src/threads { Original }
 import ./prose { Prose }
 
 pub view ClosingNote(entry: Entry) {
@@ -17,6 +18,15 @@ pub view ClosingNote(entry: Entry) {
     </div>
   }
   if entry.quote is some(quote) { <Quotation quote={quote}/> }
+}
+
+pub view OriginalNote(original: Original) {
+  <article class="card stack original">
+    <p class="eyebrow">"Before it was corrected"</p>
+    <Prose text={original.note}/>
+    <p class="muted fine">"The original note, by {original.author}"</p>
+    <Quotation quote={original.quote}/>
+  </article>
 }
 
 view Quotation(quote: ShownQuote) {

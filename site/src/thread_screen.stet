@@ -7,7 +7,7 @@ import ../../src/reading { Progress }
 import ../../src/rows { Message }
 import ../../src/rulings
 import ../../src/threads
-import ./closing_note { ClosingNote }
+import ./closing_note { ClosingNote, OriginalNote }
 import ./dispute_views { DisputeForm, OpenDisputes }
 import ./layout { Shell }
 import ./posts { Posts }
@@ -46,6 +46,7 @@ view ThreadScreen(id: Text) at "/threads/{id}" in Shell {
   <div class="reading stack place-{@thread.place}">
     <ThreadHeader thread={@thread}/>
     if @thread.entry is some(entry) and @case is some(case) { <Ending entry={entry} case={case}/> }
+    if @thread.original is some(original) { <OriginalNote original={original}/> }
     if not @record.is_empty() {
       // The key unfolds it afresh for each new ruling, which the bookmark is about to pass.
       <PastRulings key={@record.size} record={@record} is_unfolded={@notes_read < @shown.notes}/>
