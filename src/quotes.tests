@@ -1,7 +1,7 @@
 import calls { Edit }
 import tasks
 import test_tabs { BrowserTab, css }
-import server/scenarios { TestClient, kill, wait }
+import server/scenarios { TestClient, checkpoint, kill, wait }
 import ./account { joined }
 import ./disputes { object }
 import ./helpers { closing_call, open_titles, say, start_thread }
@@ -237,5 +237,189 @@ test "a note with no quote gains nothing on the page, even once it's corrected" 
       expect tab.texts(css(".note")) == ["We argued."]
       expect tab.count(css(".quotation, .original")) == 0
     }
+  })
+}
+
+// ## Through the form
+
+const send_button = "Close it and open mine"
+
+// Cy types a topic, chooses T1, and writes this note.
+fn Team.begin_note(self, note: Str = "The offsite is settled.") -> BrowserTab {
+  tab = @cy.open_tab("/new")
+  tab.type("Title", "Budget")
+  tab.type("First message", "How much?")
+  tab.click("Conclude T1")
+  tab.type("Closing note", note)
+  tab
+}
+
+// The topic, the note and the quote of Bo that are in the form.
+fn typed_in(tab: BrowserTab) -> List<Text> {
+  ["Title", "First message", "Closing note", "Quote from Bo"].map(field => tab.value(field))
+}
+
+// Sends the form, and returns the quotes that the history then shows.
+fn send_and_read(tab: BrowserTab) -> List<Text> {
+  tab.click(send_button)
+  expect tab.texts(css("h1")) == ["Budget"]
+  tab.visit("/history")
+  expect tab.count(css(".note")) == 1
+  quotations(tab)
+}
+
+test "Quote copies a post into a field and sends nothing, and what's left of it is saved"
+    with test_tabs {
+  play(() => {
+    team = quiet_room()
+    expect team.cy.open_tab("/threads/{team.id}").count(css(".post button")) == 0
+    tab = team.begin_note()
+    expect tab.texts(css(".post button")) == ["Quote", "Quote"]
+    since = checkpoint()
+    tab.click("Quote post 2")
+    expect tab.value("Quote from Bo") == bos_post and tab.is_focused("Quote from Bo")
+    tab.press_in("Quote from Bo", each("enter", "ctrl+enter"))
+    expect not since.was_logged("/_calls/starting/")
+
+    tab.type("Quote from Bo", " {decision}\n")
+    expect tab.has_text(css("#quote-hint"), "26 of 500 characters.")
+    expect send_and_read(tab) == bos_decision
+  })
+}
+
+test "quoting another post replaces the quote, and quoting the same one starts it afresh"
+    with test_tabs {
+  play(() => {
+    tab = quiet_room().begin_note()
+    tab.click(each("Quote post 1", "Quote post 2"))
+    tab.type(css("#quote"), "W")
+    tab.click("Quote post 2")
+    expect send_and_read(tab) == ["Bo wrote on Mar 2, 2027", bos_post]
+  })
+}
+
+test "a first message can be quoted, even after a quote was dropped" with test_tabs {
+  play(() => {
+    tab = quiet_room().begin_note()
+    tab.click("Quote post 2")
+    tab.click("Drop the quote")
+    tab.click("Quote post 1")
+    expect tab.value("Quote from Ann") == "Where should we meet?"
+    expect send_and_read(tab) == ["Ann wrote on Mar 1, 2027", "Where should we meet?"]
+  })
+}
+
+test "a note is saved with no quote if that's dropped or its field is blank" with test_tabs {
+  play(() => {
+    tab = quiet_room().begin_note()
+    tab.click("Quote post 2")
+    if each(none, some(""), some("   ")) is some(blank) {
+      tab.type("Quote from Bo", blank)
+    } else {
+      tab.click("Drop the quote")
+      expect tab.count(css("#quote")) == 0
+    }
+
+    expect send_and_read(tab).is_empty()
+  })
+}
+
+test "a quote with a blank note is refused, and so is a reworded one, and all is kept"
+    with test_tabs {
+  play(() => {
+    team = quiet_room()
+    (note, text, reason) = each(
+      ("", decision, ""),
+      (" ", decision, "Say where the thread ended up"),
+      ("Settled.", "We'll go to Oslo in May.", "word for word"),
+    )
+
+    tab = team.begin_note(note)
+    tab.click("Quote post 2")
+    tab.type("Quote from Bo", text)
+    tab.click(send_button)
+    expect tab.has_text(css("label + .field-error"), reason)
+    expect typed_in(tab) == ["Budget", "How much?", note, text]
+    expect open_titles(team.cy) == "T1 T2 T3 T4 T5 T6 T7"
+  })
+}
+
+test "a quote of over 500 characters is refused, and 500 go with the longest note" with test_tabs {
+  set_time_limit(2m)
+  play(() => {
+    (team, note) = (quiet_room(reply: "é".repeat(600)), "n".repeat(2_000))
+    tab = team.begin_note(note: "")
+    tab.paste("Closing note", note)
+    tab.click("Quote post 2")
+    for size in [600, 501] {
+      if size < 600 { tab.type("Quote from Bo", "é".repeat(size)) }
+      tab.click(send_button)
+      expect tab.texts(css("label + .field-error"))
+        == ["Cut the quote down to 500 characters or fewer."]
+      expect tab.is_focused("Quote from Bo")
+      expect typed_in(tab) == ["Budget", "How much?", note, "é".repeat(size)]
+      expect open_titles(team.cy) == "T1 T2 T3 T4 T5 T6 T7"
+    }
+
+    tab.type("Quote from Bo", "é".repeat(500))
+    expect send_and_read(tab) == ["Bo wrote on Mar 2, 2027", "é".repeat(500)]
+    expect tab.texts(css(".note")) == [note]
+  })
+}
+
+test "a quote outlasts a reply that stops its note, but doesn't follow to another thread"
+    with test_tabs {
+  play(() => {
+    team = quiet_room()
+    tab = team.begin_note()
+    tab.click("Quote post 2")
+    tab.set_network(:late_request(2s))
+    tab.click(send_button)
+    say(team.ann, team.id, "Not so fast.")
+    wait(10s)
+    tab.set_network(:ok)
+    expect tab.has_text(css("body"), "Someone has written in that thread in the past two days")
+    expect typed_in(tab) == ["Budget", "How much?", "The offsite is settled.", bos_post]
+    expect found_by(team.cy, "").is_empty()
+
+    tab.click("Choose another thread")
+    tab.click("Discard")
+    tab.click("Conclude T2")
+    expect tab.count(css("#quote")) == 0
+    tab.type("Closing note", "We agreed.")
+    expect send_and_read(tab).is_empty()
+  })
+}
+
+test "a quote is still in the form after joining the waiting list, or a reload" with test_tabs {
+  play(() => {
+    tab = quiet_room().begin_note(note: "")
+    tab.click("Quote post 2")
+    tab.type("Quote from Bo", decision)
+    wait(2s)
+    if each(true, false) { tab.reload() } else { tab.click("Join the waiting list") }
+    expect typed_in(tab) == ["Budget", "How much?", "", decision]
+    tab.type("Closing note", "Settled.")
+    expect send_and_read(tab) == bos_decision
+  })
+}
+
+test "a quote that was dropped doesn't come back with a reload" with test_tabs {
+  play(() => {
+    tab = quiet_room().begin_note()
+    tab.click("Quote post 2")
+    wait(2s)
+    if each(true, false) {
+      tab.click("Drop the quote")
+    } else {
+      tab.click("Choose another thread")
+      tab.click("Discard")
+      tab.click("Conclude T2")
+      tab.type("Closing note", "We agreed.")
+    }
+
+    wait(2s)
+    tab.reload()
+    expect tab.count(css("#quote")) == 0 and send_and_read(tab).is_empty()
   })
 }

@@ -29,7 +29,13 @@ pub data Thread { title: Title, place: Place, replaced_id: Text? = none, status:
 pub type Status = open | protected | closed(Closing)
 
 // `successor_id` is the thread that took this one's place.
-pub data Closing { note: Note, author_id: Text, closed_at: Moment, successor_id: Text, quote: Quote? = none }
+pub data Closing {
+  note: Note,
+  author_id: Text,
+  closed_at: Moment,
+  successor_id: Text,
+  quote: Quote? = none,
+}
 
 // Words from a post of the closed thread. Their author and their date are that post's.
 pub data Quote { post_number: Int, text: Passage }

@@ -93,7 +93,8 @@ export mutation replace(
 
   // This shortens the search.
   prove is_opened(db, successor_id, topic) and successor_id != thread_id
-  thread.status = :closed(Closing { note, author_id: tx.user_id, closed_at: tx.now, successor_id, quote })
+  thread.status =
+    :closed(Closing { note, author_id: tx.user_id, closed_at: tx.now, successor_id, quote })
   db.threads.put(thread_id, thread)
   successor_id
 }

@@ -30,7 +30,7 @@ pub data Conversation {
   quiet_at: Moment,  // when it goes quiet if nobody replies
   may_protect: Bool,
   replaced: ThreadLink?,
-  entry: Entry?,  // if it's closed
+  entry: Entry?,        // if it's closed
   original: Original?,  // if a correction has taken the quote out of the entry
   posts: List<ShownPost>,
 }
@@ -63,7 +63,11 @@ fn original_of(db: State, id: Str, thread: Thread) -> Original? {
   closing = try thread.closing()
   quote = try closing.quote
   if db.current_note(id, closing).1 is none { return none }
-  Original { note: closing.note, author: name_of(db, closing.author_id), quote: quotes.shown(db, id, quote) }
+  Original {
+    note: closing.note,
+    author: name_of(db, closing.author_id),
+    quote: quotes.shown(db, id, quote),
+  }
 }
 
 fn shown(db: State, user: User, now: Moment, number: Int, post: Post) -> ShownPost {

@@ -1,11 +1,13 @@
 // The last part of starting a thread in a full room: reading the chosen one, and writing its note.
 import editing { Draft }
 import locale
+import unicode
 import widgets/dialog
+import ../../src/quotes { TypedQuote }
 import ../../src/room { OpenThread }
 import ../../src/standing { Standing }
 import ../../src/starting { Conclusion }
-import ../../src/threads { Conversation }
+import ../../src/threads { Conversation, ShownPost }
 import ./posts { Posts }
 
 pub view ConclusionStep(edit draft: Draft<Conclusion?>, closable: [OpenThread]) {
@@ -28,6 +30,11 @@ pub view ConclusionStep(edit draft: Draft<Conclusion?>, closable: [OpenThread]) 
     }
   }
 
+  fn quote(post: ShownPost) {
+    @draft.quote.set(TypedQuote { post_number: post.number, text: post.text })
+    Window.focus("quote")
+  }
+
   <section class="stack step" tabindex="-1" autofocus>
     <hgroup>
       <h2>"Read it, and say where it ended up"</h2>
@@ -37,7 +44,7 @@ pub view ConclusionStep(edit draft: Draft<Conclusion?>, closable: [OpenThread]) 
       <div class="card stack place-{thread.place}">
         <h3>{thread.title}</h3>
         // An editor is a form, which can't go inside this one.
-        <Posts thread={thread} offers_edits={false}/>
+        <Posts thread={thread} offers={:quotes} on.quote={quote(value)}/>
       </div>
       // While the note is being saved, it's the writer who closes the thread.
       if Server.starting.replace.pending.is_empty() {
@@ -53,12 +60,24 @@ pub view ConclusionStep(edit draft: Draft<Conclusion?>, closable: [OpenThread]) 
       <label>
         "Closing note"
         <textarea
+          id="note"
           placeholder="What was decided, what wasn't, and who is doing what?"
           value={edit @draft.note}
           required
         ></textarea>
       </label>
     </div>
+    if @draft.quote.is_on() {
+      number = @draft.quote.post_number.value()
+      <QuoteField
+        text={edit @draft.quote.text}
+        author={@chosen?.posts.first_where(post => post.number == number)?.author}
+        on.drop={
+          @draft.quote.set(none)
+          Window.focus("note")
+        }
+      />
+    }
     <div class="row">
       <button
         class="primary"
@@ -75,6 +94,24 @@ pub view ConclusionStep(edit draft: Draft<Conclusion?>, closable: [OpenThread]) 
       </button>
     </div>
   </section>
+}
+
+// It has no `maxlength`, since a long post goes in whole, to be cut down.
+view QuoteField(edit text: Draft<Text>, author: Text?, on.drop) {
+  live size = unicode.trim(@text.text()).char_count()
+
+  <div>
+    <label>
+      if author is some(name) { "Quote from {name}" } else { "Quote" }
+      <textarea id="quote" aria-describedby="quote-hint" value={edit @text}></textarea>
+    </label>
+  </div>
+  <div class="row">
+    <p id="quote-hint" class="muted fine">
+      "{@size.with_commas()} of 500 characters. You can cut from its start and its end, but not reword it."
+    </p>
+    <button type="button" class="small" on.click={on.drop()}>"Drop the quote"</button>
+  </div>
 }
 
 // Says what has happened to the thread since it was chosen.

@@ -75,8 +75,9 @@ view NewThreadScreen() at "/new" in Shell {
         on.click={
           await join(@draft.topic.value())
 
-          // The list doesn't keep a note, so one that has been begun stays here.
-          if @draft.conclusion.note.text().is_blank() {
+          // The list doesn't keep a note or a quote, so one that has been begun stays here.
+          if @draft.conclusion.note.text().is_blank()
+              and @draft.conclusion.quote.text.text().is_blank() {
             form.reset()
             router.push("/")
           }

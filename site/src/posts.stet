@@ -5,19 +5,27 @@ import widgets/relative_time { RelativeTime }
 import ../../src/threads { Conversation, ShownPost }
 import ./prose { Prose }
 
+// Which button goes with a post.
+pub type Offer = edits | quotes
+
 // For someone who is coming back to a thread, a line marks where they left off.
-pub view Posts(thread: Conversation, posts_read: Int = 0, offers_edits: Bool = true) {
+pub view Posts(
+  thread: Conversation,
+  posts_read: Int = 0,
+  offers: Offer = :edits,
+  on.quote: ShownPost,
+) {
   <ol class="posts">
     for post in thread.posts {
       if posts_read > 0 and post.number == posts_read + 1 {
         <li id="unread" class="eyebrow">"Since your last visit"</li>
       }
-      <PostRow thread_id={thread.id} post={post} offers_edits={offers_edits}/>
+      <PostRow thread_id={thread.id} post={post} offers={offers} on.quote={on.quote(post)}/>
     }
   </ol>
 }
 
-view PostRow(thread_id: Str, post: ShownPost, offers_edits: Bool) {
+view PostRow(thread_id: Str, post: ShownPost, offers: Offer, on.quote) {
   var is_editing = false
 
   <li class="post" tabindex="-1">
@@ -27,7 +35,16 @@ view PostRow(thread_id: Str, post: ShownPost, offers_edits: Bool) {
         <strong>{post.author}</strong>
         <RelativeTime class="muted" at={post.posted_at} is_past={true}/>
         if post.is_edited { <span class="muted">"(edited)"</span> }
-        if offers_edits and post.may_edit and not @is_editing {
+        if offers is :quotes {
+          <button
+            type="button"
+            class="link"
+            aria-label="Quote post {post.number}"
+            on.click={on.quote()}
+          >
+            "Quote"
+          </button>
+        } else if post.may_edit and not @is_editing {
           <button
             type="button"
             class="link"
