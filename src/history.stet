@@ -76,6 +76,12 @@ fn current_quote(closing: Closing, corrector_id: Text?) -> Quote? {
 
 // An open thread has no entry.
 pub fn entry_for(db: State, id: Str, thread: Thread) -> Entry? {
+  claim if thread.closing()?.quote is some(quote) and not db.was_corrected(id) {
+    result?.quote is some(sent) and quotes.is_shown_as(db, id, quote, sent)
+  } else {
+    result?.quote is none
+  }
+
   closing = try thread.closing()
   (note, corrector_id) = db.current_note(id, closing)
   authors = db.posts_in(id).map(post => post.author_id)

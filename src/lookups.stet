@@ -210,11 +210,19 @@ pub fn State.current_note(self, thread_id: Str, closing: Closing) -> (Note, Text
     }
   }
 
+  claim (result.1 is not none) == @was_corrected(thread_id)
+
   for (_, ruling) in reverse @rulings_on(thread_id) {
     if ruling.verdict is :corrected(note) { return (note, ruling.moderator_id) }
   }
 
   (closing.note, none)
+}
+
+pub spec fn State.was_corrected(self, thread_id: Str) -> Bool {
+  any number: Int {
+    @rulings.row((thread_id, number))?.verdict is some(:corrected(_))
+  }
 }
 
 // The note and the moderator of the ruling with this number, if it's a correction.

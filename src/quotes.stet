@@ -12,8 +12,17 @@ pub data TypedQuote { post_number: Int, text: Text }
 pub data ShownQuote { text: Text, author: Text, posted_at: Moment }
 
 pub fn shown(db: State, thread_id: Str, quote: Quote) -> ShownQuote {
+  claim is_shown_as(db, thread_id, quote, result)
+
   post = db.posts.get((thread_id, quote.post_number)) else panic("a post is never removed")
   ShownQuote { text: quote.text, author: name_of(db, post.author_id), posted_at: post.posted_at }
+}
+
+pub spec fn is_shown_as(db: State, thread_id: Str, quote: Quote, sent: ShownQuote) -> Bool {
+  db.posts.row((thread_id, quote.post_number)) is some(post)
+    and sent.text == quote.text
+    and sent.author == (db.names.row(post.author_id) else "")
+    and sent.posted_at == post.posted_at
 }
 
 // Returns the quote to save with a thread's note, or none if the field is blank. It will be shown

@@ -43,6 +43,21 @@ export query conversation(user: User, db: State, now: Now, id: Text) -> Conversa
     }
   }
 
+  // A saved quote never leaves its thread's page.
+  claim if succeeds
+      and db.threads.row(id)?.closing() is some(closing)
+      and closing.quote is some(quote) {
+    if db.was_corrected(id) {
+      result.original is some(original)
+        and original.note == closing.note
+        and quotes.is_shown_as(db, id, quote, original.quote)
+    } else {
+      result.original is none
+        and result.entry?.quote is some(sent)
+        and quotes.is_shown_as(db, id, quote, sent)
+    }
+  }
+
   thread = access.thread(db, user, id)
   posts = db.posts_in(id)
   Conversation {
