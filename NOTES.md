@@ -77,6 +77,7 @@
 - Whoever disables or demotes someone is shown the names and addresses on the invitations that this ended. Those stay on People until they dismiss them or reload the page.
 - A search of the history finds the entries whose title, current note and quote have every word between them, whatever the case or accents. It doesn't look in the posts, or at who is quoted.
 - A note can be disputed at any time, even by its writer if they took part. A dispute is refused if the note has been corrected since its author read it. Each participant has one open dispute of it at most, and a withdrawn one leaves no trace.
+- A quote is disputed with its note, and only a correction of the note's words takes it out of the history.
 - A moderator can also let a disputed note stand, and has to say why. Either ruling is refused if they haven't seen one of the open disputes. The note can then be disputed again.
 - Opening a thread marks all of it as read. Participants get a notice in the room, and no mail, when it's closed or its note is ruled on. The room shows three of those at a time.
 - Posts, notes and quotes are plain text, in which web addresses become links.

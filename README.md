@@ -1,6 +1,6 @@
 # Room for Seven Threads
 
-A team forum with seven places. When it's full, someone with a new topic picks a thread that has been silent for two days, and writes a note saying where it ended up. The notes make a history to read and search. Participants can dispute a note, and moderators correct disputed notes and protect up to two threads. While the room is full, topics take turns on a waiting list, and each author is told in the room and by mail when theirs comes. NOTES.md has the rules.
+A team forum with seven places. When it's full, someone with a new topic picks a thread that has been silent for two days, and writes a note saying where it ended up, which can quote a passage from the post that settled it. The notes make a history to read and search. Participants can dispute a note, and moderators correct disputed notes and protect up to two threads. While the room is full, topics take turns on a waiting list, and each author is told in the room and by mail when theirs comes. NOTES.md has the rules.
 
     ADMIN_EMAIL=you@example.com ADMIN_PASSWORD=choose-a-password stet run --watch
 
@@ -24,6 +24,8 @@ No call to the server can break these, whoever makes it. Each is also checked as
 - Whoever opens a thread leaves the list in that same change. Otherwise a topic leaves only by a call of its author's, or by a moderator's that records a removal or leaves its author disabled. That no other call of the author's takes it off is only tested.
 - A removal is saved with its true moderator, the topic's whole text, and a reason that passes the test that it shows something. It stays until a call of the author's ends it, as joining again does.
 - No new note or correction fails the test that it shows something. This holds because each call that saves one checks it.
+- A quote is saved in the same change as its note and the new thread, and is never changed, removed or added later.
+- A quote is one unbroken passage of the post that it names, in the thread that its note closes. Only the encoding of its line breaks may differ. This holds because each call that saves one checks it.
 - A thread begins with a post. Its title, its place and the thread that it replaced never change.
 - Only a moderator or an admin changes what's protected, or rules on a note. They rule only on a note that's disputed.
 - A closed thread takes no posts. No thread, post or ruling is ever removed, and no note or ruling is overwritten.
@@ -40,6 +42,8 @@ These are proved of today's calls, and wouldn't cover one that's added later.
 
 - Starting, closing, replying, protecting, joining the waiting list, disputing and withdrawing a dispute are refused only when NOTES.md says they should be. They save what was sent.
 - A note closes no other thread than the one that it names. Likewise, a reply, a protection, a dispute, its withdrawal and a ruling don't do the same to any other thread.
+- A quote is saved as it was sent, without the space at its ends, or is dropped if it fails the test that it shows something. It's refused only if it has over 500 characters or fails the test for a passage. That every passage passes that test is only tested.
+- A thread's page is always sent its quote, with the current name of the post's author and the post's time. It comes with the note until that's corrected, and with the original note from then on.
 - A note is refused if its writer's count of the posts is out of date.
 - Disabling or demoting someone removes the record of each invitation of theirs, and frees its name. It leaves every other invitation and name as it was, and enabling or promoting someone leaves them all.
 - A change of role leaves the waiting list as it was, and so does enabling someone. Disabling someone or removing their topic leaves everyone else's.
@@ -53,6 +57,7 @@ These are proved of one function each. That it's given the right rows, and that 
 - The list of threads that may be closed has just the quiet ones, longest silent first.
 - A ruling is saved with its verdict, and is refused unless the moderator's page sends back the words and the time of each open dispute.
 - A note as it stands is its latest correction, or the original if there's none.
+- An entry of the history has its note's quote just when the note has never been corrected.
 - Nobody's turn at a thread comes before that of someone who is ahead of them.
 - A mail about a turn is only cleared to go if its reader is waiting, and has none on record from the past 24 hours.
 - Only its owner can look inside a bookmark.
@@ -65,6 +70,7 @@ These are proved of one function each. That it's given the right rows, and that 
 
 ## What's only tested
 - The page, including its figures, lists and drawings, the names and dates that it's sent, and the words of the refusals.
+- The Quote button and its field, and that a search finds a quote's words until its note is corrected.
 - Only its button sends the form that opens or closes a thread.
 - The order in which the waiting list is shown, and the times that the room and the form give for a turn. The order, which threads are held and whose turn it is are also compared with a plain model.
 - The mail about a turn: who gets it and when, that it's tried again, and that a restart, a crash or a relay that doesn't answer sends no second one in 24 hours. A crash just as one is handed to the relay can lose that day's.
@@ -82,6 +88,7 @@ These are proved of one function each. That it's given the right rows, and that 
 ## Where things are
 - src/rows.stet and src/state.stet have what's saved, src/rules.stet what every change has to keep true, src/lookups.stet the questions that both rules and mutations ask, and src/access.stet who may do what. Most other files in src/ are one feature each, with its tests beside it.
 - site/src/ is the page, which starts in app.stet. share/ has the numbers that both sides use.
+- src/quotes.stet decides what may be quoted, and whose name it's shown under.
 - src/turns.stet works out the turns, and src/turn_mail.stet looks every five minutes for someone to mail about theirs.
 - Every row is held in memory, and a search reads the whole history. That suits one team. The reply to each accepted mutation is kept for a day too. An edit's has the whole post or topic, so edits have a daily limit. The others take some 500 bytes each, and have none.
 

@@ -230,6 +230,7 @@ test "a note with no quote gains nothing on the page, even once it's corrected" 
     _ = team.cy.send(closing_call(team.id, 2))
     tabs = ["/history", "/threads/{team.id}"].map(address => mo.open_tab(address))
     for tab in tabs { expect tab.count(css(".quotation, .original")) == 0 }
+    expect found_by(mo, "agreed") == ["T1"] and found_by(mo, "lisbon").is_empty()
     object(team.bo, team.id, "No.")
     mo.send(Server.rulings.correct(case_as_seen(mo, team.id), "We argued."))
     wait(3s)
