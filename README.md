@@ -42,7 +42,7 @@ These are proved of today's calls, and wouldn't cover one that's added later.
 
 - Starting, closing, replying, protecting, joining the waiting list, disputing and withdrawing a dispute are refused only when NOTES.md says they should be. They save what was sent.
 - A note closes no other thread than the one that it names. Likewise, a reply, a protection, a dispute, its withdrawal and a ruling don't do the same to any other thread.
-- A quote is saved as it was sent, without the space at its ends, or is dropped if it fails the test that it shows something. It's refused only if it has over 500 characters or fails the test for a passage. That every passage passes that test is only tested.
+- A quote is saved as it was sent, without the space at its ends, or is dropped if it fails the test that it shows something. It's refused only if it has over 500 characters, names no post of the thread, or fails the test for a passage. That every passage passes that test is only tested.
 - A thread's page is always sent its quote, with the current name of the post's author and the post's time. It comes with the note until that's corrected, and with the original note from then on.
 - A note is refused if its writer's count of the posts is out of date.
 - Disabling or demoting someone removes the record of each invitation of theirs, and frees its name. It leaves every other invitation and name as it was, and enabling or promoting someone leaves them all.
