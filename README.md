@@ -13,54 +13,71 @@ Disabling or demoting someone withdraws their invitations that haven't been acce
 ## What's proved
 The proofs take Stet's store, its accounts and the server's clock on trust. They say nothing of a call that panics, which saves nothing.
 
-No call to the server can break these, whoever makes it. Each is also checked as a change is saved.
+They're about the server, and not the page. They also don't cover the limits on the length of a title, a post, a note or a reason, or what counts as blank, as a hidden character or as the same name. Below, a text "shows something" if it has more than spaces and hidden characters.
 
+### For any call
+No call to the server can break these, whoever makes it. Each is also checked as a change is saved. A rule marked † holds because each call checks it, and gives up if it would be broken.
+
+The room:
 - No change takes the room past seven open threads, or past two protected ones. Two open threads never share a place.
 - A thread is closed only when the room is full, and in the same change that opens a new thread in its place.
 - A thread isn't closed if it's protected, or has a post from the past 48 hours.
-- Nobody jumps the line: a thread isn't closed until it has been available for 24 hours for each topic ahead of its closer. Someone who isn't waiting is behind them all. Each lifting of a protection is recorded with its true time, and nothing else is recorded as one.
-- A topic joins the waiting list only in a full room, behind all the others, under the account that sent it and with the true time. Nobody has two.
-- Only its author changes a waiting topic, and only its title and message, so it keeps its position and its time.
-- Whoever opens a thread leaves the list in that same change. Otherwise a topic leaves only by a call of its author's, or by a moderator's that records a removal or leaves its author disabled. That no other call of the author's takes it off is only tested.
-- A removal is saved with its true moderator, the topic's whole text, and a reason that passes the test that it shows something. It stays until a call of the author's ends it, as joining again does.
-- No new note or correction fails the test that it shows something. This holds because each call that saves one checks it.
-- A quote is saved in the same change as its note and the new thread, and is never changed, removed or added later.
-- A quote is one unbroken passage of the post that it names, in the thread that its note closes. Only the encoding of its line breaks may differ. This holds because each call that saves one checks it.
+- Only a moderator or an admin changes what's protected.
 - A thread begins with a post. Its title, its place and the thread that it replaced never change.
-- Only a moderator or an admin changes what's protected, or rules on a note. They rule only on a note that's disputed.
 - A closed thread takes no posts. No thread, post or ruling is ever removed, and no note or ruling is overwritten.
 - Posts, notes, disputes and rulings are saved under the account that sent them, with the true time.
+
+Posts:
 - Only its author edits a post, and only for 15 minutes. An edit changes just the text, and is marked. A thread's posts are numbered from 1 with no gaps.
-- Each edit that changes a post or a waiting topic is counted against its account for 24 hours, and none is saved once the account has 200. A restart forgets the counts.
-- No change takes the recorded size of a thread past 10 MB, or of one person's posts in it past 2 MB. This holds because each call that writes a post checks it. Adding up those sizes is only tested.
-- Only someone who posted in a thread disputes its note, and only until they've had 20 rulings on it. Counting those is only tested. Nobody else removes their dispute without a ruling on that note.
-- A ruling settles all of a note's disputes, keeps each as it was written, and goes after the earlier rulings.
-- Once you've posted or ruled, and while a waiting topic or a removal of yours is saved, only you can change your name, and nobody can remove it. Otherwise a moderator can too. Nobody is given a name that someone else has, or one that fails the test for hidden characters. These hold because each call that sets or removes a name checks them.
+- No account changes its posts and waiting topics more than 200 times in 24 hours. A restart forgets the counts.
+- No change takes a thread past 10 MB, or one person's posts in it past 2 MB.† Adding up those sizes is only tested.
+
+The waiting list:
+- Nobody jumps the line: a thread isn't closed until it has been quiet and unprotected for 24 hours for each topic ahead of its closer. Someone who isn't waiting is behind them all.
+- A topic joins only in a full room, behind all the others, under the account that sent it and with the true time. Nobody has two.
+- Only its author rewords a topic, and it keeps its position and its time.
+- Whoever opens a thread leaves the list in that same change, even if the thread doesn't have their topic's words.
+- Nobody else takes a topic off the list, except a moderator who removes it or disables its author. That its author loses it only by withdrawing it or opening a thread is only tested.
+- A removal is saved with its true moderator, the topic's whole text, and a reason that shows something. Only the topic's author can clear it, and joining again does.
+
+Notes, quotes and disputes:
+- A new note or correction shows something.†
+- A quote is saved in the same change as its note and the new thread, and is never changed, removed or added later.
+- A quote is an unbroken run of characters from a post of the thread that its note closes.† Only the encoding of its line breaks may differ. It can start or end inside a word, so it may not say what the post did.
+- Only someone who posted in a thread disputes its note, and only until they've had 20 rulings on it. Counting those is only tested.
+- Nobody else removes a person's dispute without a ruling on that note.
+- Only a moderator or an admin rules on a note, and only while it's disputed. A ruling settles all of the note's disputes, keeps each as it was written, and goes after the earlier rulings.
+
+People:
+- Only you or a moderator can change your name. Once you've posted or ruled, only you can, and nobody can remove it. The same goes while you have a waiting topic, or a removal that you made is saved.†
+- Nobody is given a name that someone else has, or one with a hidden character.†
 - An invitation's sender is never recorded as anyone but the account that made the call.
 
-These are proved of today's calls, and wouldn't cover one that's added later.
+### For today's calls
+These wouldn't cover a call that's added later.
 
 - Starting, closing, replying, protecting, joining the waiting list, disputing and withdrawing a dispute are refused only when NOTES.md says they should be. They save what was sent.
-- A note closes no other thread than the one that it names. Likewise, a reply, a protection, a dispute, its withdrawal and a ruling don't do the same to any other thread.
-- A quote is saved as it was sent, without the space at its ends, or is dropped if it fails the test that it shows something. It's refused only if it has over 500 characters, names no post of the thread, or fails the test for a passage. That every passage passes that test is only tested.
-- A thread's page is always sent its quote, with the current name of the post's author and the post's time. It comes with the note until that's corrected, and with the original note from then on.
-- A note is refused if its writer's count of the posts is out of date.
+- A note closes only the thread that it names. A reply, a protection, a dispute, its withdrawal and a ruling also go only to the thread that they name.
+- A note is refused if the page that sends it has an old count of the thread's posts.
+- A quote is saved as it was sent, without the space at its ends, or is dropped if it shows nothing. It's refused only if it has over 500 characters, or isn't found in the post that it names. That every passage of a post is found is only tested.
+- Whenever a thread is sent to the page, it has the text of every post, in order and with the right number.
+- It also has the note's quote, with the current name of the post's author and the post's time. Once the note has been corrected, the quote comes with the original note.
+- The room is sent that it's someone's turn just when they're waiting, and there's a thread that they may close.
+- An edit that changes nothing counts towards the 200 too.
 - Disabling or demoting someone removes the record of each invitation of theirs, and frees its name. It leaves every other invitation and name as it was, and enabling or promoting someone leaves them all.
 - A change of role leaves the waiting list as it was, and so does enabling someone. Disabling someone or removing their topic leaves everyone else's.
-- The room is sent that it's someone's turn just when they're waiting, and an unprotected thread has been available for long enough for them.
-- An edit that changes nothing is counted too, and has the same limit.
-- A thread's posts are all sent to the page, in order, each with the number that it's saved under.
-- Adding or moving someone's bookmark, which is the record of what they've read, changes no reply or refusal that anyone else gets from the queries in src/privacy.stet. Nor does the record of who removed their topic, and why. Those queries are all that read the rows, apart from the list of people.
+- What someone has read makes no difference to what anyone else gets from the queries in src/privacy.stet. Nor does who removed their topic, or why. That file is kept by hand. Today it has every query that reads the rows, apart from the list of people.
 
-These are proved of one function each. That it's given the right rows, and that its answer is used, is only tested.
+### For one function each
+That the function is given the right rows, and that its answer is used, is only tested.
 
 - The list of threads that may be closed has just the quiet ones, longest silent first.
-- A ruling is saved with its verdict, and is refused unless the moderator's page sends back the words and the time of each open dispute.
+- A ruling is saved with its verdict, and is refused unless the moderator's page had every open dispute.
 - A note as it stands is its latest correction, or the original if there's none.
 - An entry of the history has its note's quote just when the note has never been corrected.
 - Nobody's turn at a thread comes before that of someone who is ahead of them.
 - A mail about a turn is only cleared to go if its reader is waiting, and has none on record from the past 24 hours.
-- Only its owner can look inside a bookmark.
+- Only its owner can look inside a bookmark, which is the record of what they've read.
 
 ## What's only checked as it runs
 - Each change is checked for a post or a waiting topic that has no account behind it.
