@@ -29,7 +29,7 @@ The room:
 
 Posts:
 - Only its author edits a post, and only for 15 minutes. An edit changes just the text, and is marked. A thread's posts are numbered from 1 with no gaps.
-- No account changes its posts and waiting topics more than 200 times in 24 hours. A restart forgets the counts.
+- No account edits its posts and waiting topics more than 200 times in any 24 hours. A restart forgets the counts.
 - No change takes a thread past 10 MB, or one person's posts in it past 2 MB.† Adding up those sizes is only tested.
 
 The waiting list:
