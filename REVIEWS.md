@@ -45,3 +45,30 @@ I saw each of these. They may be deliberate, but each could hurt someone.
 - **A member can pose as a teammate.** Cy renamed herself "Аnn", with a Cyrillic А, and the room then showed her post as Ann's. She can also take "Bo" as soon as Bo has become "Bob". README.md names the first gap.
 - **A moderator can pass a member in the line, with no reason given.** Mo, who was second, was refused a closing. He disabled and enabled Ann, who was first, and was then accepted. Her topic's text was gone, and she had no notice of it.
 - **Some text can still be only a hidden character.** U+3164 or U+2800 alone is accepted as a title, a post, a dispute, or a moderator's reason for letting a note stand, though NOTES.md has them "say why". It's refused as a note.
+
+## 2027-01-08, a second review, of 43efb58
+
+I looked where the review above didn't, and found no new bug. The code hasn't changed since then, so its two bugs stand.
+
+### What I tried
+I read the server's calls and the page, and then used scenes, the built server over HTTP, and Chromium. Scratch builds wrote backdated posts, as above.
+
+These all held:
+- **Earlier releases.** Data from 7916b7c, c6e6309, 52b7f13 and a34b6ad opened with its sessions, notes, rulings, disputes and unused invitations, and could be searched, ruled on and quoted. Each of those releases then refused to start rather than drop a quote.
+- **Damaged data.** The server refused a journal that was cut short, missing or had one bit flipped, and an empty folder with DATA_THERE=1.
+- **Accounts.** Two admins who disable or demote each other at once, 20 times, of whom just one got through each time. An ADMIN_EMAIL that's a member's, an invitee's or a disabled admin's. A password reset for a live invitation and for an expired one. A disabled person's unsent reply, which the next person in that tab isn't shown.
+- **Mail.** A turn's mail through an SMTP relay on loopback, and invitations with a SITE_URL that has a port or a last slash.
+- **Long threads in Chromium.** One of 2,000 posts opened in under a second, and one of 15,000 in 4 seconds. One of 9 MB and one of 30,000 links each took about 2 seconds.
+- **Rulings.** A dispute or a correction that's being typed as someone else corrects the note, a ruling on 45 of the longest disputes, and the marked changes of a note with moved lines or 1,000 lines.
+- **The page.** Two tabs with notes on different threads, a hidden tab, which marks nothing as read, and three pages of a search that has `&`, `+`, `#` and `%`. What's typed during a slow save was kept in its field or quoted in a notice.
+
+`stet release --verify` passed, but couldn't verify, and `stet deploy docker` didn't run. Both need tools that this toolchain lacks, so the Dockerfile and backups are still untried.
+
+### For the owner to decide
+I saw each of these. Most follow NOTES.md, but each could hurt someone.
+- **A moderator can make their own note final.** Mo wrote a note, and answered each of Ann's 20 disputes by letting it stand, with the reason ".". She was the only participant. Her next dispute was refused, and so was an admin's correction, since nobody was disputing the note.
+- **Someone can erase a removal's notice without having seen it.** Mo removed Bo's topic with a reason. Bo went straight to the form, as the link in a turn's mail does. It was blank, and said nothing of the removal. He joined with a new topic, which erased the reason and the only copy of his old text.
+- **Opening a different topic erases the waiting one.** Bo was waiting with "Budget 2", and typed "Urgent" over it in the form. Once that opened, the waiting topic's text was kept nowhere. The form says that it's on the list "until you open a thread", but only a withdrawal warns that the text isn't kept.
+- **A moderator can put off everyone's turn but the first's.** It was Cy's turn, and she was second. Mo protected each quiet thread and let it go at once, and her turn moved 24 hours away. The page doesn't show who did that, and nothing limits how often.
+- **A correction that changes no word takes a quote out of the history for good.** "We agreed." with a space added is refused as unchanged, but with a no-break space it's accepted, and marked "Corrected by Mo". NOTES.md says both that a correction is saved as typed, and that only one "of the note's words" removes a quote.
+- **An admin's old invitation still outlasts their removal.** On c6e6309, Al invited another address as an admin. After the upgrade Al was disabled, no invitation was reported as withdrawn, and the link then made a new admin. README.md says to look for those, but People doesn't mark them.
