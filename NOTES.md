@@ -1,7 +1,7 @@
 # Notes
 
 ## Open questions about the spec
-- **May a quote differ from its post?** The ticket on quotes saves whatever is in the field, and shows it under the name of the post's author. But nobody may write in someone else's name, or change what they said. That rule wins, so a note is refused unless its quote is one unbroken passage of the post. That also refuses a mended typo, and a cut from the middle, which could drop a "not". If those should be allowed, the history needs a way to show what the note's writer changed.
+None.
 
 ## Rules that must always hold
 
@@ -55,7 +55,7 @@
 
 ### Quotes
 - A note has one quote at most, from a post of the thread that it closes. It's saved in the same change as the note and the new thread, or not at all.
-- A quote is one unbroken passage of its post, word for word. A note with any other is refused. Only the way that a line break is encoded may differ, since a browser's field changes that.
+- A quote is one unbroken passage of its post, word for word. A note with any other is refused, even if that only mends a typo. Only the way that a line break is encoded may differ, since a browser's field changes that.
 - A saved quote is never changed or lost. It's shown under the current name of the post's author, and the post's date.
 - Once a note has been corrected, its quote is out of the history and the search for good, and the thread's page shows it with the original note. Letting a note stand changes nothing about its quote.
 
@@ -77,7 +77,7 @@
 - Whoever disables or demotes someone is shown the names and addresses on the invitations that this ended. Those stay on People until they dismiss them or reload the page.
 - A search of the history finds the entries whose title, current note and quote have every word between them, whatever the case or accents. It doesn't look in the posts, or at who is quoted.
 - A note can be disputed at any time, even by its writer if they took part. A dispute is refused if the note has been corrected since its author read it. Each participant has one open dispute of it at most, and a withdrawn one leaves no trace.
-- A quote is disputed with its note, and only a correction of the note's words takes it out of the history.
+- A quote is disputed with its note. Any accepted correction takes it out of the history, even one that changes only spacing.
 - A moderator can also let a disputed note stand, and has to say why. Either ruling is refused if they haven't seen one of the open disputes. The note can then be disputed again.
 - Opening a thread marks all of it as read. Participants get a notice in the room, and no mail, when it's closed or its note is ruled on. The room shows three of those at a time.
 - Posts, notes and quotes are plain text, in which web addresses become links.

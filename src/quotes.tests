@@ -8,9 +8,10 @@ import ./helpers { closing_call, open_titles, say, start_thread }
 import ./history
 import ./main { play }
 import ./people { invited }
-import ./rows { Message, Post }
+import ./rows { Message, Note, Post }
 import ./rulings { Step, case_as_seen }
 import ./starting { Topic }
+import ./threads
 
 with scenarios
 
@@ -221,6 +222,18 @@ test "a quote stays if its note stands, and a correction leaves it only on the t
       expect tab.is_visible(css(".quotation"))
       tab.reload()
     }
+  })
+}
+
+test "a correction that changes only spacing takes a quote out of the history too" {
+  play(() => {
+    (team, (mo, _)) = (quiet_room(), invited("Mo", :moderator))
+    _ = team.cy.send(team.quoting(decision))
+    object(team.bo, team.id, "I only suggested it.", "The offsite is settled.")
+    correction: Note = each("The offsite is settled.\u{a0}", "The offsite  is settled.")
+    mo.send(Server.rulings.correct(case_as_seen(mo, team.id), correction))
+    expect mo.send(Server.history.page(:everything, "", "")).entries[0].quote is none
+    expect mo.send(Server.threads.conversation(team.id)).original?.quote.text == decision
   })
 }
 
