@@ -437,3 +437,60 @@ test "a quote that was dropped doesn't come back with a reload" with test_tabs {
     expect tab.count(css("#quote")) == 0 and send_and_read(tab).is_empty()
   })
 }
+
+// ## Cuts
+
+const objection = "I disagree with the plan. We can't pay $1,500. See https://example.com.au/plan"
+
+test "a quote that starts or ends inside a word is refused, and all is kept" with test_tabs {
+  play(() => {
+    team = quiet_room(reply: objection)
+    tab = team.begin_note()
+    tab.click("Quote post 2")
+    for text in [
+      "agree with the plan.",
+      "We can",
+      "500.",
+      "We can't pay $1",
+      "See https://example.co",
+    ] {
+      expect team.cy.send(team.quoting(text)) fails e and e.message.contains("inside a word")
+      tab.type("Quote from Bo", text)
+      tab.click(send_button)
+      expect tab.has_text(css("label + .field-error"), "inside a word")
+      expect typed_in(tab) == ["Budget", "How much?", "The offsite is settled.", text]
+      expect open_titles(team.cy) == "T1 T2 T3 T4 T5 T6 T7"
+    }
+  })
+}
+
+test "a quote is marked at each end where its post goes on, wherever it's shown" with test_tabs {
+  set_time_limit(2m)
+  play(() => {
+    address = "https://example.com.au/plan"
+    (post, text, marked): (Message, Str, Str) = each(
+      (objection, "I disagree with the plan", "I disagree with the plan…"),
+      (objection, "We can't pay $1,500.", "…We can't pay $1,500.…"),
+      (objection, address, "…https://example.com.au/plan"),
+      (objection, objection, objection),
+      ("{address} has it.", address, "https://example.com.au/plan…"),
+      ("I don't think we should go.", "we should go.", "…we should go."),
+      ("Notes are fine. No, not that one.", "No", "…No…"),
+      ("好。我们去上海。", "我们去上海。", "…我们去上海。"),
+    )
+    (team, (mo, _)) = (quiet_room(reply: post), invited("Mo", :moderator))
+    _ = team.cy.send(team.quoting(text))
+    expect mo.send(Server.history.page(:everything, "", "")).entries[0].quote?.text == text
+    expect found_by(mo, "…").is_empty()
+
+    tab = mo.open_tab("/history")
+    expect quotations(tab)[1] == marked
+    tab.click("T1")
+    expect quotations(tab)[1] == marked
+    object(team.bo, team.id, "No.", "The offsite is settled.")
+    mo.send(Server.rulings.correct(case_as_seen(mo, team.id), "We argued."))
+    tab.reload()
+    expect tab.texts(css(".original .quotation .prose")) == [marked]
+    if text.contains(address) { expect tab.attribute(css(".quotation a"), "href") == address }
+  })
+}
