@@ -494,3 +494,98 @@ test "a quote is marked at each end where its post goes on, wherever it's shown"
     if text.contains(address) { expect tab.attribute(css(".quotation a"), "href") == address }
   })
 }
+
+// A plain model, in which a post is a list of these.
+type Kind = letter | punctuation | stop | space
+
+table Piece  | text: Str  | kind: Kind {
+  a          | "a"        | :letter
+  mountain   | "山"       | :letter
+  dollar     | "$"        | :letter
+  comma      | ","        | :punctuation
+  apostrophe | "’"        | :punctuation
+  stop       | "。"       | :stop
+  space      | " "        | :space
+  wide_space | "\u{3000}" | :space
+  line_break | "\r\n"     | :space
+}
+
+type Pieces = List<Piece> where it.size <= 12
+
+fn text_of(pieces: [Piece]) -> Text { pieces.map(piece => piece.text).join("") }
+
+// Each word's first piece, and the one after its last.
+fn words_of(post: [Piece]) -> List<(Int, Int)> {
+  var words = List<(Int, Int)>(), start = 0
+  for end in 0..=post.size {
+    if end < post.size and post[end].kind is :letter | :punctuation { continue }
+    var first = start, last = end
+    while first < last and post[first].kind is :punctuation { first += 1 }
+    while first < last and post[last - 1].kind is :punctuation { last -= 1 }
+    words.push((first, last))
+    start = end + 1
+  }
+
+  words
+}
+
+// What the history should show for a quote, or none if that should be refused.
+fn as_shown(post: [Piece], quote: [Piece]) -> Text? {
+  for start in 0..=post.size - quote.size {
+    end = start + quote.size
+    if post[start..end] != quote { continue }
+    if words_of(post).any(((first, last)) => first < start < last or first < end < last) {
+      continue
+    }
+
+    marks = [post[..start], post[end..]].map(rest => if rest.all(piece => piece.kind is :space) {
+      ""
+    } else {
+      "…"
+    })
+
+    return "{marks[0]}{text_of(quote)}{marks[1]}"
+  }
+
+  none
+}
+
+// Every run of a post's pieces that has no space at its ends.
+fn passages_of(post: [Piece]) -> List<List<Piece>> {
+  var found = List<List<Piece>>()
+  for start in 0..post.size {
+    for last in start..post.size {
+      if post[start].kind is not :space and post[last].kind is not :space {
+        found.push(post[start..last + 1])
+      }
+    }
+  }
+
+  found
+}
+
+test "any passage of a post is accepted just if it has whole words somewhere" (pieces: Pieces) {
+  post = Message.of(text_of(pieces)) else return
+  line_break = each("\r\n", "\n")
+  for quote in passages_of(pieces) {
+    typed = text_of(quote).replace("\r\n", line_break)
+    if as_shown(pieces, quote) is none {
+      expect saved_text(post, typed) fails e and e.message.contains("inside a word")
+    } else {
+      expect saved_text(post, typed) == typed
+    }
+  }
+}
+
+test "the history marks any quote as the plain model does" (pieces: Pieces, choice: u8)
+    with test_tabs {
+  allowed = passages_of(pieces).filter(quote => as_shown(pieces, quote) is not none)
+  if allowed.is_empty() { return }
+  quote = allowed[Int(choice) % allowed.size]
+  play(() => {
+    team = quiet_room(reply: Message.of(text_of(pieces)) else panic("it has a passage"))
+    _ = team.cy.send(team.quoting(text_of(quote)))
+    expected = as_shown(pieces, quote) else panic("it's allowed")
+    expect unicode.words(quotations(team.ann.open_tab("/history"))[1]) == unicode.words(expected)
+  })
+}

@@ -2,6 +2,7 @@
 // Mutations make their own checks, to explain a refusal, and these stop one that forgets to.
 import server/saved_state { Tx }
 import ./names
+import ./passages
 import ./roles { Role }
 import ./rows { Post, Thread, WaitingTopic }
 import ./state { State }
@@ -78,6 +79,16 @@ pub fn quotes_are_true(before: State, after: State) -> Bool {
     post = after.posts.get((id, quote.post_number)) else return false
     post.text.contains(quote.text)
       or post.text.replace("\r\n", "\n").replace("\r", "\n").contains(quote.text)
+  })
+}
+
+// Part of a word can be another word. An older quote may have one, and stays as it is.
+pub fn quotes_have_whole_words(before: State, after: State) -> Bool {
+  after.threads.all_changes(before.threads, (id, _, new_thread) => {
+    some(:closed(closing)) = new_thread?.status else return true
+    quote = closing.quote else return true
+    after.posts.get((id, quote.post_number)) is some(post)
+      and passages.has_whole_words(post.text, quote.text)
   })
 }
 

@@ -303,6 +303,16 @@ test "a quote is a passage of a post in the thread that its note closes" {
     == "a quote is a passage of a post in the thread that its note closes"
 }
 
+test "a new quote doesn't start or end inside a word, but an older one can be disputed" {
+  quote = Quote { post_number: 1, text: each("Hell", "ello") }
+  expect broken_by(room_with(7), "bo", :admin, db => replace_first_quoting(edit db, quote))
+    == "a new quote doesn't start or end inside a word"
+
+  var room = room_with(7)
+  replace_first_quoting(edit room, quote)
+  expect broken_by(room, "ann", db => add_dispute(edit db, "1", "ann")) is none
+}
+
 test "a saved quote is never changed or lost, and none is added later" {
   var room = room_with(7)
   replace_first_quoting(edit room, Quote { post_number: 1, text: "Hello" })

@@ -189,6 +189,12 @@ pub State is saved_state.Stored {
     )
     proved require quotes_true
 
+    quotes_whole = tx.keeps_rule(
+      "a new quote doesn't start or end inside a word",
+      rules.quotes_have_whole_words(before, after),
+    )
+    proved require quotes_whole
+
     threads_kept = tx.keeps_rule(
       "a thread is never removed, and a closed one never changes",
       rules.threads_are_kept(before, after),

@@ -1,0 +1,84 @@
+// Where a quote lies in its post, and whether it keeps that post's words whole.
+import unicode
+
+// Whether the passage is somewhere in the post without starting or ending inside a word.
+pub fn has_whole_words(post: Str, passage: Str) -> Bool {
+  claim result == any at: Int { is_whole_at(characters(post), characters(passage), at) }
+
+  first_whole_place(characters(post), characters(passage)) is not none
+}
+
+// A browser's field turns every kind of line break into "\n".
+fn characters(text: Str) -> List<Char> {
+  text.replace("\r\n", "\n").replace("\r", "\n").char_list()
+}
+
+fn first_whole_place(post: [Char], passage: [Char]) -> Int? {
+  claim match result {
+    some(at) => is_whole_at(post, passage, at)
+      and every earlier in 0..at { not is_whole_at(post, passage, earlier) }
+    none => every at: Int { not is_whole_at(post, passage, at) }
+  }
+
+  is_inside = insides_of_words(post)
+  for at in 0..=post.size - passage.size {
+    end = at + passage.size
+    if not is_inside[at] and not is_inside[end] and post[at..end] == passage { return at }
+  }
+
+  none
+}
+
+spec fn is_whole_at(post: [Char], passage: [Char], at: Int) -> Bool {
+  0 <= at <= post.size - passage.size
+    and post[at..at + passage.size] == passage
+    and not is_inside_word(post, at)
+    and not is_inside_word(post, at + passage.size)
+}
+
+// Whether a cut just before this character would leave part of one word on each side.
+spec fn is_inside_word(post: [Char], cut: Int) -> Bool {
+  any first in 0..cut {
+    any last in cut..post.size {
+      can_end_word(post[first])
+        and can_end_word(post[last])
+        and every between in first..last { not separates_words(post[between]) }
+    }
+  }
+}
+
+// This takes one pass. Looking both ways from each cut would be slow in a long run of punctuation.
+fn insides_of_words(post: [Char]) -> List<Bool> {
+  claim result.size == post.size + 1
+  claim every cut in 0..=post.size { result[cut] == is_inside_word(post, cut) }
+
+  var is_inside = List.filled(post.size + 1, false), word_end: Int? = none
+  for at, c in post {
+    invariant is_inside.size == post.size + 1
+    invariant every cut in 0..=post.size { is_inside[cut] == is_inside_word(post[..at], cut) }
+    invariant if word_end is some(end) { 0 < end <= at and can_end_word(post[end - 1]) }
+    invariant every i in 0..at {
+      if word_end is some(end) {
+        i < end or (not can_end_word(post[i]) and not separates_words(post[i]))
+      } else {
+        not can_end_word(post[i]) or any later in i..at { separates_words(post[later]) }
+      }
+    }
+
+    if separates_words(c) {
+      word_end = none
+    } else if can_end_word(c) {
+      if word_end is some(end) { is_inside[end..at + 1].fill(true) }
+      word_end = at + 1
+    }
+  }
+
+  is_inside
+}
+
+fn separates_words(c: Char) -> Bool { c.is_space() or c == '。' }
+
+// A byte order mark is trimmed from a quote's ends, so it can't be needed there.
+fn can_end_word(c: Char) -> Bool {
+  not separates_words(c) and not unicode.category(c).label.starts_with("P") and c != '\u{feff}'
+}
