@@ -56,6 +56,8 @@ None.
 ### Quotes
 - A note has one quote at most, from a post of the thread that it closes. It's saved in the same change as the note and the new thread, or not at all.
 - A quote is one unbroken passage of its post, word for word. A note with any other is refused, even if that only mends a typo. Only the way that a line break is encoded may differ, since a browser's field changes that.
+- No new quote starts or ends inside a word. README.md says what a word is. Quotes that are already saved stay.
+- No quote is shown as its whole post unless it is. Every quote, old or new, has "…" at each end where its post goes on with more than white space. Those marks aren't saved, counted or searched.
 - A saved quote is never changed or lost. It's shown under the current name of the post's author, and the post's date.
 - Once a note has been corrected, its quote is out of the history and the search for good, and the thread's page shows it with the original note. Letting a note stand changes nothing about its quote.
 
@@ -71,6 +73,7 @@ None.
 - A title has up to 120 characters, a post 10,000, a note or a reason 2,000, a quote 500, and a search 200.
 - While a note is being written, each post has a Quote button, which copies its text into a field and replaces any earlier quote. The writer can drop the quote, and choosing another thread drops it too.
 - A quote is counted and saved without the space at its ends. One that's blank, or shows nothing in the way that a note mustn't, is dropped, and the note is saved with none.
+- If a quoted passage occurs twice in its post, its marks go by the first place where it has whole words. An older quote that has them nowhere goes by its first place.
 - Whenever a note is refused, the page says why, and keeps the topic, the note and the quote.
 - A new thread takes the place of the one that it closed.
 - People can change their own name, and old posts show the new one. Until an invitation is accepted, a moderator can mend its name by sending it again.

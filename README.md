@@ -8,6 +8,8 @@ Sign in at http://127.0.0.1:8081, and invite your team from People. `stet run` p
 
 Disabling or demoting someone withdraws their invitations that haven't been accepted. An invitation from a release that didn't record senders has no known sender, so it stays. Look for those on People, and either withdraw them or send them again, which makes them yours.
 
+A quote can't start or end inside a word, and is shown with "…" wherever its post goes on. A word is whatever lies between white space or "。", less the punctuation at its ends. So "can't", "$1,500" and a web address are each one word, and text with no spaces, such as Chinese, can only be cut at "。" or white space. Unicode counts "-" and "%" as punctuation, so "-5%" can still be cut to "5", with its marks.
+
 `stet test` runs the tests and `stet prove` the proofs. Run `stet accept` after changing a saved type. The tests and `--watch` need Node 22.15 or later, the test that taps a button needs Chromium, and test/flood.py needs Python 3.
 
 ## What's proved
@@ -43,7 +45,8 @@ The waiting list:
 Notes, quotes and disputes:
 - A new note or correction shows something.†
 - A quote is saved in the same change as its note and the new thread, and is never changed, removed or added later.
-- A quote is an unbroken run of characters from a post of the thread that its note closes.† Only the encoding of its line breaks may differ. It can start or end inside a word, so it may not say what the post did.
+- A quote is an unbroken run of characters from a post of the thread that its note closes.† Only the encoding of its line breaks may differ.
+- A new quote doesn't start or end inside a word.† Whole words can still leave out a "not".
 - Only someone who posted in a thread disputes its note, and only until they've had 20 rulings on it. Counting those is only tested.
 - Nobody else removes a person's dispute without a ruling on that note.
 - Only a moderator or an admin rules on a note, and only while it's disputed. A ruling settles all of the note's disputes, keeps each as it was written, and goes after the earlier rulings.
@@ -59,9 +62,9 @@ These wouldn't cover a call that's added later.
 - Starting, closing, replying, protecting, joining the waiting list, disputing and withdrawing a dispute are refused only when NOTES.md says they should be. They save what was sent.
 - A note closes only the thread that it names. A reply, a protection, a dispute, its withdrawal and a ruling also go only to the thread that they name.
 - A note is refused if the page that sends it has an old count of the thread's posts.
-- A quote is saved as it was sent, without the space at its ends, or is dropped if it shows nothing. It's refused only if it has over 500 characters, or isn't found in the post that it names. That every passage of a post is found is only tested.
+- A quote is saved as it was sent, without the space at its ends, or is dropped if it shows nothing. It's refused only if it has over 500 characters, or isn't found with whole words in the post that it names. That every such passage is found is only tested.
 - Whenever a thread is sent to the page, it has the text of every post, in order and with the right number.
-- It also has the note's quote, with the current name of the post's author and the post's time. Once the note has been corrected, the quote comes with the original note.
+- It also has the note's quote, with the current name of the post's author and the post's time, and says at which ends that post goes on with more than white space. Once the note has been corrected, the quote comes with the original note.
 - The room is sent that it's someone's turn just when they're waiting, and there's a thread that they may close.
 - An edit that changes nothing counts towards the 200 too.
 - Disabling or demoting someone removes the record of each invitation of theirs, and frees its name. It leaves every other invitation and name as it was, and enabling or promoting someone leaves them all.
@@ -87,7 +90,7 @@ That the function is given the right rows, and that its answer is used, is only 
 
 ## What's only tested
 - The page, including its figures, lists and drawings, the names and dates that it's sent, and the words of the refusals.
-- The Quote button and its field, and that a search finds a quote's words until its note is corrected.
+- The Quote button and its field, which characters are punctuation, drawing the "…", and that a search finds a quote's words until its note is corrected.
 - Only its button sends the form that opens or closes a thread.
 - The order in which the waiting list is shown, and the times that the room and the form give for a turn. The order, which threads are held and whose turn it is are also compared with a plain model.
 - The mail about a turn: who gets it and when, that it's tried again, and that a restart, a crash or a relay that doesn't answer sends no second one in 24 hours. A crash just as one is handed to the relay can lose that day's.
@@ -105,7 +108,7 @@ That the function is given the right rows, and that its answer is used, is only 
 ## Where things are
 - src/rows.stet and src/state.stet have what's saved, src/rules.stet what every change has to keep true, src/lookups.stet the questions that both rules and mutations ask, and src/access.stet who may do what. Most other files in src/ are one feature each, with its tests beside it.
 - site/src/ is the page, which starts in app.stet. share/ has the numbers that both sides use.
-- src/quotes.stet decides what may be quoted, and whose name it's shown under.
+- src/quotes.stet decides what may be quoted, and whose name it's shown under. src/passages.stet finds a quote in its post.
 - src/turns.stet works out the turns, and src/turn_mail.stet looks every five minutes for someone to mail about theirs.
 - Every row is held in memory, and a search reads the whole history. That suits one team. The reply to each accepted mutation is kept for a day too. An edit's has the whole post or topic, so edits have a daily limit. The others take some 500 bytes each, and have none.
 

@@ -8,9 +8,43 @@ pub fn has_whole_words(post: Str, passage: Str) -> Bool {
   first_whole_place(characters(post), characters(passage)) is not none
 }
 
+// Whether a post goes on, with more than white space, before a passage and after it.
+pub data Cuts { at_start: Bool, at_end: Bool }
+
+pub fn cuts_of(post: Str, passage: Str) -> Cuts {
+  spec whole = characters(post)
+  spec part = characters(passage)
+  claim any at in 0..=whole.size - part.size {
+    whole[at..at + part.size] == part
+      and result.at_start == whole[..at].any(c => not is_white(c))
+      and result.at_end == whole[at + part.size..].any(c => not is_white(c))
+      and (is_whole_at(whole, part, at) or not has_whole_words(post, passage))
+      and every earlier in 0..at { not is_whole_at(whole, part, earlier) }
+  }
+
+  (text, quoted) = (characters(post), characters(passage))
+
+  // A quote from an earlier release may have part of a word.
+  start = first_whole_place(text, quoted)
+    else first_place(text, quoted)
+    else panic("a quote is a passage of its post")
+  Cuts {
+    at_start: not text[..start].all(is_white),
+    at_end: not text[start + quoted.size..].all(is_white),
+  }
+}
+
 // A browser's field turns every kind of line break into "\n".
 fn characters(text: Str) -> List<Char> {
   text.replace("\r\n", "\n").replace("\r", "\n").char_list()
+}
+
+fn first_place(post: [Char], passage: [Char]) -> Int? {
+  for at in 0..=post.size - passage.size {
+    if post[at..at + passage.size] == passage { return at }
+  }
+
+  none
 }
 
 fn first_whole_place(post: [Char], passage: [Char]) -> Int? {
@@ -78,7 +112,9 @@ fn insides_of_words(post: [Char]) -> List<Bool> {
 
 fn separates_words(c: Char) -> Bool { c.is_space() or c == '。' }
 
-// A byte order mark is trimmed from a quote's ends, so it can't be needed there.
 fn can_end_word(c: Char) -> Bool {
-  not separates_words(c) and not unicode.category(c).label.starts_with("P") and c != '\u{feff}'
+  not separates_words(c) and not unicode.category(c).label.starts_with("P") and not is_white(c)
 }
+
+// What's trimmed from a quote's ends. A byte order mark is, though it doesn't part two words.
+fn is_white(c: Char) -> Bool { c.is_space() or c == '\u{feff}' }

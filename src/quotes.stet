@@ -3,24 +3,31 @@ import calls
 import unicode
 import ./account { name_of }
 import ./names
+import ./passages { Cuts }
 import ./rows { Passage, Quote }
 import ./state { State }
 
 // What's in the form's field, and the post that it was copied from.
 pub data TypedQuote { post_number: Int, text: Text }
 
-pub data ShownQuote { text: Text, author: Text, posted_at: Moment }
+pub data ShownQuote { text: Text, cuts: Cuts, author: Text, posted_at: Moment }
 
 pub fn shown(db: State, thread_id: Str, quote: Quote) -> ShownQuote {
   claim is_shown_as(db, thread_id, quote, result)
 
   post = db.posts.get((thread_id, quote.post_number)) else panic("a post is never removed")
-  ShownQuote { text: quote.text, author: name_of(db, post.author_id), posted_at: post.posted_at }
+  ShownQuote {
+    text: quote.text,
+    cuts: passages.cuts_of(post.text, quote.text),
+    author: name_of(db, post.author_id),
+    posted_at: post.posted_at,
+  }
 }
 
 pub spec fn is_shown_as(db: State, thread_id: Str, quote: Quote, sent: ShownQuote) -> Bool {
   db.posts.row((thread_id, quote.post_number)) is some(post)
     and sent.text == quote.text
+    and sent.cuts == passages.cuts_of(post.text, quote.text)
     and sent.author == (db.names.row(post.author_id) else "")
     and sent.posted_at == post.posted_at
 }
@@ -45,6 +52,12 @@ pub fn checked(db: State, thread_id: Str, typed: TypedQuote?) -> Quote? {
     )
   }
 
+  if not passages.has_whole_words(post.text, text) {
+    fail refusal(
+      "A quote can't start or end inside a word. Keep the whole word, or leave all of it out."
+    )
+  }
+
   Quote { post_number, text }
 }
 
@@ -63,7 +76,9 @@ pub spec fn is_acceptable(db: State, thread_id: Str, typed: TypedQuote?) -> Bool
   if text.is_blank() { return true }
   if text.char_count() > 500 { return false }
   not names.shows_something(text)
-    or (db.posts.row((thread_id, quote.post_number)) is some(post) and has_passage(post.text, text))
+    or (db.posts.row((thread_id, quote.post_number)) is some(post)
+      and has_passage(post.text, text)
+      and passages.has_whole_words(post.text, text))
 }
 
 pub spec fn is_saved_as(typed: TypedQuote?, saved: Quote?) -> Bool {

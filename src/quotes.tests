@@ -38,8 +38,10 @@ test "a quote is saved without the space at its ends, and a blank one is dropped
 
 test "a quote has up to 500 characters, however many bytes they take" {
   letter = each("a", "é", "🧵")
-  expect saved_text(letter.repeat(600), " {letter.repeat(500)} ") == letter.repeat(500)
-  expect saved_text(letter.repeat(600), letter.repeat(501)) fails e and e.message.contains("500")
+  (longest, too_long) = (letter.repeat(500), letter.repeat(501))
+  expect saved_text("{longest} more", " {longest} ") == longest
+  expect saved_text("{too_long} more", too_long) fails e and e.message.contains("500")
+  expect saved_text(too_long, longest) fails e and e.message.contains("inside a word")
 }
 
 test "a quote that was reworded, added to or cut in the middle is refused" {
@@ -58,8 +60,8 @@ test "a quote may have its post's line breaks, or those that a browser's field m
   expect saved_text("To Lisbon\r\nin\rMay!", typed) == typed
 }
 
-test "any passage of a post can be quoted" (before: Text, passage: Text, after: Text) {
-  post = Message.of("{before}A{passage}Z{after}") else return
+test "any whole words of a post can be quoted" (before: Text, passage: Text, after: Text) {
+  post = Message.of("{before} A{passage}Z {after}") else return
   typed = Passage.of("A{passage}Z") else return
   expect saved_text(post, typed) == typed
 }
@@ -102,7 +104,7 @@ fn quotations(tab: BrowserTab) -> List<Text> {
   tab.texts(css(".quotation .fine, .quotation .prose"))
 }
 
-const bos_decision: List<Text> = ["Bo wrote on Mar 2, 2027", decision]
+const bos_decision: List<Text> = ["Bo wrote on Mar 2, 2027", "…{decision}…"]
 
 fn found_by(member: TestClient, search: history.Search) -> List<Text> {
   member.send(Server.history.page(:everything, search, "")).entries.map(entry => entry.title)
@@ -124,7 +126,7 @@ test "after a restart, a quote is under its author's name, and its note under it
 
     _ = team.bo.send(Server.account.rename(Edit.of("Bo", "Bob")))
     for address in ["/history", "/threads/{team.id}"] {
-      expect quotations(di.open_tab(address)) == ["Bob wrote on Mar 2, 2027", decision]
+      expect quotations(di.open_tab(address)) == ["Bob wrote on Mar 2, 2027", "…{decision}…"]
     }
   })
 }
@@ -361,22 +363,23 @@ test "a quote with a blank note is refused, and so is a reworded one, and all is
 test "a quote of over 500 characters is refused, and 500 go with the longest note" with test_tabs {
   set_time_limit(2m)
   play(() => {
-    (team, note) = (quiet_room(reply: "é".repeat(600)), "n".repeat(2_000))
+    post: Message = "{"é".repeat(500)} {"é".repeat(99)}"
+    (team, note) = (quiet_room(reply: post), "n".repeat(2_000))
     tab = team.begin_note(note: "")
     tab.paste("Closing note", note)
     tab.click("Quote post 2")
-    for size in [600, 501] {
-      if size < 600 { tab.type("Quote from Bo", "é".repeat(size)) }
+    for text in [Text(post), "é".repeat(501)] {
+      if text != post { tab.type("Quote from Bo", text) }
       tab.click(send_button)
       expect tab.texts(css("label + .field-error"))
         == ["Cut the quote down to 500 characters or fewer."]
       expect tab.is_focused("Quote from Bo")
-      expect typed_in(tab) == ["Budget", "How much?", note, "é".repeat(size)]
+      expect typed_in(tab) == ["Budget", "How much?", note, text]
       expect open_titles(team.cy) == "T1 T2 T3 T4 T5 T6 T7"
     }
 
     tab.type("Quote from Bo", "é".repeat(500))
-    expect send_and_read(tab) == ["Bo wrote on Mar 2, 2027", "é".repeat(500)]
+    expect send_and_read(tab) == ["Bo wrote on Mar 2, 2027", "{"é".repeat(500)}…"]
     expect tab.texts(css(".note")) == [note]
   })
 }
@@ -493,6 +496,33 @@ test "a quote is marked at each end where its post goes on, wherever it's shown"
     expect tab.texts(css(".original .quotation .prose")) == [marked]
     if text.contains(address) { expect tab.attribute(css(".quotation a"), "href") == address }
   })
+}
+
+fn cuts_shown(post: Message, text: Passage) -> (Bool, Bool) {
+  var db = State {}
+  db.add_post("1", Post { author_id: "bo", text: post, posted_at: Moment.epoch() })
+  sent = shown(db, "1", Quote { post_number: 1, text })
+  expect sent.text == text
+  (sent.cuts.at_start, sent.cuts.at_end)
+}
+
+test "an older quote that has part of a word is shown as it was saved, with its marks" {
+  expect cuts_shown(objection, "agree with the plan.") == (true, true)
+  expect cuts_shown(objection, "I dis") == (false, true)
+  expect cuts_shown("Nono", "no") == (true, false)
+}
+
+test "white space gets no mark, and the first place that's allowed counts" {
+  expect cuts_shown("\u{feff}Yes\r\nand no\u{a0}\r\n", "Yes\nand no") == (false, false)
+  expect cuts_shown("No, I said No", "No") == (false, true)
+  expect cuts_shown("Notes? No", "No") == (true, false)
+  expect cuts_shown("aha ha ha", "ha ha") == (true, false)
+}
+
+test "a character that isn't drawn doesn't part a word" {
+  hidden = each("\u{feff}", "\u{200b}", "\u{ad}")
+  expect saved_text("I dis{hidden}agree.", "agree.") fails e and e.message.contains("inside a word")
+  expect saved_text("{hidden}Yes{hidden}", "{hidden}Yes{hidden}") is not none
 }
 
 // A plain model, in which a post is a list of these.

@@ -35,6 +35,8 @@ view Quotation(quote: ShownQuote) {
       <strong>{quote.author}</strong>
       <span class="muted">" wrote on {locale.moment_date(quote.posted_at)}"</span>
     </figcaption>
-    <blockquote><Prose text={quote.text}/></blockquote>
+    <blockquote><Prose text="{mark(quote.cuts.at_start)}{quote.text}{mark(quote.cuts.at_end)}"/></blockquote>
   </figure>
 }
+
+fn mark(is_cut: Bool) -> Str { if is_cut { "…" } else { "" } }
