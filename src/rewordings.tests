@@ -134,3 +134,59 @@ test "with no rewording, words that were changed in the form open at the first t
     expect opened_words(cy) == Topic { ..first_words, message: "Budget is 4,000." }
   })
 }
+
+type Step = reword | reword_while_away | change_title | change_message | reload | fall_behind
+type Steps = List<Step> where it.size <= 6
+
+test "a thread opens with older words only by choice, whatever came before" (
+  steps: Steps,
+  keeps_mine: Bool,
+) with test_tabs {
+  set_time_limit(5m)
+  play(() => {
+    cy = cys_turn()
+    tab = cy.open_tab("/new")
+    begin_note(tab)
+
+    // The words on the list and in the form, and those that the form's were last taken from.
+    var saved = first_words, mine = first_words, taken = first_words, is_behind = false
+    for i, step in steps {
+      if step is :reload | :reword_while_away { tab.set_network(:ok) }
+      match step {
+        :reword | :reword_while_away => {
+          if step is :reword_while_away { tab.click("Room") }
+          saved = Topic { title: "Saved {i}", message: "Saved at step {i}." }
+          reword_elsewhere(cy, saved)
+          if step is :reword_while_away { tab.visit("/new") }
+        }
+        :change_title => {
+          mine.title = "Typed {i}"
+          tab.type("Title", mine.title)
+        }
+        :change_message => {
+          mine.message = "Typed at step {i}."
+          tab.type("First message", mine.message)
+        }
+        :reload => tab.reload()
+        :fall_behind => tab.set_network(:hold_streams)
+      }
+
+      if step is :fall_behind | :reload | :reword_while_away { is_behind = step is :fall_behind }
+      if tab.is_visible("Continue here") { tab.click("Continue here") }
+      wait(2s)
+      if not is_behind and mine == taken { (mine, taken) = (copy saved, copy saved) }
+      check_form_has(tab, mine)
+    }
+
+    tab.click(send_button)
+    if taken != saved {
+      expect opened_words(cy) is none
+      expect tab.texts(css(".reworded h3, .reworded .prose")) == [Text(saved.title), saved.message]
+      check_form_has(tab, mine)
+      tab.click(if keeps_mine { "Keep mine" } else { "Use the saved words" })
+      tab.click(send_button)
+    }
+
+    expect opened_words(cy) == if taken == saved or keeps_mine { mine } else { saved }
+  })
+}
