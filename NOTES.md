@@ -39,6 +39,7 @@ None.
 - A topic joins only while the room is full, and goes last, under its true author and time. No topic passes an earlier one.
 - Nobody has two waiting topics. A waiting topic takes no replies, and isn't in the history.
 - Only its author rewords a topic. That keeps its position and its time, and is one of their 200 edits.
+- A thread never opens with words that its author has since reworded on the list, unless they choose those.
 - A topic leaves the list only when its author withdraws it, opens any thread or is disabled, or when a moderator removes it with a reason. Opening or disabling takes it off in that same change. A refusal or a change of role leaves it, and enabling someone doesn't bring it back.
 - Only its author is shown who removed a topic, why, and its whole text. That stays until they dismiss it or join again.
 - Nothing opens or closes by itself. A thread's first post is dated at its opening, however long its topic waited.
@@ -88,7 +89,9 @@ None.
 - Someone who has used up their edits is told when they press Save, and keeps what they typed. Each edit stops counting 24 hours after it was saved, and a restart resets everyone's count.
 - The form lists every quiet thread. One that's held for others can't be chosen, and says when it could be. If one becomes held after it was chosen, the form says so, keeps what was typed, and offers the list.
 - The room tells a waiting person when it's their turn, and otherwise when that would come if nobody acted.
-- In any browser, a waiting person's form starts with their topic. Changing it there doesn't reword the list.
+- In any browser, a waiting person's form starts with their topic. Changing it there doesn't reword the list, and opening a thread with other words doesn't keep the waiting ones.
+- A form whose topic hasn't been changed follows a rewording, and keeps its note and quote. If its title or message has been changed, or the rewording hadn't reached it, sending is refused. It then keeps its words, shows the saved ones, and sends either once that's chosen. Saving the same words again isn't a rewording.
+- If the reworded topic has since left the list, a form with older words is still refused until its writer keeps them.
 - Joining from the form leads to the room, unless a note has been begun or a post quoted. Then the form stays as it is. A draft that a browser kept from before the joining waits there behind "Continue here".
 - Stopping the protection of a thread that has none isn't a lifting.
 - A withdrawal or a removal is refused if the topic has changed since it was shown. A reason for a removal has to show something, as a note does.

@@ -37,7 +37,7 @@ Posts:
 The waiting list:
 - Nobody jumps the line: a thread isn't closed until it has been quiet and unprotected for 24 hours for each topic ahead of its closer. Someone who isn't waiting is behind them all.
 - A topic joins only in a full room, behind all the others, under the account that sent it and with the true time. Nobody has two.
-- Only its author rewords a topic, and it keeps its position and its time.
+- Only its author rewords a topic, and it keeps its position and its time. Each change of its words adds to their count of rewordings, which never goes down.
 - Whoever opens a thread leaves the list in that same change, even if the thread doesn't have their topic's words.
 - Nobody else takes a topic off the list, except a moderator who removes it or disables its author. That its author loses it only by withdrawing it or opening a thread is only tested.
 - A removal is saved with its true moderator, the topic's whole text, and a reason that shows something. Only the topic's author can clear it, and joining again does.
@@ -62,6 +62,7 @@ These wouldn't cover a call that's added later.
 - Starting, closing, replying, protecting, joining the waiting list, disputing and withdrawing a dispute are refused only when NOTES.md says they should be. They save what was sent.
 - A note closes only the thread that it names. A reply, a protection, a dispute, its withdrawal and a ruling also go only to the thread that they name.
 - A note is refused if the page that sends it has an old count of the thread's posts.
+- A note is refused if that page has an old count of its writer's rewordings, unless it sends just the words that are on the list.
 - A quote is saved as it was sent, without the space at its ends, or is dropped if it shows nothing. It's refused only if it has over 500 characters, or isn't found with whole words in the post that it names. That every such passage is found is only tested.
 - Whenever a thread is sent to the page, it has the text of every post, in order and with the right number.
 - It also has the note's quote, with the current name of the post's author and the post's time, and says at which ends that post goes on with more than white space. Once the note has been corrected, the quote comes with the original note.
@@ -91,6 +92,7 @@ That the function is given the right rows, and that its answer is used, is only 
 ## What's only tested
 - The page, including its figures, lists and drawings, the names and dates that it's sent, and the words of the refusals.
 - The Quote button and its field, which characters are punctuation, drawing the "…", and that a search finds a quote's words until its note is corrected.
+- That the form follows a rewording, and only sends the new count with the saved words or after "Keep mine". That's also compared with a plain model.
 - Only its button sends the form that opens or closes a thread.
 - The order in which the waiting list is shown, and the times that the room and the form give for a turn. The order, which threads are held and whose turn it is are also compared with a plain model.
 - The mail about a turn: who gets it and when, that it's tried again, and that a restart, a crash or a relay that doesn't answer sends no second one in 24 hours. A crash just as one is handed to the relay can lose that day's.

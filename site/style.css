@@ -56,3 +56,8 @@ form > footer { margin-block-start: 0; padding-block-start: 0; border: 0 }
 /* A closing note is set like a page of a book, with its thread's color down the edge. */
 .leaf { --gap: 0.7rem; border-inline-start: 4px solid var(--dye) }
 .note { font: 1.2rem/1.5 var(--font-heading) }
+
+/* A card about someone's waiting topic, with that topic's words set off inside it. */
+.caution { --gap: 0.75rem; border-color: light-dark(#e5c877, #6b5618); background: light-dark(#fffaeb, #262012) }
+.caution h2, .caution h3 { margin: 0; font-size: 1.15rem }
+.set-off { --gap: 0.4rem; padding-inline-start: 0.9rem; border-inline-start: 3px solid var(--border) }

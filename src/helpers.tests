@@ -32,8 +32,13 @@ pub fn closing_call(
   note: Note = "We agreed.",
   title: Title = "New",
   quote: TypedQuote? = none,
+  rewordings_seen: Int = 0,
 ) -> ExportCall<Text> {
-  Server.starting.replace(topic(title), Conclusion { thread_id, posts_seen, note, quote })
+  Server.starting.replace(
+    topic(title),
+    Conclusion { thread_id, posts_seen, note, quote },
+    rewordings_seen,
+  )
 }
 
 pub fn join_list(member: TestClient, title: Title) {

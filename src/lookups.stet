@@ -145,6 +145,12 @@ pub fn State.topics_ahead_of(self, user_id: Str) -> Size {
   @waiting_numbers().count(number => number < own.number)
 }
 
+pub fn State.rewordings_by(self, user_id: Str) -> Int {
+  claim result == (@rewordings.row(user_id) else 0)
+
+  @rewordings.get(user_id) else 0
+}
+
 // ## Disputes and rulings
 
 pub fn State.disputes_of(self, thread_id: Str) -> List<Dispute> {

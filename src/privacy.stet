@@ -29,6 +29,7 @@ pub type Query =
   | waiting_list
   | whole_topic(author_id: Text)
   | own_topic
+  | own_wording
   | own_turn
   | own_removal
 
@@ -82,6 +83,7 @@ fn same_reply(before: State, db: State, user: User, now: Now, query: Query) -> P
     :waiting_list => agree(before, db, it => waiting.list(user, it))
     :whole_topic(author_id) => agree(before, db, it => waiting.whole_topic(user, it, author_id))
     :own_topic => agree(before, db, it => waiting.own_topic(user, it))
+    :own_wording => agree(before, db, it => waiting.own_wording(user, it))
     :own_turn => agree(before, db, it => turns.own_turn(user, it, now))
     :own_removal => agree(before, db, it => removals.own(user, it))
   }

@@ -237,6 +237,19 @@ pub fn topics_keep_their_positions(before: State, after: State, tx: Tx) -> Bool 
   })
 }
 
+// The count is how a note is known to have been begun before a rewording.
+pub fn rewordings_are_counted(before: State, after: State) -> Bool {
+  are_counted = after.waiting.all_changes(before.waiting, (author_id, old_topic, new_topic) => {
+    (some(topic), some(reworded)) = (old_topic, new_topic) else return true
+    (reworded.title, reworded.message) == (topic.title, topic.message)
+      or after.rewordings_by(author_id) > before.rewordings_by(author_id)
+  })
+
+  are_counted and after.rewordings.all_changes(before.rewordings, (author_id, _, _) => {
+    after.rewordings_by(author_id) >= before.rewordings_by(author_id)
+  })
+}
+
 pub fn topics_are_kept(before: State, after: State, tx: Tx) -> Bool {
   after.waiting.all_changes(before.waiting, (author_id, _, new_topic) => {
     new_topic is not none

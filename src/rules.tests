@@ -446,6 +446,18 @@ test "only its author rewords a topic, which keeps its position and its time, an
 fn reword_anns(edit db: State, editor_id: Str, topic: WaitingTopic) {
   db.waiting.put("ann", topic)
   db.edit_times.put(editor_id, [now])
+  db.rewordings.put("ann", 1)
+}
+
+test "each rewording of a waiting topic is counted for good" {
+  rule = "each rewording of a waiting topic is counted for good"
+  var room = room_with_line(["ann"])
+  room.rewordings.put("ann", 1)
+  topic = waiting_topic(1, age: 1h)
+  reworded =
+    each(WaitingTopic { ..topic, title: "Budget" }, WaitingTopic { ..topic, message: "Why?" })
+  expect broken_by(room, "ann", :admin, db => reword_anns(edit db, "ann", reworded)) == rule
+  expect broken_by(room, "ann", :admin, db => db.rewordings.remove("ann")) == rule
 }
 
 const removal_by_mo = Removal {

@@ -10,6 +10,7 @@ import ./rows { Closing, Message, Note, Place, Post, Status, Thread, Title }
 import ./standing { standing_of }
 import ./state { State }
 import ./turns { is_in_turn, outlook_of }
+import ./waiting { is_waiting_with }
 
 pub data Topic { title: Title, message: Message }
 
@@ -36,13 +37,15 @@ fn free_place(db: State) -> Place? {
 }
 
 // Closes a thread and opens another in its place, and returns the new one's id. A mutation is one
-// transaction, so both happen or neither does.
+// transaction, so both happen or neither does. `rewordings_seen` is how many of the caller's
+// rewordings had been saved when they took or chose the topic's words.
 export mutation replace(
   user: User,
   edit db: State,
   edit tx: Tx,
   topic: Topic,
   conclusion: Conclusion,
+  rewordings_seen: Int,
 ) -> Text {
   spec id = conclusion.thread_id
   claim succeeds
@@ -50,6 +53,8 @@ export mutation replace(
       and (old db).threads.row(id)?.status is some(:open)
       and names.shows_something(conclusion.note)
       and quotes.is_acceptable(old db, id, conclusion.quote)
+      and (rewordings_seen == (old db).rewordings_by(tx.user_id)
+        or is_waiting_with(old db, tx.user_id, topic))
       and conclusion.posts_seen == (old db).posts.count_under(id)
       and every number: Int {
         if (old db).posts.row((id, number)) is some(post) { tx.now - post.posted_at >= 48h }
@@ -86,6 +91,11 @@ export mutation replace(
   topics_ahead = db.topics_ahead_of(tx.user_id)
   if tx.now < outlook_of(posts, db.liftings.get(thread_id)).closable_at(topics_ahead) {
     fail calls.invalid(explain(db, :out_of_turn(topics_ahead)))
+  }
+
+  if rewordings_seen != db.rewordings_by(tx.user_id)
+      and not is_waiting_with(db, tx.user_id, topic) {
+    fail calls.invalid(explain(db, :reworded), field: "topic.message").with_code("reworded")
   }
 
   quote = quotes.checked(db, thread_id, typed_quote)
@@ -137,6 +147,7 @@ type Obstacle =
   | unseen_reply
   | free_place
   | out_of_turn(topics_ahead: Int)
+  | reworded
 
 // Returns what stops a thread from being closed, if anything but the waiting list does.
 fn obstacle(
@@ -169,5 +180,7 @@ fn explain(db: State, found: Obstacle) -> Text {
     :unseen_reply => "That thread has had a reply since you chose it. Read that first."
     :free_place => "There's a free place, so you don't need to close anything."
     :out_of_turn(topics_ahead) => "It isn't your turn. That thread is held for the {topics_ahead.with_noun("topic", "topics")} ahead of you on the waiting list."
+    :reworded =>
+      "You've reworded your waiting topic. Choose which words to use, and then send this again."
   }
 }

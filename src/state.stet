@@ -91,6 +91,10 @@ pub type State {
   // The waiting list, by author, so nobody can have two topics on it.
   pub waiting: store.Table<Text, WaitingTopic> = store.Table(),
 
+  // How many times each user has changed the words of a waiting topic. It outlasts their topic, as
+  // a form that began with older words can.
+  pub rewordings: store.Table<Text, Int> = store.Table(),
+
   // By the topic's author, who alone is shown it.
   pub removals: store.Table<Text, Removal, store.InMemory, RemovalIndexes> = store.Table(),
 
@@ -143,6 +147,7 @@ pub State is saved_state.Stored {
       posts: _,
       liftings: _,
       waiting: _,
+      rewordings: _,
       removals: _,
       mailed_at: _,
       edit_times: _,
@@ -286,6 +291,12 @@ pub State is saved_state.Stored {
       rules.topics_keep_their_positions(before, after, tx),
     )
     proved require positions_kept
+
+    rewordings_counted = tx.keeps_rule(
+      "each rewording of a waiting topic is counted for good",
+      rules.rewordings_are_counted(before, after),
+    )
+    proved require rewordings_counted
 
     topics_kept = tx.keeps_rule(
       "only its author or a moderator takes a topic off the list",

@@ -36,6 +36,13 @@ export query own_topic(user: User, db: State) -> WholeTopic? {
   if db.waiting.has(user.id) { whole_topic_of(db, user, user.id) } else { none }
 }
 
+// The words of someone's waiting topic, if they have one, and how many times they've ever reworded.
+pub data Wording { topic: Topic?, rewordings: Int }
+
+export query own_wording(user: User, db: State) -> Wording {
+  Wording { topic: own_topic(user, db)?.topic, rewordings: db.rewordings_by(user.id) }
+}
+
 export mutation join(_user: User, edit db: State, edit tx: Tx, topic: Topic) {
   claim succeeds == ((old db).open_count() >= 7 and not (old db).waiting.has(tx.user_id))
   claim if succeeds { is_waiting_with(db, tx.user_id, topic) }
@@ -69,7 +76,12 @@ export mutation reword(user: User, edit db: State, edit tx: Tx, change: Edit<Top
 
   saved = access.waiting_topic(db, user, tx.user_id)
   count_edit(edit db, tx, advice: "You can still change your topic as you open it.")
-  topic = change.over(Topic { title: saved.title, message: saved.message })
+  earlier = Topic { title: saved.title, message: saved.message }
+  topic = change.over(earlier)
+  if topic != earlier {
+    db.rewordings.put(tx.user_id, db.rewordings_by(tx.user_id) + 1)
+  }
+
   db.waiting.put(tx.user_id, WaitingTopic { ..saved, title: topic.title, message: topic.message })
   topic
 }
@@ -82,8 +94,8 @@ export mutation withdraw(user: User, edit db: State, edit tx: Tx, seen: Seen<Who
   db.waiting.remove(tx.user_id)
 }
 
-spec fn is_waiting_with(db: State, author_id: Str, topic: Topic) -> Bool {
-  db.waiting.row(author_id) is some(saved)
+pub fn is_waiting_with(db: State, author_id: Str, topic: Topic) -> Bool {
+  db.waiting.get(author_id) is some(saved)
     and saved.title == topic.title
     and saved.message == topic.message
 }

@@ -220,7 +220,7 @@ test "an older draft in a browser doesn't hide the waiting topic" with test_tabs
     tab = ann.open_tab("/new")
     expect tab.value("Title") == "Offsite" and tab.value("First message") == "About Offsite."
     tab.click("Continue here")
-    expect tab.value("Title") == "An older idea"
+    expect tab.value("Title") == "An older idea" and tab.count(css(".reworded")) == 0
   })
 }
 

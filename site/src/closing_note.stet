@@ -35,8 +35,12 @@ view Quotation(quote: ShownQuote) {
       <strong>{quote.author}</strong>
       <span class="muted">" wrote on {locale.moment_date(quote.posted_at)}"</span>
     </figcaption>
-    <blockquote><Prose text="{mark(quote.cuts.at_start)}{quote.text}{mark(quote.cuts.at_end)}"/></blockquote>
+    <blockquote>
+      <Prose text="{mark(quote.cuts.at_start)}{quote.text}{mark(quote.cuts.at_end)}"/>
+    </blockquote>
   </figure>
 }
 
-fn mark(is_cut: Bool) -> Str { if is_cut { "…" } else { "" } }
+fn mark(is_cut: Bool) -> Str {
+  if is_cut { "…" } else { "" }
+}

@@ -6,18 +6,60 @@ import editing { Draft }
 import router
 import ../../src/room
 import ../../src/starting { Conclusion, Topic }
-import ../../src/waiting
+import ../../src/waiting { Wording }
 import ./closable_list { ClosableList }
 import ./conclusion_step { ConclusionStep }
 import ./layout { Field, Shell }
+import ./reworded_topic { RewordedTopic }
 
-data Proposal { topic: Topic, conclusion: Conclusion? = none }
+// `source` is the wording that the topic was taken from, or was chosen over. It's part of the draft
+// so that it comes back with that.
+data Proposal { topic: Topic, source: Wording, conclusion: Conclusion? = none }
 
 view NewThreadScreen() at "/new" in Shell {
   live choices = await Server.room.choices()
-  live own = await Server.waiting.own_topic()
-  var draft =
-    Draft<Proposal>.blank().preset((edit new) => if @own is some(own) { new.topic.set(own.topic) })
+  live wording = await Server.waiting.own_wording()
+  var draft = Draft<Proposal>.blank().preset((edit new) => {
+    new.source.set(@wording)
+    if @wording.topic is some(saved) { new.topic.set(saved) }
+  })
+
+  var is_sending = false
+  live is_behind = @draft.source.rewordings.value() != @wording.rewordings
+  live typed = @draft.topic.value()
+
+  // A form that already has the list's words, as it does on joining, counts as taken from there.
+  live follows = @wording.topic is not none
+    and @typed is not none
+    and not @is_sending
+    and (@typed == @wording.topic or (@is_behind and @typed == @draft.source.topic.value()))
+
+  fn use_saved(saved: Topic) {
+    @draft.topic.set(saved)
+    @draft.source.set(@wording)
+  }
+
+  task follow_rewording {
+    run while @follows and @draft.source.value() != @wording
+    restart on @wording
+
+    // An untouched form is about to follow its preset, and an edit from here would leave a draft.
+    if not @draft.conclusion.is_on() { await sleep(100ms) }
+    if @wording.topic is some(saved) { use_saved(saved) }
+  }
+
+  // Returns the new thread's id.
+  fn send(proposal: Proposal) -> Text {
+    Proposal { topic, source, conclusion: chosen } = proposal
+    conclusion = chosen else return await Server.starting.start(topic)
+    @is_sending = true
+    await Server.starting.replace(topic, conclusion, source.rewordings) catch refusal {
+      // They've asked for these words, so from now on the form keeps them.
+      if refusal.code == "reworded" { @draft.source.topic.set(none) }
+      @is_sending = false
+      fail refusal
+    }
+  }
 
   <title>"Start a thread"</title>
   <form
@@ -53,6 +95,13 @@ view NewThreadScreen() at "/new" in Shell {
         "First message" <textarea value={edit @draft.topic.message} required></textarea>
       </label>
     </div>
+    if @is_behind and not @follows {
+      <RewordedTopic
+        saved={@wording.topic}
+        on.use={use_saved(value)}
+        on.keep={@draft.source.set(@wording)}
+      />
+    }
     if @draft.conclusion.is_on() {
       <ConclusionStep draft={edit @draft.conclusion} closable={@choices.closable}/>
     } else if not @choices.is_full {
@@ -66,9 +115,9 @@ view NewThreadScreen() at "/new" in Shell {
         }
       />
     }
-    if @own is some(own) {
+    if @wording.topic is some(saved) {
       <p class="muted fine" role="status">
-        "“{own.topic.title}” is on the waiting list until you open a thread. What you change here doesn't reword it."
+        "“{saved.title}” is on the waiting list until you open a thread. What you change here doesn't reword it."
       </p>
     } else if @choices.is_full {
       <WaitingOffer
@@ -102,10 +151,4 @@ fn join(typed: Topic?) {
   topic = typed
     else fail calls.invalid("Enter a title of up to 120 characters, and a message of up to 10,000.")
   await Server.waiting.join(topic)
-}
-
-// Returns the new thread's id.
-fn send(proposal: Proposal) -> Text {
-  conclusion = proposal.conclusion else return await Server.starting.start(proposal.topic)
-  await Server.starting.replace(proposal.topic, conclusion)
 }

@@ -33,10 +33,10 @@ pub view RemovalForm(whole: WholeTopic) {
 pub view RemovalNotice(removal: ShownRemoval) {
   live decision = calls.deciding_on(removal)
 
-  <section class="card stack removal">
+  <section class="card stack caution removal">
     <h2>"{removal.moderator} removed your topic from the waiting list"</h2>
     <Prose text={removal.reason}/>
-    <div class="stack removed">
+    <div class="stack set-off">
       <h3>{removal.topic.title}</h3>
       <Prose text={removal.topic.message}/>
     </div>
