@@ -1,6 +1,6 @@
 import calls { Edit }
 import tasks
-import test_tabs { css }
+import test_tabs { BrowserTab, css }
 import server/scenarios { anonymous, becomes_true, kill, wait }
 import server/two_worlds
 import ./account { joined, signed_in }
@@ -141,5 +141,62 @@ test "a topic that joins as its author is disabled doesn't stay" {
 
     expect replies[0].status() == 200 and replies[1].status() is 200 | 401
     expect waiting_titles(admin).is_empty()
+  })
+}
+
+// ## The notice and the form
+
+fn notice_on(tab: BrowserTab) -> List<Text> {
+  tab.texts(css(".removal h2, .removal h3, .removal .prose"))
+}
+
+const bos_notice: List<Text> = [
+  "Mo removed your topic from the waiting list",
+  "Finance has it.",
+  "Budget",
+  "About Budget.",
+]
+
+fn type_topic(tab: BrowserTab, title: Str) {
+  tab.type("Title", title)
+  tab.type("First message", "About {title}.")
+}
+
+test "the form shows a removal's notice, and says that joining again clears it" with test_tabs {
+  play(() => {
+    ((_, bo, _), (mo, _)) = (line_of_two(), invited("Mo", :moderator))
+    mo.send(removal_call(mo, "Budget", "Finance has it."))
+    tab = bo.open_tab("/new")
+    expect notice_on(tab) == bos_notice and tab.has_text(css("form"), "Joining again clears")
+    type_topic(tab, "Other")
+    if each(false, true) {
+      tab.click("Dismiss")
+      expect notice_on(tab).is_empty() and not tab.has_text(css("form"), "Joining again clears")
+    }
+
+    tab.click("Join the waiting list")
+    expect waiting_titles(bo) == ["Offsite", "Other"] and tab.texts(css("h1")) == ["The room"]
+    expect notice_on(tab).is_empty() and bo.send(Server.removals.own()) is none
+  })
+}
+
+test "joining from a page that hasn't shown the notice is refused, and keeps what was typed"
+    with test_tabs {
+  play(() => {
+    (bo, (mo, _)) = (joined("Bo"), invited("Mo", :moderator))
+    _ = fill_room(bo)
+    tab = bo.open_tab("/new")
+    type_topic(tab, "Other")
+    tab.set_network(:offline)
+    join_list(bo, "Budget")
+    mo.send(removal_call(mo, "Budget", "Finance has it."))
+    tab.click("Join the waiting list")
+    tab.set_network(:ok)
+    wait(10s)
+    expect waiting_titles(bo).is_empty() and notice_on(tab) == bos_notice
+    expect tab.has_text(css("body"), "Read the notice")
+    expect tab.value("Title") == "Other" and tab.value("First message") == "About Other."
+    tab.click("Join the waiting list")
+    expect waiting_titles(bo) == ["Other"]
   })
 }
