@@ -200,3 +200,48 @@ test "joining from a page that hasn't shown the notice is refused, and keeps wha
     expect waiting_titles(bo) == ["Other"]
   })
 }
+
+type Step = lose_a_topic | go_offline | reload | press_join | press_dismiss
+type Steps = List<Step> where it.size <= 8
+
+test "a notice goes just when its reader joins or dismisses it from a page that shows it" (
+  steps: Steps,
+) with test_tabs {
+  set_time_limit(5m)
+  play(() => {
+    (bo, (mo, _)) = (joined("Bo"), invited("Mo", :moderator))
+    _ = fill_room(mo)
+    tab = bo.open_tab("/new")
+    var notice = List<Text>()
+    for i, step in [Step.lose_a_topic] + steps + [Step.press_join] {
+      match step {
+        :lose_a_topic => {
+          join_list(bo, "Idea {i}")
+          mo.send(removal_call(mo, "Idea {i}", "Reason {i}"))
+          notice = [bos_notice[0], "Reason {i}", "Idea {i}", "About Idea {i}."]
+          wait(3s)
+        }
+        :go_offline => tab.set_network(:offline)
+        :reload => {
+          tab.set_network(:ok)
+          tab.reload()
+        }
+        :press_join | :press_dismiss => {
+          if step is :press_dismiss and not tab.is_visible("Dismiss") { continue }
+          is_shown = notice.is_empty() or notice_on(tab) == notice
+          type_topic(tab, "Other")
+          tab.click(if step is :press_join { "Join the waiting list" } else { "Dismiss" })
+          tab.set_network(:ok)
+          wait(10s)
+          if is_shown { notice = [] }
+          expect notice_on(tab) == notice
+          expect waiting_titles(bo).has("Other") == (is_shown and step is :press_join)
+          if waiting_titles(bo).has("Other") { withdraw_topic(bo) }
+          tab.visit("/new")
+        }
+      }
+
+      expect (bo.send(Server.removals.own()) is none) == notice.is_empty()
+    }
+  })
+}
