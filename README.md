@@ -67,6 +67,7 @@ These wouldn't cover a call that's added later.
 - Whenever a thread is sent to the page, it has the text of every post, in order and with the right number.
 - It also has the note's quote, with the current name of the post's author and the post's time, and says at which ends that post goes on with more than white space. Once the note has been corrected, the quote comes with the original note.
 - The room is sent that it's someone's turn just when they're waiting, and there's a thread that they may close.
+- Joining the list or dismissing a removal's notice is refused unless the page sends back all of that notice: the moderator's name, the reason and the topic's whole text. That the page has drawn it is only tested.
 - An edit that changes nothing counts towards the 200 too.
 - Disabling or demoting someone removes the record of each invitation of theirs, and frees its name. It leaves every other invitation and name as it was, and enabling or promoting someone leaves them all.
 - A change of role leaves the waiting list as it was, and so does enabling someone. Disabling someone or removing their topic leaves everyone else's.

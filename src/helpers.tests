@@ -42,7 +42,8 @@ pub fn closing_call(
 }
 
 pub fn join_list(member: TestClient, title: Title) {
-  member.send(Server.waiting.join(Topic { title, message: "About {title}." }))
+  notice = member.send(Server.removals.own())
+  member.send(Server.waiting.join(Topic { title, message: "About {title}." }, notice))
 }
 
 pub fn waiting_titles(member: TestClient) -> List<Text> {

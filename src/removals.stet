@@ -38,13 +38,34 @@ export mutation remove(
 pub data ShownRemoval { moderator: Text, reason: Reason, topic: Topic }
 
 export query own(user: User, db: State) -> ShownRemoval? {
-  Removal { moderator_id, reason, title, message } = try access.own_removal(db, user)
+  notice_of(db, try access.own_removal(db, user))
+}
+
+fn notice_of(db: State, removal: Removal) -> ShownRemoval {
+  Removal { moderator_id, reason, title, message } = removal
   ShownRemoval { moderator: name_of(db, moderator_id), reason, topic: Topic { title, message } }
 }
 
+// Whether a page that shows this has all that's on record about its user's last topic.
+pub fn has_been_shown(db: State, author_id: Str, shown: ShownRemoval?) -> Bool {
+  claim result == match db.removals.row(author_id) {
+    none => true
+    some(removal) => shown is some(notice)
+      and notice.moderator == (db.names.row(removal.moderator_id) else "")
+      and notice.reason == removal.reason
+      and notice.topic.title == removal.title
+      and notice.topic.message == removal.message
+  }
+
+  removal = db.removals.get(author_id) else return true
+  shown == notice_of(db, removal)
+}
+
 // A late request mustn't dismiss a newer removal, which may have the only copy of its topic.
-export mutation dismiss(user: User, edit db: State, edit tx: Tx, seen: Seen<ShownRemoval>) {
-  shown = own(user, db) else return
-  seen.check_unchanged(shown)
+export mutation dismiss(_user: User, edit db: State, edit tx: Tx, seen: Seen<ShownRemoval>) {
+  claim if succeeds { has_been_shown(old db, tx.user_id, seen.value) }
+
+  removal = db.removals.get(tx.user_id) else return
+  seen.check_unchanged(notice_of(db, removal))
   db.removals.remove(tx.user_id)
 }

@@ -227,10 +227,12 @@ test "a notice goes just when its reader joins or dismisses it from a page that 
           tab.reload()
         }
         :press_join | :press_dismiss => {
-          if step is :press_dismiss and not tab.is_visible("Dismiss") { continue }
+          if step is :press_dismiss and notice_on(tab).is_empty() { continue }
           is_shown = notice.is_empty() or notice_on(tab) == notice
           type_topic(tab, "Other")
-          tab.click(if step is :press_join { "Join the waiting list" } else { "Dismiss" })
+          tab.click(
+            if step is :press_join { "Join the waiting list" } else { css(".removal button") }
+          )
           tab.set_network(:ok)
           wait(10s)
           if is_shown { notice = [] }

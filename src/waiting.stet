@@ -4,6 +4,7 @@ import server/backend { Tx, User }
 import ../share/house_rules { place_count }
 import ./access
 import ./account { name_of }
+import ./removals { ShownRemoval }
 import ./rows { WaitingTopic }
 import ./starting { Topic }
 import ./state { State }
@@ -43,8 +44,18 @@ export query own_wording(user: User, db: State) -> Wording {
   Wording { topic: own_topic(user, db)?.topic, rewordings: db.rewordings_by(user.id) }
 }
 
-export mutation join(_user: User, edit db: State, edit tx: Tx, topic: Topic) {
-  claim succeeds == ((old db).open_count() >= 7 and not (old db).waiting.has(tx.user_id))
+// Joining clears the caller's notice of a removal, so `shown` is the one that their page has.
+export mutation join(
+  _user: User,
+  edit db: State,
+  edit tx: Tx,
+  topic: Topic,
+  shown: ShownRemoval? = none,
+) {
+  claim succeeds
+    == ((old db).open_count() >= 7
+      and not (old db).waiting.has(tx.user_id)
+      and removals.has_been_shown(old db, tx.user_id, shown))
   claim if succeeds { is_waiting_with(db, tx.user_id, topic) }
 
   if db.waiting.has(tx.user_id) {
@@ -53,6 +64,12 @@ export mutation join(_user: User, edit db: State, edit tx: Tx, topic: Topic) {
 
   if db.open_count() < place_count {
     fail calls.invalid("There's a free place, so you don't need to wait.")
+  }
+
+  if not removals.has_been_shown(db, tx.user_id, shown) {
+    fail calls.invalid(
+      "Your last topic was taken off the list. Read the notice about that, and then join again."
+    )
   }
 
   db.removals.remove(tx.user_id)

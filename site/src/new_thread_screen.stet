@@ -4,12 +4,14 @@ import calls
 import drafts
 import editing { Draft }
 import router
+import ../../src/removals { ShownRemoval }
 import ../../src/room
 import ../../src/starting { Conclusion, Topic }
 import ../../src/waiting { Wording }
 import ./closable_list { ClosableList }
 import ./conclusion_step { ConclusionStep }
 import ./layout { Field, Shell }
+import ./removal_views { RemovalNotice }
 import ./reworded_topic { RewordedTopic }
 
 // `source` is the wording that the topic was taken from, or was chosen over. It's part of the draft
@@ -19,6 +21,7 @@ data Proposal { topic: Topic, source: Wording, conclusion: Conclusion? = none }
 view NewThreadScreen() at "/new" in Shell {
   live choices = await Server.room.choices()
   live wording = await Server.waiting.own_wording()
+  live removal = await Server.removals.own()
   var draft = Draft<Proposal>.blank().preset((edit new) => {
     new.source.set(@wording)
     if @wording.topic is some(saved) { new.topic.set(saved) }
@@ -82,6 +85,7 @@ view NewThreadScreen() at "/new" in Shell {
         }
       </p>
     </hgroup>
+    if @removal is some(removal) { <RemovalNotice removal={removal}/> }
     <drafts.Autosave name="new thread"/>
     // A browser would send the form at Enter, even with Shift held, and a closing can't be undone.
     <Field
@@ -121,8 +125,9 @@ view NewThreadScreen() at "/new" in Shell {
       </p>
     } else if @choices.is_full {
       <WaitingOffer
+        removal={@removal}
         on.click={
-          await join(@draft.topic.value())
+          await join(@typed, @removal)
 
           // The list doesn't keep a note or a quote, so one that has been begun stays here.
           if @draft.conclusion.note.text().is_blank()
@@ -137,18 +142,23 @@ view NewThreadScreen() at "/new" in Shell {
 }
 
 // Its button doesn't send the form, since joining needs no note.
-view WaitingOffer(...button) {
+view WaitingOffer(removal: ShownRemoval?, ...button) {
   <section class="stack step">
     <hgroup>
       <h2>"Or wait for your turn"</h2>
       <p>"Everyone can read a waiting topic, and you're told when there's a thread to close."</p>
     </hgroup>
+    if removal is some(notice) {
+      <p class="alert warning">
+        "Joining again clears the notice above about “{notice.topic.title}”."
+      </p>
+    }
     <div><button type="button" ...>"Join the waiting list"</button></div>
   </section>
 }
 
-fn join(typed: Topic?) {
+fn join(typed: Topic?, shown: ShownRemoval?) {
   topic = typed
     else fail calls.invalid("Enter a title of up to 120 characters, and a message of up to 10,000.")
-  await Server.waiting.join(topic)
+  await Server.waiting.join(topic, shown)
 }

@@ -41,7 +41,7 @@ pub view RemovalNotice(removal: ShownRemoval) {
       <Prose text={removal.topic.message}/>
     </div>
     <div class="row">
-      <button class="small" on.click={await Server.removals.dismiss(@decision.seen)}>
+      <button type="button" class="small" on.click={await Server.removals.dismiss(@decision.seen)}>
         "Dismiss"
       </button>
       <span class="muted fine">"Copy anything that you want to keep first."</span>
