@@ -1,7 +1,7 @@
 import calls { Edit }
 import tasks
 import test_tabs { BrowserTab, css }
-import server/scenarios { anonymous, becomes_true, kill, wait }
+import server/scenarios { TestClient, anonymous, becomes_true, kill, wait }
 import server/two_worlds
 import ./account { joined, signed_in }
 import ./disputes { closed_thread }
@@ -199,6 +199,52 @@ test "joining from a page that hasn't shown the notice is refused, and keeps wha
     tab.click("Join the waiting list")
     expect waiting_titles(bo) == ["Other"]
   })
+}
+
+test "disabling someone who is waiting leaves a notice that only they see" with test_tabs {
+  play(() => {
+    (ann, bo, (mo, _)) = (joined("Ann"), joined("Bo"), invited("Mo", :moderator))
+    _ = fill_room(bo)
+    join_list(ann, "Offsite")
+    join_list(mo, "Hiring")
+    disable_and_enable(mo, "Ann")
+    kill()
+    scenarios.start([])
+    expect waiting_titles(mo) == ["Hiring"]
+    for address in ["/", "/new"] {
+      expect notice_on(signed_in("Ann").open_tab(address)) == [
+        "Mo disabled you, which took your topic off the waiting list",
+        "Offsite",
+        "About Offsite.",
+      ]
+      for other in [bo, mo, signed_in("admin")] {
+        expect not other.open_tab(address).screen().contains("Offsite")
+        expect other.send(Server.removals.own()) is none
+      }
+    }
+  })
+}
+
+test "disabling someone who isn't waiting gives them no notice, and leaves any that they had"
+    with test_tabs {
+  play(() => {
+    ((_, bo, _), (mo, _)) = (line_of_two(), invited("Mo", :moderator))
+    had_one = each(false, true)
+    if had_one {
+      mo.send(removal_call(mo, "Budget", "Finance has it."))
+    } else {
+      withdraw_topic(bo)
+    }
+
+    disable_and_enable(signed_in("admin"), "Bo")
+    expect notice_on(signed_in("Bo").open_tab("/")) == if had_one { bos_notice } else { [] }
+  })
+}
+
+fn disable_and_enable(moderator: TestClient, name: Str) {
+  for is_disabled in [true, false] {
+    _ = moderator.send(Server.people.set_disabled(id_of(moderator, name), is_disabled))
+  }
 }
 
 type Step = lose_a_topic | go_offline | reload | press_join | press_dismiss
