@@ -7,6 +7,7 @@ import ./helpers {
 import ./main { play }
 import ./people { id_of }
 import ./protection
+import ./removals
 import ./room
 import ./turns
 
@@ -62,6 +63,7 @@ test "the line, the holds and the turns match a plain model, whatever happens" (
     var clients: List<TestClient> = [joined("ann"), joined("bo"), joined("cy"), signed_in("admin")]
     var admin = signed_in("admin")
     var ids = fill_room(admin), seats = List.filled(7, Seat {}), line = List<Person>()
+    var has_notice = Set<Person>()
     for step in first_to_join.map(person => Step.join(person)) + [Step.pause(:two_days)] + steps {
       match step {
         :pause(pause) => {
@@ -90,6 +92,7 @@ test "the line, the holds and the turns match a plain model, whatever happens" (
         } else {
           join_list(clients[Int(person)], person.name)
           line.push(person)
+          _ = has_notice.swap_remove(person)
         }
         :withdraw(person) => if line.has(person) {
           withdraw_topic(clients[Int(person)])
@@ -97,6 +100,7 @@ test "the line, the holds and the turns match a plain model, whatever happens" (
         }
         :remove(person) => if line.has(person) {
           admin.send(removal_call(admin, person.name))
+          has_notice.add(person)
           line.retain(other => other != person)
         }
         :disable_and_enable(person) => if person is not :admin {
@@ -105,6 +109,7 @@ test "the line, the holds and the turns match a plain model, whatever happens" (
           }
 
           clients[Int(person)] = signed_in(person.name)
+          if line.has(person) { has_notice.add(person) }
           line.retain(other => other != person)
         }
         :reply(place) => {
@@ -129,6 +134,8 @@ test "the line, the holds and the turns match a plain model, whatever happens" (
       expect waiting_titles(admin) == line.map(person => Text(person.name))
       for person in Person.all {
         client = clients[Int(person)]
+        expect client.send(Server.removals.own())?.topic.title
+          == if has_notice.has(person) { some(person.name) } else { none }
         may_close = seats.map(seat => seat.may_be_closed(line, person))
         shown = client.send(Server.room.open_threads())
         expect shown.map(it => it.standing is :quiet and it.held_until is none) == may_close

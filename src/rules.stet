@@ -250,12 +250,15 @@ pub fn rewordings_are_counted(before: State, after: State) -> Bool {
   })
 }
 
+// Whoever loses a topic by someone else's act is left a record of who did it, and of its text.
 pub fn topics_are_kept(before: State, after: State, tx: Tx) -> Bool {
-  after.waiting.all_changes(before.waiting, (author_id, _, new_topic) => {
-    new_topic is not none
-      or author_id == tx.user_id
+  after.waiting.all_changes(before.waiting, (author_id, old_topic, new_topic) => {
+    (some(topic), none) = (old_topic, new_topic) else return true
+    author_id == tx.user_id
       or (tx.role >= Role.moderator.rank()
-        and (after.removals.has(author_id) or is_disabled(tx, author_id)))
+        and after.removals.get(author_id) is some(removal)
+        and removal.moderator_id == tx.user_id
+        and (removal.title, removal.message) == (topic.title, topic.message))
   })
 }
 

@@ -472,14 +472,21 @@ fn remove_anns(edit db: State, removal: Removal = removal_by_mo) {
   db.removals.put("ann", removal)
 }
 
-test "only its author or a moderator takes a topic off the list" {
-  rule = "only its author or a moderator takes a topic off the list"
+test "a topic only leaves the list by its author's act, or a moderator's that's recorded" {
+  rule = "a topic only leaves the list by its author's act, or a moderator's that's recorded"
   room = room_with_line(["cy", "ann"])
   expect broken_by(room, "ann", db => db.waiting.remove("ann")) is none
   expect broken_by(room, "ann", db => db.waiting.remove("cy")) == rule
   expect broken_by(room, "mo", :moderator, db => remove_anns(edit db)) is none
   expect broken_by(room, "mo", :member, db => remove_anns(edit db)) == rule
   expect broken_by(room, "mo", :admin, db => db.waiting.remove("ann")) == rule
+  for removal in [
+    Removal { ..removal_by_mo, moderator_id: "max" },
+    Removal { ..removal_by_mo, title: "Off" },
+    Removal { ..removal_by_mo, message: "Where" },
+  ] {
+    expect broken_by(room, "mo", :admin, db => remove_anns(edit db, removal)) == rule
+  }
 }
 
 test "a removal has its true moderator, a reason and the topic's whole text" {
@@ -487,13 +494,17 @@ test "a removal has its true moderator, a reason and the topic's whole text" {
   room = room_with_line(["ann"])
   expect broken_by(room, "mo", :admin, db => db.removals.put(each("ann", "cy"), removal_by_mo))
     == rule
+  unexplained = Removal { ..removal_by_mo, reason: "\u{3164}" }
+  expect broken_by(room, "mo", :admin, db => remove_anns(edit db, unexplained)) == rule
+
+  // Ann may take her own topic off the list, so only this rule stops these.
+  own = Removal { ..removal_by_mo, moderator_id: "ann" }
   for removal in [
-    Removal { ..removal_by_mo, moderator_id: "max" },
-    Removal { ..removal_by_mo, reason: "\u{3164}" },
-    Removal { ..removal_by_mo, title: "Off" },
-    Removal { ..removal_by_mo, message: "Where" },
+    removal_by_mo,
+    Removal { ..own, title: "Off" },
+    Removal { ..own, message: "Where" },
   ] {
-    expect broken_by(room, "mo", :admin, db => remove_anns(edit db, removal)) == rule
+    expect broken_by(room, "ann", :admin, db => remove_anns(edit db, removal)) == rule
   }
 }
 

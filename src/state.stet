@@ -299,7 +299,7 @@ pub State is saved_state.Stored {
     proved require rewordings_counted
 
     topics_kept = tx.keeps_rule(
-      "only its author or a moderator takes a topic off the list",
+      "a topic only leaves the list by its author's act, or a moderator's that's recorded",
       rules.topics_are_kept(before, after, tx),
     )
     proved require topics_kept
