@@ -41,7 +41,7 @@ None.
 - Only its author rewords a topic. That keeps its position and its time, and is one of their 200 edits.
 - A thread never opens with words that its author has since reworded on the list, unless they choose those.
 - A topic leaves the list only when its author withdraws it, opens any thread or is disabled, or when a moderator removes it with a reason. Opening or disabling takes it off in that same change. A refusal or a change of role leaves it, and enabling someone doesn't bring it back.
-- Only its author is shown who removed a topic, why, and its whole text. That stays until they dismiss it or join again, from a page that shows it. The room and the form both do, and the form says that joining again clears it.
+- Whoever loses a waiting topic by someone else's act, whether a removal or a disabling, is shown who did it, any reason, and its whole text. Nobody else is. That stays until they dismiss it or join again, from a page that shows it. The room and the form both do, and the form says that joining again clears it.
 - Nothing opens or closes by itself. A thread's first post is dated at its opening, however long its topic waited.
 - It's a waiting person's turn while there's a thread that they may close. They're mailed the form's link within 15 minutes, and daily while it lasts, but never twice in 24 hours, even across a restart. If mail is failing or isn't set up, everything else works.
 
@@ -96,5 +96,5 @@ None.
 - Stopping the protection of a thread that has none isn't a lifting.
 - Joining from a page that hasn't shown a removal's notice is refused. The page then shows it, and keeps what was typed.
 - A withdrawal or a removal is refused if the topic has changed since it was shown. A reason for a removal has to show something, as a note does.
-- Disabling someone leaves them no notice about their topic.
+- Disabling someone who is waiting leaves them a removal's notice in the same change, with no reason, which they see once they're enabled. Disabling anyone else leaves their notice, or lack of one, as it was.
 - The 24 hours between two mails about a turn hold even if the person leaves the list and joins again, or a new turn begins. A mail that couldn't be sent is tried again while the turn lasts. One that may have been sent counts as sent.

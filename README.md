@@ -40,7 +40,7 @@ The waiting list:
 - Only its author rewords a topic, and it keeps its position and its time. Each change of its words adds to their count of rewordings, which never goes down.
 - Whoever opens a thread leaves the list in that same change, even if the thread doesn't have their topic's words.
 - Nobody else takes a topic off the list, except a moderator who removes it or disables its author. That its author loses it only by withdrawing it or opening a thread is only tested.
-- A removal is saved with its true moderator, the topic's whole text, and a reason that shows something. Only the topic's author can clear it, and joining again does.
+- Either of those saves a notice in the same change, with its true moderator and the topic's whole text. It has a reason that shows something, unless the author is disabled. Only the topic's author can clear it, and joining again does.
 
 Notes, quotes and disputes:
 - A new note or correction shows something.†
@@ -70,7 +70,7 @@ These wouldn't cover a call that's added later.
 - Joining the list or dismissing a removal's notice is refused unless the page sends back all of that notice: the moderator's name, the reason and the topic's whole text. That the page has drawn it is only tested.
 - An edit that changes nothing counts towards the 200 too.
 - Disabling or demoting someone removes the record of each invitation of theirs, and frees its name. It leaves every other invitation and name as it was, and enabling or promoting someone leaves them all.
-- A change of role leaves the waiting list as it was, and so does enabling someone. Disabling someone or removing their topic leaves everyone else's.
+- A change of role leaves the waiting list as it was, and so does enabling someone. Disabling someone or removing their topic leaves everyone else's. Enabling someone, or disabling someone who isn't waiting, leaves every notice as it was.
 - What someone has read makes no difference to what anyone else gets from the queries in src/privacy.stet. Nor does who removed their topic, or why. That file is kept by hand. Today it has every query that reads the rows, apart from the list of people.
 
 ### For one function each

@@ -15,7 +15,7 @@ import ./account_mail
 import ./names
 import ./roles
 import ./roles { Role }
-import ./rows { Sender }
+import ./rows { Removal, Sender }
 import ./state { database, State }
 
 // If the role went to whoever joined first, a stranger could take over a new server. If no admin
@@ -126,7 +126,7 @@ export mutation set_role(
 }
 
 // For someone who has left. They're signed out and can't sign in, and what they wrote stays,
-// apart from a waiting topic. Returns those whose invitations this has ended.
+// though a waiting topic is removed. Returns those whose invitations this has ended.
 export mutation set_disabled(
   staff: Staff,
   edit db: State,
@@ -137,13 +137,26 @@ export mutation set_disabled(
   claim if succeeds { ends_invitations(old db, db, id, when: is_disabled) }
   claim db.waiting.differs_only_at((old db).waiting, id)
   claim if not is_disabled { identical(db.waiting, (old db).waiting) }
+  claim db.removals.differs_only_at((old db).removals, id)
+  claim if not is_disabled or not (old db).waiting.has(id) {
+    identical(db.removals, (old db).removals)
+  }
 
   if is_disabled {
     members.disable(edit tx, id, members.as_staff(staff), database)
     invitees = withdraw_all_from(staff, edit db, edit tx, id)
 
     // The rule goes by the account, and its proof doesn't know what `disable` did to that.
-    if tx.members.get(id)?.disabled == true { db.waiting.remove(id) }
+    if tx.members.get(id)?.disabled == true and db.waiting.get(id) is some(topic) {
+      db.waiting.remove(id)
+      db.removals.put(id, Removal {
+        moderator_id: tx.user_id,
+        reason: none,
+        title: topic.title,
+        message: topic.message,
+      })
+    }
+
     invitees
   } else {
     members.enable(edit tx, id, members.as_staff(staff), database)

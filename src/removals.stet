@@ -35,7 +35,8 @@ export mutation remove(
   db.removals.put(whole.author_id, Removal { moderator_id: tx.user_id, reason, title, message })
 }
 
-pub data ShownRemoval { moderator: Text, reason: Reason, topic: Topic }
+// There's no reason if the moderator disabled the topic's author.
+pub data ShownRemoval { moderator: Text, reason: Reason?, topic: Topic }
 
 export query own(user: User, db: State) -> ShownRemoval? {
   notice_of(db, try access.own_removal(db, user))

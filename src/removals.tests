@@ -102,6 +102,8 @@ test "another member can't tell who removed a topic or why, nor that it wasn't w
     )
 
     expect try_disputing_and_ruling(bo, closed_id) == [:raise, :withdraw, :raise]
+    bos = bo.send(Server.waiting.own_topic()) else panic("he has joined")
+    _ = bo.send(Server.waiting.reword(Edit.of(bos.topic, topic("Budget 2"))))
     withdraw_topic(bo)
     bo.send(Server.account.change_password("a-password", "another-password"))
   })
@@ -124,7 +126,7 @@ test "disabling someone removes their topic for good, and a change of role leave
       expect waiting_titles(admin) == ["Hiring"]
     }
 
-    expect signed_in("Bo").send(Server.removals.own()) is none
+    expect signed_in("Bo").send(Server.removals.own())?.topic.title == "Budget"
     wait(47h)
     _ = cy.send(closing_call(ids[0]))
   })
@@ -141,6 +143,8 @@ test "a topic that joins as its author is disabled doesn't stay" {
 
     expect replies[0].status() == 200 and replies[1].status() is 200 | 401
     expect waiting_titles(admin).is_empty()
+    _ = admin.send(Server.people.set_disabled(ann_id, false))
+    expect (signed_in("Ann").send(Server.removals.own()) is none) == (replies[1].status() == 401)
   })
 }
 

@@ -52,8 +52,9 @@ pub fn weight(text: Message) -> Size { text.size + 500 }
 // A topic on the waiting list. One with a lower `number` is ahead of it, whatever the clock said.
 pub data WaitingTopic { title: Title, message: Message, number: Int, joined_at: Moment }
 
-// A topic that a moderator took off the list, which is kept for its author.
-pub data Removal { moderator_id: Text, reason: Reason, title: Title, message: Message }
+// A topic that a moderator took off the list, which is kept for its author. There's no reason if
+// they did that by disabling the author.
+pub data Removal { moderator_id: Text, reason: Reason?, title: Title, message: Message }
 
 pub data Dispute { author_id: Text, reason: Reason, raised_at: Moment }
 

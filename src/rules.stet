@@ -284,9 +284,14 @@ pub fn openings_end_the_wait(before: State, after: State, tx: Tx) -> Bool {
 pub fn removals_are_true(before: State, after: State, tx: Tx) -> Bool {
   after.removals.all_changes(before.removals, (author_id, _, new_removal) => {
     removal = new_removal else return true
+    has_cause = match removal.reason {
+      some(reason) => names.shows_something(reason)
+      none => is_disabled(tx, author_id)
+    }
+
     tx.role >= Role.moderator.rank()
       and removal.moderator_id == tx.user_id
-      and names.shows_something(removal.reason)
+      and has_cause
       and before.waiting.get(author_id) is some(topic)
       and (removal.title, removal.message) == (topic.title, topic.message)
       and not after.waiting.has(author_id)

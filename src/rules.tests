@@ -489,13 +489,17 @@ test "a topic only leaves the list by its author's act, or a moderator's that's 
   }
 }
 
-test "a removal has its true moderator, a reason and the topic's whole text" {
-  rule = "a removal has its true moderator, a reason and the topic's whole text"
+test "a removal has its true moderator, a cause and the topic's whole text" {
+  rule = "a removal has its true moderator, a cause and the topic's whole text"
   room = room_with_line(["ann"])
   expect broken_by(room, "mo", :admin, db => db.removals.put(each("ann", "cy"), removal_by_mo))
     == rule
-  unexplained = Removal { ..removal_by_mo, reason: "\u{3164}" }
-  expect broken_by(room, "mo", :admin, db => remove_anns(edit db, unexplained)) == rule
+  for unexplained in [
+    Removal { ..removal_by_mo, reason: "\u{3164}" },
+    Removal { ..removal_by_mo, reason: none },
+  ] {
+    expect broken_by(room, "mo", :admin, db => remove_anns(edit db, unexplained)) == rule
+  }
 
   // Ann may take her own topic off the list, so only this rule stops these.
   own = Removal { ..removal_by_mo, moderator_id: "ann" }
@@ -768,22 +772,29 @@ test "no invitation outlasts its sender's access" {
   expect broken == "no invitation outlasts its sender's access"
 }
 
-test "nobody who is disabled has a waiting topic" {
+test "nobody who is disabled has a waiting topic, and they get a record of it" {
   var before = State {}, tx = saved_state.fake_tx("max", now, Role.admin.rank())
   ann = members.add_account(edit tx, "ann@example.com", members.no_password(), database).id
   before.waiting.put(ann, waiting_topic(1))
   members.disable(edit tx, ann, members.allowed_by_app(), database)
 
   var after = copy before
-  is_taken_off = each(true, false)
+  (is_taken_off, is_recorded, rule) = each(
+    (true, true, ""),
+    (
+      true,
+      false,
+      "a topic only leaves the list by its author's act, or a moderator's that's recorded",
+    ),
+    (false, false, "nobody who is disabled has a waiting topic"),
+  )
   if is_taken_off { after.waiting.remove(ann) }
-  saved_state.run_rules(before, after, edit tx)
-  broken = tx.broken_rule.map(rule => "{rule.text()}")
-  expect if is_taken_off {
-    broken is none
-  } else {
-    broken == "nobody who is disabled has a waiting topic"
+  if is_recorded {
+    after.removals.put(ann, Removal { ..removal_by_mo, moderator_id: "max", reason: none })
   }
+
+  saved_state.run_rules(before, after, edit tx)
+  expect (tx.broken_rule.map(broken => "{broken.text()}") else "") == rule
 }
 
 test "two open threads never share a place" {

@@ -311,7 +311,7 @@ pub State is saved_state.Stored {
     proved require wait_ended
 
     removals_true = tx.keeps_rule(
-      "a removal has its true moderator, a reason and the topic's whole text",
+      "a removal has its true moderator, a cause and the topic's whole text",
       rules.removals_are_true(before, after, tx),
     )
     proved require removals_true

@@ -34,8 +34,12 @@ pub view RemovalNotice(removal: ShownRemoval) {
   live decision = calls.deciding_on(removal)
 
   <section class="card stack caution removal">
-    <h2>"{removal.moderator} removed your topic from the waiting list"</h2>
-    <Prose text={removal.reason}/>
+    if removal.reason is some(reason) {
+      <h2>"{removal.moderator} removed your topic from the waiting list"</h2>
+      <Prose text={reason}/>
+    } else {
+      <h2>"{removal.moderator} disabled you, which took your topic off the waiting list"</h2>
+    }
     <div class="stack set-off">
       <h3>{removal.topic.title}</h3>
       <Prose text={removal.topic.message}/>
