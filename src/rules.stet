@@ -71,6 +71,26 @@ pub fn notes_show_something(before: State, after: State) -> Bool {
   })
 }
 
+// Text that's already saved stays, even as its thread is closed or a ruling or a removal keeps it.
+pub fn new_texts_show_something(before: State, after: State) -> Bool {
+  after.threads.all_new_values(before.threads, it => it.title, text => names.shows_something(text))
+    and after.posts.all_new_values(before.posts, it => it.text, text => names.shows_something(text))
+    and after.waiting.all_new_values(
+      before.waiting,
+      it => (it.title, it.message),
+      ((title, message)) => names.shows_something(title) and names.shows_something(message),
+    )
+    and after.disputes.all_new_values(
+      before.disputes,
+      it => it.reason,
+      text => names.shows_something(text),
+    )
+    and after.rulings.all_changes(before.rulings, (_, _, new_ruling) => {
+      some(:upheld(reason)) = new_ruling?.verdict else return true
+      names.shows_something(reason)
+    })
+}
+
 // A quote is shown under the name of its post's author, so it has to be what they wrote.
 pub fn quotes_are_true(before: State, after: State) -> Bool {
   after.threads.all_changes(before.threads, (id, _, new_thread) => {

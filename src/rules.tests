@@ -631,6 +631,49 @@ test "a new note or correction shows something" {
   expect broken_by(room, "mo", :moderator, rule_on_first) is none
 }
 
+test "a new title, post, waiting topic, dispute or answer shows something" {
+  rule = "a new title, post, waiting topic, dispute or answer shows something"
+  room = room_with_line(["ann"])
+  untitled = Thread { title: "\u{3164}", place: 7 }
+  expect broken_by(room_with(6), "bo", db => db.threads.put("new", untitled)) == rule
+
+  post = Post { ..post_by("bo"), text: "\u{3164}" }
+  expect broken_by(room, "bo", :admin, db => db.posts.put(("1", each(1, 2)), post)) == rule
+
+  for topic in [
+    WaitingTopic { ..waiting_topic(2), title: "\u{3164}" },
+    WaitingTopic { ..waiting_topic(2), message: "\u{3164}" },
+  ] {
+    for id in ["ann", "bo"] {
+      expect broken_by(room, id, :admin, db => db.waiting.put(id, topic)) == rule
+    }
+  }
+
+  dispute = Dispute { ..dispute_by("ann"), reason: "\u{3164}" }
+  expect broken_by(room_with_history(), "ann", db => db.disputes.put(("1", "ann"), dispute)) == rule
+
+  ruling = Ruling { ..correction_by_mo([dispute_by("ann")]), verdict: :upheld("\u{3164}") }
+  expect broken_by(room_with_dispute(), "mo", :admin, db => save_ruling(edit db, ruling)) == rule
+}
+
+test "older text that shows nothing can still be replied to, closed, ruled on and removed" {
+  var room = room_with(7)
+  room.threads.put("1", Thread { title: "\u{3164}", place: 1 })
+  room.posts.put(("1", 1), Post { ..post_by("ann", age: 48h), text: "\u{3164}" })
+  expect broken_by(room, "bo", db => db.add_post("1", post_by("bo"))) is none
+  expect broken_by(room, "bo", replace_first) is none
+
+  replace_first(edit room)
+  dispute = Dispute { ..dispute_by("ann"), reason: "\u{3164}" }
+  room.disputes.put(("1", "ann"), dispute)
+  expect broken_by(room, "mo", :admin, db => save_ruling(edit db, correction_by_mo([dispute])))
+    is none
+
+  room.waiting.put("ann", WaitingTopic { ..waiting_topic(1), title: "\u{3164}" })
+  removal = Removal { ..removal_by_mo, title: "\u{3164}" }
+  expect broken_by(room, "mo", :admin, db => remove_anns(edit db, removal)) is none
+}
+
 test "a ruling settles all of a note's disputes, and keeps them as they were" {
   rule = "a ruling settles all of a note's disputes, and keeps them as they were"
   (anns, cys) = (dispute_by("ann"), dispute_by("cy"))

@@ -188,6 +188,12 @@ pub State is saved_state.Stored {
     )
     proved require notes_shown
 
+    texts_shown = tx.keeps_rule(
+      "a new title, post, waiting topic, dispute or answer shows something",
+      rules.new_texts_show_something(before, after),
+    )
+    proved require texts_shown
+
     quotes_true = tx.keeps_rule(
       "a quote is a passage of a post in the thread that its note closes",
       rules.quotes_are_true(before, after),
