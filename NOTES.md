@@ -30,6 +30,7 @@ None.
 - A closed thread takes no replies, and is never reopened or removed.
 - A thread never gets too long to read or close, and no one person can fill it. It may have 10 MB, of which one person may write 2 MB, counting each post as its text and 500 bytes more. Past that a reply or an edit is refused, even in a protected thread, so a full thread goes quiet.
 - No account saves more than 200 edits in any 24 hours while the server runs, over all of its posts, waiting topics and browsers, whatever its role. One that changes nothing counts, and one that's refused doesn't. A further edit changes nothing, and stops nothing else.
+- A new title, post, edit, waiting topic, rewording, dispute or reason shows something, as a note has to. One that doesn't is refused as a blank one is. What's already saved stays, and its thread can be read, replied to and closed.
 - Nobody writes in someone else's name, or changes what someone else has said.
 - Posts, notes, disputes and rulings have their true times, and an edited post says that it was edited.
 
@@ -70,7 +71,7 @@ None.
 ## Other rules that a user would notice
 - Two days is 48 hours by the server's clock, weekends included. A thread may be closed from the moment that they're up.
 - A note is also refused if the thread has an older reply that came after its writer chose the thread. They can send it once they've read that.
-- In a note, the hidden characters are those that a name can't have, and also joiners and variation selectors, which show nothing by themselves. A lone full stop or accent is enough.
+- In a note or any other text, the hidden characters are those that a name can't have, and also joiners and variation selectors, which show nothing by themselves. A lone full stop or accent is enough.
 - A title has up to 120 characters, a post 10,000, a note or a reason 2,000, a quote 500, and a search 200.
 - While a note is being written, each post has a Quote button, which copies its text into a field and replaces any earlier quote. The writer can drop the quote, and choosing another thread drops it too.
 - A quote is counted and saved without the space at its ends. One that's blank, or shows nothing in the way that a note mustn't, is dropped, and the note is saved with none.
@@ -93,8 +94,9 @@ None.
 - A form whose topic hasn't been changed follows a rewording, and keeps its note and quote. If its title or message has been changed, or the rewording hadn't reached it, sending is refused. It then keeps its words, shows the saved ones, and sends either once that's chosen. Saving the same words again isn't a rewording.
 - If the reworded topic has since left the list, a form with older words is still refused until its writer keeps them.
 - Joining from the form leads to the room, unless a note has been begun or a post quoted. Then the form stays as it is. A draft that a browser kept from before the joining waits there behind "Continue here".
+- An older waiting topic whose title or message shows nothing keeps its position, but has to be given one that does before it's reworded or opened.
 - Stopping the protection of a thread that has none isn't a lifting.
 - Joining from a page that hasn't shown a removal's notice is refused. The page then shows it, and keeps what was typed.
-- A withdrawal or a removal is refused if the topic has changed since it was shown. A reason for a removal has to show something, as a note does.
+- A withdrawal or a removal is refused if the topic has changed since it was shown.
 - Disabling someone who is waiting leaves them a removal's notice in the same change, with no reason, which they see once they're enabled. Disabling anyone else leaves their notice, or lack of one, as it was.
 - The 24 hours between two mails about a turn hold even if the person leaves the list and joins again, or a new turn begins. A mail that couldn't be sent is tried again while the turn lasts. One that may have been sent counts as sent.

@@ -27,6 +27,7 @@ The room:
 - Only a moderator or an admin changes what's protected.
 - A thread begins with a post. Its title, its place and the thread that it replaced never change.
 - A closed thread takes no posts. No thread, post or ruling is ever removed, and no note or ruling is overwritten.
+- A new title, post or waiting topic shows something, and so does one that's edited or reworded.†
 - Posts, notes, disputes and rulings are saved under the account that sent them, with the true time.
 
 Posts:
@@ -43,7 +44,7 @@ The waiting list:
 - Either of those saves a notice in the same change, with its true moderator and the topic's whole text. It has a reason that shows something, unless the author is disabled. Only the topic's author can clear it, and joining again does.
 
 Notes, quotes and disputes:
-- A new note or correction shows something.†
+- A new note or correction shows something.† So does a new dispute, or a reason for letting a note stand.†
 - A quote is saved in the same change as its note and the new thread, and is never changed, removed or added later.
 - A quote is an unbroken run of characters from a post of the thread that its note closes.† Only the encoding of its line breaks may differ.
 - A new quote doesn't start or end inside a word.† Whole words can still leave out a "not".
@@ -97,7 +98,7 @@ That the function is given the right rows, and that its answer is used, is only 
 - Only its button sends the form that opens or closes a thread.
 - The order in which the waiting list is shown, and the times that the room and the form give for a turn. The order, which threads are held and whose turn it is are also compared with a plain model.
 - The mail about a turn: who gets it and when, that it's tried again, and that a restart, a crash or a relay that doesn't answer sends no second one in 24 hours. A crash just as one is handed to the relay can lose that day's.
-- Which names count as the same, which characters as hidden, and which notes as showing something. Letters that only look alike make different names, so a member can still pose as a teammate, and a moderator can then only disable them.
+- Which names count as the same, which characters as hidden, and which texts as showing something. Letters that only look alike make different names, so a member can still pose as a teammate, and a moderator can then only disable them.
 - A valid edit, ruling, change of name, or withdrawal or removal of a waiting topic is accepted, and an edit or a change of name saves what was typed.
 - Sending an invitation records its sender, and accepting it ends that record. No link or password reset works for one that's withdrawn.
 - Every call refuses a visitor, apart from those for signing in and choosing a password.

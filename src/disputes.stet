@@ -3,8 +3,10 @@ import calls { Seen }
 import server/backend { Tx, User }
 import ./access
 import ./account { name_of }
+import ./names
 import ./rows { Dispute, Note, Reason }
 import ./state { State }
+import ./visible
 
 pub data ShownDispute { key author: Text, reason: Reason, raised_at: Moment, is_mine: Bool }
 
@@ -51,6 +53,7 @@ export mutation raise(
 ) {
   claim succeeds
     == ((old db).threads.row(id)?.status is some(:closed(closing))
+      and names.shows_something(reason)
       and (old db).took_part(id, tx.user_id)
       and not (old db).disputes.has((id, tx.user_id))
       and (old db).times_answered(id, tx.user_id) < 20
@@ -58,6 +61,7 @@ export mutation raise(
   claim if succeeds { db.disputes.row((id, tx.user_id))?.reason == reason }
   claim db.disputes.differs_only_at((old db).disputes, (id, tx.user_id))
 
+  visible.check_reason(reason)
   case =
     case_for(db, user, id) else fail calls.invalid("That thread is still open, so it has no note.")
   if access.dispute_refusal(db, tx.user_id, id) is some(refusal) { fail calls.forbidden(refusal) }

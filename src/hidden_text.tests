@@ -86,20 +86,20 @@ test "text that shows nothing is refused as a blank is, and one sign that shows 
   })
 }
 
-// Checks that a field's hidden text gets just what a blank gets, and is kept.
-fn check_field(tab: BrowserTab, field: Str, button: Str) {
-  var refusals = List<List<Text>>()
+// Checks that a field's hidden text gets just what a blank gets, and is kept. A form with only one
+// field shows the server's refusal at its end, and any other shows it where a blank's goes.
+fn check_field(tab: BrowserTab, field: Str, button: Str, is_alone: Bool = false) {
+  var messages = List<List<Text>>(), at_fields = List<Int>()
   for text in [" ", "\u{3164}"] {
     tab.type(field, text)
     tab.click(button)
     expect tab.value(field) == text
-    refusals.push(
-      [Text("{tab.count(css(".field-error"))}")]
-        + tab.texts(css(".field-error, .form-error, #notices p"))
-    )
+    messages.push(tab.texts(css(".field-error, .form-error, #notices p")))
+    at_fields.push(tab.count(css(".field-error")))
   }
 
-  expect refusals[0].size == 2 and refusals[1] == refusals[0]
+  expect messages[0].size == 1 and messages[1] == messages[0]
+  expect is_alone or at_fields[1] == at_fields[0]
   tab.type(field, "Fine")
 }
 
@@ -124,10 +124,10 @@ test "each form treats text that shows nothing as it does a blank" with test_tab
     for field in ["Title", "First message"] { check_field(tab, field, "Save") }
 
     tab.visit("/threads/{ann.send(Server.room.open_threads())[2].id}")
-    check_field(tab, "Your reply", "Reply")
+    check_field(tab, "Your reply", "Reply", is_alone: true)
     tab.click("Reply")
     tab.click("Edit post 2")
-    check_field(tab, "Your post", "Save")
+    check_field(tab, "Your post", "Save", is_alone: true)
 
     tab.visit("/threads/{id}")
     tab.click("Dispute this note")

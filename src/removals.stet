@@ -3,10 +3,10 @@ import calls { Seen }
 import server/backend { Tx, User }
 import ./access
 import ./account { name_of }
-import ./names
 import ./rows { Reason, Removal }
 import ./starting { Topic }
 import ./state { State }
+import ./visible
 import ./waiting { WholeTopic, whole_topic_of }
 
 export mutation remove(
@@ -24,10 +24,7 @@ export mutation remove(
   claim db.waiting.differs_only_at((old db).waiting, author_id)
 
   access.check_moderator(tx, "remove a waiting topic")
-  if not names.shows_something(reason) {
-    fail calls.invalid("Give a reason of up to 2,000 characters.", field: "reason")
-  }
-
+  visible.check_reason(reason)
   whole = whole_topic_of(db, user, seen.value.author_id)
   seen.check_unchanged(whole, message: "That topic has changed since you read it.")
   Topic { title, message } = whole.topic

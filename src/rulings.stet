@@ -5,8 +5,8 @@ import ./access
 import ./account { name_of }
 import ./disputes { Case, ShownDispute }
 import ./rows { Note, Reason, Ruling, Verdict }
-import ./starting { check_note }
 import ./state { State }
+import ./visible
 
 pub data ShownRuling {
   moderator: Text,
@@ -36,11 +36,12 @@ export query record(user: User, db: State, id: Text) -> List<ShownRuling> {
 }
 
 export mutation correct(user: User, edit db: State, edit tx: Tx, seen: Seen<Case>, note: Note) {
-  check_note(note, field: "note")
+  visible.check_note(note, field: "note")
   rule_on(user, edit db, tx, seen, :corrected(note))
 }
 
 export mutation uphold(user: User, edit db: State, edit tx: Tx, seen: Seen<Case>, reason: Reason) {
+  visible.check_reason(reason)
   rule_on(user, edit db, tx, seen, :upheld(reason))
 }
 

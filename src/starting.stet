@@ -10,24 +10,38 @@ import ./rows { Closing, Message, Note, Place, Post, Status, Thread, Title }
 import ./standing { standing_of }
 import ./state { State }
 import ./turns { is_in_turn, outlook_of }
+import ./visible
 import ./waiting { is_waiting_with }
 
 pub data Topic { title: Title, message: Message }
+
+// `parameter` is the one that the topic came in, so that a refusal is shown at the right field.
+pub fn Topic.check_is_visible(self, parameter: Str = "topic") {
+  visible.check_title(@title, field: "{parameter}.title")
+  visible.check_message(@message, field: "{parameter}.message")
+}
+
+pub spec fn Topic.is_visible(self) -> Bool {
+  names.shows_something(@title) and names.shows_something(@message)
+}
 
 // `posts_seen` is how many posts the thread had when the note's writer read it.
 pub data Conclusion { thread_id: Text, posts_seen: Int, note: Note, quote: TypedQuote? = none }
 
 // Opens a thread in the first free place, and returns its id.
 export mutation start(_user: User, edit db: State, edit tx: Tx, topic: Topic) -> Text {
-  claim succeeds == ((old db).open_count() < 7)
+  claim succeeds == ((old db).open_count() < 7 and topic.is_visible())
   claim if succeeds { is_opened(db, result, topic) }
 
+  topic.check_is_visible()
   place = free_place(db)
     else fail calls.invalid("All seven places are taken. Close a quiet thread to make room.")
   open_thread(edit db, edit tx, topic, place, replaced_id: none)
 }
 
 fn free_place(db: State) -> Place? {
+  claim (result is none) == (db.open_count() >= 7)
+
   if db.open_count() >= place_count { return none }
   for place in 1..=place_count {
     if db.holders_of(place).is_empty() { return place }
@@ -51,6 +65,7 @@ export mutation replace(
   claim succeeds
     == ((old db).open_count() >= 7
       and (old db).threads.row(id)?.status is some(:open)
+      and topic.is_visible()
       and names.shows_something(conclusion.note)
       and quotes.is_acceptable(old db, id, conclusion.quote)
       and (rewordings_seen == (old db).rewordings_by(tx.user_id)
@@ -81,7 +96,8 @@ export mutation replace(
   }
 
   Conclusion { thread_id, posts_seen, note, quote: typed_quote } = conclusion
-  check_note(note, field: "conclusion.note")
+  topic.check_is_visible()
+  visible.check_note(note, field: "conclusion.note")
   var thread = access.thread(db, user, thread_id)
   posts = db.posts_in(thread_id)
   if obstacle(db.open_count(), thread.status, posts, posts_seen, tx.now) is some(found) {
@@ -109,13 +125,6 @@ export mutation replace(
   successor_id
 }
 
-// Refuses a note that shows nothing, in the words that `Note` has for a blank one.
-pub fn check_note(note: Note, field: Str) {
-  if not names.shows_something(note) {
-    fail calls.invalid("Say where the thread ended up, in up to 2,000 characters.", field)
-  }
-}
-
 spec fn is_opened(db: State, id: Str, topic: Topic) -> Bool {
   db.threads.row(id) is some(thread)
     and thread.status is :open
@@ -130,7 +139,7 @@ fn open_thread(
   place: Place,
   replaced_id: Text?,
 ) -> Text {
-  claim is_opened(db, result, topic)
+  claim is_opened(db, result, topic) and db.posts.count_under(result) > 0
 
   id = tx.new_id()
   db.threads.insert(id, Thread { title: topic.title, place, replaced_id })

@@ -5,10 +5,12 @@ import ../share/house_rules { edit_window, max_edits, quiet_time }
 import ./access
 import ./account { name_of }
 import ./history { Entry, ThreadLink, entry_for, link_to }
+import ./names
 import ./quotes { ShownQuote }
 import ./rows { Message, Note, Post, Thread }
 import ./standing { Standing, silent_since, standing_of }
 import ./state { State }
+import ./visible
 
 pub data ShownPost {
   key number: Int,
@@ -100,6 +102,7 @@ export mutation reply(user: User, edit db: State, edit tx: Tx, id: Text, text: M
   // A refusal undoes the edit after this returns, so these weights include the reply either way.
   claim succeeds
     == ((old db).threads.row(id)?.status is some(:open | :protected)
+      and names.shows_something(text)
       and db.thread_weight(id) <= 10_000_000
       and db.share_of(id, tx.user_id) <= 2_000_000)
   claim if succeeds {
@@ -110,6 +113,7 @@ export mutation reply(user: User, edit db: State, edit tx: Tx, id: Text, text: M
 
   claim every key: (Text, Int) { key.0 == id or db.posts.row(key) == (old db).posts.row(key) }
 
+  visible.check_message(text, field: "text")
   check_is_open(db, user, id)
   db.add_post(id, Post { author_id: tx.user_id, text, posted_at: tx.now })
   if access.size_refusal(db, tx.user_id, id) is some(refusal) { fail calls.invalid(refusal) }
@@ -137,6 +141,7 @@ export mutation reword(
 
   count_edit(edit db, tx, advice: "Add a reply instead.")
   new_text = text.over(post.text)
+  visible.check_message(new_text, field: "text")
   if new_text != post.text {
     db.posts.put((id, number), Post { ..post, text: new_text, is_edited: true })
     if access.size_refusal(db, tx.user_id, id) is some(refusal) { fail calls.invalid(refusal) }

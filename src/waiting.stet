@@ -54,10 +54,12 @@ export mutation join(
 ) {
   claim succeeds
     == ((old db).open_count() >= 7
+      and topic.is_visible()
       and not (old db).waiting.has(tx.user_id)
       and removals.has_been_shown(old db, tx.user_id, shown))
   claim if succeeds { is_waiting_with(db, tx.user_id, topic) }
 
+  topic.check_is_visible()
   if db.waiting.has(tx.user_id) {
     fail calls.invalid("You already have a topic on the waiting list.")
   }
@@ -95,6 +97,7 @@ export mutation reword(user: User, edit db: State, edit tx: Tx, change: Edit<Top
   count_edit(edit db, tx, advice: "You can still change your topic as you open it.")
   earlier = Topic { title: saved.title, message: saved.message }
   topic = change.over(earlier)
+  topic.check_is_visible(parameter: "change")
   if topic != earlier {
     db.rewordings.put(tx.user_id, db.rewordings_by(tx.user_id) + 1)
   }

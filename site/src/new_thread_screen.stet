@@ -158,7 +158,12 @@ view WaitingOffer(removal: ShownRemoval?, ...button) {
 }
 
 fn join(typed: Topic?, shown: ShownRemoval?) {
-  topic = typed
-    else fail calls.invalid("Enter a title of up to 120 characters, and a message of up to 10,000.")
-  await Server.waiting.join(topic, shown)
+  incomplete =
+    calls.invalid("Enter a title of up to 120 characters, and a message of up to 10,000.")
+  topic = typed else fail incomplete
+
+  // Only the server knows which characters show nothing, and then it names the field.
+  await Server.waiting.join(topic, shown) catch refusal {
+    fail if refusal.field is none { refusal } else { incomplete }
+  }
 }
