@@ -93,6 +93,7 @@ None.
 - In any browser, a waiting person's form starts with their topic. Changing it there doesn't reword the list, and opening a thread with other words doesn't keep the waiting ones.
 - A form whose topic hasn't been changed follows a rewording, and keeps its note and quote. If its title or message has been changed, or the rewording hadn't reached it, sending is refused. It then keeps its words, shows the saved ones, and sends either once that's chosen. Saving the same words again isn't a rewording.
 - If the reworded topic has since left the list, a form with older words is still refused until its writer keeps them.
+- A rewording from a release that didn't count them isn't noticed by a draft from before it.
 - Joining from the form leads to the room, unless a note has been begun or a post quoted. Then the form stays as it is. A draft that a browser kept from before the joining waits there behind "Continue here".
 - An older waiting topic whose title or message shows nothing keeps its position, but has to be given one that does before it's reworded or opened.
 - Stopping the protection of a thread that has none isn't a lifting.
