@@ -519,6 +519,12 @@ test "white space gets no mark, and the first place that's allowed counts" {
   expect cuts_shown("aha ha ha", "ha ha") == (true, false)
 }
 
+test "a quote is found at the end of the longest post, however often it nearly fits before" {
+  (filler, text): (Str, Passage) = each((".", "."), ("🧵", "{"🧵".repeat(499)}"))
+  post = Message.of("a{filler.repeat(9_997 - text.char_count())}a {text}") else panic("it fits")
+  expect saved_text(post, text) == text and cuts_shown(post, text) == (true, false)
+}
+
 test "a character that isn't drawn doesn't part a word" {
   hidden = each("\u{feff}", "\u{200b}", "\u{ad}")
   expect saved_text("I dis{hidden}agree.", "agree.") fails e and e.message.contains("inside a word")

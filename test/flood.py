@@ -12,6 +12,7 @@ from pathlib import Path
 
 PASSWORD = "a-password"
 LOG = Path("server.log")
+CONTROLS = "\x01" * 9_999 + "."  # A message has to show something.
 
 
 class Client:
@@ -86,7 +87,7 @@ def check_waiting_list(admin, team):
     while len(admin.send("room/open_threads")) < 7:
         admin.send("starting/start", topic={"title": "Filler", "message": "Hello"})
     members = team + [invited(admin, f"member{number}") for number in range(len(team), 50)]
-    topic = {"title": "🧵" * 120, "message": "\x01" * 10_000}
+    topic = {"title": "🧵" * 120, "message": CONTROLS}
     for member in members:
         member.send("waiting/join", topic=topic)
     assert [member.send("turns/own_turn")["topics_ahead"] for member in members] == list(range(50))
@@ -99,7 +100,18 @@ def check_waiting_list(admin, team):
     line = admin.send("waiting/list")
     whole = admin.send("waiting/whole_topic", author_id=line[-1]["author_id"])
     admin.send("removals/remove", seen=whole, reason="🧵" * 2_000)
-    assert len(line) == 50 and last.send("removals/own")["topic"] == topic
+    notice = last.send("removals/own")
+    assert len(line) == 50 and notice["topic"] == topic
+
+    assert last.post("waiting/join", topic=topic)[0] == 400
+    hidden = {**topic, "message": "\u3164" * 10_000}
+    assert last.post("waiting/join", topic=hidden, shown=notice)[0] == 400
+    last.send("waiting/join", topic=topic, shown=notice)
+    assert last.send("waiting/own_wording")["topic"] == topic
+
+    for is_disabled in [True, False]:
+        admin.send("people/set_disabled", id=line[-1]["author_id"], is_disabled=is_disabled)
+    assert signed_in("member49").send("removals/own")["topic"] == topic
 
 
 def check():
@@ -108,7 +120,7 @@ def check():
     check_edits(team[0], team[1])
 
     # The first takes the most bytes to save, and the second grows the most as JSON.
-    for text, most_posts in [("🧵" * 10_000, 246), ("\x01" * 10_000, 952)]:
+    for text, most_posts in [("🧵" * 10_000, 246), (CONTROLS, 952)]:
         thread_id, count = flood(team, text)
         assert admin.send("room/open_threads")[-1]["reply_count"] == count - 1
         assert admin.send("room/choices")["closable"] == []
