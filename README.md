@@ -93,7 +93,7 @@ That the function is given the right rows, and that its answer is used, is only 
 
 ## What's only tested
 - The page, including its figures, lists and drawings, the names and dates that it's sent, and the words of the refusals.
-- The Quote button and its field, which characters are punctuation, drawing the "…", and that a search finds a quote's words until its note is corrected.
+- The Quote button and its field, which characters are white space or punctuation, drawing the "…", and that a search finds a quote's words until its note is corrected.
 - That the form follows a rewording, and only sends the new count with the saved words or after "Keep mine". That's also compared with a plain model.
 - Only its button sends the form that opens or closes a thread.
 - The order in which the waiting list is shown, and the times that the room and the form give for a turn. The order, which threads are held and whose turn it is are also compared with a plain model.
@@ -105,7 +105,7 @@ That the function is given the right rows, and that its answer is used, is only 
 - Members can't learn an email address, and neither a mutation nor the list of people tells what someone has read, or why their topic left the waiting list. The searches for those three leaks reach all of the app's queries and mutations, but try only some combinations of the history's shelf, search and cursor. They don't look at timing or mail.
 - The log doesn't say which threads someone has read. Whoever has the data folder can still find that out.
 - The built server can still show the room and a thread once that's as long as it may be. A thread that an earlier release let grow longer stays as it is.
-- The built server takes 50 waiting topics of the largest size.
+- The built server takes 50 waiting topics of the largest size, and a joining that clears the largest notice.
 - One member's edits of the longest post add less than 50 MB to the built server's memory.
 - People acting at once, lost and repeated requests, restarts, and a crash or a failing disk during a closing.
 
@@ -113,6 +113,7 @@ That the function is given the right rows, and that its answer is used, is only 
 - src/rows.stet and src/state.stet have what's saved, src/rules.stet what every change has to keep true, src/lookups.stet the questions that both rules and mutations ask, and src/access.stet who may do what. Most other files in src/ are one feature each, with its tests beside it.
 - site/src/ is the page, which starts in app.stet. share/ has the numbers that both sides use.
 - src/quotes.stet decides what may be quoted, and whose name it's shown under. src/passages.stet finds a quote in its post.
+- src/visible.stet refuses text that shows nothing.
 - src/turns.stet works out the turns, and src/turn_mail.stet looks every five minutes for someone to mail about theirs.
 - Every row is held in memory, and a search reads the whole history. That suits one team. The reply to each accepted mutation is kept for a day too. An edit's has the whole post or topic, so edits have a daily limit. The others take some 500 bytes each, and have none.
 

@@ -109,8 +109,8 @@ export mutation replace(
     fail calls.invalid(explain(db, :out_of_turn(topics_ahead)))
   }
 
-  if rewordings_seen != db.rewordings_by(tx.user_id)
-      and not is_waiting_with(db, tx.user_id, topic) {
+  listed = db.waiting.get(tx.user_id).map(own => Topic { title: own.title, message: own.message })
+  if rewordings_seen != db.rewordings_by(tx.user_id) and listed != topic {
     fail calls.invalid(explain(db, :reworded), field: "topic.message").with_code("reworded")
   }
 

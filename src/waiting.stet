@@ -115,8 +115,8 @@ export mutation withdraw(user: User, edit db: State, edit tx: Tx, seen: Seen<Who
   db.waiting.remove(tx.user_id)
 }
 
-pub fn is_waiting_with(db: State, author_id: Str, topic: Topic) -> Bool {
-  db.waiting.get(author_id) is some(saved)
+pub spec fn is_waiting_with(db: State, author_id: Str, topic: Topic) -> Bool {
+  db.waiting.row(author_id) is some(saved)
     and saved.title == topic.title
     and saved.message == topic.message
 }
