@@ -2,13 +2,13 @@ import server/access_test { Customer }
 import server/scenarios { Checkpoint, Reply, TestClient, anonymous, as_user, checkpoint }
 import server/two_worlds
 import ./account { joined, mailed_code, signed_in }
-import ./disputes { closed_thread }
-import ./helpers { join_list, withdraw_topic }
+import ./helpers {
+  closed_thread, join_list, moderators_steps, try_disputing_and_ruling, withdraw_topic,
+}
 import ./history { Shelf }
 import ./main { play }
 import ./people { invited }
 import ./reset
-import ./rulings { moderators_steps, try_disputing_and_ruling }
 import ./waiting
 
 // This fails if a user can see or change what's another's, or use what's only for staff. It finds

@@ -1,25 +1,11 @@
 import test_tabs { css }
 import server/scenarios { TestClient, wait }
 import ./account { joined, signed_in }
-import ./helpers { closing_call, fill_room, say, start_thread }
+import ./helpers { closed_thread, object, say, start_thread }
 import ./main { play }
 import ./room
 
 with scenarios
-
-// Returns a thread that the two have written in, which is closed with the note "We agreed."
-pub fn closed_thread(starter: TestClient, replier: TestClient) -> Text {
-  ids = fill_room(starter)
-  say(replier, ids[0])
-  wait(48h)
-  _ = starter.send(closing_call(ids[1], note: "Nobody disputes this one."))
-  _ = starter.send(closing_call(ids[0], posts_seen: 2))
-  ids[0]
-}
-
-pub fn object(member: TestClient, id: Str, reason: Reason, note: Note = "We agreed.") {
-  member.send(Server.disputes.raise(id, Seen.of(note), reason))
-}
 
 test "participants dispute a note, and one withdraws just their own" with test_tabs {
   play(() => {

@@ -3,15 +3,17 @@ import calls { Edit, Seen }
 import test_tabs { BrowserTab, css }
 import server/scenarios { stored_rows, wait }
 import ./account { signed_in }
-import ./disputes { closed_thread, object }
-import ./helpers { join_list, say, topic }
+import ./helpers {
+  begin_note, case_as_seen, closed_thread, join_list, object, say, send_button, topic,
+}
 import ./main { play }
 import ./room
 import ./rows { Message, Reason, Title }
-import ./rulings { case_as_seen }
 import ./starting { Conclusion, Topic }
 import ./threads
 import ./waiting
+import ./disputes
+import ./rulings
 
 with scenarios
 
@@ -114,9 +116,8 @@ test "each form treats text that shows nothing as it does a blank" with test_tab
     id = closed_thread(ann, ann)
     wait(3s)
     for field in ["Title", "First message"] { check_field(tab, field, "Join the waiting list") }
-    tab.click("Conclude T3")
-    tab.type("Closing note", "We agreed.")
-    for field in ["Title", "First message"] { check_field(tab, field, "Close it and open mine") }
+    begin_note(tab, "T3")
+    for field in ["Title", "First message"] { check_field(tab, field, send_button) }
 
     join_list(ann, "Offsite")
     tab.visit("/")

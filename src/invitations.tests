@@ -3,8 +3,9 @@ import tasks
 import test_tabs { css }
 import server/scenarios { TestClient, anonymous, checkpoint, kill, start, wait }
 import ./account { mailed_code, signed_in }
+import ./helpers { names_listed, set_disabled }
 import ./main { play }
-import ./people { id_of, invited, names_listed }
+import ./people { id_of, invited }
 import ./reset
 import ./roles { Role }
 
@@ -91,7 +92,7 @@ test "the page names every invitation that ended, even one that had expired or b
     (admin, (mo, _)) = (signed_in("admin"), invited("Mo", :moderator))
     for name in ["Cy", "Di", "Ed"] { _ = invite(mo, name) }
     _ = admin.send(Server.people.set_role(id_of(admin, "Cy"), :admin))
-    _ = admin.send(Server.people.set_disabled(id_of(admin, "Di"), true))
+    set_disabled(admin, "Di", is_disabled: true)
     wait(each(0s, 200h))
 
     tab = admin.open_tab("/people")
@@ -176,7 +177,7 @@ test "a link works until its last sender is disabled or demoted, whatever happen
           team.roles[sender] = role
         }
         :set_disabled(sender, is_disabled) => {
-          _ = admin.send(Server.people.set_disabled(id_of(admin, sender.name), is_disabled))
+          set_disabled(admin, sender.name, is_disabled)
           if is_disabled {
             team.disabled.add(sender)
             team.end_invitations(sender)

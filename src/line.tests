@@ -2,10 +2,10 @@
 import server/scenarios { TestClient, kill, start, wait }
 import ./account { joined, signed_in }
 import ./helpers {
-  closing_call, fill_room, join_list, removal_call, say, waiting_titles, withdraw_topic,
+  closing_call, disable_and_enable, fill_room, join_list, removal_call, say, waiting_titles,
+  withdraw_topic,
 }
 import ./main { play }
-import ./people { id_of }
 import ./protection
 import ./removals
 import ./room
@@ -104,10 +104,7 @@ test "the line, the holds and the turns match a plain model, whatever happens" (
           line.retain(other => other != person)
         }
         :disable_and_enable(person) => if person is not :admin {
-          for is_disabled in [true, false] {
-            _ = admin.send(Server.people.set_disabled(id_of(admin, person.name), is_disabled))
-          }
-
+          disable_and_enable(admin, person.name)
           clients[Int(person)] = signed_in(person.name)
           if line.has(person) { has_notice.add(person) }
           line.retain(other => other != person)

@@ -3,6 +3,7 @@ import tasks
 import test_tabs { css, open_tab }
 import server/scenarios { TestClient, anonymous, checkpoint, wait }
 import ./account { mailed_code, signed_in }
+import ./helpers { names_listed }
 import ./main { play }
 import ./people
 import ./reset
@@ -78,10 +79,6 @@ test "nobody is invited under a teammate's name" with scenarios {
     expect signed_in("admin").send(Server.people.invite("admin", "cy@example.com", :member)) fails e
       and e.message.contains("already has that name")
   })
-}
-
-pub fn names_listed(staff: TestClient) -> List<Text> {
-  staff.send(Server.people.list()).map(person => person.name).sorted()
 }
 
 test "staff can mend or remove a name until its invitation is accepted, and not after"

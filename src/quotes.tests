@@ -3,15 +3,17 @@ import tasks
 import test_tabs { BrowserTab, css }
 import server/scenarios { TestClient, checkpoint, kill, wait }
 import ./account { joined }
-import ./disputes { object }
-import ./helpers { closing_call, open_titles, say, start_thread }
+import ./helpers {
+  Attempt, begin_note, case_as_seen, closing_call, object, open_titles, say, send_button,
+  start_thread, type_topic,
+}
 import ./history
 import ./main { play }
 import ./people { invited }
 import ./rows { Message, Note, Post }
-import ./rulings { Step, case_as_seen }
 import ./starting { Topic }
 import ./threads
+import ./rulings
 
 with scenarios
 
@@ -203,7 +205,7 @@ test "a quote stays if its note stands, and a correction leaves it only on the t
     mo.send(Server.rulings.correct(case_as_seen(mo, id), correction))
 
     // No later ruling brings it back, even one that restores the note's words.
-    later = each(none, some(Step.uphold), some(Step.correct))
+    later = each(none, some(Attempt.uphold), some(Attempt.correct))
     if later is not none { object(team.ann, id, "It was chosen.", correction) }
     if later == :uphold {
       mo.send(Server.rulings.uphold(case_as_seen(mo, id), "It wasn't."))
@@ -258,15 +260,11 @@ test "a note with no quote gains nothing on the page, even once it's corrected" 
 
 // ## Through the form
 
-const send_button = "Close it and open mine"
-
 // Cy types a topic, chooses T1, and writes this note.
-fn Team.begin_note(self, note: Str = "The offsite is settled.") -> BrowserTab {
+fn Team.filled_form(self, note: Str = "The offsite is settled.") -> BrowserTab {
   tab = @cy.open_tab("/new")
-  tab.type("Title", "Budget")
-  tab.type("First message", "How much?")
-  tab.click("Conclude T1")
-  tab.type("Closing note", note)
+  type_topic(tab, "Budget", "How much?")
+  begin_note(tab, "T1", note)
   tab
 }
 
@@ -289,7 +287,7 @@ test "Quote copies a post into a field and sends nothing, and what's left of it 
   play(() => {
     team = quiet_room()
     expect team.cy.open_tab("/threads/{team.id}").count(css(".post button")) == 0
-    tab = team.begin_note()
+    tab = team.filled_form()
     expect tab.texts(css(".post button")) == ["Quote", "Quote"]
     since = checkpoint()
     tab.click("Quote post 2")
@@ -306,7 +304,7 @@ test "Quote copies a post into a field and sends nothing, and what's left of it 
 test "quoting another post replaces the quote, and quoting the same one starts it afresh"
     with test_tabs {
   play(() => {
-    tab = quiet_room().begin_note()
+    tab = quiet_room().filled_form()
     tab.click(each("Quote post 1", "Quote post 2"))
     tab.type(css("#quote"), "W")
     tab.click("Quote post 2")
@@ -316,7 +314,7 @@ test "quoting another post replaces the quote, and quoting the same one starts i
 
 test "a first message can be quoted, even after a quote was dropped" with test_tabs {
   play(() => {
-    tab = quiet_room().begin_note()
+    tab = quiet_room().filled_form()
     tab.click("Quote post 2")
     tab.click("Drop the quote")
     tab.click("Quote post 1")
@@ -327,7 +325,7 @@ test "a first message can be quoted, even after a quote was dropped" with test_t
 
 test "a note is saved with no quote if that's dropped or its field is blank" with test_tabs {
   play(() => {
-    tab = quiet_room().begin_note()
+    tab = quiet_room().filled_form()
     tab.click("Quote post 2")
     if each(none, some(""), some("   ")) is some(blank) {
       tab.type("Quote from Bo", blank)
@@ -350,7 +348,7 @@ test "a quote with a blank note is refused, and so is a reworded one, and all is
       ("Settled.", "We'll go to Oslo in May.", "word for word"),
     )
 
-    tab = team.begin_note(note)
+    tab = team.filled_form(note)
     tab.click("Quote post 2")
     tab.type("Quote from Bo", text)
     tab.click(send_button)
@@ -365,7 +363,7 @@ test "a quote of over 500 characters is refused, and 500 go with the longest not
   play(() => {
     post: Message = "{"é".repeat(500)} {"é".repeat(99)}"
     (team, note) = (quiet_room(reply: post), "n".repeat(2_000))
-    tab = team.begin_note(note: "")
+    tab = team.filled_form(note: "")
     tab.paste("Closing note", note)
     tab.click("Quote post 2")
     for text in [Text(post), "é".repeat(501)] {
@@ -388,7 +386,7 @@ test "a quote outlasts a reply that stops its note, but doesn't follow to anothe
     with test_tabs {
   play(() => {
     team = quiet_room()
-    tab = team.begin_note()
+    tab = team.filled_form()
     tab.click("Quote post 2")
     tab.set_network(:late_request(2s))
     tab.click(send_button)
@@ -410,7 +408,7 @@ test "a quote outlasts a reply that stops its note, but doesn't follow to anothe
 
 test "a quote is still in the form after joining the waiting list, or a reload" with test_tabs {
   play(() => {
-    tab = quiet_room().begin_note(note: "")
+    tab = quiet_room().filled_form(note: "")
     tab.click("Quote post 2")
     tab.type("Quote from Bo", decision)
     wait(2s)
@@ -423,7 +421,7 @@ test "a quote is still in the form after joining the waiting list, or a reload" 
 
 test "a quote that was dropped doesn't come back with a reload" with test_tabs {
   play(() => {
-    tab = quiet_room().begin_note()
+    tab = quiet_room().filled_form()
     tab.click("Quote post 2")
     wait(2s)
     if each(true, false) {
@@ -431,8 +429,7 @@ test "a quote that was dropped doesn't come back with a reload" with test_tabs {
     } else {
       tab.click("Choose another thread")
       tab.click("Discard")
-      tab.click("Conclude T2")
-      tab.type("Closing note", "We agreed.")
+      begin_note(tab, "T2")
     }
 
     wait(2s)
@@ -448,7 +445,7 @@ const objection = "I disagree with the plan. We can't pay $1,500. See https://ex
 test "a quote that starts or ends inside a word is refused, and all is kept" with test_tabs {
   play(() => {
     team = quiet_room(reply: objection)
-    tab = team.begin_note()
+    tab = team.filled_form()
     tab.click("Quote post 2")
     for text in [
       "agree with the plan.",

@@ -2,13 +2,15 @@ import test_tabs { css }
 import server/scenarios { TestClient, anonymous, becomes_true, checkpoint, wait }
 import server/two_worlds
 import ./account { joined, signed_in }
-import ./disputes { closed_thread, object }
-import ./helpers { closing_call, fill_room, join_list, say, start_thread, withdraw_topic }
+import ./helpers {
+  case_as_seen, closed_thread, closing_call, fill_room, join_list, moderators_steps, object, say,
+  start_thread, try_disputing_and_ruling, withdraw_topic,
+}
 import ./history { Shelf }
 import ./main { play }
 import ./people { invited }
 import ./room
-import ./rulings { case_as_seen, moderators_steps, try_disputing_and_ruling }
+import ./rulings
 
 with scenarios
 

@@ -4,15 +4,14 @@ import test_tabs { BrowserTab, css }
 import server/scenarios { TestClient, anonymous, becomes_true, kill, wait }
 import server/two_worlds
 import ./account { joined, signed_in }
-import ./disputes { closed_thread }
 import ./helpers {
-  closing_call, fill_room, join_list, removal_call, topic, waiting_titles, withdraw_topic,
+  closed_thread, closing_call, disable_and_enable, fill_room, join_list, line_of_two, notice_on,
+  removal_call, set_disabled, topic, try_disputing_and_ruling, type_topic, waiting_titles,
+  withdraw_topic,
 }
 import ./main { play }
 import ./people { id_of, invited }
 import ./roles { Role }
-import ./rulings { try_disputing_and_ruling }
-import ./turns { line_of_two }
 
 with scenarios
 
@@ -46,7 +45,7 @@ test "a moderator removes a topic with a reason, which its author sees until the
     kill()
     scenarios.start([])
     anns_tab = ann.open_tab("/")
-    expect anns_tab.texts(css(".removal h2, .removal h3, .removal .prose")) == [
+    expect notice_on(anns_tab) == [
       "Mo removed your topic from the waiting list",
       "Away until March",
       "Offsite",
@@ -117,12 +116,12 @@ test "disabling someone removes their topic for good, and a change of role leave
       _ = admin.send(Server.people.set_role(id_of(admin, "Bo"), role))
     }
 
-    _ = admin.send(Server.people.set_disabled(id_of(admin, "Cy"), false))
+    set_disabled(admin, "Cy", is_disabled: false)
     expect waiting_titles(admin) == ["Offsite", "Budget", "Hiring"]
 
     admin.send(removal_call(admin, "Offsite"))
     for is_disabled in [true, false] {
-      _ = admin.send(Server.people.set_disabled(id_of(admin, "Bo"), is_disabled))
+      set_disabled(admin, "Bo", is_disabled)
       expect waiting_titles(admin) == ["Hiring"]
     }
 
@@ -150,10 +149,6 @@ test "a topic that joins as its author is disabled doesn't stay" {
 
 // ## The notice and the form
 
-fn notice_on(tab: BrowserTab) -> List<Text> {
-  tab.texts(css(".removal h2, .removal h3, .removal .prose"))
-}
-
 const bos_notice: List<Text> = [
   "Mo removed your topic from the waiting list",
   "Finance has it.",
@@ -161,18 +156,13 @@ const bos_notice: List<Text> = [
   "About Budget.",
 ]
 
-fn type_topic(tab: BrowserTab, title: Str) {
-  tab.type("Title", title)
-  tab.type("First message", "About {title}.")
-}
-
 test "the form shows a removal's notice, and says that joining again clears it" with test_tabs {
   play(() => {
     ((_, bo, _), (mo, _)) = (line_of_two(), invited("Mo", :moderator))
     mo.send(removal_call(mo, "Budget", "Finance has it."))
     tab = bo.open_tab("/new")
     expect notice_on(tab) == bos_notice and tab.has_text(css("form"), "Joining again clears")
-    type_topic(tab, "Other")
+    type_topic(tab, "Other", "About Other.")
     if each(false, true) {
       tab.click("Dismiss")
       expect notice_on(tab).is_empty() and not tab.has_text(css("form"), "Joining again clears")
@@ -190,7 +180,7 @@ test "joining from a page that hasn't shown the notice is refused, and keeps wha
     (bo, (mo, _)) = (joined("Bo"), invited("Mo", :moderator))
     _ = fill_room(bo)
     tab = bo.open_tab("/new")
-    type_topic(tab, "Other")
+    type_topic(tab, "Other", "About Other.")
     tab.set_network(:offline)
     join_list(bo, "Budget")
     mo.send(removal_call(mo, "Budget", "Finance has it."))
@@ -245,12 +235,6 @@ test "disabling someone who isn't waiting gives them no notice, and leaves any t
   })
 }
 
-fn disable_and_enable(moderator: TestClient, name: Str) {
-  for is_disabled in [true, false] {
-    _ = moderator.send(Server.people.set_disabled(id_of(moderator, name), is_disabled))
-  }
-}
-
 type Step = lose_a_topic | go_offline | reload | press_join | press_dismiss
 type Steps = List<Step> where it.size <= 8
 
@@ -279,7 +263,7 @@ test "a notice goes just when its reader joins or dismisses it from a page that 
         :press_join | :press_dismiss => {
           if step is :press_dismiss and notice_on(tab).is_empty() { continue }
           is_shown = notice.is_empty() or notice_on(tab) == notice
-          type_topic(tab, "Other")
+          type_topic(tab, "Other", "About Other.")
           tab.click(
             if step is :press_join { "Join the waiting list" } else { css(".removal button") }
           )

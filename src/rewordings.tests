@@ -4,7 +4,9 @@ import tasks
 import test_tabs { BrowserTab, css }
 import server/scenarios { TestClient, wait }
 import ./account { joined }
-import ./helpers { fill_room, open_titles, waiting_titles, withdraw_topic }
+import ./helpers {
+  begin_note, fill_room, open_titles, send_button, type_topic, waiting_titles, withdraw_topic,
+}
 import ./history
 import ./main { play }
 import ./room
@@ -15,7 +17,6 @@ import ./waiting
 
 with scenarios
 
-const send_button = "Close it and open mine"
 const first_words = Topic { title: "Budget", message: "Budget is 5,000." }
 const reworded = Topic { title: "Budget 2", message: "Budget is 3,000." }
 
@@ -28,9 +29,8 @@ fn cys_turn() -> TestClient {
   cy
 }
 
-fn begin_note(tab: BrowserTab) {
-  tab.click("Conclude T1")
-  tab.type("Closing note", "We agreed.")
+fn begin_note_with_quote(tab: BrowserTab) {
+  begin_note(tab, "T1")
   tab.click("Quote post 1")
   wait(2s)
 }
@@ -56,7 +56,7 @@ test "a note that's continued follows a rewording in the room" with test_tabs {
   play(() => {
     cy = cys_turn()
     tab = cy.open_tab("/new")
-    begin_note(tab)
+    begin_note_with_quote(tab)
     tab.click("Room")
     tab.click("Reword")
     tab.type("First message", "Budget is 3,000.")
@@ -74,7 +74,7 @@ test "a form that's left open follows a rewording in another browser" with test_
   play(() => {
     cy = cys_turn()
     tab = cy.open_tab("/new")
-    begin_note(tab)
+    begin_note_with_quote(tab)
     reword_elsewhere(cy, reworded)
     wait(3s)
     check_form_has(tab, reworded)
@@ -91,7 +91,7 @@ test "a note that crosses a rewording is refused, and can then go with either wo
   play(() => {
     cy = cys_turn()
     tab = cy.open_tab("/new")
-    begin_note(tab)
+    begin_note_with_quote(tab)
     var mine = first_words
     match each(Crossing.changed_here, :saved_during_sending, :page_is_offline) {
       :changed_here => {
@@ -133,7 +133,7 @@ test "with no rewording, words that were changed in the form open at the first t
   play(() => {
     cy = cys_turn()
     tab = cy.open_tab("/new")
-    begin_note(tab)
+    begin_note_with_quote(tab)
     tab.type("First message", "Budget is 4,000.")
     tab.click(send_button)
     expect opened_words(cy) == Topic { ..first_words, message: "Budget is 4,000." }
@@ -146,9 +146,8 @@ test "a form that its topic joined from follows a rewording too" with test_tabs 
     _ = fill_room(cy)
     wait(48h)
     tab = cy.open_tab("/new")
-    tab.type("Title", first_words.title)
-    tab.type("First message", first_words.message)
-    begin_note(tab)
+    type_topic(tab, first_words.title, first_words.message)
+    begin_note_with_quote(tab)
     tab.click("Join the waiting list")
     is_away = each(false, true)
     if is_away { tab.click("Room") }
@@ -169,7 +168,7 @@ test "a note whose topic has left the list is only stopped if that was reworded"
   play(() => {
     cy = cys_turn()
     tab = cy.open_tab("/new")
-    begin_note(tab)
+    begin_note_with_quote(tab)
     tab.click("Room")
     is_reworded = each(true, false)
     reword_elsewhere(cy, if is_reworded { reworded } else { first_words })
@@ -247,7 +246,7 @@ test "a thread opens with older words only by choice, whatever came before" (
   play(() => {
     cy = cys_turn()
     tab = cy.open_tab("/new")
-    begin_note(tab)
+    begin_note_with_quote(tab)
 
     // The words on the list and in the form, and those that the form's were last taken from.
     var saved = first_words, mine = first_words, taken = first_words, is_offline = false

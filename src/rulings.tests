@@ -4,7 +4,7 @@ import server/backend { fake_user }
 import server/saved_state
 import server/scenarios { TestClient, kill, start, wait }
 import ./account { joined }
-import ./disputes { closed_thread, object }
+import ./helpers { case_as_seen, closed_thread, object }
 import ./history
 import ./main { play }
 import ./people { invited }
@@ -12,42 +12,6 @@ import ./roles { Role }
 import ./rows { Closing, Post, Thread }
 
 with scenarios
-
-pub fn case_as_seen(member: TestClient, id: Str) -> Seen<Case> {
-  Seen.of(member.send(Server.disputes.current(id)) else panic("it's closed"))
-}
-
-// For the searches for leaks, which can't make up these calls. A participant tries each one on a
-// thread's note, at times when it should work and at times when it shouldn't, and is left disputing
-// the note. Returns the steps that worked.
-pub fn try_disputing_and_ruling(member: TestClient, id: Str) -> List<Step> {
-  steps: [Step] = [
-    :withdraw, :raise_stale, :raise, :raise, :withdraw, :raise, :uphold_stale, :correct, :uphold,
-    :raise, :correct, :uphold, :raise,
-  ]
-  var worked = List<Step>()
-  for step in steps {
-    seen = case_as_seen(member, id)
-    call = match step {
-      :raise => Server.disputes.raise(id, Seen.of(seen.value.note), "No.")
-      :raise_stale => Server.disputes.raise(id, Seen.of("Another note"), "No.")
-      :withdraw => Server.disputes.withdraw(id)
-      :correct => Server.rulings.correct(seen, "We argued.")
-      :uphold => Server.rulings.uphold(seen, "It's true.")
-      :uphold_stale => Server.rulings.uphold(Seen.of(Case { ..seen.value, disputes: [] }), "Yes.")
-    }
-
-    if member.post_call(call).status() == 200 { worked.push(step) }
-  }
-
-  worked
-}
-
-pub type Step = raise | raise_stale | withdraw | correct | uphold | uphold_stale
-
-pub const moderators_steps: List<Step> = [
-  :raise, :withdraw, :raise, :correct, :raise, :uphold, :raise,
-]
 
 test "a moderator corrects a disputed note, and later lets it stand" with test_tabs {
   play(() => {

@@ -2,7 +2,10 @@ import tasks
 import test_tabs { BrowserTab, css }
 import server/scenarios { TestClient, becomes_true, checkpoint, kill, wait }
 import ./account { joined, signed_in }
-import ./helpers { closing_call, fill_room, open_titles, say, start_thread, topic }
+import ./helpers {
+  begin_note, closing_call, fill_room, open_form, open_titles, say, send_button, start_thread,
+  topic, type_note,
+}
 import ./history
 import ./main { play }
 import ./threads
@@ -100,25 +103,9 @@ test "closing and opening happen together, and once, even if the server crashes 
 
 // ## Through the page
 
-fn type_topic(member: TestClient) -> BrowserTab {
-  tab = member.open_tab("/")
-  tab.click("Start a thread")
-  tab.type("Title", "Offsite")
-  tab.type("First message", "Where shall we go?")
-  tab
-}
-
-// Gets as far as a note for T2, which is ready to send.
-pub fn type_note(member: TestClient) -> BrowserTab {
-  tab = type_topic(member)
-  tab.click("Conclude T2")
-  tab.type("Closing note", "We agreed.")
-  tab
-}
-
 test "with a place free, a thread needs only a title and a message" with test_tabs {
   play(() => {
-    tab = type_topic(joined("Ann"))
+    tab = open_form(joined("Ann"))
     tab.click("Open the thread")
     expect tab.texts(css("h1")) == ["Offsite"] and tab.is_visible("Where shall we go?")
     tab.visit("/new")
@@ -131,7 +118,7 @@ test "someone who loses the last place is told, and keeps their topic" with test
     (ann, bo) = (joined("Ann"), joined("Bo"))
     for number in 1..=6 { _ = start_thread(ann, "T{number}") }
     wait(48h)
-    tab = type_topic(bo)
+    tab = open_form(bo)
     tab.set_network(:late_request(2s))
     tab.click("Open the thread")
     _ = start_thread(ann, "T7")
@@ -149,7 +136,7 @@ test "in a full room, a note closes one thread, whatever the network does" with 
     tab = type_note(ann)
     expect tab.texts(css(".post .prose")) == ["What do you all think?"]
     tab.set_network(each(:ok, :lost_reply(1), :repeat(5s)), only: "/_calls/starting/replace")
-    tab.click("Close it and open mine")
+    tab.click(send_button)
     wait(45s)
     expect tab.texts(css("h1")) == ["Offsite"]
     expect open_titles(ann) == "T1 Offsite T3 T4 T5 T6 T7"
@@ -165,16 +152,15 @@ test "Enter in the title doesn't close a thread with half a note" with test_tabs
     ann = joined("Ann")
     _ = fill_room(ann)
     wait(48h)
-    tab = type_topic(ann)
-    tab.click("Conclude T1")
-    tab.type("Closing note", "We agreed to")
+    tab = open_form(ann)
+    begin_note(tab, "T1", "We agreed to")
     tab.press_in("Title", "enter")
     expect open_titles(ann) == "T1 T2 T3 T4 T5 T6 T7" and notes(ann).is_empty()
     expect ["Title", "First message", "Closing note"].map(field => tab.value(field))
       == ["Offsite", "Where shall we go?", "We agreed to"]
 
     tab.type("Closing note", "We agreed to meet in May.")
-    tab.click("Close it and open mine")
+    tab.click(send_button)
     expect open_titles(ann) == "Offsite T2 T3 T4 T5 T6 T7"
     expect notes(ann) == ["We agreed to meet in May."]
   })
@@ -183,7 +169,7 @@ test "Enter in the title doesn't close a thread with half a note" with test_tabs
 test "Enter in the title doesn't open a thread in a free place" with test_tabs {
   play(() => {
     ann = joined("Ann")
-    tab = type_topic(ann)
+    tab = open_form(ann)
     tab.press_in("Title", "enter")
     expect open_titles(ann) == ""
     tab.click("Open the thread")
@@ -202,7 +188,7 @@ test "no key in any field sends the form, and its button does however it's press
       wait(48h)
     }
 
-    tab = if stage is :concluding { type_note(ann) } else { type_topic(ann) }
+    tab = if stage is :concluding { type_note(ann) } else { open_form(ann) }
     since = checkpoint()
     for field in tab.texts(css("form label")) {
       for key in ["enter", "shift+enter", "ctrl+enter", "alt+enter", "meta+enter", "space"] {
@@ -214,7 +200,7 @@ test "no key in any field sends the form, and its button does however it's press
     }
 
     if stage is :choosing { return }
-    button = if stage is :concluding { "Close it and open mine" } else { "Open the thread" }
+    button = if stage is :concluding { send_button } else { "Open the thread" }
     match each("click", "tap", "enter", "space") {
       "click" => tab.click(button)
       "tap" => tab.tap(button)
@@ -237,7 +223,7 @@ test "a blank note closes nothing, and a note doesn't follow its writer to anoth
     tab.click("Conclude T5")
     expect tab.value("Closing note") == "" and tab.value("Title") == "Offsite"
     tab.type("Closing note", " ")
-    tab.click("Close it and open mine")
+    tab.click(send_button)
     expect tab.is_visible("Say where the thread ended up, in up to 2,000 characters.")
     expect open_titles(ann) == "T1 T2 T3 T4 T5 T6 T7"
   })
@@ -252,7 +238,7 @@ test "a note that shows nothing is refused as a blank one is, and a full stop wi
     tab = type_note(ann)
     for note in [" ", "\u{3164}", "\u{2800} \u{2800}"] {
       tab.type("Closing note", note)
-      tab.click("Close it and open mine")
+      tab.click(send_button)
       expect open_titles(ann) == "T1 T2 T3 T4 T5 T6 T7"
       expect tab.texts(css("label + .field-error"))
         == ["Say where the thread ended up, in up to 2,000 characters."]
@@ -260,7 +246,7 @@ test "a note that shows nothing is refused as a blank one is, and a full stop wi
     }
 
     tab.type("Closing note", ".")
-    tab.click("Close it and open mine")
+    tab.click(send_button)
     expect open_titles(ann) == "T1 Offsite T3 T4 T5 T6 T7" and notes(ann) == ["."]
   })
 }
@@ -273,11 +259,11 @@ test "a reply that overtakes a note keeps the thread open, and the writer keeps 
     wait(48h)
     tab = type_note(bo)
     tab.set_network(:late_request(2s))
-    tab.click("Close it and open mine")
+    tab.click(send_button)
     say(ann, ids[1], "Not so fast.")
     wait(10s)
     expect tab.has_text(css("body"), "Someone has written in that thread in the past two days")
-    expect tab.is_visible("Not so fast.") and tab.is_disabled("Close it and open mine")
+    expect tab.is_visible("Not so fast.") and tab.is_disabled(send_button)
     expect tab.value("Closing note") == "We agreed." and tab.value("Title") == "Offsite"
     expect open_titles(ann) == "T1 T2 T3 T4 T5 T6 T7"
   })
@@ -297,9 +283,9 @@ test "a note that was left for days waits until its writer has read what came si
 
     tab = bo.open_tab("/new")
     expect tab.value("Closing note") == "We agreed." and tab.is_visible("I've changed my mind.")
-    expect tab.is_disabled("Close it and open mine")
+    expect tab.is_disabled(send_button)
     tab.click("I've read it")
-    tab.click("Close it and open mine")
+    tab.click(send_button)
     expect open_titles(ann) == "T1 Offsite T3 T4 T5 T6 T7"
   })
 }

@@ -1,7 +1,8 @@
 import server/scenarios { Checkpoint, checkpoint, kill, last_as_reply, set_peer, start, wait }
-import ./helpers { closing_call, join_list, open_titles, say, waiting_titles, withdraw_topic }
+import ./helpers {
+  closing_call, join_list, line_of_two, open_titles, say, waiting_titles, withdraw_topic,
+}
 import ./main { play }
-import ./turns { line_of_two }
 
 with scenarios
 

@@ -4,24 +4,14 @@ import test_tabs { css }
 import server/scenarios { TestClient, becomes_true, kill, move_clock, wait }
 import ./account { joined, signed_in }
 import ./helpers {
-  closing_call, fill_room, join_list, open_titles, say, waiting_titles, withdraw_topic,
+  closing_call, fill_room, join_list, line_of_two, open_titles, say, send_button, type_note,
+  waiting_titles, withdraw_topic,
 }
 import ./main { play }
 import ./people { invited }
 import ./protection
-import ./starting { type_note }
 
 with scenarios
-
-// Has Ann and then Bo join at hour 1, and returns them and the threads' ids.
-pub fn line_of_two() -> (TestClient, TestClient, List<Text>) {
-  (bo, ann) = (joined("Bo"), joined("Ann"))
-  ids = fill_room(ann)
-  wait(1h)
-  join_list(ann, "Offsite")
-  join_list(bo, "Budget")
-  (ann, bo, ids)
-}
 
 // Checks that a note is refused for a minute from now, changing nothing, and is accepted then.
 fn check_turn_is_in_a_minute(member: TestClient, id: Str, refusal: Str, posts_seen: Int = 1) {
@@ -144,7 +134,7 @@ test "someone whose note is out of turn keeps their words, and joins the list fr
     is_sent = each(true, false)
     if is_sent {
       tab.set_network(:late_request(2s))
-      tab.click("Close it and open mine")
+      tab.click(send_button)
     }
 
     join_list(ann, "Budget")
@@ -152,7 +142,7 @@ test "someone whose note is out of turn keeps their words, and joins the list fr
     tab.set_network(:ok)
     expect tab.has_text(css("body"), "held for the 1 topic ahead of you") == is_sent
     expect tab.has_text(css(".alert"), "This thread is held until Mar 4, 2027, 9:00 AM")
-    expect tab.is_disabled("Close it and open mine")
+    expect tab.is_disabled(send_button)
     expect open_titles(di) == "T1 T2 T3 T4 T5 T6 T7"
 
     fields = ["Title", "First message", "Closing note"]
@@ -164,8 +154,8 @@ test "someone whose note is out of turn keeps their words, and joins the list fr
     expect tab.has_text(css("body"), "“Offsite” is on the waiting list")
 
     withdraw_topic(ann)
-    expect becomes_true(10s, () => not tab.is_disabled("Close it and open mine"))
-    tab.click("Close it and open mine")
+    expect becomes_true(10s, () => not tab.is_disabled(send_button))
+    tab.click(send_button)
     expect open_titles(di) == "T1 Offsite T3 T4 T5 T6 T7" and waiting_titles(di).is_empty()
   })
 }
@@ -188,7 +178,7 @@ test "a note that was begun before joining can be taken up again when the turn c
     expect tab.value("Title") == "Offsite"
     tab.click("Continue here")
     expect tab.value("Closing note") == "We agreed."
-    tab.click("Close it and open mine")
+    tab.click(send_button)
     expect open_titles(di) == "T1 Offsite T3 T4 T5 T6 T7" and waiting_titles(di) == ["Budget"]
   })
 }

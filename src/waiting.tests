@@ -4,8 +4,8 @@ import test_tabs { css }
 import server/scenarios { anonymous, kill, move_clock, wait }
 import ./account { joined, signed_in }
 import ./helpers {
-  closing_call, fill_room, join_list, open_titles, say, start_thread, topic, waiting_titles,
-  withdraw_topic,
+  begin_note, closing_call, fill_room, join_list, open_titles, say, send_button, start_thread,
+  topic, waiting_titles, withdraw_topic,
 }
 import ./history
 import ./main { play }
@@ -194,9 +194,8 @@ test "in any browser the form starts with the waiting topic, which leaves the li
     expect tab.value("Title") == "Offsite" and tab.value("First message") == "About Offsite."
     title = each("Offsite", "Something else")
     if title != "Offsite" { tab.type("Title", title) }
-    tab.click("Conclude T1")
-    tab.type("Closing note", "We agreed.")
-    tab.click("Close it and open mine")
+    begin_note(tab, "T1")
+    tab.click(send_button)
     expect open_titles(bo) == "{title} T2 T3 T4 T5 T6 T7" and waiting_titles(bo) == ["Budget"]
 
     first =
