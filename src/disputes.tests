@@ -1,9 +1,11 @@
 import test_tabs { css }
 import server/scenarios { TestClient, wait }
 import ./account { joined, signed_in }
-import ./helpers { closed_thread, object, say, start_thread }
+import ./helpers { case_as_seen, closed_thread, object, say, set_disabled, start_thread }
 import ./main { play }
+import ./people { invited }
 import ./room
+import ./rulings
 
 with scenarios
 
@@ -46,6 +48,35 @@ test "someone who didn't take part can't dispute, or withdraw a dispute" with te
       and e.message.starts_with("You have no open dispute")
     expect object(ann, id, "And again.") fails e
       and e.message == "You're already disputing this note."
+  })
+}
+
+test "a dispute that's withdrawn doesn't count towards the 20" {
+  play(() => {
+    ann = joined("Ann")
+    id = closed_thread(ann, ann)
+    for _ in 0..25 {
+      object(ann, id, "No.")
+      ann.send(Server.disputes.withdraw(id))
+    }
+
+    object(ann, id, "No.")
+    expect ann.send(Server.rulings.record(id)).is_empty()
+  })
+}
+
+test "a dispute outlasts its author's being disabled, and they hear of its ruling" with test_tabs {
+  play(() => {
+    (ann, (mo, _)) = (joined("Ann"), invited("Mo", :moderator))
+    id = closed_thread(mo, ann)
+    object(ann, id, "No.")
+    set_disabled(signed_in("admin"), "Ann", is_disabled: true)
+    seen = case_as_seen(mo, id)
+    expect seen.value.disputes.map(dispute => dispute.author) == ["Ann"]
+    mo.send(Server.rulings.correct(seen, "We argued."))
+    set_disabled(mo, "Ann", is_disabled: false)
+    expect signed_in("Ann").open_tab("/").texts(css(".notices a"))
+      == ["The note for “T1” has a new ruling."]
   })
 }
 

@@ -4,7 +4,7 @@ import test_tabs { BrowserTab, css }
 import server/scenarios { TestClient, checkpoint, kill, wait }
 import ./account { joined }
 import ./helpers {
-  Attempt, begin_note, case_as_seen, closing_call, object, open_titles, say, send_button,
+  Attempt, begin_note, case_as_seen, closing_call, fill_room, object, open_titles, say, send_button,
   start_thread, type_topic,
 }
 import ./history
@@ -144,6 +144,53 @@ test "a search finds a quote's words, but not the rest of its post" {
     for search in ["book", "lisbon book", "settled.we"] {
       expect found_by(team.cy, search).is_empty()
     }
+  })
+}
+
+test "an edit doesn't put off a closing, and a quote is of the post as it was edited" {
+  play(() => {
+    (ann, bo) = (joined("Ann"), joined("Bo"))
+    id = fill_room(ann)[0]
+    say(bo, id, "Go to Oslo.")
+    wait(14m)
+    _ = bo.send(Server.threads.reword(id, 2, Edit.of("Go to Oslo.", "Go to Lisbon.")))
+    wait(48h - 15m)
+    expect ann.send(closing_call(id, 2)) fails e and e.message.contains("past two days")
+    wait(1m)
+    expect ann.send(closing_call(id, 2, quote: TypedQuote {
+      post_number: 2,
+      text: "Go to Oslo.",
+    })) fails e and e.message.contains("word for word")
+
+    _ = ann.send(closing_call(id, 2, quote: TypedQuote { post_number: 2, text: "Go to Lisbon." }))
+  })
+}
+
+test "a quote can leave off punctuation, and a search finds it but not anyone's name"
+    with test_tabs {
+  play(() => {
+    (zed, cy) = (joined("Zed"), joined("Cy"))
+    id = fill_room(zed)[0]
+    say(zed, id, "Margin is -5% now.")
+    wait(48h)
+    for (text, refusal) in [("argin was", "word for word"), ("argin is", "inside a word")] {
+      expect cy.send(closing_call(id, 2, quote: TypedQuote { post_number: 2, text })) fails e
+        and e.message.contains(refusal)
+    }
+
+    _ = cy.send(closing_call(id, 2, quote: TypedQuote { post_number: 2, text: "5" }))
+    expect quotations(cy.open_tab("/history"))[1] == "…5…"
+    expect found_by(cy, "5") == ["T1"]
+    for name in ["zed", "cy"] { expect found_by(cy, name).is_empty() }
+  })
+}
+
+test "a quote can't have a carriage return that its post doesn't" {
+  play(() => {
+    team = quiet_room(reply: "Lisbon\nin May")
+    expect team.cy.send(team.quoting("Lisbon\r\nin May")) fails e
+      and e.message.contains("word for word")
+    _ = team.cy.send(team.quoting("Lisbon\nin May"))
   })
 }
 

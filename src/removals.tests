@@ -156,6 +156,25 @@ const bos_notice: List<Text> = [
   "About Budget.",
 ]
 
+test "a notice outlasts its reader's opening a thread, and has its moderator's new name"
+    with test_tabs {
+  play(() => {
+    (ann, (mo, _)) = (joined("Ann"), invited("Mo", :moderator))
+    id = fill_room(ann)[0]
+    join_list(ann, "Offsite")
+    mo.send(removal_call(mo, "Offsite", "Finance has it."))
+    wait(48h)
+    _ = ann.send(closing_call(id))
+    _ = mo.send(Server.account.rename(Edit.of("Mo", "Mona")))
+    expect notice_on(ann.open_tab("/")) == [
+      "Mona removed your topic from the waiting list",
+      "Finance has it.",
+      "Offsite",
+      "About Offsite.",
+    ]
+  })
+}
+
 test "the form shows a removal's notice, and says that joining again clears it" with test_tabs {
   play(() => {
     ((_, bo, _), (mo, _)) = (line_of_two(), invited("Mo", :moderator))

@@ -1,14 +1,16 @@
+import calls { Edit }
 import tasks
 import test_tabs { BrowserTab, css }
 import server/scenarios { TestClient, becomes_true, checkpoint, kill, wait }
 import ./account { joined, signed_in }
 import ./helpers {
-  begin_note, closing_call, fill_room, open_form, open_titles, say, send_button, start_thread,
-  topic, type_note,
+  begin_note, closing_call, fill_room, join_list, open_form, open_titles, say, send_button,
+  start_thread, topic, type_note,
 }
 import ./history
 import ./main { play }
 import ./threads
+import ./waiting
 
 with scenarios
 
@@ -98,6 +100,34 @@ test "closing and opening happen together, and once, even if the server crashes 
     expect open_titles(ann) is "T1 T2 T3 T4 T5 T6 T7" | "New T2 T3 T4 T5 T6 T7"
     _ = same_call.send(closing_call(id))
     expect open_titles(ann) == "New T2 T3 T4 T5 T6 T7"
+  })
+}
+
+test "a note with several things wrong is told of them in a fixed order" {
+  play(() => {
+    (ann, cy) = (joined("Ann"), joined("Cy"))
+    thread_id = fill_room(ann)[0]
+    join_list(ann, "Offsite")
+    cy.send(Server.waiting.join(topic("Budget")))
+    _ = cy.send(Server.waiting.reword(Edit.of(topic("Budget"), topic("Budget 2"))))
+
+    quote = TypedQuote { post_number: 1, text: "Nobody wrote this." }
+    expect cy.send(closing_call(thread_id, posts_seen: 0, note: "\u{3164}", quote: quote)) fails e
+      and e.message.starts_with("Say where the thread ended up")
+    expect cy.send(closing_call(thread_id, posts_seen: 0, quote: quote)) fails e
+      and e.message.starts_with("Someone has written in that thread")
+    wait(48h)
+    expect cy.send(closing_call(thread_id, posts_seen: 0, quote: quote)) fails e
+      and e.message.starts_with("That thread has had a reply since you chose it")
+    expect cy.send(closing_call(thread_id, quote: quote)) fails e
+      and e.message.starts_with("It isn't your turn")
+    wait(24h)
+    expect cy.send(closing_call(thread_id, quote: quote)) fails e
+      and e.message.starts_with("You've reworded your waiting topic")
+    expect cy.send(closing_call(thread_id, quote: quote, rewordings_seen: 1)) fails e
+      and e.message.starts_with("A quote has to be one unbroken passage")
+    _ = cy.send(closing_call(thread_id, rewordings_seen: 1))
+    expect open_titles(cy) == "New T2 T3 T4 T5 T6 T7"
   })
 }
 
@@ -248,6 +278,35 @@ test "a note that shows nothing is refused as a blank one is, and a full stop wi
     tab.type("Closing note", ".")
     tab.click(send_button)
     expect open_titles(ann) == "T1 Offsite T3 T4 T5 T6 T7" and notes(ann) == ["."]
+  })
+}
+
+test "a title, a message or a note that's one character too long closes nothing" with test_tabs {
+  set_time_limit(2m)
+  play(() => {
+    ann = joined("Ann")
+    _ = fill_room(ann)
+    wait(48h)
+    tab = open_form(ann)
+    begin_note(tab, "T1")
+    for (field, most, refusal) in [
+      ("Title", 120, "Enter a title of up to 120 characters."),
+      ("First message", 10_000, "Write a message of up to 10,000 characters."),
+      ("Closing note", 2_000, "Say where the thread ended up, in up to 2,000 characters."),
+    ] {
+      tab.type(field, "")
+      tab.paste(field, "é".repeat(most + 1))
+      tab.click(send_button)
+      expect tab.texts(css("label + .field-error")) == [refusal]
+      expect open_titles(ann) == "T1 T2 T3 T4 T5 T6 T7"
+      tab.type(field, "")
+      tab.paste(field, "é".repeat(most))
+    }
+
+    tab.click(send_button)
+    expect open_titles(ann) == "{"é".repeat(120)} T2 T3 T4 T5 T6 T7"
+    expect tab.texts(css(".post .prose")) == ["é".repeat(10_000)]
+    expect notes(ann) == ["é".repeat(2_000)]
   })
 }
 

@@ -1,6 +1,6 @@
 import tasks
 import test_tabs { css }
-import server/scenarios { anonymous, becomes_true, wait }
+import server/scenarios { anonymous, becomes_true, kill, wait }
 import ./account { joined, signed_in }
 import ./helpers { say, start_thread }
 import ./main { play }
@@ -189,6 +189,23 @@ test "someone's 201st edit in a day is refused, and stops nothing else" with tes
     wait(25h)
     say(ann, id, "Pie?")
     expect ann.send(Server.threads.reword(id, 5, Edit.of("Pie?", "Pies?"))) == "Pies?"
+  })
+}
+
+test "a restart forgets how many edits someone has saved" {
+  play(() => {
+    ann = joined("Ann")
+    id = start_thread(ann, "Lunch")
+    say(ann, id, "0")
+    for count in 1..=200 {
+      _ = ann.send(Server.threads.reword(id, 2, Edit.of("{count - 1}", "{count}")))
+    }
+
+    one_more = Server.threads.reword(id, 2, Edit.of("200", "201"))
+    expect ann.send(one_more) fails e and e.message == too_many_edits
+    kill()
+    scenarios.start([])
+    expect ann.send(one_more) == "201"
   })
 }
 
