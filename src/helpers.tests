@@ -11,8 +11,9 @@ import ./removals
 import ./room
 import ./rows { Message, Note, Reason, Title }
 import ./rulings
-import ./starting { Conclusion, Topic }
+import ./starting { Conclusion }
 import ./threads
+import ./topics { Topic }
 import ./waiting
 
 // ## The room

@@ -9,8 +9,9 @@ import ./helpers {
 import ./main { play }
 import ./room
 import ./rows { Message, Reason, Title }
-import ./starting { Conclusion, Topic }
+import ./starting { Conclusion }
 import ./threads
+import ./topics { Topic }
 import ./waiting
 import ./disputes
 import ./rulings

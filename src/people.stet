@@ -13,9 +13,10 @@ import ./account
 import ./account { UserName }
 import ./account_mail
 import ./names
+import ./removals
 import ./roles
 import ./roles { Role }
-import ./rows { Removal, Sender }
+import ./rows { Sender }
 import ./state { database, State }
 
 // If the role went to whoever joined first, a stranger could take over a new server. If no admin
@@ -147,14 +148,8 @@ export mutation set_disabled(
     invitees = withdraw_all_from(staff, edit db, edit tx, id)
 
     // The rule goes by the account, and its proof doesn't know what `disable` did to that.
-    if tx.members.get(id)?.disabled == true and db.waiting.get(id) is some(topic) {
-      db.waiting.remove(id)
-      db.removals.put(id, Removal {
-        moderator_id: tx.user_id,
-        reason: none,
-        title: topic.title,
-        message: topic.message,
-      })
+    if tx.members.get(id)?.disabled == true {
+      removals.take_off_list(edit db, tx, id, reason: none)
     }
 
     invitees

@@ -11,9 +11,10 @@ import ./history
 import ./main { play }
 import ./people { invited }
 import ./rows { Message, Note, Post }
-import ./starting { Topic }
+import ./starting
 import ./threads
 import ./rulings
+import ./topics { Topic }
 
 with scenarios
 

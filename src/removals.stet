@@ -3,11 +3,10 @@ import calls { Seen }
 import server/backend { Tx, User }
 import ./access
 import ./account { name_of }
-import ./rows { Reason, Removal }
-import ./starting { Topic }
+import ./rows { Reason, Removal, WaitingTopic }
 import ./state { State }
+import ./topics { Topic, WholeTopic, whole_topic_of }
 import ./visible
-import ./waiting { WholeTopic, whole_topic_of }
 
 export mutation remove(
   user: User,
@@ -27,9 +26,14 @@ export mutation remove(
   visible.check_reason(reason)
   whole = whole_topic_of(db, user, seen.value.author_id)
   seen.check_unchanged(whole, message: "That topic has changed since you read it.")
-  Topic { title, message } = whole.topic
-  db.waiting.remove(whole.author_id)
-  db.removals.put(whole.author_id, Removal { moderator_id: tx.user_id, reason, title, message })
+  take_off_list(edit db, tx, whole.author_id, reason)
+}
+
+// Takes someone's topic off the list, if they have one, and leaves them a notice from the caller.
+pub fn take_off_list(edit db: State, tx: Tx, author_id: Str, reason: Reason?) {
+  WaitingTopic { title, message, .. } = db.waiting.get(author_id) else return
+  db.waiting.remove(author_id)
+  db.removals.put(author_id, Removal { moderator_id: tx.user_id, reason, title, message })
 }
 
 // There's no reason if the moderator disabled the topic's author.
@@ -40,8 +44,11 @@ export query own(user: User, db: State) -> ShownRemoval? {
 }
 
 fn notice_of(db: State, removal: Removal) -> ShownRemoval {
-  Removal { moderator_id, reason, title, message } = removal
-  ShownRemoval { moderator: name_of(db, moderator_id), reason, topic: Topic { title, message } }
+  ShownRemoval {
+    moderator: name_of(db, removal.moderator_id),
+    reason: removal.reason,
+    topic: Topic.of_removal(removal),
+  }
 }
 
 // Whether a page that shows this has all that's on record about its user's last topic.

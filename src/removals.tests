@@ -12,6 +12,7 @@ import ./helpers {
 import ./main { play }
 import ./people { id_of, invited }
 import ./roles { Role }
+import ./waiting
 
 with scenarios
 

@@ -11,8 +11,9 @@ import ./history
 import ./main { play }
 import ./room
 import ./rows { Title }
-import ./starting { Conclusion, Topic }
+import ./starting { Conclusion }
 import ./threads
+import ./topics { Topic }
 import ./waiting
 
 with scenarios

@@ -6,24 +6,12 @@ import ./access
 import ./account { name_of }
 import ./names
 import ./quotes { TypedQuote }
-import ./rows { Closing, Message, Note, Place, Post, Status, Thread, Title }
+import ./rows { Closing, Note, Place, Post, Status, Thread }
 import ./standing { standing_of }
 import ./state { State }
+import ./topics { Topic, is_waiting_with }
 import ./turns { is_in_turn, outlook_of }
 import ./visible
-import ./waiting { is_waiting_with }
-
-pub data Topic { title: Title, message: Message }
-
-// `parameter` is the one that the topic came in, so that a refusal is shown at the right field.
-pub fn Topic.check_is_visible(self, parameter: Str = "topic") {
-  visible.check_title(@title, field: "{parameter}.title")
-  visible.check_message(@message, field: "{parameter}.message")
-}
-
-pub spec fn Topic.is_visible(self) -> Bool {
-  names.shows_something(@title) and names.shows_something(@message)
-}
 
 // `posts_seen` is how many posts the thread had when the note's writer read it.
 pub data Conclusion { thread_id: Text, posts_seen: Int, note: Note, quote: TypedQuote? = none }
@@ -109,7 +97,7 @@ export mutation replace(
     fail calls.invalid(explain(db, :out_of_turn(topics_ahead)))
   }
 
-  listed = db.waiting.get(tx.user_id).map(own => Topic { title: own.title, message: own.message })
+  listed = db.waiting.get(tx.user_id).map(Topic.of_waiting)
   if rewordings_seen != db.rewordings_by(tx.user_id) and listed != topic {
     fail calls.invalid(explain(db, :reworded), field: "topic.message").with_code("reworded")
   }

@@ -6,9 +6,9 @@ import ./access
 import ./account { name_of }
 import ./removals { ShownRemoval }
 import ./rows { WaitingTopic }
-import ./starting { Topic }
 import ./state { State }
 import ./threads { count_edit, recent_edits }
+import ./topics { Topic, WholeTopic, is_waiting_with, whole_topic_of }
 
 pub data ListedTopic { key author_id: Text, author: Text, title: Text, joined_at: Moment }
 
@@ -22,15 +22,8 @@ export query list(user: User, db: State) -> List<ListedTopic> {
   })
 }
 
-pub data WholeTopic { author_id: Text, joined_at: Moment, topic: Topic }
-
 export query whole_topic(user: User, db: State, author_id: Text) -> WholeTopic {
   whole_topic_of(db, user, author_id)
-}
-
-pub fn whole_topic_of(db: State, user: User, author_id: Str) -> WholeTopic {
-  WaitingTopic { title, message, joined_at, .. } = access.waiting_topic(db, user, author_id)
-  WholeTopic { author_id, joined_at, topic: Topic { title, message } }
 }
 
 export query own_topic(user: User, db: State) -> WholeTopic? {
@@ -96,7 +89,7 @@ export mutation reword(user: User, edit db: State, edit tx: Tx, change: Edit<Top
 
   saved = access.waiting_topic(db, user, tx.user_id)
   count_edit(edit db, tx, advice: "You can still change your topic as you open it.")
-  earlier = Topic { title: saved.title, message: saved.message }
+  earlier = Topic.of_waiting(saved)
   topic = change.over(earlier)
   topic.check_is_visible(parameter: "change")
   if topic != earlier {
@@ -113,10 +106,4 @@ export mutation withdraw(user: User, edit db: State, edit tx: Tx, seen: Seen<Who
 
   seen.check_unchanged(whole_topic_of(db, user, tx.user_id))
   db.waiting.remove(tx.user_id)
-}
-
-pub spec fn is_waiting_with(db: State, author_id: Str, topic: Topic) -> Bool {
-  db.waiting.row(author_id) is some(saved)
-    and saved.title == topic.title
-    and saved.message == topic.message
 }

@@ -6,7 +6,8 @@ import editing { Draft }
 import router
 import ../../src/removals { ShownRemoval }
 import ../../src/room
-import ../../src/starting { Conclusion, Topic }
+import ../../src/starting { Conclusion }
+import ../../src/topics { Topic }
 import ../../src/waiting { Wording }
 import ./closable_list { ClosableList }
 import ./conclusion_step { ConclusionStep }

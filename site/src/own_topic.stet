@@ -3,9 +3,9 @@ import calls
 import editing { Draft }
 import locale
 import widgets/dialog
-import ../../src/starting { Topic }
+import ../../src/topics { Topic, WholeTopic }
 import ../../src/turns { Turn }
-import ../../src/waiting { WholeTopic }
+import ../../src/waiting
 import ./layout { Field }
 
 pub view OwnTopic(own: WholeTopic, turn: Turn) {

@@ -1,7 +1,7 @@
 // A moderator's form for removing a waiting topic, and the notice that its author then gets.
 import calls
 import ../../src/removals { ShownRemoval }
-import ../../src/waiting { WholeTopic }
+import ../../src/topics { WholeTopic }
 import ./prose { Prose }
 
 pub view RemovalForm(whole: WholeTopic) {

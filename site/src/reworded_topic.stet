@@ -1,5 +1,5 @@
 // Asks which words to open a thread with, when the form's are older than a rewording on the list.
-import ../../src/starting { Topic }
+import ../../src/topics { Topic }
 import ./prose { Prose }
 
 // `saved` is none if the topic has since left the list.
