@@ -83,23 +83,18 @@ export mutation replace(
     }
   }
 
-  Conclusion { thread_id, posts_seen, note, quote: typed_quote } = conclusion
+  Conclusion { thread_id, note, quote: typed_quote, .. } = conclusion
   topic.check_is_visible()
   visible.check_note(note, field: "conclusion.note")
   var thread = access.thread(db, user, thread_id)
-  posts = db.posts_in(thread_id)
-  if obstacle(db.open_count(), thread.status, posts, posts_seen, tx.now) is some(found) {
-    fail calls.invalid(explain(db, found))
+  if obstacle(db, tx, thread.status, topic, conclusion, rewordings_seen) is some(found) {
+    fail refusal(db, found)
   }
 
-  topics_ahead = db.topics_ahead_of(tx.user_id)
-  if tx.now < outlook_of(posts, db.liftings.get(thread_id)).closable_at(topics_ahead) {
-    fail calls.invalid(explain(db, :out_of_turn(topics_ahead)))
-  }
-
-  listed = db.waiting.get(tx.user_id).map(Topic.of_waiting)
-  if rewordings_seen != db.rewordings_by(tx.user_id) and listed != topic {
-    fail calls.invalid(explain(db, :reworded), field: "topic.message").with_code("reworded")
+  // These two shorten the search.
+  prove conclusion.posts_seen == db.posts.count_under(thread_id)
+  prove every number: Int {
+    if db.posts.row((thread_id, number)) is some(post) { tx.now - post.posted_at >= 48h }
   }
 
   quote = quotes.checked(db, thread_id, typed_quote)
@@ -146,27 +141,52 @@ type Obstacle =
   | out_of_turn(topics_ahead: Int)
   | reworded
 
-// Returns what stops a thread from being closed, if anything but the waiting list does.
+// Returns the first thing that stops the caller from replacing a thread that has this status.
 fn obstacle(
-  open_count: Int,
+  db: State,
+  tx: Tx,
   status: Status,
-  posts: [Post],
-  posts_seen: Int,
-  now: Moment,
+  topic: Topic,
+  conclusion: Conclusion,
+  rewordings_seen: Int,
 ) -> Obstacle? {
-  // The rules would all hold if every note were refused, so this says exactly when one is accepted.
+  spec id = conclusion.thread_id
+
+  // The rules would all hold if every note were refused, so this says exactly when nothing is in
+  // the way. The claim in `replace` adds what the texts and the quote have to be.
   claim (result is none)
-    == (open_count >= 7
+    == (db.open_count() >= 7
       and status is :open
-      and posts_seen == posts.size
-      and every post in posts { now - post.posted_at >= 48h })
+      and conclusion.posts_seen == db.posts.count_under(id)
+      and every number: Int {
+        if db.posts.row((id, number)) is some(post) { tx.now - post.posted_at >= 48h }
+      }
+      and is_in_turn(db.posts_in(id), db.liftings.row(id), db.topics_ahead_of(tx.user_id), tx.now)
+      and (rewordings_seen == db.rewordings_by(tx.user_id)
+        or is_waiting_with(db, tx.user_id, topic)))
 
   if status is :closed(closing) { return :closed_by(closing.author_id) }
   if status is :protected { return :protected }
-  if standing_of(status, posts, now) is not :quiet { return :recent_reply }
-  if posts_seen != posts.size { return :unseen_reply }
-  if open_count < place_count { return :free_place }
+
+  posts = db.posts_in(conclusion.thread_id)
+  if standing_of(status, posts, tx.now) is not :quiet { return :recent_reply }
+  if conclusion.posts_seen != posts.size { return :unseen_reply }
+  if db.open_count() < place_count { return :free_place }
+
+  outlook = outlook_of(posts, db.liftings.get(conclusion.thread_id))
+  topics_ahead = db.topics_ahead_of(tx.user_id)
+  if tx.now < outlook.closable_at(topics_ahead) { return :out_of_turn(topics_ahead) }
+
+  listed = db.waiting.get(tx.user_id).map(Topic.of_waiting)
+  if rewordings_seen != db.rewordings_by(tx.user_id) and listed != topic { return :reworded }
   none
+}
+
+fn refusal(db: State, found: Obstacle) -> calls.CallError {
+  if found is not :reworded { return calls.invalid(explain(db, found)) }
+
+  // The form knows this one by its code.
+  calls.invalid(explain(db, found), field: "topic.message").with_code("reworded")
 }
 
 fn explain(db: State, found: Obstacle) -> Text {
