@@ -1,9 +1,10 @@
 // Reading a thread, and replying to it.
 import calls { Edit }
 import server/backend { Now, Tx, User }
-import ../share/house_rules { edit_window, max_edits, quiet_time }
+import ../share/house_rules { quiet_time }
 import ./access
 import ./account { name_of }
+import ./edits { count_edit, recent_edits }
 import ./history { Entry, ThreadLink, entry_for, link_to }
 import ./names
 import ./quotes { ShownQuote }
@@ -148,27 +149,6 @@ export mutation reword(
   }
 
   new_text
-}
-
-// If the edit is refused after this, its count is undone with it.
-pub fn count_edit(edit db: State, tx: Tx, advice: Str) {
-  claim succeeds == (recent_edits(old db, tx).size < 200)
-
-  var times = db.edit_times.get(tx.user_id) else []
-  times.retain(time => tx.now - time < edit_window)
-  if times.size >= max_edits {
-    fail calls.forbidden(
-      "You've saved {max_edits} edits in the past 24 hours, which is the most that anyone can. {advice}"
-    )
-  }
-
-  times.push(tx.now)
-  db.edit_times.put(tx.user_id, times)
-}
-
-// The times of the caller's edits in the past 24 hours.
-pub spec fn recent_edits(db: State, tx: Tx) -> [Moment] {
-  (db.edit_times.row(tx.user_id) else []).filter(time => tx.now - time < 24h)
 }
 
 fn check_is_open(db: State, user: User, id: Str) {

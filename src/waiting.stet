@@ -4,10 +4,10 @@ import server/backend { Tx, User }
 import ../share/house_rules { place_count }
 import ./access
 import ./account { name_of }
+import ./edits { count_edit, recent_edits }
 import ./removals { ShownRemoval }
 import ./rows { WaitingTopic }
 import ./state { State }
-import ./threads { count_edit, recent_edits }
 import ./topics { Topic, WholeTopic, is_waiting_with, whole_topic_of }
 
 pub data ListedTopic { key author_id: Text, author: Text, title: Text, joined_at: Moment }

@@ -160,27 +160,6 @@ test "nobody else rewords or withdraws a topic, and nor does a request about an 
   })
 }
 
-test "rewordings and edits of posts share the 200 of a day" {
-  play(() => {
-    ann = joined("Ann")
-    id = fill_room(ann)[0]
-    ann.send(Server.waiting.join(topic("Offsite")))
-    say(ann, id, "Soup?")
-    editing = Server.threads.reword(id, 2, Edit.of("Soup?", "Soup?"))
-    for _ in 0..100 {
-      _ = ann.send(editing)
-      _ = ann.send(Server.waiting.reword(Edit.of(topic("Offsite"), topic("Offsite"))))
-    }
-
-    rewording = Server.waiting.reword(Edit.of(topic("Offsite"), topic("Offsite dates")))
-    expect ann.send(editing) fails e and e.message.starts_with("You've saved 200 edits")
-    expect ann.send(rewording) fails e and e.message.starts_with("You've saved 200 edits")
-    expect waiting_titles(ann) == ["Offsite"]
-    wait(24h)
-    expect ann.send(rewording) == topic("Offsite dates")
-  })
-}
-
 test "in any browser the form starts with the waiting topic, which leaves the list as it opens"
     with test_tabs {
   play(() => {
