@@ -3,7 +3,6 @@ import calls { Seen }
 import server/backend { Tx, User }
 import ./access
 import ./account { name_of }
-import ./names
 import ./rows { Dispute, Note, Reason }
 import ./state { State }
 import ./visible
@@ -53,7 +52,7 @@ export mutation raise(
 ) {
   claim succeeds
     == ((old db).threads.row(id)?.status is some(:closed(closing))
-      and names.shows_something(reason)
+      and visible.shows_something(reason)
       and (old db).took_part(id, tx.user_id)
       and not (old db).disputes.has((id, tx.user_id))
       and (old db).times_answered(id, tx.user_id) < 20

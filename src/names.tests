@@ -29,36 +29,3 @@ test "of Unicode's controls, format characters and spaces, a name may have just 
 
   expect allowed == [0x20, 0xa0, 0x200c, 0x200d, 0x3000]
 }
-
-test "no space, control, format character or character that Unicode says to ignore shows anything" {
-  for code in 0..=0xe0fff {
-    c = Char.of(code) else continue
-    is_unseen = unicode.is_default_ignorable(c)
-      or unicode.category(c) is :control | :format | :space_separator | :line_separator
-        | :paragraph_separator
-    if is_unseen { expect not shows_something("{c} {c}") }
-  }
-}
-
-table Unseen    | text: Str {
-  space         | " "
-  line_break    | "\n"
-  wide_space    | "\u{3000}"
-  filler        | "\u{3164}"
-  blank_braille | "\u{2800}"
-  placeholder   | "\u{fffc}"
-  joiner        | "\u{200d}"
-  selector      | "\u{fe0f}"
-  reversal      | "\u{202e}"
-}
-
-test "one character that's drawn is enough, whatever is around it" (
-  before: List<Unseen>,
-  after: List<Unseen>,
-) {
-  (start, end) = (before.map(it => it.text).join(""), after.map(it => it.text).join(""))
-  expect not shows_something("{start}{end}")
-  for drawn in [".", "a", "山", "ع", "🧵", "\u{2801}", "\u{1161}", "\u{308}"] {
-    expect shows_something("{start}{drawn}{end}")
-  }
-}

@@ -2,10 +2,10 @@
 import calls
 import unicode
 import ./account { name_of }
-import ./names
 import ./passages { Cuts }
 import ./rows { Passage, Quote }
 import ./state { State }
+import ./visible
 
 // What's in the form's field, and the post that it was copied from.
 pub data TypedQuote { post_number: Int, text: Text }
@@ -42,7 +42,7 @@ pub fn checked(db: State, thread_id: Str, typed: TypedQuote?) -> Quote? {
   trimmed = unicode.trim(untrimmed)
   if trimmed.is_blank() { return none }
   text = Passage.of(trimmed) else fail refusal("Cut the quote down to 500 characters or fewer.")
-  if not names.shows_something(text) { return none }
+  if not visible.shows_something(text) { return none }
 
   post = db.posts.get((thread_id, post_number))
     else fail refusal("That post isn't in this thread. Quote another, or drop the quote.")
@@ -75,7 +75,7 @@ pub spec fn is_acceptable(db: State, thread_id: Str, typed: TypedQuote?) -> Bool
   text = unicode.trim(quote.text)
   if text.is_blank() { return true }
   if text.char_count() > 500 { return false }
-  not names.shows_something(text)
+  not visible.shows_something(text)
     or (db.posts.row((thread_id, quote.post_number)) is some(post)
       and has_passage(post.text, text)
       and passages.has_whole_words(post.text, text))
@@ -84,6 +84,6 @@ pub spec fn is_acceptable(db: State, thread_id: Str, typed: TypedQuote?) -> Bool
 pub spec fn is_saved_as(typed: TypedQuote?, saved: Quote?) -> Bool {
   quote = typed else return saved is none
   text = unicode.trim(quote.text)
-  if text.is_blank() or not names.shows_something(text) { return saved is none }
+  if text.is_blank() or not visible.shows_something(text) { return saved is none }
   saved?.post_number == quote.post_number and saved?.text == text
 }

@@ -6,6 +6,7 @@ import ./passages
 import ./roles { Role }
 import ./rows { Post, Thread, WaitingTopic }
 import ./state { State }
+import ./visible
 
 // ## The room
 
@@ -62,32 +63,32 @@ pub fn closings_are_signed(before: State, after: State, tx: Tx) -> Bool {
 pub fn notes_show_something(before: State, after: State) -> Bool {
   closings_do = after.threads.all_changes(before.threads, (_, _, new_thread) => {
     some(:closed(closing)) = new_thread?.status else return true
-    names.shows_something(closing.note)
+    visible.shows_something(closing.note)
   })
 
   closings_do and after.rulings.all_changes(before.rulings, (_, _, new_ruling) => {
     some(:corrected(note)) = new_ruling?.verdict else return true
-    names.shows_something(note)
+    visible.shows_something(note)
   })
 }
 
 // Text that's already saved stays, even as its thread is closed or a ruling or a removal keeps it.
 pub fn new_texts_show_something(before: State, after: State) -> Bool {
-  after.threads.all_new_values(before.threads, it => it.title, text => names.shows_something(text))
-    and after.posts.all_new_values(before.posts, it => it.text, text => names.shows_something(text))
+  after.threads.all_new_values(before.threads, it => it.title, text => visible.shows_something(text))
+    and after.posts.all_new_values(before.posts, it => it.text, text => visible.shows_something(text))
     and after.waiting.all_new_values(
       before.waiting,
       it => (it.title, it.message),
-      ((title, message)) => names.shows_something(title) and names.shows_something(message),
+      ((title, message)) => visible.shows_something(title) and visible.shows_something(message),
     )
     and after.disputes.all_new_values(
       before.disputes,
       it => it.reason,
-      text => names.shows_something(text),
+      text => visible.shows_something(text),
     )
     and after.rulings.all_changes(before.rulings, (_, _, new_ruling) => {
       some(:upheld(reason)) = new_ruling?.verdict else return true
-      names.shows_something(reason)
+      visible.shows_something(reason)
     })
 }
 
@@ -305,7 +306,7 @@ pub fn removals_are_true(before: State, after: State, tx: Tx) -> Bool {
   after.removals.all_changes(before.removals, (author_id, _, new_removal) => {
     removal = new_removal else return true
     has_cause = match removal.reason {
-      some(reason) => names.shows_something(reason)
+      some(reason) => visible.shows_something(reason)
       none => is_disabled(tx, author_id)
     }
 

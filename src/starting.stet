@@ -4,7 +4,6 @@ import server/backend { Tx, User }
 import ../share/house_rules { place_count }
 import ./access
 import ./account { name_of }
-import ./names
 import ./quotes { TypedQuote }
 import ./rows { Closing, Note, Place, Post, Status, Thread }
 import ./standing { standing_of }
@@ -54,7 +53,7 @@ export mutation replace(
     == ((old db).open_count() >= 7
       and (old db).threads.row(id)?.status is some(:open)
       and topic.is_visible()
-      and names.shows_something(conclusion.note)
+      and visible.shows_something(conclusion.note)
       and quotes.is_acceptable(old db, id, conclusion.quote)
       and (rewordings_seen == (old db).rewordings_by(tx.user_id)
         or is_waiting_with(old db, tx.user_id, topic))

@@ -6,7 +6,6 @@ import ./access
 import ./account { name_of }
 import ./edits { count_edit, recent_edits }
 import ./history { Entry, ThreadLink, entry_for, link_to }
-import ./names
 import ./quotes { ShownQuote }
 import ./rows { Message, Note, Post, Thread }
 import ./standing { Standing, silent_since, standing_of }
@@ -103,7 +102,7 @@ export mutation reply(user: User, edit db: State, edit tx: Tx, id: Text, text: M
   // A refusal undoes the edit after this returns, so these weights include the reply either way.
   claim succeeds
     == ((old db).threads.row(id)?.status is some(:open | :protected)
-      and names.shows_something(text)
+      and visible.shows_something(text)
       and db.thread_weight(id) <= 10_000_000
       and db.share_of(id, tx.user_id) <= 2_000_000)
   claim if succeeds {

@@ -1,7 +1,6 @@
 // The words of a new thread, whether they're in the form, on the waiting list or in a notice.
 import server/backend { User }
 import ./access
-import ./names
 import ./rows { Message, Removal, Title, WaitingTopic }
 import ./state { State }
 import ./visible
@@ -23,7 +22,7 @@ pub fn Topic.check_is_visible(self, parameter: Str = "topic") {
 }
 
 pub spec fn Topic.is_visible(self) -> Bool {
-  names.shows_something(@title) and names.shows_something(@message)
+  visible.shows_something(@title) and visible.shows_something(@message)
 }
 
 // A waiting topic, as someone sees it when they read, withdraw or remove it.

@@ -1,4 +1,3 @@
-// Each call that takes a title, a post or a reason, given text that shows nothing.
 import calls { Edit, Seen }
 import test_tabs { BrowserTab, css }
 import server/scenarios { stored_rows, wait }
@@ -8,7 +7,6 @@ import ./helpers {
 }
 import ./main { play }
 import ./room
-import ./rows { Message, Reason, Title }
 import ./starting { Conclusion }
 import ./threads
 import ./topics { Topic }
@@ -17,6 +15,41 @@ import ./disputes
 import ./rulings
 
 with scenarios
+
+test "no space, control, format character or character that Unicode says to ignore shows anything" {
+  for code in 0..=0xe0fff {
+    c = Char.of(code) else continue
+    is_unseen = unicode.is_default_ignorable(c)
+      or unicode.category(c) is :control | :format | :space_separator | :line_separator
+        | :paragraph_separator
+    if is_unseen { expect not shows_something("{c} {c}") }
+  }
+}
+
+table Unseen    | text: Str {
+  space         | " "
+  line_break    | "\n"
+  wide_space    | "\u{3000}"
+  filler        | "\u{3164}"
+  blank_braille | "\u{2800}"
+  placeholder   | "\u{fffc}"
+  joiner        | "\u{200d}"
+  selector      | "\u{fe0f}"
+  reversal      | "\u{202e}"
+}
+
+test "one character that's drawn is enough, whatever is around it" (
+  before: List<Unseen>,
+  after: List<Unseen>,
+) {
+  (start, end) = (before.map(it => it.text).join(""), after.map(it => it.text).join(""))
+  expect not shows_something("{start}{end}")
+  for drawn in [".", "a", "山", "ع", "🧵", "\u{2801}", "\u{1161}", "\u{308}"] {
+    expect shows_something("{start}{drawn}{end}")
+  }
+}
+
+// ## Each call that takes a title, a post or a reason
 
 const no_title = "Enter a title of up to 120 characters."
 const no_message = "Write a message of up to 10,000 characters."
