@@ -6,7 +6,7 @@ import ./passages
 import ./roles { Role }
 import ./rows { Post, Thread, WaitingTopic }
 import ./state { State }
-import ./visible
+import ./visible { shows_something }
 
 // ## The room
 
@@ -59,36 +59,28 @@ pub fn closings_are_signed(before: State, after: State, tx: Tx) -> Bool {
   )
 }
 
-// This isn't a `where` on Note, since a note that was saved without it still has to load.
-pub fn notes_show_something(before: State, after: State) -> Bool {
-  closings_do = after.threads.all_changes(before.threads, (_, _, new_thread) => {
-    some(:closed(closing)) = new_thread?.status else return true
-    visible.shows_something(closing.note)
-  })
-
-  closings_do and after.rulings.all_changes(before.rulings, (_, _, new_ruling) => {
-    some(:corrected(note)) = new_ruling?.verdict else return true
-    visible.shows_something(note)
-  })
-}
-
 // Text that's already saved stays, even as its thread is closed or a ruling or a removal keeps it.
 pub fn new_texts_show_something(before: State, after: State) -> Bool {
-  after.threads.all_new_values(before.threads, it => it.title, text => visible.shows_something(text))
-    and after.posts.all_new_values(before.posts, it => it.text, text => visible.shows_something(text))
+  after.threads.all_new_values(before.threads, it => it.title, text => shows_something(text))
+    and after.threads.all_changes(before.threads, (_, _, new_thread) => {
+      some(:closed(closing)) = new_thread?.status else return true
+      shows_something(closing.note)
+    })
+    and after.posts.all_new_values(before.posts, it => it.text, text => shows_something(text))
     and after.waiting.all_new_values(
       before.waiting,
       it => (it.title, it.message),
-      ((title, message)) => visible.shows_something(title) and visible.shows_something(message),
+      ((title, message)) => shows_something(title) and shows_something(message),
     )
     and after.disputes.all_new_values(
       before.disputes,
       it => it.reason,
-      text => visible.shows_something(text),
+      text => shows_something(text),
     )
-    and after.rulings.all_changes(before.rulings, (_, _, new_ruling) => {
-      some(:upheld(reason)) = new_ruling?.verdict else return true
-      visible.shows_something(reason)
+    and after.rulings.all_changes(before.rulings, (_, _, new_ruling) => match new_ruling?.verdict {
+      some(:corrected(note)) => shows_something(note)
+      some(:upheld(reason)) => shows_something(reason)
+      none => true
     })
 }
 
@@ -306,7 +298,7 @@ pub fn removals_are_true(before: State, after: State, tx: Tx) -> Bool {
   after.removals.all_changes(before.removals, (author_id, _, new_removal) => {
     removal = new_removal else return true
     has_cause = match removal.reason {
-      some(reason) => visible.shows_something(reason)
+      some(reason) => shows_something(reason)
       none => is_disabled(tx, author_id)
     }
 

@@ -611,7 +611,7 @@ test "only a moderator rules, and only on a disputed note" {
 }
 
 test "a new note or correction shows something" {
-  rule = "a new note or correction shows something"
+  rule = "a new title, post, waiting topic, note, dispute or ruling shows something"
   closing = Closing { note: "\u{3164}", author_id: "bo", closed_at: now, successor_id: "new" }
   broken = broken_by(room_with(7), "bo", :admin, db => {
     replace_first(edit db)
@@ -632,7 +632,7 @@ test "a new note or correction shows something" {
 }
 
 test "a new title, post, waiting topic, dispute or answer shows something" {
-  rule = "a new title, post, waiting topic, dispute or answer shows something"
+  rule = "a new title, post, waiting topic, note, dispute or ruling shows something"
   room = room_with_line(["ann"])
   untitled = Thread { title: "\u{3164}", place: 7 }
   expect broken_by(room_with(6), "bo", db => db.threads.put("new", untitled)) == rule

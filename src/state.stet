@@ -182,14 +182,8 @@ pub State is saved_state.Stored {
     )
     proved require notes_signed
 
-    notes_shown = tx.keeps_rule(
-      "a new note or correction shows something",
-      rules.notes_show_something(before, after),
-    )
-    proved require notes_shown
-
     texts_shown = tx.keeps_rule(
-      "a new title, post, waiting topic, dispute or answer shows something",
+      "a new title, post, waiting topic, note, dispute or ruling shows something",
       rules.new_texts_show_something(before, after),
     )
     proved require texts_shown
