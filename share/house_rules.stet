@@ -23,5 +23,8 @@ pub const edit_window = 24h
 pub const max_thread_weight = 10_000_000
 pub const max_share = 2_000_000
 
+// How many characters of a post a closing note may quote.
+pub const max_quote_length = 500
+
 // How many times one person may dispute a note. A dispute that they withdraw doesn't count.
 pub const max_disputes = 20

@@ -1,7 +1,29 @@
 // Where a quote lies in its post, and whether it keeps that post's words whole.
 import unicode
 
-// Whether the passage is somewhere in the post without starting or ending inside a word.
+pub type Finding = missing | cuts_a_word | whole_words
+
+// Looks for a new quote in its post.
+pub fn look_for(post: Str, passage: Str) -> Finding {
+  claim (result is not :missing) == is_word_for_word(post, passage)
+  claim (result is :whole_words) == (is_word_for_word(post, passage) and has_whole_words(post, passage))
+
+  // The passage is saved as it's sent, so its line breaks have to be the post's own, or those that
+  // a field makes of them. Folding it too would let in a carriage return that the post never had.
+  folded = fold_line_breaks(post)
+  if not post.contains(passage) and not folded.contains(passage) { return :missing }
+
+  // Either kind is now allowed, and words end in the same places with both.
+  place = first_whole_place(folded.char_list(), characters(passage))
+  if place is none { :cuts_a_word } else { :whole_words }
+}
+
+pub spec fn is_word_for_word(post: Str, passage: Str) -> Bool {
+  post.contains(passage) or post.replace("\r\n", "\n").replace("\r", "\n").contains(passage)
+}
+
+// Whether the passage is somewhere in the post without starting or ending inside a word. This is
+// for the rules and the claims, which check what `look_for` lets through.
 pub fn has_whole_words(post: Str, passage: Str) -> Bool {
   claim result == any at: Int { is_whole_at(characters(post), characters(passage), at) }
 
@@ -35,9 +57,9 @@ pub fn cuts_of(post: Str, passage: Str) -> Cuts {
 }
 
 // A browser's field turns every kind of line break into "\n".
-fn characters(text: Str) -> List<Char> {
-  text.replace("\r\n", "\n").replace("\r", "\n").char_list()
-}
+fn fold_line_breaks(text: Str) -> Text { text.replace("\r\n", "\n").replace("\r", "\n") }
+
+fn characters(text: Str) -> List<Char> { fold_line_breaks(text).char_list() }
 
 fn first_place(post: [Char], passage: [Char]) -> Int? {
   for at in 0..=post.size - passage.size {

@@ -1,6 +1,7 @@
 // The words that a closing note quotes from a post of its thread.
 import calls
 import unicode
+import ../share/house_rules { max_quote_length }
 import ./account { name_of }
 import ./passages { Cuts }
 import ./rows { Passage, Quote }
@@ -41,33 +42,25 @@ pub fn checked(db: State, thread_id: Str, typed: TypedQuote?) -> Quote? {
   TypedQuote { post_number, text: untrimmed } = try typed
   trimmed = unicode.trim(untrimmed)
   if trimmed.is_blank() { return none }
-  text = Passage.of(trimmed) else fail refusal("Cut the quote down to 500 characters or fewer.")
+  text = Passage.of(trimmed)
+    else fail refusal("Cut the quote down to {max_quote_length} characters or fewer.")
   if not visible.shows_something(text) { return none }
 
   post = db.posts.get((thread_id, post_number))
     else fail refusal("That post isn't in this thread. Quote another, or drop the quote.")
-  if not has_passage(post.text, text) {
-    fail refusal(
+  match passages.look_for(post.text, text) {
+    :whole_words => Quote { post_number, text }
+    :missing => fail refusal(
       "A quote has to be one unbroken passage of the post, word for word. Press Quote again, and cut only from its start and its end."
     )
-  }
-
-  if not passages.has_whole_words(post.text, text) {
-    fail refusal(
+    :cuts_a_word => fail refusal(
       "A quote can't start or end inside a word. Keep the whole word, or leave all of it out."
     )
   }
-
-  Quote { post_number, text }
 }
 
 fn refusal(message: Str) -> calls.CallError {
   calls.invalid(message, field: "conclusion.quote.text")
-}
-
-// A browser's field turns every kind of line break into "\n".
-fn has_passage(text: Str, passage: Str) -> Bool {
-  text.contains(passage) or text.replace("\r\n", "\n").replace("\r", "\n").contains(passage)
 }
 
 pub spec fn is_acceptable(db: State, thread_id: Str, typed: TypedQuote?) -> Bool {
@@ -77,7 +70,7 @@ pub spec fn is_acceptable(db: State, thread_id: Str, typed: TypedQuote?) -> Bool
   if text.char_count() > 500 { return false }
   not visible.shows_something(text)
     or (db.posts.row((thread_id, quote.post_number)) is some(post)
-      and has_passage(post.text, text)
+      and passages.is_word_for_word(post.text, text)
       and passages.has_whole_words(post.text, text))
 }
 

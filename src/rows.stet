@@ -1,5 +1,5 @@
 // The rows that the server saves. A form shows the message that follows each `where`.
-import ../share/house_rules { place_count }
+import ../share/house_rules { max_quote_length, place_count }
 
 pub type UserName = Text
   where not it.is_blank() and it.char_count() <= 100, "Enter a name of up to 100 characters."
@@ -18,7 +18,7 @@ pub type Note = Text
 pub type Reason = Text
   where not it.is_blank() and it.char_count() <= 2_000, "Give a reason of up to 2,000 characters."
 
-pub type Passage = Text where not it.is_blank() and it.char_count() <= 500
+pub type Passage = Text where not it.is_blank() and it.char_count() <= max_quote_length
 
 pub type Place = Int where 1 <= it <= place_count
 

@@ -3,6 +3,7 @@ import editing { Draft }
 import locale
 import unicode
 import widgets/dialog
+import ../../share/house_rules { max_quote_length }
 import ../../src/quotes { TypedQuote }
 import ../../src/room { OpenThread }
 import ../../src/standing { Standing }
@@ -108,7 +109,7 @@ view QuoteField(edit text: Draft<Text>, author: Text?, on.drop) {
   </div>
   <div class="row">
     <p id="quote-hint" class="muted fine">
-      "{@size.with_commas()} of 500 characters. You can cut whole words from its start and its end, but not reword it."
+      "{@size.with_commas()} of {max_quote_length} characters. You can cut whole words from its start and its end, but not reword it."
     </p>
     <button type="button" class="small" on.click={on.drop()}>"Drop the quote"</button>
   </div>
