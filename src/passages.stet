@@ -6,7 +6,8 @@ pub type Finding = missing | cuts_a_word | whole_words
 // Looks for a new quote in its post.
 pub fn look_for(post: Str, passage: Str) -> Finding {
   claim (result is not :missing) == is_word_for_word(post, passage)
-  claim (result is :whole_words) == (is_word_for_word(post, passage) and has_whole_words(post, passage))
+  claim (result is :whole_words)
+    == (is_word_for_word(post, passage) and has_whole_words(post, passage))
 
   // The passage is saved as it's sent, so its line breaks have to be the post's own, or those that
   // a field makes of them. Folding it too would let in a carriage return that the post never had.

@@ -31,8 +31,7 @@ export query own_topic(user: User, db: State) -> WholeTopic? {
 }
 
 // The words of someone's waiting topic, if they have one, and how many times they've ever reworded.
-// The default is for a form's draft from a release that didn't count those.
-pub data Wording { topic: Topic?, rewordings: Int = 0 }
+pub data Wording { topic: Topic?, rewordings: Int }
 
 export query own_wording(user: User, db: State) -> Wording {
   Wording { topic: own_topic(user, db)?.topic, rewordings: db.rewordings_by(user.id) }

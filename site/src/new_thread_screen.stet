@@ -8,49 +8,26 @@ import ../../src/removals { ShownRemoval }
 import ../../src/room
 import ../../src/starting { Conclusion }
 import ../../src/topics { Topic }
-import ../../src/waiting { Wording }
+import ../../src/waiting
 import ./closable_list { ClosableList }
 import ./conclusion_step { ConclusionStep }
 import ./layout { Field, Shell }
 import ./removal_views { RemovalNotice }
-import ./reworded_topic { RewordedTopic }
+import ./rewordings { Rewordings, Source }
 
-// `source` is the wording that the topic was taken from, or was chosen over. It's part of the draft
-// so that it comes back with that.
-data Proposal { topic: Topic, source: Wording, conclusion: Conclusion? = none }
+// `source` is part of the draft so that it comes back with the topic.
+data Proposal { topic: Topic, source: Source, conclusion: Conclusion? = none }
 
 view NewThreadScreen() at "/new" in Shell {
   live choices = await Server.room.choices()
   live wording = await Server.waiting.own_wording()
   live removal = await Server.removals.own()
   var draft = Draft<Proposal>.blank().preset((edit new) => {
-    new.source.set(@wording)
+    new.source.set(Source.of(@wording))
     if @wording.topic is some(saved) { new.topic.set(saved) }
   })
 
   var is_sending = false
-  live is_behind = @draft.source.rewordings.value() != @wording.rewordings
-  live typed = @draft.topic.value()
-
-  // A form that already has the list's words, as it does on joining, counts as taken from there.
-  live follows = @wording.topic is not none
-    and @typed is not none
-    and not @is_sending
-    and (@typed == @wording.topic or (@is_behind and @typed == @draft.source.topic.value()))
-
-  fn use_saved(saved: Topic) {
-    @draft.topic.set(saved)
-    @draft.source.set(@wording)
-  }
-
-  task follow_rewording {
-    run while @follows and @draft.source.value() != @wording
-    restart on @wording
-
-    // An untouched form is about to follow its preset, and an edit from here would leave a draft.
-    if not @draft.conclusion.is_on() { await sleep(100ms) }
-    if @wording.topic is some(saved) { use_saved(saved) }
-  }
 
   // Returns the new thread's id.
   fn send(proposal: Proposal) -> Text {
@@ -58,8 +35,7 @@ view NewThreadScreen() at "/new" in Shell {
     conclusion = chosen else return await Server.starting.start(topic)
     @is_sending = true
     await Server.starting.replace(topic, conclusion, source.rewordings) catch refusal {
-      // They've asked for these words, so from now on the form keeps them.
-      if refusal.code == "reworded" { @draft.source.topic.set(none) }
+      rewordings.hear_refusal(edit @draft.source, refusal)
       @is_sending = false
       fail refusal
     }
@@ -100,13 +76,13 @@ view NewThreadScreen() at "/new" in Shell {
         "First message" <textarea value={edit @draft.topic.message} required></textarea>
       </label>
     </div>
-    if @is_behind and not @follows {
-      <RewordedTopic
-        saved={@wording.topic}
-        on.use={use_saved(value)}
-        on.keep={@draft.source.set(@wording)}
-      />
-    }
+    <Rewordings
+      topic={edit @draft.topic}
+      source={edit @draft.source}
+      wording={@wording}
+      has_chosen_thread={@draft.conclusion.is_on()}
+      is_sending={@is_sending}
+    />
     if @draft.conclusion.is_on() {
       <ConclusionStep draft={edit @draft.conclusion} closable={@choices.closable}/>
     } else if not @choices.is_full {
@@ -128,7 +104,7 @@ view NewThreadScreen() at "/new" in Shell {
       <WaitingOffer
         removal={@removal}
         on.click={
-          await join(@typed, @removal)
+          await join(@draft.topic.value(), @removal)
 
           // The list doesn't keep a note or a quote, so one that has been begun stays here.
           if @draft.conclusion.note.text().is_blank()
