@@ -1,10 +1,9 @@
 // Starting a thread. If the room is full, the same form goes on to ask for a closing note, so what
 // has been typed stays when someone else takes the last place.
-import calls
 import drafts
 import editing { Draft }
 import router
-import ../../src/removals { ShownRemoval }
+import ../../src/removals
 import ../../src/room
 import ../../src/starting { Conclusion }
 import ../../src/topics { Topic }
@@ -14,6 +13,7 @@ import ./conclusion_step { ConclusionStep }
 import ./layout { Field, Shell }
 import ./removal_views { RemovalNotice }
 import ./rewordings { Rewordings, Source }
+import ./waiting_offer { WaitingOffer }
 
 // `source` is part of the draft so that it comes back with the topic.
 data Proposal { topic: Topic, source: Source, conclusion: Conclusion? = none }
@@ -104,7 +104,7 @@ view NewThreadScreen() at "/new" in Shell {
       <WaitingOffer
         removal={@removal}
         on.click={
-          await join(@draft.topic.value(), @removal)
+          await waiting_offer.join(@draft.topic.value(), @removal)
 
           // The list doesn't keep a note or a quote, so one that has been begun stays here.
           if @draft.conclusion.note.text().is_blank()
@@ -116,31 +116,4 @@ view NewThreadScreen() at "/new" in Shell {
       />
     }
   </form>
-}
-
-// Its button doesn't send the form, since joining needs no note.
-view WaitingOffer(removal: ShownRemoval?, ...button) {
-  <section class="stack step">
-    <hgroup>
-      <h2>"Or wait for your turn"</h2>
-      <p>"Everyone can read a waiting topic, and you're told when there's a thread to close."</p>
-    </hgroup>
-    if removal is some(notice) {
-      <p class="alert warning">
-        "Joining again clears the notice above about “{notice.topic.title}”."
-      </p>
-    }
-    <div><button type="button" ...>"Join the waiting list"</button></div>
-  </section>
-}
-
-fn join(typed: Topic?, shown: ShownRemoval?) {
-  incomplete =
-    calls.invalid("Enter a title of up to 120 characters, and a message of up to 10,000.")
-  topic = typed else fail incomplete
-
-  // Only the server knows which characters show nothing, and then it names the field.
-  await Server.waiting.join(topic, shown) catch refusal {
-    fail if refusal.field is none { refusal } else { incomplete }
-  }
 }
