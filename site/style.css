@@ -38,7 +38,6 @@ h1, h2, h3 { font-family: var(--font-heading); overflow-wrap: anywhere }
 .sign-in-again[open] { display: grid; gap: 1rem }
 .sign-in-again > .row { order: -1 }
 .sign-in-again::backdrop { background: var(--background) }
-fieldset[name=code] { display: contents }
 
 /* A column that's narrow enough to read in. */
 .reading { --gap: 1.75rem; width: 100%; max-width: 46rem; margin-inline: auto }

@@ -1,10 +1,7 @@
-// Joining, signing in, and a user's own account.
+// Signing in, and a user's own account. People join only by an invitation, from people.stet.
 import calls { Edit }
-import error
 import server/backend { Password, Session, User }
-import ../share/joining { anyone_may_join }
 import ./access
-import ./account_mail
 import ./names
 import ./roles { Role }
 import ./rows
@@ -23,23 +20,15 @@ export mutation rename(user: User, edit db: State, name: Edit<UserName>) -> User
   new_name
 }
 
-pub fn check_name(db: State, name: Str, user_id: Str) {
-  if name_refusal(db, name, user_id) is some(refusal) {
-    fail calls.invalid("{refusal}", field: "name")
-  }
-}
-
 // A name is all that a post or a note shows of its writer, so it has to tell them from the others.
-fn name_refusal(db: State, name: Str, user_id: Str) -> error.Sentence? {
+pub fn check_name(db: State, name: Str, user_id: Str) {
   if db.is_name_taken(name, except_by: user_id) {
-    return "Someone on the team already has that name."
+    fail calls.invalid("Someone on the team already has that name.", field: "name")
   }
 
   if not names.is_legible(name) {
-    return "That has a character that can't be seen. Type it afresh."
+    fail calls.invalid("That has a character that can't be seen. Type it afresh.", field: "name")
   }
-
-  none
 }
 
 fn own_name(db: State, user: User) -> UserName {
@@ -49,12 +38,9 @@ fn own_name(db: State, user: User) -> UserName {
 export query is_moderator(user: User) -> Bool { access.is_moderator(user) }
 export query is_admin(user: User) -> Bool { user.role >= Role.admin.rank() }
 
-// The page calls this twice: the first call mails a code, and the second brings it. Without that, a
-// stranger could take someone's address, and be given their records by staff who go by it. The
-// function that's passed last runs in the transaction that adds the user. It can refuse them or
-// save rows.
+// The page never calls this. It only tells whoever does that they need an invitation.
 export mutation join(
-  edit session: Session,
+  edit _session: Session,
   name: UserName,
   email: Text,
   password: Password,
@@ -62,12 +48,8 @@ export mutation join(
 ) by anyone {
   safe to repeat
 
-  if not anyone_may_join { fail calls.forbidden("You need an invitation to join.") }
-  account_mail.check_can_send()
-  backend.sign_up_with_code(edit session, email, password, code, database, (draft, user) => {
-    if name_refusal(draft.state, name, user.id) is some(refusal) { fail error.conflict(refusal) }
-    draft.state.names.insert(user.id, name)
-  })
+  _ = (name, email, password, code)  // A caller sends them by these names, so they take no `_`.
+  fail calls.forbidden("You need an invitation to join.")
 }
 
 export mutation sign_in(edit session: Session, email: Text, password: Password) by anyone {

@@ -43,7 +43,6 @@ pub fn add(edit router: backend.Router) {
   turns.add_routes(edit router)
   waiting.add_routes(edit router)
   backend.add_sign_out(edit router, database)
-  router.background(() => account_mail.send_codes(database))
   router.background(() => account_mail.send_links(database))
   router.background(() => turn_mail.watch_turns())
   router.background(() => turn_mail.send_mails())
