@@ -86,14 +86,9 @@ export mutation replace(
   topic.check_is_visible()
   visible.check_note(note, field: "conclusion.note")
   var thread = access.thread(db, user, thread_id)
-  if obstacle(db, tx, thread.status, topic, conclusion, rewordings_seen) is some(found) {
+  posts = db.posts_in(thread_id)
+  if obstacle(db, tx, thread.status, posts, topic, conclusion, rewordings_seen) is some(found) {
     fail refusal(db, found)
-  }
-
-  // These two shorten the search.
-  prove conclusion.posts_seen == db.posts.count_under(thread_id)
-  prove every number: Int {
-    if db.posts.row((thread_id, number)) is some(post) { tx.now - post.posted_at >= 48h }
   }
 
   quote = quotes.checked(db, thread_id, typed_quote)
@@ -140,11 +135,12 @@ type Obstacle =
   | out_of_turn(topics_ahead: Int)
   | reworded
 
-// Returns the first thing that stops the caller from replacing a thread that has this status.
+// Returns the first thing that stops the caller from closing a thread with this status and posts.
 fn obstacle(
   db: State,
   tx: Tx,
   status: Status,
+  posts: [Post],
   topic: Topic,
   conclusion: Conclusion,
   rewordings_seen: Int,
@@ -156,18 +152,15 @@ fn obstacle(
   claim (result is none)
     == (db.open_count() >= 7
       and status is :open
-      and conclusion.posts_seen == db.posts.count_under(id)
-      and every number: Int {
-        if db.posts.row((id, number)) is some(post) { tx.now - post.posted_at >= 48h }
-      }
-      and is_in_turn(db.posts_in(id), db.liftings.row(id), db.topics_ahead_of(tx.user_id), tx.now)
+      and conclusion.posts_seen == posts.size
+      and (every post in posts { tx.now - post.posted_at >= 48h })
+      and is_in_turn(posts, db.liftings.row(id), db.topics_ahead_of(tx.user_id), tx.now)
       and (rewordings_seen == db.rewordings_by(tx.user_id)
         or is_waiting_with(db, tx.user_id, topic)))
 
   if status is :closed(closing) { return :closed_by(closing.author_id) }
   if status is :protected { return :protected }
 
-  posts = db.posts_in(conclusion.thread_id)
   if standing_of(status, posts, tx.now) is not :quiet { return :recent_reply }
   if conclusion.posts_seen != posts.size { return :unseen_reply }
   if db.open_count() < place_count { return :free_place }
