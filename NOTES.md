@@ -27,10 +27,10 @@ None.
 - The page opens or closes a thread only by the form's own button, and asks for no confirmation. Enter in the title sends nothing, and keeps what was typed.
 - At most two threads are protected in all, however many moderators there are, and only a moderator changes which.
 - A closed thread takes no replies, and is never reopened or removed.
-- A thread never gets too long to read or close, and no one person can fill it. It may have 10 MB, of which one person may write 2 MB, counting each post as its text and 500 bytes more. Past that a reply or an edit is refused, even in a protected thread, so a full thread goes quiet.
+- A thread never gets too long to read or close, and no one person can fill it. It may have 10 MB, of which one person may write 2 MB, counting each post as its text and 500 bytes more. Past that a reply or an edit is refused, even in a protected thread, so a full thread goes quiet. One that an earlier release let grow longer stays as it is.
 - No account saves more than 200 edits in any 24 hours, over all of its posts, waiting topics and browsers, whatever its role. A restart resets everyone's count. An edit that changes nothing counts, and one that's refused doesn't. A further edit is refused at Save, keeps what was typed, and stops nothing else.
 - Every new title, post, edit, waiting topic, rewording, note, correction, dispute and reason shows something: it has a character that isn't a space, a joiner, a variation selector or one that a name can't have. A lone full stop or accent is enough. Such text is saved as typed, and any other is refused as a blank is. Older text that shows nothing can still be read, replied to, closed, disputed and corrected. A waiting topic with some keeps its position, but needs words that show before it's reworded or opened.
-- Nobody writes in someone else's name, or changes what someone else has said.
+- Nobody writes in someone else's name, or changes what someone else has said. A post's author can edit it for 15 minutes, and nobody can delete it.
 - Posts, notes, disputes and rulings have their true times, and an edited post says that it was edited.
 
 ### The waiting list
@@ -39,9 +39,9 @@ None.
 - A topic joins only while the room is full, and goes last, under its true author and time. No topic passes an earlier one.
 - Nobody has two waiting topics. A waiting topic takes no replies, and isn't in the history.
 - Only its author rewords a topic. That keeps its position and its time, and is one of their 200 edits.
-- A thread never opens with words that its author has since reworded on the list, unless they choose those. A form whose topic hasn't been changed follows a rewording, and keeps its note and quote. If its topic has been changed, the rewording hadn't reached it, or the reworded topic has left the list, sending is refused. The form then keeps its words, shows any saved ones, and sends either once that's chosen. Saving the same words again isn't a rewording, and one from a release that didn't count them goes unnoticed.
+- A thread never opens with words that its author has since reworded on the list, unless they choose those. A form whose topic hasn't been changed follows a rewording, and keeps its note and quote. One that has missed a rewording is refused, whether its topic was changed, the rewording hadn't reached it, or the reworded topic has left the list. The form then keeps its words, shows any saved ones, and sends either once that's chosen. Saving the same words again isn't a rewording, and a draft doesn't notice one from a release that didn't count them.
 - A topic leaves the list only when its author withdraws it, opens any thread or is disabled, or when a moderator removes it with a reason. Opening or disabling takes it off in that same change. A refusal or a change of role leaves it, and enabling someone doesn't bring it back.
-- Whoever loses a waiting topic by someone else's act gets a notice in that same change, with who did it, the topic's whole text and, unless it was a disabling, the reason. Nothing else makes or replaces a notice, and nobody else sees it. The room and the form show it until its reader dismisses it or joins again, which the form warns of. Either is refused from a page that hasn't shown it, and that page then shows it and keeps what was typed.
+- Whoever loses a waiting topic by someone else's act gets a notice in that same change, with who did it, the topic's whole text and, unless it was a disabling, the reason. Nothing else makes or replaces a notice, and nobody else sees it. The room and the form show it until its reader dismisses it or joins again, and the form says that joining clears it. A page that hasn't shown it can do neither: it's refused, shows the notice, and keeps what was typed.
 - Nothing opens or closes by itself. A thread's first post is dated at its opening, however long its topic waited.
 - It's a waiting person's turn while there's a thread that they may close. They're mailed the form's link within 15 minutes, and daily while it lasts, but never twice in 24 hours, even across a restart, a new joining or a new turn. If mail is failing or isn't set up, everything else works.
 
@@ -63,7 +63,7 @@ None.
 ### Names
 - Nobody is given a name that someone else has, or one with a character that hides itself or reorders the rest. Names that are already saved aren't checked again.
 - Two names are the same if they differ only in case, in the amount or kind of space between words, or in characters that aren't drawn. Accents count, and so does a different letter that looks the same, such as a Cyrillic А for an A, or a capital I for an l.
-- Once someone has written anything, only they can change their name, and nobody can remove it.
+- Once someone has posted or ruled, and while they have a waiting topic or a notice names them, only they can change their name, and nobody can remove it.
 
 ## Other rules that a user would notice
 - Two days is 48 hours by the server's clock, weekends included. A thread may be closed from the moment that they're up.
@@ -80,7 +80,6 @@ None.
 - A moderator can also let a disputed note stand, and has to say why. Either ruling is refused if they haven't seen one of the open disputes. The note can then be disputed again.
 - Opening a thread marks all of it as read. Participants get a notice in the room, and no mail, when it's closed or its note is ruled on. The room shows three of those at a time.
 - Posts, notes and quotes are plain text, in which web addresses become links.
-- A post's author can edit it for 15 minutes. Nobody can delete a post.
 - The form lists every quiet thread. One that's held for others can't be chosen, and says when it could be. If one becomes held after it was chosen, the form says so, keeps what was typed, and offers the list.
 - The room tells a waiting person when it's their turn, and otherwise when that would come if nobody acted.
 - In any browser, a waiting person's form starts with their topic. Changing it there doesn't reword the list, and opening a thread with other words doesn't keep the waiting ones.
